@@ -1,0 +1,111 @@
+// An engine is a raft's working parts, together with the reason why each moving stone moves.
+import ./parts { Link, Part, possible_links }
+import ./stones { Stone }
+
+// The links that carry a wave from a rocker out to one stone, in that order.
+pub type Chain = List<Link>
+
+// A stone that has no chain stands still.
+type Chains = Map<Stone, Chain>
+
+pub type Misfit = out_of_reach | taken | jams
+
+pub type Engine { pub readonly parts: List<Part>, pub readonly chains: Chains }
+  claim every part in @parts { part.is_within_reach() }
+  claim every later in 0..@parts.size {
+    every earlier in 0..later { @parts[earlier] != @parts[later] }
+  }
+  // The waves always move the rockers, and all other motion traces back to one of those.
+  claim @chains.get(:bow) == some([]) and @chains.get(:stern) == some([])
+  claim every stone, chain in @chains { stone.is_rocker() or is_fed(stone, chain, @parts, @chains) }
+  // Motion crosses every link that it gets to, and no stone is driven in two ways.
+  claim every link in possible_links {
+    if link.is_made_by(@parts) { runs_freely(link, @chains) }
+  }
+
+// Whether the chain is a moving neighbor's, with one more link that the parts really make.
+spec fn is_fed(stone: Stone, chain: [Link], parts: [Part], chains: Chains) -> Bool {
+  link = chain.last() else return false
+  upstream = chains.get(link.across_from(stone)) else return false
+  possible_links.has(link)
+    and link.is_made_by(parts)
+    and link.touches(stone)
+    and chain == upstream + [link]
+}
+
+fn drives(link: Link, from: Stone, to: Stone, chains: Chains) -> Bool {
+  upstream = chains.get(from) else return false
+  downstream = chains.get(to) else return false
+  downstream == upstream + [link]
+}
+
+fn runs_freely(link: Link, chains: Chains) -> Bool {
+  (west, east) = (link.pair.west, link.pair.east)
+  is_idle = not chains.has(west) and not chains.has(east)
+  is_idle or drives(link, west, east, chains) or drives(link, east, west, chains)
+}
+
+pub fn Engine.new() -> Engine {
+  var chains: Chains = Map()
+  chains[:bow] = []
+  chains[:stern] = []
+  Engine { parts: [], chains }
+}
+
+pub fn Engine.moves(self, stone: Stone) -> Bool { @chains.has(stone) }
+
+// Whether the waves reach this stone by way of this part.
+pub fn Engine.is_driven_through(self, stone: Stone, part: Part) -> Bool {
+  chain = @chains.get(stone) else return false
+  chain.any(link => link.needs(part))
+}
+
+pub fn Engine.fit(edit self, part: Part) fails Misfit {
+  claim if fails { identical(self, old self) } else { @parts == old @parts + [part] }
+
+  // Whatever was running goes on running, for the same reason.
+  claim every stone, chain in old @chains { @chains.get(stone) == chain }
+
+  if not part.is_within_reach() { fail Misfit.out_of_reach }
+  if @parts.has(part) { fail Misfit.taken }
+
+  parts = @parts + [part]
+  links = possible_links.filter(link => link.is_made_by(parts))
+  var chains = @chains
+  while links.first_where(link => is_frontier(link, chains)) is some(link) {
+    from = if chains.has(link.pair.west) { link.pair.west } else { link.pair.east }
+    chains[link.across_from(from)] = chains[from] + [link]
+  }
+
+  if not links.all(link => runs_freely(link, chains)) { fail Misfit.jams }
+  self = Engine { parts, chains }
+}
+
+fn is_frontier(link: Link, chains: Chains) -> Bool {
+  chains.has(link.pair.west) != chains.has(link.pair.east)
+}
+
+// The engine as it would be with one more part, or none if that wouldn't fit.
+pub fn Engine.plus(self, part: Part) -> Engine? {
+  var trial = self
+  trial.fit(part) catch _ { return none }
+  trial
+}
+
+// Removing a part stops exactly what it drove, and leaves the rest running as it was.
+pub fn Engine.pull(edit self, part: Part) {
+  claim every other: Part {
+    @parts.has(other) == (other != part and (old @parts).has(other))
+  }
+
+  claim every stone: Stone {
+    if (old self).is_driven_through(stone, part) {
+      not @moves(stone)
+    } else {
+      @chains.get(stone) == (old @chains).get(stone)
+    }
+  }
+
+  if @parts.find(part) is some(at) { _ = @parts.remove(at) }
+  @chains.retain((_, chain) => not chain.any(link => link.needs(part)))
+}

@@ -1,0 +1,88 @@
+import ./parts { places_for }
+import ./species { Species }
+import ./stones { Pair, contacts }
+
+fn built(parts: [Part]) -> Engine {
+  var engine = Engine()
+  for part in parts { engine.fit(part) }
+  engine
+}
+
+fn moving(engine: Engine) -> List<Stone> { Stone.all.filter(stone => engine.moves(stone)) }
+
+// The crab turns stone a, which turns b by gears, and c and then g by belts.
+const branching: List<Part> = [
+  :crab(Pair(:bow, :a)), :barnacles(:a), :barnacles(:b), :weed(Pair(:a, :c)), :weed(Pair(:c, :g)),
+]
+
+fn moving_without(part: Part) -> List<Stone> {
+  var engine = built(branching)
+  engine.pull(part)
+  moving(engine)
+}
+
+test "only the rockers of a bare raft move" { expect moving(Engine()) == [:bow, :stern] }
+
+test "parts that were fitted first wake up when the waves reach them" {
+  expect moving(built(branching[1..])) == [:bow, :stern]
+  expect moving(built(branching.reversed())) == [:bow, :a, :b, :c, :g, :stern]
+}
+
+test "pulling a part stops its own branch and no other" {
+  expect moving_without(:barnacles(:a)) == [:bow, :a, :c, :g, :stern]
+  expect moving_without(:weed(Pair(:a, :c))) == [:bow, :a, :b, :stern]
+  expect moving_without(:crab(Pair(:bow, :a))) == [:bow, :stern]
+}
+
+test "a part is refused if it's out of reach, in another's place, or would close a loop" {
+  expect built([:crab(Pair(:bow, :b))]) fails Misfit.out_of_reach
+  expect built([:barnacles(:a), :barnacles(:a)]) fails Misfit.taken
+  expect built(branching + [:barnacles(:c)]) fails Misfit.jams
+}
+
+// The rest of this file is a plain model, which knows nothing of chains.
+fn joints(parts: [Part]) -> List<Pair> {
+  var pairs =
+    contacts.filter(pair => parts.has(:barnacles(pair.west)) and parts.has(:barnacles(pair.east)))
+  for part in parts {
+    if part is :weed(pair) | :crab(pair) { pairs.push(pair) }
+  }
+
+  pairs
+}
+
+fn reached(parts: [Part]) -> List<Stone> {
+  var wet = Set.of([Stone.bow, Stone.stern])
+  pairs = joints(parts)
+  for _ in Stone.all {
+    for pair in pairs {
+      if wet.has(pair.west) { wet.add(pair.east) }
+      if wet.has(pair.east) { wet.add(pair.west) }
+    }
+  }
+
+  Stone.all.filter(stone => wet.has(stone))
+}
+
+// Two trees have two fewer joints than stones, so any more joints make a loop or join the rockers.
+fn is_jammed(parts: [Part]) -> Bool {
+  wet = reached(parts)
+  joints(parts).count(pair => wet.has(pair.west)) > wet.size - 2
+}
+
+test "any run of fitting and pulling agrees with the model" (picks: List<u8>) {
+  places = Species.all.flat_map(places_for)
+  var engine = built(branching)
+  for pick in picks {
+    part = places[Int(pick) % places.size]
+    if engine.parts.has(part) {
+      engine.pull(part)
+    } else if is_jammed(engine.parts + [part]) {
+      expect engine.fit(part) fails Misfit.jams
+    } else {
+      engine.fit(part)
+    }
+
+    expect moving(engine) == reached(engine.parts)
+  }
+}
