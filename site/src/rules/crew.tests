@@ -1,0 +1,24 @@
+import ./stones { Pair }
+
+const ratchet = Part.crab(Pair(:bow, :a))
+
+test "a crab lowers the raft by as much at work as idle, until it leaves" {
+  var crew = Crew()
+  expect crew.draft() == 36
+  crew.board(:crab)
+  expect crew.draft() == 44
+  crew.fit(ratchet)
+  expect crew.draft() == 44 and crew.idle.is_empty()
+  crew.pull(ratchet)
+  crew.discharge(:crab)
+  expect crew.draft() == 36
+}
+
+test "one crab can't do two jobs, or leave while it's working" {
+  var crew = Crew()
+  crew.board(:crab)
+  expect crew.pull(ratchet) fails NotAboard {}
+  crew.fit(ratchet)
+  expect crew.fit(:crab(Pair(:a, :b))) fails NotAboard {}
+  expect crew.discharge(:crab) fails NotAboard {}
+}
