@@ -109,3 +109,10 @@ pub fn Engine.pull(edit self, part: Part) {
   if @parts.find(part) is some(at) { _ = @parts.remove(at) }
   @chains.retain((_, chain) => not chain.any(link => link.needs(part)))
 }
+
+// The rocker at the far end of a stone's chain.
+pub fn rocker_of(stone: Stone, chain: [Link]) -> Stone {
+  var upstream = stone
+  for link in reverse chain { upstream = link.across_from(upstream) }
+  upstream
+}

@@ -1,0 +1,89 @@
+// A raft in motion: waves lift the floats, floats turn the stones, and paddles push the water.
+import ./crew { Crew }
+import ./engine { rocker_of }
+import ./gait { gait_of }
+import ./paddles { Paddle, driven_paddles, float_lag }
+import ./sea { Sea }
+import ./stones { Stone }
+
+// A float's notched reed runs against a knob of this radius, in the middle of its rocker.
+pub const knob_radius = 9.0
+
+pub const rockers: List<Stone> = [:bow, :stern]
+
+const inertia = 9.0
+
+// Distances are in meters to the west. Only `advance` can move a raft or turn its stones.
+pub type Raft {
+  pub crew: Crew,
+  pub readonly distance: F64 = 0.0,
+  pub readonly speed: F64 = 0.0,
+  turns: List<F64>,
+}
+  claim @turns.size == Stone.all.size
+
+pub fn Raft.new() -> Raft { Raft { crew: Crew(), turns: Stone.all.map(_ => 0.0) } }
+
+// The radians that a stone has turned ahead, which is counterclockwise.
+pub fn Raft.turn(self, stone: Stone) -> F64 { @turns[Int(stone)] }
+
+// How far a rocker's float has dropped below the waterline.
+pub fn Raft.float_drop(self, rocker: Stone) -> F64 { @turn(rocker) * knob_radius }
+
+pub fn Raft.paddles(self) -> List<Paddle> { driven_paddles(@crew.engine, @crew.draft()) }
+
+// How a hull sits on the waves: the y of its waterline's middle, and its clockwise tilt.
+pub data Pose { heave: F64, pitch: F64 }
+
+pub fn pose_on(sea: Sea) -> Pose {
+  stations = [-240.0, -160.0, -80.0, 0.0, 80.0, 160.0, 240.0]
+  slope = stations.sum(x => x * sea.surface(x)) / stations.sum(x => x * x)
+
+  // A hull that tilted as far as the water does would be too hard to build on.
+  Pose { heave: stations.sum(x => sea.surface(x)) / F64(stations.size), pitch: slope / 2.0 }
+}
+
+pub fn float_x(rocker: Stone) -> F64 { rocker.x - knob_radius }
+
+// A raft that rides lower has more water to push aside.
+pub fn drag(speed: F64, draft: Int) -> F64 {
+  F64(draft + 30) / 130.0 * (speed + 0.3 * speed * speed.abs())
+}
+
+pub fn Raft.advance(edit self, sea: Sea, seconds: F64) {
+  claim identical(@crew, old @crew)
+
+  // A stone that has no chain back to the waves doesn't turn.
+  claim every stone: Stone {
+    @crew.engine.moves(stone) or identical(@turn(stone), (old self).turn(stone))
+  }
+
+  if seconds <= 0.0 { return }
+  paddles = @paddles()
+  var thrust = 0.0
+  for rocker in rockers {
+    swing = @swing(rocker, sea, seconds / float_lag(paddles, rocker))
+    @turn_stones(rocker, swing)
+    for paddle in paddles {
+      if paddle.rocker == rocker { thrust += paddle.thrust(swing / seconds) }
+    }
+  }
+
+  @speed += (thrust - drag(@speed, @crew.draft())) / inertia * seconds
+  @distance += @speed * seconds
+}
+
+// The radians that a rocker turns as its float chases the surface for this many of its lags.
+fn Raft.swing(self, rocker: Stone, sea: Sea, lags: F64) -> F64 {
+  pose = pose_on(sea)
+  x = float_x(rocker)
+  water = sea.surface(x) - pose.heave - pose.pitch * x
+  (water - @float_drop(rocker)) * (1.0 - (-lags).exp()) / knob_radius
+}
+
+fn Raft.turn_stones(edit self, rocker: Stone, swing: F64) {
+  for stone, chain in @crew.engine.chains {
+    if rocker_of(stone, chain) != rocker { continue }
+    @turns[Int(stone)] += gait_of(chain).rim_travel(swing * rocker.radius()) / stone.radius()
+  }
+}

@@ -1,0 +1,41 @@
+// The waves, which are the only source of power.
+import math { tau }
+
+pub table Weather | height: F64 | length: F64 | period: F64 | label: Str {
+  swell           | 28.0        | 1000.0      | 5.0         | "Long swell"
+  chop            | 14.0        | 210.0       | 1.15        | "Short chop"
+}
+
+// How much there is of each kind of wave, from 0 to 1, at one moment.
+pub data Sea { seconds: F64 = 0.0, swell: F64 = 0.0, chop: F64 = 0.0 }
+
+pub fn Sea.weather(self) -> Weather {
+  if @chop > @swell { :chop } else { :swell }
+}
+
+// The water's y, where x is measured from a raft's middle so that both rafts get the same waves.
+pub fn Sea.surface(self, x: F64) -> F64 { @swell * @wave(:swell, x) + @chop * @wave(:chop, x) }
+
+fn Sea.wave(self, weather: Weather, x: F64) -> F64 {
+  weather.height * (tau * (x / weather.length - @seconds / weather.period)).sin()
+}
+
+// Swell and chop take turns, and each gives way to the other over its last few seconds.
+const spell_seconds = 36.0
+const blend_seconds = 5.0
+
+pub fn weather_at(race_seconds: F64) -> Weather {
+  if race_seconds.floor_mod(2.0 * spell_seconds) < spell_seconds { :swell } else { :chop }
+}
+
+pub fn seconds_until_change(race_seconds: F64) -> F64 {
+  spell_seconds - race_seconds.floor_mod(spell_seconds)
+}
+
+pub fn Sea.advance(edit self, seconds: F64, race_seconds: F64) {
+  is_rising = weather_at(race_seconds + blend_seconds / 2.0) == :chop
+  change = if is_rising { seconds } else { -seconds }
+  @chop = (@chop + change / blend_seconds).clamp(0.0, 1.0)
+  @swell = 1.0 - @chop
+  @seconds += seconds
+}
