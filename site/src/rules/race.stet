@@ -1,0 +1,84 @@
+// Two rafts on one sea, fed from one supply.
+import ./course { course_length, first_prize }
+import ./racer { Move, Racer }
+import ./sea { Sea }
+import ./species { Species }
+import ./supply { arrival_time, shuffled_supply }
+
+pub type Side = player | rival
+
+// The clock and the supply wait for the first stroke, so there's time to learn the parts.
+pub type Phase = adrift | racing | finished(first: Side)
+
+pub type Race {
+  pub readonly player: Racer,
+  pub readonly rival: Racer,
+  pub readonly supply: List<Species>,
+  pub readonly sea: Sea = Sea { swell: 1.0 },
+  pub readonly phase: Phase = :adrift,
+  pub readonly seconds: F64 = 0.0,
+}
+  // Both rafts have always been given the same creatures, in the same order.
+  claim @player.raft.crew.boarded == @rival.raft.crew.boarded
+
+pub fn Race.new(seed: Int) -> Race {
+  var race = Race { player: Racer(), rival: Racer(), supply: shuffled_supply(seed) }
+  race.take_on_arrivals()
+  race
+}
+
+pub fn Race.racer(self, side: Side) -> read Racer {
+  if side == :player { @player } else { @rival }
+}
+
+pub fn Race.is_over(self) -> Bool { @phase is :finished(_) }
+pub fn Race.arrived_count(self) -> Int { @player.raft.crew.boarded.size }
+
+pub fn Race.prize(self, side: Side) -> Int {
+  if @phase == :finished(side) { first_prize } else { 0 }
+}
+
+pub fn Race.score(self, side: Side) -> Int { @racer(side).landed_points() + @prize(side) }
+
+// Whoever has more points, or none if they're level.
+pub fn Race.winner(self) -> Side? {
+  margin = @score(:player) - @score(:rival)
+  if margin > 0 { :player } else if margin < 0 { :rival } else { none }
+}
+
+// Returns false if the rules don't allow the move.
+pub fn Race.play(edit self, side: Side, move: Move) -> Bool {
+  claim result or identical(self, old self)
+  claim if side == :player {
+    identical(@rival, old @rival)
+  } else {
+    identical(@player, old @player)
+  }
+
+  if @is_over() { return false }
+  edit racer = if side == :player { @player } else { @rival }
+  racer.play(move) catch _ { return false }
+  true
+}
+
+pub fn Race.advance(edit self, seconds: F64) {
+  if @is_over() { return }
+  @sea.advance(seconds, @seconds)
+  @player.advance(@sea, seconds)
+  @rival.advance(@sea, seconds)
+  if @player.raft.speed > 0.0 { @phase = :racing }
+  if @phase == :adrift { return }
+
+  @seconds += seconds
+  @take_on_arrivals()
+  leader: Side = if @player.raft.distance >= @rival.raft.distance { :player } else { :rival }
+  if @racer(leader).raft.distance >= course_length { @phase = :finished(leader) }
+}
+
+fn Race.take_on_arrivals(edit self) {
+  while arrival_time(@arrived_count()) <= @seconds {
+    species = @supply.get(@arrived_count()) else return
+    @player.board(species)
+    @rival.board(species)
+  }
+}

@@ -1,0 +1,75 @@
+import ./stones { Pair }
+
+fn under_way() -> Race {
+  var race = Race(1)
+  expect race.play(:player, :fit(:crab(Pair(:bow, :a))))
+  expect race.play(:player, :fit(:weed(Pair(:a, :c))))
+  expect race.play(:player, :fit(:scallop(:c)))
+  race
+}
+
+// The player keeps light by throwing everyone but the barnacles overboard.
+fn sail_to(edit race: Race, distance: F64) {
+  while race.player.raft.distance < distance {
+    race.advance(0.05)
+    if race.player.raft.crew.idle.first_where(one => one != :barnacles) is some(species) {
+      _ = race.play(:player, :toss(species))
+    }
+  }
+}
+
+test "the clock and the supply wait for the first stroke" {
+  var idle = Race(1), busy = under_way()
+  for _ in 0..400 {
+    idle.advance(0.05)
+    busy.advance(0.05)
+  }
+
+  expect idle.phase == :adrift and idle.seconds == 0.0 and idle.arrived_count() == 5
+  expect busy.phase == :racing and busy.arrived_count() == 8
+  expect busy.rival.raft.crew.idle == busy.supply[..8]
+}
+
+test "an island takes only what it wishes for, once, and only from a raft that's beside it" {
+  var race = under_way()
+  sail_to(edit race, 158.0)
+  expect not race.play(:player, :land(:barnacles))
+  sail_to(edit race, 161.0)
+  expect not race.play(:rival, :land(:barnacles))
+  expect race.play(:player, :land(:barnacles))
+  expect not race.play(:player, :land(:barnacles))
+  expect race.play(:player, :pull(:crab(Pair(:bow, :a))))
+  expect not race.play(:player, :land(:crab))
+  expect race.score(:player) == 2 and race.score(:rival) == 0
+}
+
+test "a working part has to come out before it can go ashore" {
+  var race = under_way()
+  sail_to(edit race, 200.0)
+  expect not race.play(:player, :land(:scallop))
+  expect race.play(:player, :pull(:scallop(:c))) and race.play(:player, :land(:scallop))
+  expect race.score(:player) == 6
+}
+
+test "the first raft home gets the prize, and then nothing changes" {
+  var race = under_way()
+  sail_to(edit race, 1199.0)
+  expect race.winner() is none
+  sail_to(edit race, 1200.0)
+  expect race.score(:player) == 25 and race.winner() == some(:player)
+
+  at_the_line = copy race
+  race.advance(1.0)
+  expect not race.play(:player, :pull(:scallop(:c)))
+  expect race == at_the_line
+}
+
+test "the same moves give the two sides the same raft" (turns: List<(Move, u8)>) {
+  var race = under_way()
+  for part in copy race.player.raft.crew.engine.parts { expect race.play(:rival, :fit(part)) }
+  for (move, steps) in turns[..min(turns.size, 10)] {
+    expect race.play(:player, move) == race.play(:rival, move)
+    for _ in 0..steps { race.advance(0.05) }
+    expect race.player == race.rival
+  }
+}
