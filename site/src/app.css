@@ -1,0 +1,1 @@
+main { position: fixed; inset: 0; overflow: clip; color: var(--ink); background: var(--paper); }

@@ -1,0 +1,27 @@
+// Where things go in a window of any shape. The origin is the middle of the player's waterline.
+import ../rules/point { Point }
+
+// A square of this size is always in view, and the rest of the window is more sea and sky.
+const least_size = 800.0
+
+pub const units_per_meter = 26.0
+pub const far_scale = 0.42
+
+pub data Camera { width: F64 = least_size, height: F64 = least_size }
+
+pub fn Camera.fitting(width: Int, height: Int) -> Camera {
+  shape = F64(max(width, 1)) / F64(max(height, 1))
+  Camera { width: least_size * max(shape, 1.0), height: least_size / min(shape, 1.0) }
+}
+
+fn Camera.spare_height(self) -> F64 { @height - least_size }
+
+pub fn Camera.left(self) -> F64 { -@width / 2.0 }
+pub fn Camera.top(self) -> F64 { -585.0 - 0.55 * @spare_height() }
+pub fn Camera.horizon(self) -> F64 { -375.0 - 0.2 * @spare_height() }
+
+// The middle of the rival's waterline. A long lead is squeezed, so that it's never out of sight.
+pub fn Camera.rival_at(self, meters_ahead: F64) -> Point {
+  room = @width / 2.0 - 185.0
+  Point { x: -room * (meters_ahead / 50.0).tanh(), y: -296.0 - 0.12 * @spare_height() }
+}
