@@ -12,3 +12,10 @@ test "on a bare raft the waves turn the rockers and no other stone" {
   expect tab.attribute(neighbor, "transform") == before.1
   expect tab.count(css(".player .stone.rocking")) == 2
 }
+
+test "both rafts start with the same passengers, and show their weight" {
+  tab = open_tab("/")
+  side = each("player", "rival")
+  expect tab.texts(css(".{side} .idlers")) == ["gear ×2", "belt", "ratchet", "paddle"]
+  expect tab.texts(css(".{side} .draft")) == ["12"]
+}

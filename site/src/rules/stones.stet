@@ -37,11 +37,13 @@ pub data Pair { west: Stone, east: Stone }
 
 pub fn Pair.new(west: Stone, east: Stone) -> Pair { Pair { west, east } }
 
+pub fn Pair.length(self) -> F64 { @west.center().distance_to(@east.center()) }
+pub fn Pair.bearing(self) -> F64 { (@east.center() - @west.center()).angle() }
+
 // The point that's halfway between the two rims.
 pub fn Pair.middle(self) -> Point {
-  across = @east.center() - @west.center()
-  along = (across.length() + @west.radius() - @east.radius()) / 2.0
-  @west.center() + Point.polar(along, across.angle())
+  along = (@length() + @west.radius() - @east.radius()) / 2.0
+  @west.center() + Point.polar(along, @bearing())
 }
 
 // The stones that touch, where gears mesh and a crab can reach across.

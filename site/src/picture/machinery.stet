@@ -1,0 +1,130 @@
+// The passengers at work. Nothing here has a clock: each one moves only as its stones turn.
+import math { pi, tau }
+import ../rules/parts { Part }
+import ../rules/point { Point }
+import ../rules/raft { Raft }
+import ../rules/stones { Pair, Stone }
+import ./anatomy { nook_of, pulley_radius, shell_distance }
+import ./creatures { Carapace, Claw, Shell }
+import ./shapes { moved_to, turned_ahead, xy }
+
+pub view Working(part: Part, raft: Raft) {
+  match part {
+    :barnacles(stone) => <Gear stone={stone} turn={meshed_turn(raft, stone)}/>
+    :weed(pair) => <Belt pair={pair} turn={raft.turn(pair.west)}/>
+    :scallop(stone) => <PaddleWheel stone={stone} turn={raft.turn(stone)}/>
+    :crab(pair) => {
+      faces_west = raft.crew.engine.is_driven_through(pair.west, part)
+      (from, to) = if faces_west { (pair.east, pair.west) } else { (pair.west, pair.east) }
+      <Ratchet
+        nook={nook_of(pair)}
+        from={from}
+        to={to}
+        from_turn={raft.turn(from)}
+        to_turn={raft.turn(to)}
+      />
+    }
+  }
+}
+
+// Barnacles are the same size on every stone, so any two rings can mesh.
+fn tooth_count(stone: Stone) -> Int { (stone.radius() / 3.0).to_int_clamped(1, 99) }
+
+// A driven ring settles with its teeth in the gaps of the ring that drives it.
+fn meshed_turn(raft: Raft, stone: Stone) -> F64 {
+  link = raft.crew.engine.chains.get(stone)?.last() else return raft.turn(stone)
+  if link.coupling != :mesh { return raft.turn(stone) }
+
+  driver = link.across_from(stone)
+  bearing = (stone.center() - driver.center()).angle()
+  rolled = (meshed_turn(raft, driver) + bearing) * driver.radius() / stone.radius()
+  pi / F64(tooth_count(stone)) - rolled - bearing - pi
+}
+
+// Joins up the same corners once for each tooth, where x is measured outward from the rim.
+fn around_rim(stone: Stone, corners: [(F64, F64)]) -> Text {
+  count = tooth_count(stone)
+  var path = ""
+  for tooth in 0..count {
+    angle = tau * F64(tooth) / F64(count)
+    path.add("M")
+    for (x, y) in corners {
+      path.add("{xy(Point { x: stone.radius() + x, y }.rotated(angle))} ")
+    }
+
+    path.add("z")
+  }
+
+  path
+}
+
+view Gear(stone: Stone, turn: F64) {
+  live shells = around_rim(stone, [(-7.0, -6.5), (5.5, -3.2), (5.5, 3.2), (-7.0, 6.5), (-8.5, 0.0)])
+  live mouths = around_rim(stone, [(5.0, -2.0), (5.0, 2.0)])
+
+  <g transform="{moved_to(stone.center())} {turned_ahead(turn)}">
+    <circle class="crust" r={stone.radius() - 4.0}/>
+    <path class="teeth" d={@shells}/>
+    <path class="mouths" d={@mouths}/>
+  </g>
+}
+
+// The belt runs counterclockwise round its two pulleys.
+fn belt_path(pair: Pair) -> Text {
+  (west, east) = (pulley_radius(pair.west), pulley_radius(pair.east))
+  spread = ((west - east) / pair.length()).acos()
+  (over, under) = (pair.bearing() - spread, pair.bearing() + spread)
+  (west_wrap, east_wrap) = if west > east { (1, 0) } else { (0, 1) }
+  "M{on_pulley(pair.west, over)}A{west} {west} 0 {west_wrap} 0 {on_pulley(pair.west, under)}"
+    + "L{on_pulley(pair.east, under)}A{east} {east} 0 {east_wrap} 0 {on_pulley(pair.east, over)}z"
+}
+
+fn on_pulley(stone: Stone, angle: F64) -> Text {
+  xy(stone.center() + Point.polar(pulley_radius(stone), angle))
+}
+
+view Belt(pair: Pair, turn: F64) {
+  live path = belt_path(pair)
+
+  <g class="belt" stroke-dashoffset={(-turn * pulley_radius(pair.west)).round_to(1)}>
+    <path class="fronds" d={@path}/>
+    <path class="strand" d={@path}/>
+    <path class="bladders" d={@path}/>
+  </g>
+}
+
+view PaddleWheel(stone: Stone, turn: F64) {
+  <g transform="{moved_to(stone.center())} {turned_ahead(turn)}">
+    <path class="sinew" d="M0 {16.0 - shell_distance}V{shell_distance - 16.0}"/>
+    <g transform="translate(0 {-shell_distance}) scale(.9)"><Shell/></g>
+    <g transform="translate(0 {shell_distance}) scale(-.9)"><Shell/></g>
+    <circle class="pearl" r="7"/>
+  </g>
+}
+
+// Where a limb holds a stone. It's carried along for most of a stride, and then reaches back.
+fn grip(stone: Stone, turn: F64, nook: Point, beat: F64) -> Point {
+  stride = 44.0 / stone.radius()
+  phase = (turn * 0.7 / stride + beat).floor_mod(1.0)
+  carried = if phase < 0.7 { phase / 0.7 } else { (1.0 - phase) / 0.3 }
+  angle = (nook - stone.center()).angle() + stride * (0.5 - carried)
+  stone.center() + Point.polar(max(stone.radius() - 19.0, 12.0), angle)
+}
+
+fn limb(nook: Point, tip: Point, bend: F64) -> Text {
+  joint = (nook + tip * 2.0) / 3.0 + Point { y: bend }
+  "M{xy(nook)}L{xy(joint)} {xy(tip)}"
+}
+
+// The crab's legs ride the driving stone, and its claws haul the driven one.
+view Ratchet(nook: Point, from: Stone, to: Stone, from_turn: F64, to_turn: F64) {
+  for leg in 0..4 {
+    <path class="leg" d={limb(nook, grip(from, from_turn, nook, F64(leg) / 4.0), -7.0)}/>
+  }
+  for arm in 0..2 {
+    claw = grip(to, to_turn, nook, 0.1 + F64(arm) / 2.0)
+    <path class="arm" d={limb(nook, claw, 5.0)}/>
+    <g transform="{moved_to(claw)} {turned_ahead(-(claw - nook).angle())}"><Claw/></g>
+  }
+  <g transform="{moved_to(nook)} scale(.92)"><Carapace/></g>
+}
