@@ -1,10 +1,13 @@
 // The race that's on the page, and the clock that runs it.
 import ./rules/race { Race }
+import ./rules/racer { Move }
 
 // Longer steps than this would be too coarse for the chop.
 const longest_step = 0.025
 
 pub var race = Race(Random.below(1_000_000))
+
+pub fn play(move: Move) -> Bool { @race.play(:player, move) }
 
 task run {
   var last_frame = await Window.next_frame()

@@ -1,5 +1,7 @@
 // The whole picture, from the horizon to the water in front of the player's raft.
 import ./game
+import ./hand
+import ./handling { Handling }
 import ./picture/camera { far_scale }
 import ./picture/deck { Deck }
 import ./picture/hull { DraftMarks }
@@ -22,10 +24,17 @@ pub view Scene() {
     viewBox="{@camera.left()} {@camera.top()} {@camera.width} {@camera.height}"
     role="group"
     aria-label="Two pumice rafts on the sea"
+    class.can-grab={hand.hovered is not none}
+    class.holding={hand.held is not none}
+    on.pointerdown={hand.press_down(event)}
+    on.pointermove={hand.follow(event)}
+    on.pointerup={hand.lift(event)}
+    on.pointercancel={hand.cancel(event)}
   >
     <Paints/>
     <FarLane/>
     <NearLane/>
+    <Handling/>
   </svg>
   <div class="grain"></div>
 }
@@ -59,7 +68,9 @@ view NearLane() {
 
   <g class="player" role="img" aria-label="Your raft">
     <Flecks distance={game.race.player.raft.distance} width={@camera.width}/>
-    <g class="vessel" transform={@afloat}><Vessel raft={game.race.player.raft}/></g>
+    <g class="vessel" transform={@afloat}>
+      <Vessel raft={game.race.player.raft} in_hand={hand.held?.species}/>
+    </g>
     <Water
       sea={game.race.sea}
       from={@camera.left()}

@@ -1,7 +1,9 @@
 // Where the passengers sit, measured from the keel. Drawing and pointing both go by this.
 import math { pi }
 import ../rules/paddles { paddle_reach }
+import ../rules/parts { Part }
 import ../rules/point { Point }
+import ../rules/raft { Raft }
 import ../rules/species { Species }
 import ../rules/stones { Pair, Stone }
 
@@ -17,3 +19,25 @@ pub fn pulley_radius(stone: Stone) -> F64 { 0.66 * stone.radius() }
 
 // A crab sits in the upper nook between its stones.
 pub fn nook_of(pair: Pair) -> Point { pair.middle() + Point.polar(20.0, pair.bearing() - pi / 2.0) }
+
+// Roughly how far a point is from the drawing of a part.
+pub fn distance_to_part(point: Point, part: Part, raft: Raft) -> F64 {
+  match part {
+    :barnacles(stone) => (point.distance_to(stone.center()) - stone.radius()).abs() - 6.0
+    :crab(pair) => point.distance_to(nook_of(pair)) - 22.0
+    :weed(pair) => distance_to_belt(point, pair) - 5.0
+    :scallop(stone) => {
+      spoke = Point.polar(shell_distance, pi / 2.0 - raft.turn(stone))
+      from_hub = point - stone.center()
+      to_shell = min(from_hub.distance_to(spoke), from_hub.distance_to(spoke * -1.0))
+      min(from_hub.length() - 14.0, to_shell - 18.0)
+    }
+  }
+}
+
+fn distance_to_belt(point: Point, pair: Pair) -> F64 {
+  level = (point - pair.west.center()).rotated(-pair.bearing())
+  along = (level.x / pair.length()).clamp(0.0, 1.0)
+  radius = (1.0 - along) * pulley_radius(pair.west) + along * pulley_radius(pair.east)
+  (level.distance_to(Point { x: along * pair.length() }) - radius).abs()
+}

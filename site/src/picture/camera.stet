@@ -25,3 +25,17 @@ pub fn Camera.rival_at(self, meters_ahead: F64) -> Point {
   room = @width / 2.0 - 185.0
   Point { x: -room * (meters_ahead / 50.0).tanh(), y: -296.0 - 0.12 * @spare_height() }
 }
+
+// The eddy where passengers go overboard is astern if there's room, and otherwise below.
+pub fn Camera.eddy_at(self) -> Point {
+  if @width > 1120.0 {
+    Point { x: 485.0, y: 75.0 }
+  } else {
+    Point { x: 310.0, y: 100.0 + 0.08 * @spare_height() }
+  }
+}
+
+// The point that's this far across and down the window, each from 0 to 1.
+pub fn Camera.point_at(self, across: F64, down: F64) -> Point {
+  Point { x: @left() + across * @width, y: @top() + down * @height }
+}

@@ -19,3 +19,7 @@ pub fn Deck.transform(self) -> Text {
 pub fn Deck.locate(self, aboard: Point) -> Point {
   (aboard + Point { y: F64(@draft) }).rotated(@pose.pitch) + Point { y: @pose.heave }
 }
+
+pub fn Deck.aboard(self, point: Point) -> Point {
+  (point - Point { y: @pose.heave }).rotated(-@pose.pitch) - Point { y: F64(@draft) }
+}

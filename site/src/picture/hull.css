@@ -15,7 +15,7 @@
 
 .knob { fill: #d2a45e; stroke: #6b4626; }
 .notches { fill: none; stroke: #6b4626; stroke-width: 4; stroke-dasharray: 2.6 3.68; }
-.reed { stroke: #99703c; stroke-width: 4; stroke-linecap: round; }
+.reed { fill: none; stroke: #99703c; stroke-width: 4; stroke-linecap: round; }
 .pennant { fill: var(--team); fill-opacity: .8; stroke: var(--team); }
 .bean { fill: #9a5634; stroke: #5a2f1d; stroke-width: 2; }
 .shine { fill: none; stroke: #f6d9b8; stroke-width: 3; stroke-linecap: round; opacity: .8; }

@@ -15,7 +15,7 @@ table layer_of(species: Species) -> Int {
   else       => 3
 }
 
-pub view Vessel(raft: Raft) {
+pub view Vessel(raft: Raft, in_hand: Species? = none) {
   live engine = raft.crew.engine
   live dyes = Stone.all.map(stone => dye_of(@engine, stone))
   live parts = @engine.parts.sorted_by(part => layer_of(part.species()))
@@ -39,7 +39,8 @@ pub view Vessel(raft: Raft) {
     />
   }
   for species in Species.all {
-    <Idlers species={species} count={raft.crew.idle_count(species)}/>
+    lifted = if in_hand == species { 1 } else { 0 }
+    <Idlers species={species} count={raft.crew.idle_count(species) - lifted}/>
   }
 }
 

@@ -1,0 +1,53 @@
+// What a pointer means. Everything is moving, so it goes by what's nearest and forgives a miss.
+import ./picture/anatomy { distance_to_part, perch_of }
+import ./rules/engine { Engine }
+import ./rules/parts { Part, places_for }
+import ./rules/point { Point }
+import ./rules/raft { Raft }
+import ./rules/species { Species }
+
+const grab_slack = 16.0
+const drop_slack = 58.0
+
+// A passenger in the hand, and the job that it was taken from.
+pub data Held { species: Species, origin: Part? = none }
+
+pub type Target = place(Part) | driftwood | overboard
+
+fn nearest<T: Copy>(choices: [(T, F64)], within: F64) -> T? {
+  (choice, distance) = try choices.min_by(((_, gap)) => gap)
+  if distance <= within { choice } else { none }
+}
+
+pub fn passenger_near(aboard: Point, raft: Raft) -> Held? {
+  idle =
+    raft.crew.idle.map(species => (Held { species }, aboard.distance_to(perch_of(species)) - 32.0))
+  working = raft.crew.engine.parts.map(
+    part => (Held { species: part.species(), origin: part }, distance_to_part(aboard, part, raft))
+  )
+  nearest(idle + working, grab_slack)
+}
+
+// Whether a part would be moving, if it were put in a place.
+pub type Outlook = moving | still | jamming
+
+pub data Opening { key place: Part, outlook: Outlook }
+
+pub fn openings_for(species: Species, engine: Engine) -> List<Opening> {
+  free = places_for(species).filter(place => not engine.parts.has(place))
+  free.map(place => Opening { place, outlook: outlook_of(place, engine) })
+}
+
+fn outlook_of(place: Part, engine: Engine) -> Outlook {
+  fitted = engine.plus(place) else return :jamming
+  stone = match place {
+    :barnacles(under) | :scallop(under) => under
+    :weed(pair) | :crab(pair) => pair.west
+  }
+
+  if fitted.moves(stone) { :moving } else { :still }
+}
+
+pub fn opening_near(aboard: Point, openings: [Opening]) -> Part? {
+  nearest(openings.map(it => (it.place, aboard.distance_to(it.place.position()))), drop_slack)
+}

@@ -1,0 +1,119 @@
+// The player's hand. A passenger can be dragged, or picked up with one tap and put down with
+// another.
+import ./aim { Held, Opening, Target, opening_near, openings_for, passenger_near }
+import ./game
+import ./picture/deck { Deck }
+import ./rules/point { Point }
+import ./viewport
+
+const tap_slack = 14.0
+const eddy_reach = 70.0
+
+// The pointer that's down. Lifting it drops the passenger, unless it was the tap that picked it up.
+data Press { id: Int, start: Point, will_drop: Bool }
+
+pub var held: Held? = none
+pub var pointer: Point? = none
+var press: Press? = none
+
+live engine = game.race.player.raft.crew.engine
+
+pub live deck = Deck(game.race.player.raft, game.race.sea)
+
+pub live openings: List<Opening> = if @held is some(held) {
+  openings_for(held.species, @engine)
+} else {
+  []
+}
+
+pub live target: Target? = if @held is none {
+  none
+} else {
+  @pointer.map(point => target_at(point))
+}
+
+pub live hovered: Held? = if @held is none and @pointer is some(point) {
+  passenger_at(point)
+} else {
+  none
+}
+
+fn passenger_at(point: Point) -> Held? {
+  passenger_near(@deck.aboard(point), game.race.player.raft)
+}
+
+fn target_at(point: Point) -> Target {
+  if opening_near(@deck.aboard(point), @openings) is some(place) { return :place(place) }
+  if point.distance_to(viewport.camera.eddy_at()) < eddy_reach { return :overboard }
+  :driftwood
+}
+
+// A working part comes out at once, so whatever it drove stops while it's in the hand.
+pub fn pick_up(passenger: Held) {
+  put_back()
+  if game.race.is_over() { return }
+  if passenger.origin is some(part) and not game.play(:pull(part)) { return }
+  @held = passenger
+}
+
+pub fn put_down(target: Target) {
+  passenger = @held else return
+  is_allowed = match target {
+    :place(part) => game.play(:fit(part))
+    :overboard => game.play(:toss(passenger.species))
+    :driftwood => true
+  }
+
+  if is_allowed { @held = none } else { put_back() }
+}
+
+// After a refusal or an interruption, the passenger goes back to what it was doing.
+pub fn put_back() {
+  if @held?.origin is some(part) { _ = game.play(:fit(part)) }
+  @held = none
+  @press = none
+}
+
+fn point_of(event: PointerEvent) -> Point {
+  viewport.camera.point_at(event.x / event.width, event.y / event.height)
+}
+
+fn is_second_finger(event: PointerEvent) -> Bool { @press is some(press) and press.id != event.id }
+
+pub fn press_down(event: PointerEvent) {
+  if event.button != 0 or is_second_finger(event) { return }
+  point = point_of(event)
+  will_drop = @held is not none
+  if not will_drop and passenger_at(point) is some(passenger) { pick_up(passenger) }
+  @pointer = point
+  if @held is not none { @press = Press { id: event.id, start: point, will_drop } }
+}
+
+pub fn follow(event: PointerEvent) {
+  if is_second_finger(event) { return }
+  point = point_of(event)
+  @pointer = point
+  if edit @press is some(press) and point.distance_to(press.start) > tap_slack {
+    press.will_drop = true
+  }
+}
+
+pub fn lift(event: PointerEvent) {
+  if is_second_finger(event) { return }
+  if @press.take() is some(press) and press.will_drop { put_down(target_at(point_of(event))) }
+  if event.touch { @pointer = none }
+}
+
+pub fn cancel(event: PointerEvent) {
+  if is_second_finger(event) { return }
+  put_back()
+  @pointer = none
+}
+
+// A button that's let go in another window is never reported.
+task let_go_on_blur {
+  loop {
+    await Window.wait_for(["blur"])
+    put_back()
+  }
+}

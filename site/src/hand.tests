@@ -1,0 +1,89 @@
+import test_tabs { BrowserTab, css, open_tab, wait }
+import ./picture/anatomy { nook_of, perch_of }
+import ./rules/stones { Pair, Stone }
+import ./sailing {
+  angles, belt, build, drawn_at, drop_at, position_of, grab, idlers, numbers_in, paddle, point_to,
+  ratchet,
+}
+
+with test_tabs
+
+fn turning(tab: BrowserTab) -> List<Stone> {
+  before = angles(tab)
+  wait(400ms)
+  after = angles(tab)
+  Stone.all.filter(stone => before[Int(stone)] != after[Int(stone)])
+}
+
+fn draft(tab: BrowserTab) -> F64 { numbers_in(tab, ".player .vessel", "transform")[4] }
+
+test "dragging parts into place sets stones turning, and lifting one stops just what it drove" {
+  tab = open_tab("/")
+  build(tab, [ratchet, belt, paddle, :barnacles(:c), :barnacles(:e)])
+  expect idlers(tab).is_empty()
+  expect turning(tab) == [:bow, :a, :c, :e, :stern]
+
+  point_to(tab, drawn_at(tab, nook_of(Pair(:bow, :a))))
+  expect tab.count(css(".dependent")) == 3
+  tab.pointer_down()
+  expect turning(tab) == [:bow, :stern]
+
+  tab.press("escape")
+  tab.pointer_up()
+  expect turning(tab) == [:bow, :a, :c, :e, :stern]
+}
+
+test "one click picks a passenger up, and another puts it down" {
+  tab = open_tab("/")
+  grab(tab, perch_of(:crab))
+  tab.pointer_up()
+  expect idlers(tab) == ["gear ×2", "belt", "paddle"]
+  expect tab.count(css(".opening")) == 16 and tab.count(css(".opening.moving")) == 2
+  grab(tab, ratchet.position())
+  tab.pointer_up()
+  expect tab.count(css(".player .part.crab")) == 1 and tab.count(css(".opening")) == 0
+}
+
+test "a part that's dropped on nothing goes back to the driftwood, and still weighs the same" {
+  tab = open_tab("/")
+  build(tab, [paddle])
+  grab(tab, paddle.position())
+  expect draft(tab) == 60.0
+  drop_at(tab, Point { x: -500.0, y: -100.0 })
+  expect idlers(tab).has("paddle") and tab.count(css(".player .part")) == 0
+  expect draft(tab) == 60.0
+}
+
+test "throwing the crab overboard lifts the raft by its weight" {
+  tab = open_tab("/")
+  grab(tab, perch_of(:crab))
+  expect tab.count(css(".eddy.aimed")) == 0
+  point_to(tab, position_of(tab, ".eddy"))
+  expect tab.count(css(".eddy.aimed")) == 1
+  tab.pointer_up()
+  expect idlers(tab) == ["gear ×2", "belt", "paddle"]
+  expect draft(tab) == 52.0 and tab.texts(css(".draft")) == ["12", "8"]
+}
+
+test "a place that would jam says so, and is refused" {
+  tab = open_tab("/")
+  build(tab, [ratchet, :barnacles(:bow)])
+  grab(tab, perch_of(:barnacles))
+  point_to(tab, drawn_at(tab, Stone.a.center()))
+  expect tab.texts(css(".opening.jamming")) == ["would jam"]
+  tab.pointer_up()
+  expect idlers(tab) == ["gear", "belt", "paddle"]
+}
+
+test "a second finger is ignored, and an interrupted touch puts the part back" {
+  tab = open_tab("/")
+  build(tab, [paddle])
+  (hub, crab) = (drawn_at(tab, paddle.position()), drawn_at(tab, perch_of(:crab)))
+  tab.finger_down(css("#scene"), hub.x, hub.y)
+  tab.finger_move(css("#scene"), 0.0, -300.0)
+  tab.finger_down(css("#scene"), crab.x, crab.y, finger: 2)
+  tab.finger_up(finger: 2)
+  expect tab.count(css(".held .scallop")) > 0 and tab.count(css(".player .part")) == 0
+  tab.cancel_touch()
+  expect tab.count(css(".held")) == 0 and tab.count(css(".player .part.scallop")) == 1
+}

@@ -1,0 +1,52 @@
+// Helpers that let page tests play as a person would, by looking at what's drawn.
+import test_tabs { BrowserTab, css }
+import ./picture/anatomy { perch_of }
+import ./rules/parts { Part }
+import ./rules/point { Point }
+import ./rules/stones { Pair, Stone }
+
+pub const ratchet = Part.crab(Pair(:bow, :a))
+pub const belt = Part.weed(Pair(:a, :c))
+pub const paddle = Part.scallop(:c)
+
+pub fn numbers_in(tab: BrowserTab, selector: Str, attribute: Str) -> List<F64> {
+  text = tab.attribute(css(selector), attribute) else panic("the attribute is missing")
+  text.replace("(", " ").replace(")", " ").split(' ').list().filter_map(word => word.to_float())
+}
+
+// Where a point of the player's raft is drawn just now.
+pub fn drawn_at(tab: BrowserTab, aboard: Point) -> Point {
+  [_, heave, tilt, _, draft] = numbers_in(tab, ".player .vessel", "transform")
+    else panic("the raft's transform has another form")
+  (aboard + Point { y: draft }).rotated(tilt.to_radians()) + Point { y: heave }
+}
+
+pub fn point_to(tab: BrowserTab, point: Point) { tab.point_at(css("#scene"), point.x, point.y) }
+
+pub fn grab(tab: BrowserTab, aboard: Point) {
+  point_to(tab, drawn_at(tab, aboard))
+  tab.pointer_down()
+}
+
+pub fn drop_at(tab: BrowserTab, point: Point) {
+  point_to(tab, point)
+  tab.pointer_up()
+}
+
+pub fn position_of(tab: BrowserTab, selector: Str) -> Point {
+  at = numbers_in(tab, selector, "transform")
+  Point { x: at[0], y: at[1] }
+}
+
+pub fn build(tab: BrowserTab, parts: [Part]) {
+  for part in parts {
+    grab(tab, perch_of(part.species()))
+    drop_at(tab, drawn_at(tab, part.position()))
+  }
+}
+
+pub fn idlers(tab: BrowserTab) -> List<Text> { tab.texts(css(".player .idlers")) }
+
+pub fn angles(tab: BrowserTab) -> List<F64> {
+  Stone.all.map(stone => numbers_in(tab, ".player [data-stone={stone.name}] > g", "transform")[0])
+}
