@@ -1,11 +1,15 @@
 // The race that's on the page, and the clock that runs it.
 import ./rules/race { Race }
 import ./rules/racer { Move }
+import ./rules/rival { Rival }
 
 // Longer steps than this would be too coarse for the chop.
 const longest_step = 0.025
 
-pub var race = Race(Random.below(1_000_000))
+pub var race = Race(new_seed())
+var rival = Rival(new_seed())
+
+fn new_seed() -> Int { Random.below(1_000_000) }
 
 pub fn play(move: Move) -> Bool { @race.play(:player, move) }
 
@@ -22,4 +26,10 @@ task run {
   }
 }
 
-fn step(seconds: F64) { @race.advance(seconds) }
+fn step(seconds: F64) {
+  @race.advance(seconds)
+  if @race.phase is not :racing { return }
+  for move in @rival.think(@race.rival, :deckhand, @race.seconds, seconds) {
+    _ = @race.play(:rival, move)
+  }
+}

@@ -29,6 +29,8 @@ pub fn Crew.new() -> Crew { Crew { engine: Engine() } }
 
 pub fn Crew.idle_count(self, species: Species) -> Int { @idle.count(one => one == species) }
 
+pub fn Crew.count(self, species: Species) -> Int { @idle_count(species) + @engine.count(species) }
+
 pub fn Crew.weight(self) -> Int {
   @idle.sum(one => one.weight) + @engine.parts.sum(part => part.species().weight)
 }

@@ -1,5 +1,6 @@
 // An engine is a raft's working parts, together with the reason why each moving stone moves.
 import ./parts { Link, Part, possible_links }
+import ./species { Species }
 import ./stones { Stone }
 
 // The links that carry a wave from a rocker out to one stone, in that order.
@@ -53,6 +54,10 @@ pub fn Engine.new() -> Engine {
 }
 
 pub fn Engine.moves(self, stone: Stone) -> Bool { @chains.has(stone) }
+
+pub fn Engine.count(self, species: Species) -> Int {
+  @parts.count(part => part.species() == species)
+}
 
 // Whether the waves reach this stone by way of this part.
 pub fn Engine.is_driven_through(self, stone: Stone, part: Part) -> Bool {
@@ -108,6 +113,12 @@ pub fn Engine.pull(edit self, part: Part) {
 
   if @parts.find(part) is some(at) { _ = @parts.remove(at) }
   @chains.retain((_, chain) => not chain.any(link => link.needs(part)))
+}
+
+pub fn Engine.minus(self, part: Part) -> Engine {
+  var trial = self
+  trial.pull(part)
+  trial
 }
 
 // The rocker at the far end of a stone's chain.

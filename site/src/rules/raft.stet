@@ -11,7 +11,7 @@ pub const knob_radius = 9.0
 
 pub const rockers: List<Stone> = [:bow, :stern]
 
-const inertia = 9.0
+const inertia = 6.0
 
 // Distances are in meters to the west. Only `advance` can move a raft or turn its stones.
 pub type Raft {
@@ -47,7 +47,7 @@ pub fn float_x(rocker: Stone) -> F64 { rocker.x - knob_radius }
 
 // A raft that rides lower has more water to push aside.
 pub fn drag(speed: F64, draft: Int) -> F64 {
-  F64(draft + 30) / 130.0 * (speed + 0.3 * speed * speed.abs())
+  F64(draft + 50) / 110.0 * (speed + 0.05 * speed * speed.abs())
 }
 
 pub fn Raft.advance(edit self, sea: Sea, seconds: F64) {
