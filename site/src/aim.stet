@@ -12,7 +12,7 @@ const drop_slack = 58.0
 // A passenger in the hand, and the job that it was taken from.
 pub data Held { species: Species, origin: Part? = none }
 
-pub type Target = place(Part) | driftwood | overboard
+pub type Target = place(Part) | driftwood | overboard | ashore
 
 fn nearest<T: Copy>(choices: [(T, F64)], within: F64) -> T? {
   (choice, distance) = try choices.min_by(((_, gap)) => gap)

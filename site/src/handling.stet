@@ -8,7 +8,7 @@ import ./rules/stones { Stone }
 import ./viewport
 
 pub view Handling() {
-  <g class="handling" aria-hidden="true">
+  <g class="handling">
     <g transform={hand.deck.transform()}>
       <Dependents/>
       <Openings/>

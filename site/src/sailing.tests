@@ -1,5 +1,5 @@
 // Helpers that let page tests play as a person would, by looking at what's drawn.
-import test_tabs { BrowserTab, css }
+import test_tabs { BrowserTab, css, open_tab }
 import ./picture/anatomy { perch_of }
 import ./rules/parts { Part }
 import ./rules/point { Point }
@@ -43,6 +43,14 @@ pub fn build(tab: BrowserTab, parts: [Part]) {
     grab(tab, perch_of(part.species()))
     drop_at(tab, drawn_at(tab, part.position()))
   }
+}
+
+// Few frames make a long race quick to test.
+pub fn set_sail() -> BrowserTab {
+  tab = open_tab("/")
+  tab.set_frame_rate(4)
+  build(tab, [ratchet, belt, paddle])
+  tab
 }
 
 pub fn idlers(tab: BrowserTab) -> List<Text> { tab.texts(css(".player .idlers")) }

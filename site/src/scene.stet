@@ -2,13 +2,17 @@
 import ./game
 import ./hand
 import ./handling { Handling }
+import ./islands { Islands }
 import ./picture/camera { far_scale }
 import ./picture/deck { Deck }
+import ./picture/drifter { Drifter }
 import ./picture/hull { DraftMarks }
 import ./picture/paints { Paints }
 import ./picture/shapes { moved_to }
 import ./picture/vessel { Vessel }
 import ./picture/water { Flecks, Water }
+import ./rules/race { Side }
+import ./rules/species { Species }
 import ./viewport
 
 pub view Scene() {
@@ -32,51 +36,60 @@ pub view Scene() {
     on.pointercancel={hand.cancel(event)}
   >
     <Paints/>
-    <FarLane/>
-    <NearLane/>
-    <Handling/>
+    <g aria-hidden="true">
+      <Islands/>
+      <FarLane/>
+      <NearLane/>
+      <Handling/>
+    </g>
   </svg>
   <div class="grain"></div>
 }
 
 view FarLane() {
-  live camera = viewport.camera
-  live at = @camera.rival_at(game.race.rival.raft.distance - game.race.player.raft.distance)
-  live afloat = Deck(game.race.rival.raft, game.race.sea).transform()
+  live at = viewport.camera.rival_at(game.race.rival.raft.distance - game.race.player.raft.distance)
 
-  <g
-    class="rival"
-    transform="{moved_to(@at)} scale({far_scale})"
-    role="img"
-    aria-label="The rival's raft"
-  >
-    <g class="vessel" transform={@afloat}><Vessel raft={game.race.rival.raft}/></g>
-    <Water
-      sea={game.race.sea}
-      from={(@camera.left() - @at.x) / far_scale}
-      to={(-@camera.left() - @at.x) / far_scale}
-      depth={300.0}
-      is_far={true}
-    />
-    <g transform={@afloat}><DraftMarks weight={game.race.rival.raft.crew.weight()}/></g>
+  <g class="rival" transform="{moved_to(@at)} scale({far_scale})">
+    <Afloat side={:rival}>
+      <Water
+        sea={game.race.sea}
+        from={(viewport.camera.left() - @at.x) / far_scale}
+        to={(-viewport.camera.left() - @at.x) / far_scale}
+        depth={300.0}
+        is_far={true}
+      />
+    </Afloat>
   </g>
 }
 
 view NearLane() {
   live camera = viewport.camera
-  live afloat = Deck(game.race.player.raft, game.race.sea).transform()
 
-  <g class="player" role="img" aria-label="Your raft">
-    <Flecks distance={game.race.player.raft.distance} width={@camera.width}/>
-    <g class="vessel" transform={@afloat}>
-      <Vessel raft={game.race.player.raft} in_hand={hand.held?.species}/>
-    </g>
-    <Water
-      sea={game.race.sea}
-      from={@camera.left()}
-      to={-@camera.left()}
-      depth={@camera.top() + @camera.height}
-    />
-    <g transform={@afloat}><DraftMarks weight={game.race.player.raft.crew.weight()}/></g>
+  <g class="player">
+    <Afloat side={:player} in_hand={hand.held?.species}>
+      <Water
+        sea={game.race.sea}
+        from={@camera.left()}
+        to={-@camera.left()}
+        depth={@camera.top() + @camera.height}
+      />
+      <Flecks distance={game.race.player.raft.distance} width={@camera.width}/>
+    </Afloat>
+  </g>
+}
+
+// The children are the water, which covers the raft but not its draft marks.
+view Afloat(side: Side, in_hand: Species? = none, children: view()) {
+  live deck = Deck(game.race.racer(side).raft, game.race.sea)
+
+  <g class="vessel" transform={@deck.transform()}>
+    <Vessel raft={game.race.racer(side).raft} in_hand={in_hand}/>
+  </g>
+  if game.race.next_arrival() is some((species, seconds_away)) {
+    <Drifter species={species} seconds_away={seconds_away} sea={game.race.sea} deck={@deck}/>
+  }
+  children()
+  <g transform={@deck.transform()}>
+    <DraftMarks weight={game.race.racer(side).raft.crew.weight()}/>
   </g>
 }

@@ -1,4 +1,5 @@
 // Where things go in a window of any shape. The origin is the middle of the player's waterline.
+import ../rules/course { landing_reach }
 import ../rules/point { Point }
 
 // A square of this size is always in view, and the rest of the window is more sea and sky.
@@ -23,7 +24,7 @@ pub fn Camera.horizon(self) -> F64 { -375.0 - 0.2 * @spare_height() }
 // The middle of the rival's waterline. A long lead is squeezed, so that it's never out of sight.
 pub fn Camera.rival_at(self, meters_ahead: F64) -> Point {
   room = @width / 2.0 - 185.0
-  Point { x: -room * (meters_ahead / 50.0).tanh(), y: -296.0 - 0.12 * @spare_height() }
+  Point { x: -room * (meters_ahead / landing_reach).tanh(), y: -296.0 - 0.12 * @spare_height() }
 }
 
 // The eddy where passengers go overboard is astern if there's room, and otherwise below.
@@ -39,3 +40,11 @@ pub fn Camera.eddy_at(self) -> Point {
 pub fn Camera.point_at(self, across: F64, down: F64) -> Point {
   Point { x: @left() + across * @width, y: @top() + down * @height }
 }
+
+// An island crosses the window in the time that it's within reach.
+pub fn Camera.land_at(self, meters_ahead: F64) -> Point {
+  Point { x: -meters_ahead / landing_reach * (@width / 2.0 - 150.0), y: @horizon() + 4.0 }
+}
+
+// On a tall, narrow screen, the spare sky lets an island grow enough to be read and touched.
+pub fn Camera.land_scale(self) -> F64 { min(1.0 + @spare_height() / 1600.0, 1.45) }

@@ -34,6 +34,11 @@ pub fn Race.racer(self, side: Side) -> read Racer {
 pub fn Race.is_over(self) -> Bool { @phase is :finished(_) }
 pub fn Race.arrived_count(self) -> Int { @player.raft.crew.boarded.size }
 
+// The creature that will board next, and the seconds until it does.
+pub fn Race.next_arrival(self) -> (Species, F64)? {
+  (try @supply.get(@arrived_count()), arrival_time(@arrived_count()) - @seconds)
+}
+
 pub fn Race.prize(self, side: Side) -> Int {
   if @phase == :finished(side) { first_prize } else { 0 }
 }

@@ -1,0 +1,71 @@
+// The land that's in sight, with what each island wishes for and who has granted it.
+import ./game
+import ./hand
+import ./picture/creatures { Creature }
+import ./picture/land { FarShore, Landscape }
+import ./picture/shapes { blot, moved_to }
+import ./rules/course { Island, Wish, course_length, island_beside }
+import ./viewport
+
+const sight_meters = 150.0
+
+live distance = game.race.player.raft.distance
+
+pub view Islands() {
+  for island in Island.all {
+    <OnHorizon meters_ahead={island.distance - @distance}><Harbor island={island}/></OnHorizon>
+  }
+  <OnHorizon meters_ahead={course_length - @distance}><FarShore/></OnHorizon>
+}
+
+view OnHorizon(meters_ahead: F64, children: view()) {
+  if meters_ahead.abs() < sight_meters {
+    <g
+      class="land"
+      transform="{moved_to(viewport.camera.land_at(meters_ahead))} scale({viewport.camera.land_scale()})"
+    >
+      children()
+    </g>
+  }
+}
+
+view Harbor(island: Island) {
+  live is_beside = island_beside(@distance) == island
+
+  <Landscape island={island}/>
+  <g class="wishes" class.beside={@is_beside}>
+    for i, wish in island.wishes() key i {
+      <g transform="translate({(i - 1) * 78} -102)"><Bubble island={island} wish={wish}/></g>
+    }
+  </g>
+}
+
+view Bubble(island: Island, wish: Wish) {
+  live is_granted = game.race.player.has_granted(island, wish.species)
+  live is_held = hand.held?.species == wish.species
+
+  <g
+    class="wish"
+    class.granted={@is_granted}
+    class.eager={@is_held and not @is_granted}
+    class.aimed={@is_held and hand.target is some(:ashore)}
+  >
+    <path class="bubble" d={blot(32.0, 1.8, wish.points)}/>
+    <g transform="translate(0 -2) scale(.85)"><Creature species={wish.species}/></g>
+    <rect x="-18" y="19" width="36" height="20" rx="10"/>
+    <text y="35">"+{wish.points}"</text>
+  </g>
+  if @is_granted {
+    <g class="player" transform="translate(-16 88)"><Settler wish={wish}/></g>
+  }
+  if game.race.rival.has_granted(island, wish.species) {
+    <g class="rival" transform="translate(20 88)"><Settler wish={wish}/></g>
+  }
+}
+
+view Settler(wish: Wish) {
+  <g class="settler">
+    <path class="stain" d={blot(32.0, 6.0, wish.points)}/>
+    <Creature species={wish.species}/>
+  </g>
+}

@@ -1,0 +1,35 @@
+import test_tabs { becomes_true, css, wait }
+import ./picture/anatomy { nook_of }
+import ./rules/species { Species }
+import ./rules/stones { Pair }
+import ./sailing { drop_at, grab, numbers_in, paddle, position_of, set_sail }
+
+with test_tabs
+
+test "the same creature drifts down on both rafts, and sinks both by its weight" {
+  tab = set_sail()
+  wait(4s)
+  name = tab.attribute(css(".player .drifter"), "data-species") else panic("nothing is drifting")
+  expect tab.attribute(css(".rival .drifter"), "data-species") == name
+  weight = (Species.from_name(name) else panic("that's no species")).weight
+
+  wait(4s)
+  expect tab.texts(css(".draft")) == ["{12 + weight}", "{12 + weight}"]
+  for side in ["player", "rival"] {
+    expect numbers_in(tab, ".{side} .vessel", "transform")[4] == F64(60 + 2 * weight)
+  }
+}
+
+test "an island takes the working scallop that it wishes for, and sends a crab back to work" {
+  tab = set_sail()
+  expect becomes_true(60s, () => tab.count(css(".wishes.beside")) == 1)
+  expect tab.texts(css(".wish")) == ["+2", "+3", "+6"]
+
+  grab(tab, nook_of(Pair(:bow, :a)))
+  drop_at(tab, position_of(tab, ".land"))
+  expect tab.count(css(".player .part.crab")) == 1 and tab.count(css(".player .settler")) == 0
+
+  grab(tab, paddle.position())
+  drop_at(tab, position_of(tab, ".land"))
+  expect tab.count(css(".player .part.scallop")) == 0 and tab.count(css(".player .settler")) == 1
+}
