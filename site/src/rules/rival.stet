@@ -51,11 +51,7 @@ pub fn Rival.think(
 fn Rival.try_idea(edit self, crew: Crew, weather: Weather, skill: Skill) {
   start = if @rng.chance(0.3) { crew.engine } else { copy @plan }
   idea = varied(start, crew, edit @rng)
-
-  // An idea has to be clearly better, or it would dither between two and build neither.
-  if appeal(idea, crew, weather, skill) > 1.04 * appeal(@plan, crew, weather, skill) {
-    @plan = idea
-  }
+  if appeal(idea, crew, weather, skill) > appeal(@plan, crew, weather, skill) { @plan = idea }
 }
 
 // A plan is worth less the longer it would take to build.
