@@ -19,5 +19,8 @@ body {
   color: var(--ink);
 }
 
+dialog { background: var(--paper); color: var(--ink); }
+
 .player { --team: #c2432b; }
 .rival { --team: #44489c; }
+dialog::backdrop { background: #1b3f8640; }

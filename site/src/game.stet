@@ -1,11 +1,16 @@
 // The race that's on the page, and the clock that runs it.
 import ./rules/race { Race }
 import ./rules/racer { Move }
-import ./rules/rival { Rival }
+import ./rules/rival { Rival, Skill }
 
 // Longer steps than this would be too coarse for the chop.
 const longest_step = 0.025
 
+// A sheet covers the picture, and nothing moves or can be moved while it does.
+pub type Sheet = | results
+
+pub var sheet: Sheet? = none
+pub var skill = Skill.dawdler
 pub var race = Race(new_seed())
 var rival = Rival(new_seed())
 
@@ -13,7 +18,18 @@ fn new_seed() -> Int { Random.below(1_000_000) }
 
 pub fn play(move: Move) -> Bool { @race.play(:player, move) }
 
+pub fn close_sheet() { @sheet = none }
+
+pub fn start_over(against: Skill) {
+  @skill = against
+  @race = Race(new_seed())
+  @rival = Rival(new_seed())
+  @sheet = none
+}
+
 task run {
+  run while @sheet is none and not @race.is_over()
+
   var last_frame = await Window.next_frame()
   loop {
     now = await Window.next_frame()
@@ -28,8 +44,9 @@ task run {
 
 fn step(seconds: F64) {
   @race.advance(seconds)
+  if @race.is_over() { @sheet = :results }
   if @race.phase is not :racing { return }
-  for move in @rival.think(@race.rival, :deckhand, @race.seconds, seconds) {
+  for move in @rival.think(@race.rival, @skill, @race.seconds, seconds) {
     _ = @race.play(:rival, move)
   }
 }

@@ -122,6 +122,12 @@ pub fn cancel(event: PointerEvent) {
   @pointer = none
 }
 
+task let_go_under_sheet {
+  run while game.sheet is not none
+
+  put_back()
+}
+
 // A button that's let go in another window is never reported.
 task let_go_on_blur {
   loop {

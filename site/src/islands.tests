@@ -32,4 +32,9 @@ test "an island takes the working scallop that it wishes for, and sends a crab b
   grab(tab, paddle.position())
   drop_at(tab, position_of(tab, ".land"))
   expect tab.count(css(".player .part.scallop")) == 0 and tab.count(css(".player .settler")) == 1
+  expect tab.texts(css(".standing.player strong")) == ["You 6 pts"]
+
+  // That was the only paddle, so the raft coasts to a stop.
+  wait(20s)
+  expect tab.texts(css(".standing.player small"))[0].starts_with("0 m/s")
 }

@@ -24,6 +24,10 @@ pub fn Racer.new() -> Racer { Racer { raft: Raft() } }
 
 pub fn Racer.landed_points(self) -> Int { @landings.sum(landing => landing.points) }
 
+pub fn Racer.points_at(self, island: Island) -> Int {
+  @landings.filter(landing => landing.island == island).sum(landing => landing.points)
+}
+
 pub fn Racer.has_granted(self, island: Island, species: Species) -> Bool {
   @landings.any(landing => landing.island == island and landing.species == species)
 }

@@ -11,7 +11,7 @@ import ./species { Species }
 
 // `pace` is the seconds between its drags, and `foresight` how far ahead it reads the forecast.
 pub table Skill | label: Str | pace: F64 | foresight: F64 | landings_per_island: Int {
-  drifter       | "Drifter"  | 6.0       | 0.0            | 1
+  dawdler       | "Dawdler"  | 6.0       | 0.0            | 1
   deckhand      | "Deckhand" | 3.5       | 4.0            | 2
   old_salt      | "Old salt" | 1.6       | 4.0            | 3
 }

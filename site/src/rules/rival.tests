@@ -23,12 +23,12 @@ fn solo(seed: Int, skill: Skill) -> Race {
 
 test "every rival makes only legal moves, lands passengers and gets home" {
   set_time_limit(120s)
-  race = solo(each(0..4), each(Skill.drifter, Skill.deckhand, Skill.old_salt))
+  race = solo(each(0..4), each(Skill.dawdler, Skill.deckhand, Skill.old_salt))
   expect race.phase == :finished(:rival) and race.seconds < 330.0
   expect race.rival.landed_points() > 0
 }
 
-test "an old salt is well ahead of a drifter" {
+test "an old salt is well ahead of a dawdler" {
   set_time_limit(120s)
-  expect solo(7, :old_salt).seconds + 30.0 < solo(7, :drifter).seconds
+  expect solo(7, :old_salt).seconds + 30.0 < solo(7, :dawdler).seconds
 }
