@@ -17,5 +17,5 @@ test "both rafts start with the same passengers, and show their weight" {
   tab = open_tab("/")
   side = each("player", "rival")
   expect tab.texts(css(".{side} .idlers")) == ["gear ×2", "belt", "ratchet", "paddle"]
-  expect tab.texts(css(".{side} .draft")) == ["12"]
+  expect tab.texts(css(".{side} .draft")) == ["8"]
 }

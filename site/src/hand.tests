@@ -62,7 +62,7 @@ test "throwing the crab overboard lifts the raft by its weight" {
   expect tab.count(css(".eddy.aimed")) == 1
   tab.pointer_up()
   expect idlers(tab) == ["gear ×2", "belt", "paddle"]
-  expect draft(tab) == 52.0 and tab.texts(css(".draft")) == ["12", "8"]
+  expect draft(tab) == 54.0 and tab.texts(css(".draft")) == ["8", "5"]
 }
 
 test "a place that would jam says so, and is refused" {

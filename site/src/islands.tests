@@ -14,7 +14,7 @@ test "the same creature drifts down on both rafts, and sinks both by its weight"
   weight = (Species.from_name(name) else panic("that's no species")).weight
 
   wait(4s)
-  expect tab.texts(css(".draft")) == ["{12 + weight}", "{12 + weight}"]
+  expect tab.texts(css(".draft")) == ["{8 + weight}", "{8 + weight}"]
   for side in ["player", "rival"] {
     expect numbers_in(tab, ".{side} .vessel", "transform")[4] == F64(60 + 2 * weight)
   }

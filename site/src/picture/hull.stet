@@ -70,13 +70,22 @@ pub view Float(rocker: Stone, y: F64, turn: F64) {
   </g>
 }
 
+const top_mark = 64
+
 fn mark_y(weight: Int) -> Int { -(empty_draft + draft_per_weight * weight) }
 
 // The marks are fixed to the raft, so the waterline climbs them as it sinks.
 pub view DraftMarks(weight: Int) {
   <g class="draft">
-    <path class="reed" d="M336 -188q20 2 20 24"/>
-    <rect class="staff" x="352" y={mark_y(64)} width="9" height={64 * draft_per_weight} rx="2"/>
+    <path class="reed" d="M336 -192q20 2 20 20"/>
+    <rect
+      class="staff"
+      x="352"
+      y={mark_y(top_mark)}
+      width="9"
+      height={top_mark * draft_per_weight}
+      rx="2"
+    />
     <rect class="sunk" x="352" y={mark_y(weight)} width="9" height={weight * draft_per_weight}/>
     for mark in 0..=6 { <path class="tick" d="M352 {mark_y(mark * 10)}h9"/> }
     <path class="level" d="M-280 {mark_y(weight)}H366"/>

@@ -3,7 +3,7 @@ import ./engine { Engine, Misfit }
 import ./parts { Part }
 import ./species { Species }
 
-pub const empty_draft = 36
+pub const empty_draft = 44
 pub const draft_per_weight = 2
 
 pub type NotAboard {}

@@ -4,14 +4,14 @@ const ratchet = Part.crab(Pair(:bow, :a))
 
 test "a crab lowers the raft by as much at work as idle, until it leaves" {
   var crew = Crew()
-  expect crew.draft() == 36
-  crew.board(:crab)
   expect crew.draft() == 44
+  crew.board(:crab)
+  expect crew.draft() == 50
   crew.fit(ratchet)
-  expect crew.draft() == 44 and crew.idle.is_empty()
+  expect crew.draft() == 50 and crew.idle.is_empty()
   crew.pull(ratchet)
   crew.discharge(:crab)
-  expect crew.draft() == 36
+  expect crew.draft() == 44
 }
 
 test "one crab can't do two jobs, or leave while it's working" {
