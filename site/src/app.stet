@@ -1,13 +1,26 @@
+import ./coach { Coach }
 import ./game
+import ./guide { Guide }
 import ./hand
 import ./results { Results }
 import ./scene { Scene }
 import ./scoreboard { Scoreboard }
 
 view Page() {
+  live is_under_way = game.race.phase is not :adrift
+
   <main class="light" on.keydown.escape={hand.put_back()}>
     <Scene/>
+    <hgroup class.sr-only={@is_under_way} class.title={not @is_under_way}>
+      <h1>"The Passengers Are the Engine"</h1>
+      <p>"Turn your hitchhikers into a wave-driven machine, and race the other raft west."</p>
+    </hgroup>
     <Scoreboard/>
-    if game.sheet is some(:results) { <Results on.close={game.close_sheet()}/> }
+    <Coach/>
+    match game.sheet {
+      some(:guide) => <Guide on.close={game.close_sheet()}/>
+      some(:results) => <Results on.close={game.close_sheet()}/>
+      none => {}
+    }
   </main>
 }

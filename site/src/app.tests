@@ -16,6 +16,6 @@ test "on a bare raft the waves turn the rockers and no other stone" {
 test "both rafts start with the same passengers, and show their weight" {
   tab = open_tab("/")
   side = each("player", "rival")
-  expect tab.texts(css(".{side} .idlers")) == ["gear ×2", "belt", "ratchet", "paddle"]
-  expect tab.texts(css(".{side} .draft")) == ["8"]
+  expect tab.texts(css(".{side} .idlers")) == ["ratchet", "belt", "paddle", "gear ×2"]
+  expect tab.texts(css(".{side} .weight")) == ["8"]
 }

@@ -7,7 +7,7 @@ import ./rules/rival { Rival, Skill }
 const longest_step = 0.025
 
 // A sheet covers the picture, and nothing moves or can be moved while it does.
-pub type Sheet = | results
+pub type Sheet = guide | results
 
 pub var sheet: Sheet? = none
 pub var skill = Skill.dawdler
@@ -18,6 +18,7 @@ fn new_seed() -> Int { Random.below(1_000_000) }
 
 pub fn play(move: Move) -> Bool { @race.play(:player, move) }
 
+pub fn open_sheet(which: Sheet) { @sheet = which }
 pub fn close_sheet() { @sheet = none }
 
 pub fn start_over(against: Skill) {

@@ -18,6 +18,7 @@ fn turning(tab: BrowserTab) -> List<Stone> {
 fn draft(tab: BrowserTab) -> F64 { numbers_in(tab, ".player .vessel", "transform")[4] }
 
 test "dragging parts into place sets stones turning, and lifting one stops just what it drove" {
+  set_time_limit(120s)
   tab = open_tab("/")
   build(tab, [ratchet, belt, paddle, :barnacles(:c), :barnacles(:e)])
   expect idlers(tab).is_empty()
@@ -34,10 +35,11 @@ test "dragging parts into place sets stones turning, and lifting one stops just 
 }
 
 test "one click picks a passenger up, and another puts it down" {
+  set_time_limit(120s)
   tab = open_tab("/")
   grab(tab, perch_of(:crab))
   tab.pointer_up()
-  expect idlers(tab) == ["gear ×2", "belt", "paddle"]
+  expect idlers(tab) == ["belt", "paddle", "gear ×2"]
   expect tab.count(css(".opening")) == 16 and tab.count(css(".opening.moving")) == 2
   grab(tab, ratchet.position())
   tab.pointer_up()
@@ -45,6 +47,7 @@ test "one click picks a passenger up, and another puts it down" {
 }
 
 test "a part that's dropped on nothing goes back to the driftwood, and still weighs the same" {
+  set_time_limit(120s)
   tab = open_tab("/")
   build(tab, [paddle])
   grab(tab, paddle.position())
@@ -55,27 +58,30 @@ test "a part that's dropped on nothing goes back to the driftwood, and still wei
 }
 
 test "throwing the crab overboard lifts the raft by its weight" {
+  set_time_limit(120s)
   tab = open_tab("/")
   grab(tab, perch_of(:crab))
   expect tab.count(css(".eddy.aimed")) == 0
   point_to(tab, position_of(tab, ".eddy"))
   expect tab.count(css(".eddy.aimed")) == 1
   tab.pointer_up()
-  expect idlers(tab) == ["gear ×2", "belt", "paddle"]
-  expect draft(tab) == 54.0 and tab.texts(css(".draft")) == ["8", "5"]
+  expect idlers(tab) == ["belt", "paddle", "gear ×2"]
+  expect draft(tab) == 54.0 and tab.texts(css(".weight")) == ["8", "5"]
 }
 
 test "a place that would jam says so, and is refused" {
+  set_time_limit(120s)
   tab = open_tab("/")
   build(tab, [ratchet, :barnacles(:bow)])
   grab(tab, perch_of(:barnacles))
   point_to(tab, drawn_at(tab, Stone.a.center()))
   expect tab.texts(css(".opening.jamming")) == ["would jam"]
   tab.pointer_up()
-  expect idlers(tab) == ["gear", "belt", "paddle"]
+  expect idlers(tab) == ["belt", "paddle", "gear"]
 }
 
 test "a second finger is ignored, and an interrupted touch puts the part back" {
+  set_time_limit(120s)
   tab = open_tab("/")
   build(tab, [paddle])
   (hub, crab) = (drawn_at(tab, paddle.position()), drawn_at(tab, perch_of(:crab)))

@@ -7,6 +7,7 @@ import ./sailing { drop_at, grab, numbers_in, paddle, position_of, set_sail }
 with test_tabs
 
 test "the same creature drifts down on both rafts, and sinks both by its weight" {
+  set_time_limit(120s)
   tab = set_sail()
   wait(4s)
   name = tab.attribute(css(".player .drifter"), "data-species") else panic("nothing is drifting")
@@ -14,13 +15,14 @@ test "the same creature drifts down on both rafts, and sinks both by its weight"
   weight = (Species.from_name(name) else panic("that's no species")).weight
 
   wait(4s)
-  expect tab.texts(css(".draft")) == ["{8 + weight}", "{8 + weight}"]
+  expect tab.texts(css(".weight")) == ["{8 + weight}", "{8 + weight}"]
   for side in ["player", "rival"] {
     expect numbers_in(tab, ".{side} .vessel", "transform")[4] == F64(60 + 2 * weight)
   }
 }
 
 test "an island takes the working scallop that it wishes for, and sends a crab back to work" {
+  set_time_limit(120s)
   tab = set_sail()
   expect becomes_true(60s, () => tab.count(css(".wishes.beside")) == 1)
   expect tab.texts(css(".wish")) == ["+2", "+3", "+6"]

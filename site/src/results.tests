@@ -28,5 +28,5 @@ test "a race that ends in mid-drag is tallied, and the next one starts afresh" {
   expect tab.count(role(:dialog)) == 0 and tab.count(css(".part, .held")) == 0
   expect tab.texts(css(".standing strong")) == ["You 0 pts", "Old salt 0 pts"]
   expect tab.texts(css(".standing.player small")) == ["0 m/s · 1200 m to go"]
-  expect idlers(tab) == ["gear ×2", "belt", "ratchet", "paddle"]
+  expect idlers(tab) == ["ratchet", "belt", "paddle", "gear ×2"]
 }

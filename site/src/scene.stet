@@ -1,4 +1,5 @@
 // The whole picture, from the horizon to the water in front of the player's raft.
+import ./coach { Annotations }
 import ./game
 import ./hand
 import ./handling { Handling }
@@ -40,6 +41,7 @@ pub view Scene() {
       <Islands/>
       <FarLane/>
       <NearLane/>
+      <Annotations/>
       <Handling/>
     </g>
   </svg>

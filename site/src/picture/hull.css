@@ -26,3 +26,4 @@
 .level { stroke: var(--team); stroke-width: 1.5; stroke-dasharray: 2 7; stroke-linecap: round; }
 .tag { fill: var(--paper); stroke: var(--team); stroke-width: 1.5; }
 text { fill: var(--team); font-size: 19px; font-weight: bold; text-anchor: middle; }
+.caption { fill: var(--ink); font-size: 15px; font-style: italic; font-weight: normal; }

@@ -90,6 +90,7 @@ pub view DraftMarks(weight: Int) {
     for mark in 0..=6 { <path class="tick" d="M352 {mark_y(mark * 10)}h9"/> }
     <path class="level" d="M-280 {mark_y(weight)}H366"/>
     <circle class="tag" cx="380" cy={mark_y(weight)} r="16"/>
-    <text x="380" y={mark_y(weight) + 6}>"{weight}"</text>
+    <text class="weight" x="380" y={mark_y(weight) + 6}>"{weight}"</text>
+    <text class="caption" x="372" y={mark_y(0) + 32}>"weight"</text>
   </g>
 }

@@ -2,8 +2,8 @@
 pub view Paints() {
   <defs>
     <linearGradient id="near-water" x2="0" y2="1">
-      <stop offset="0" stop-color="#2f9cc4" stop-opacity=".42"/>
-      <stop offset=".55" stop-color="#1f72ad" stop-opacity=".46"/>
+      <stop offset="0" stop-color="#2fa8d4" stop-opacity=".33"/>
+      <stop offset=".55" stop-color="#1f72ad" stop-opacity=".4"/>
       <stop offset="1" stop-color="#1b3f86" stop-opacity=".6"/>
     </linearGradient>
     <linearGradient id="far-water" x2="0" y2="1">

@@ -1,0 +1,43 @@
+import test_tabs { css, open_tab, role, wait }
+import ./sailing { angles, belt, build, paddle, ratchet, set_sail }
+
+with test_tabs
+
+test "following the three lessons starts the race" {
+  set_time_limit(120s)
+  tab = open_tab("/")
+  for (words, part) in [("the crab", ratchet), ("the weed", belt), ("the scallop", paddle)] {
+    wait(1s)
+    expect tab.has_text(css(".advice"), words) and tab.count(css(".lesson")) == 1
+    expect tab.texts(css(".forecast strong")) == ["Long swell for 36 s"]
+    build(tab, [part])
+  }
+
+  wait(2500ms)
+  expect tab.count(css(".lesson")) == 0
+  expect tab.texts(css(".forecast")) == ["Long swell for 34 s Paddle on small stones"]
+}
+
+test "when the chop comes, the paddle that suited the swell is marked as too stiff" {
+  set_time_limit(120s)
+  tab = set_sail()
+  wait(30s)
+  expect tab.count(css(".complaint")) == 0
+  wait(7700ms)
+  expect tab.texts(css(".forecast")) == ["Short chop for 35 s Paddle on big stones"]
+  expect tab.texts(css(".complaint")) == ["too stiff"]
+}
+
+test "the field guide pauses the race until it's closed" {
+  set_time_limit(120s)
+  tab = set_sail()
+  wait(2s)
+  tab.click("Field guide")
+  paused = angles(tab)
+  wait(20s)
+  expect angles(tab) == paused and tab.count(css(".rival .part")) == 0
+  tab.press("escape")
+  wait(6s)
+  expect tab.count(role(:dialog)) == 0
+  expect angles(tab) != paused and tab.count(css(".rival .part")) == 1
+}

@@ -1,0 +1,39 @@
+// The field guide, which explains the game and pauses it.
+import widgets/dialog
+import ./advice { use_of }
+import ./picture/creatures { Creature }
+import ./results { NewRace }
+import ./rules/course { first_prize }
+import ./rules/species { Species }
+
+pub view Guide(on.close) {
+  <dialog.Dialog class="guide" aria-label="Field guide" on.close={on.close()}>
+    <div class="stack">
+      <div class="row">
+        <h2>"A field guide"</h2>
+        <button class="end" on.click={on.close()}>"Back to the raft"</button>
+      </div>
+      <p>
+        "Waves lift the floats, and the floats rock the end stones. A stone's color shows what reaches it: "
+        <b class="rocking">"teal"</b> " rocks, " <b class="ahead">"gold"</b> " turns forward and "
+        <b class="astern">"violet"</b> " turns backward."
+      </p>
+      <ul>
+        for species in Species.all {
+          <li>
+            <svg viewBox="-36 -30 70 56" aria-hidden="true"><Creature species={species}/></svg>
+            <span>{use_of(species)} " " <i>"Weighs {species.weight}."</i></span>
+          </li>
+        }
+      </ul>
+      <p>
+        "A paddle on a small stone is in high gear, for long swell. On a big stone it's in low gear, for short chop. "
+        "One stiff paddle holds back everything on its float."
+      </p>
+      <p>
+        "Islands pay for the creatures that they wish for. The first raft home gets {first_prize} more points and ends the race, and the higher score wins."
+      </p>
+      <NewRace/>
+    </div>
+  </dialog.Dialog>
+}
