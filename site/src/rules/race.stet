@@ -71,7 +71,9 @@ pub fn Race.advance(edit self, seconds: F64) {
   @sea.advance(seconds, @seconds)
   @player.advance(@sea, seconds)
   @rival.advance(@sea, seconds)
-  if @player.raft.speed > 0.0 { @phase = :racing }
+
+  // Someone who has thrown a part away may need the supply before they can make any stroke.
+  if @player.raft.speed != 0.0 or not @player.raft.crew.departed.is_empty() { @phase = :racing }
   if @phase == :adrift { return }
 
   @seconds += seconds

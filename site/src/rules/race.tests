@@ -1,3 +1,4 @@
+import ./parts { Part }
 import ./stones { Pair }
 
 fn under_way() -> Race {
@@ -28,6 +29,25 @@ test "the clock and the supply wait for the first stroke" {
   expect idle.phase == :adrift and idle.seconds == 0.0 and idle.arrived_count() == 5
   expect busy.phase == :racing and busy.arrived_count() == 8
   expect busy.rival.raft.crew.idle == busy.supply[..8]
+}
+
+test "throwing the only crab overboard starts the race, so that another one comes" {
+  var race = Race(1)
+  expect race.play(:player, :toss(:crab))
+  for _ in 0..1200 { race.advance(0.05) }
+  expect race.player.raft.crew.idle.has(:crab)
+}
+
+test "a backward stroke starts the race too" {
+  var race = Race(1)
+  for part in [
+    Part.crab(Pair(:bow, :a)), Part.barnacles(:a), Part.barnacles(:b), Part.scallop(:b),
+  ] {
+    expect race.play(:player, :fit(part))
+  }
+
+  race.advance(0.05)
+  expect race.phase == :racing and race.player.raft.distance < 0.0
 }
 
 test "an island takes only what it wishes for, once, and only from a raft that's beside it" {
