@@ -1,7 +1,9 @@
 // The race that's on the page, and the clock that runs it.
-import ./rules/race { Race }
+import ./rules/race { Race, Side }
 import ./rules/racer { Move }
 import ./rules/rival { Rival, Skill }
+import ./rules/species { Species }
+import ./wake { Wake }
 
 // Longer steps than this would be too coarse for the chop.
 const longest_step = 0.025
@@ -12,11 +14,17 @@ pub type Sheet = guide | results
 pub var sheet: Sheet? = none
 pub var skill = Skill.dawdler
 pub var race = Race(new_seed())
+pub var wake = Wake()
+pub var tossed: List<Species> = []
 var rival = Rival(new_seed())
 
 fn new_seed() -> Int { Random.below(1_000_000) }
 
-pub fn play(move: Move) -> Bool { @race.play(:player, move) }
+pub fn play(move: Move) -> Bool {
+  if not @race.play(:player, move) { return false }
+  if move is :toss(species) { @tossed.push(species) }
+  true
+}
 
 pub fn open_sheet(which: Sheet) { @sheet = which }
 pub fn close_sheet() { @sheet = none }
@@ -25,6 +33,8 @@ pub fn start_over(against: Skill) {
   @skill = against
   @race = Race(new_seed())
   @rival = Rival(new_seed())
+  @wake = Wake()
+  @tossed = []
   @sheet = none
 }
 
@@ -45,6 +55,7 @@ task run {
 
 fn step(seconds: F64) {
   @race.advance(seconds)
+  for side in Side.all { @wake.follow(@race, side) }
   if @race.is_over() { @sheet = :results }
   if @race.phase is not :racing { return }
   for move in @rival.think(@race.rival, @skill, @race.seconds, seconds) {

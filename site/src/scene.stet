@@ -1,4 +1,5 @@
 // The whole picture, from the horizon to the water in front of the player's raft.
+import ./blooms { Blooms, Castoff }
 import ./coach { Annotations }
 import ./game
 import ./hand
@@ -41,6 +42,7 @@ pub view Scene() {
       <Islands/>
       <FarLane/>
       <NearLane/>
+      <Castoff/>
       <Annotations/>
       <Handling/>
     </g>
@@ -91,6 +93,7 @@ view Afloat(side: Side, in_hand: Species? = none, children: view()) {
     <Drifter species={species} seconds_away={seconds_away} sea={game.race.sea} deck={@deck}/>
   }
   children()
+  <Blooms side={side}/>
   <g transform={@deck.transform()}>
     <DraftMarks weight={game.race.racer(side).raft.crew.weight()}/>
   </g>
