@@ -86,6 +86,9 @@ pub fn put_back() {
   @press = none
 }
 
+// While the keyboard is in use, a mouse that was left on the picture points at nothing.
+pub fn forget_pointer() { @pointer = none }
+
 fn point_of(event: PointerEvent) -> Point {
   viewport.camera.point_at(event.x / event.width, event.y / event.height)
 }

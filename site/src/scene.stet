@@ -5,6 +5,7 @@ import ./game
 import ./hand
 import ./handling { Handling }
 import ./islands { Islands }
+import ./keyboard { Controls }
 import ./picture/camera { far_scale }
 import ./picture/deck { Deck }
 import ./picture/drifter { Drifter }
@@ -46,6 +47,7 @@ pub view Scene() {
       <Annotations/>
       <Handling/>
     </g>
+    <Controls/>
   </svg>
   <div class="grain"></div>
 }

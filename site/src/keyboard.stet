@@ -1,0 +1,110 @@
+// Unseen buttons over the raft, so that Tab and Enter can do all that a pointer can.
+import ./aim { Held, Opening, Target }
+import ./game
+import ./hand
+import ./picture/anatomy { perch_of }
+import ./picture/shapes { moved_to }
+import ./rules/parts { Part }
+import ./rules/point { Point }
+import ./rules/species { Species }
+import ./rules/stones { Stone }
+import ./viewport
+
+fn stone_name(stone: Stone) -> Text {
+  if stone.is_rocker() {
+    "the {stone.name} rocker"
+  } else {
+    "{stone.girth.name} stone {Int(stone)}"
+  }
+}
+
+fn whereabouts(part: Part) -> Text {
+  match part {
+    :barnacles(stone) | :scallop(stone) => "on {stone_name(stone)}"
+    :weed(pair) | :crab(pair) => "between {stone_name(pair.west)} and {stone_name(pair.east)}"
+  }
+}
+
+// A choice replaces all the buttons, so the focus goes back to just before the first.
+fn refocus() { Window.focus("controls") }
+
+pub view Controls() {
+  <g id="controls" tabindex="-1">
+    if hand.held is some(held) {
+      <Destinations species={held.species}/>
+    } else if not game.race.is_over() {
+      <Passengers/>
+    }
+  </g>
+}
+
+view Passengers() {
+  live crew = game.race.player.raft.crew
+
+  fn lift(passenger: Held) {
+    hand.pick_up(passenger)
+    refocus()
+  }
+
+  <g transform={hand.deck.transform()}>
+    for species in Species.all.filter(one => @crew.idle.has(one)) {
+      <Spot
+        at={perch_of(species)}
+        label="Pick up {species.phrase}"
+        on.choose={lift(Held { species })}
+      />
+    }
+    for part in @crew.engine.parts key part {
+      <Spot
+        at={part.position()}
+        label="Pull out the {part.species().name} {whereabouts(part)}"
+        on.choose={lift(Held { species: part.species(), origin: part })}
+      />
+    }
+  </g>
+}
+
+view Destinations(species: Species) {
+  live usable = hand.openings.filter(it => it.outlook != :jamming).sorted_by(it => Int(it.outlook))
+
+  if game.race.player.offer_for(species) is some(offer) {
+    shore = viewport.camera.land_at(offer.island.distance - game.race.player.raft.distance)
+    <Destination at={shore} label="Put ashore on {offer.island.label}" target={:ashore}/>
+  }
+  <g transform={hand.deck.transform()}>
+    for opening in @usable {
+      <Destination
+        at={opening.place.position()}
+        label="Put {whereabouts(opening.place)} ({opening.outlook.name})"
+        target={:place(opening.place)}
+      />
+    }
+    <Destination at={perch_of(species)} label="Leave idle" target={:driftwood}/>
+  </g>
+  <Destination at={viewport.camera.eddy_at()} label="Throw overboard" target={:overboard}/>
+}
+
+view Destination(at: Point, label: Str, target: Target) {
+  <Spot
+    at={at}
+    label={label}
+    on.choose={
+      hand.put_down(target)
+      refocus()
+    }
+  />
+}
+
+view Spot(at: Point, label: Str, on.choose) {
+  <circle
+    r="27"
+    transform={moved_to(at)}
+    role="button"
+    tabindex="0"
+    aria-label={label}
+    on.click={on.choose()}
+    on.keydown.enter={if not event.repeat { on.choose() }}
+    on.keydown.space={if not event.repeat { on.choose() }}
+    on.focus={hand.forget_pointer()}
+  />
+}

@@ -1,0 +1,35 @@
+import test_tabs { becomes_true, css, open_tab }
+
+with test_tabs
+
+test "Tab and Enter pick up the crab and offer a moving place for it first" {
+  tab = open_tab("/")
+  for key in ["tab", "enter", "tab"] { tab.press(key) }
+  expect tab.is_focused("Put between the bow rocker and medium stone 1 (moving)")
+  tab.press("enter")
+  expect tab.count(css(".player .stone.ahead")) == 1
+}
+
+test "the keyboard can build an engine, throw a passenger overboard and land another" {
+  set_time_limit(120s)
+  tab = open_tab("/")
+  tab.set_frame_rate(4)
+  choices = [
+    "Pick up a crab",
+    "Put between medium stone 13 and the stern rocker (moving)",
+    "Pick up weed",
+    "Put between medium stone 13 and small stone 12 (moving)",
+    "Pick up a scallop",
+    "Put on small stone 12 (moving)",
+    "Pick up barnacles",
+    "Throw overboard",
+  ]
+  for choice in choices { tab.press_in(choice, "enter") }
+  expect tab.texts(css(".player .weight")) == ["7"]
+
+  expect becomes_true(60s, () => tab.count(css(".wishes.beside")) == 1)
+  tab.press_in("Pull out the weed between medium stone 13 and small stone 12", "space")
+  tab.press_in("Put ashore on Tern Rock", "enter")
+  expect tab.texts(css(".standing.player strong")) == ["You 3 pts"]
+  expect tab.texts(css(".complaint")) == ["stopped"]
+}
