@@ -1,5 +1,5 @@
-.pigment { fill: #ffd66a77; }
-.astern .pigment { fill: #8d5cc477; }
+.pigment { fill: url(#bleed-wake); }
+.astern .pigment { fill: url(#bleed-astern); }
 .bubbles { fill: #fff; }
 
 .castoff { opacity: 0; animation: sink 1.6s ease-in; }

@@ -29,8 +29,8 @@ view Stain(seed: Int) {
     i => dot(Point.polar(10.0 + 24.0 * scatter(seed + i), F64(seed + 5 * i)), 1.0 + 0.5 * F64(i)),
   )
 
-  <path class="pigment" d={blot(34.0, 11.0, seed)} transform="scale(1.5 1)"/>
-  <path class="pigment" d={blot(19.0, 8.0, seed + 1)} transform="scale(1.5 1)"/>
+  <path class="pigment" d={blot(42.0, 9.0, seed)} transform="scale(1.7 .85)"/>
+  <path class="pigment" d={blot(20.0, 5.0, seed + 1)} transform="translate(-34 -8) scale(2.2 .8)"/>
   <path class="bubbles" d={@bubbles.join("")}/>
 }
 

@@ -33,14 +33,14 @@ p { margin: 0; }
 .lesson { fill: none; stroke: #c2432b; stroke-width: 2.5; stroke-linecap: round; stroke-linejoin: round; }
 .trail { stroke-dasharray: 2 8; }
 
-@media (max-width: 640px) {
+@media (max-width: 700px) and (aspect-ratio <= 2/3) {
   footer { grid-template-columns: 1fr auto; }
   .advice { grid-area: 1 / 1 / 2 / 3; min-height: 3.6em; align-content: center; }
   .complaint { font-size: 21px; }
 }
 
-@media (max-height: 500px) {
+@media (max-height: 500px), (max-width: 700px) and (aspect-ratio > 2/3) {
   footer { grid-template-columns: auto 1fr auto; bottom: .15rem; padding-block: .1rem; font-size: .8rem; }
-  .advice { grid-area: auto; min-height: 0; font-size: inherit; }
+  .advice, small { font-size: inherit; }
   button { min-height: 0; height: 1.8rem; }
 }

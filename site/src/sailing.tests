@@ -11,7 +11,13 @@ pub const paddle = Part.scallop(:c)
 
 pub fn numbers_in(tab: BrowserTab, selector: Str, attribute: Str) -> List<F64> {
   text = tab.attribute(css(selector), attribute) else panic("the attribute is missing")
-  text.replace("(", " ").replace(")", " ").split(' ').list().filter_map(word => word.to_float())
+  text
+    .replace("M", " ")
+    .replace("(", " ")
+    .replace(")", " ")
+    .split(' ')
+    .list()
+    .filter_map(word => word.to_float())
 }
 
 // Where a point of the player's raft is drawn just now.

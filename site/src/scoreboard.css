@@ -29,4 +29,5 @@ text { fill: var(--ink); font-size: 17px; font-weight: bold; text-anchor: end; }
 @media (max-height: 500px) {
   header { padding-block: .1rem; }
   strong { font-size: 1rem; }
+  small { font-size: .7rem; }
 }

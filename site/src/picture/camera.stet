@@ -32,7 +32,7 @@ pub fn Camera.eddy_at(self) -> Point {
   if @width > 1120.0 {
     Point { x: 485.0, y: 75.0 }
   } else {
-    Point { x: 310.0, y: 100.0 + 0.08 * @spare_height() }
+    Point { x: 322.0, y: 88.0 + 0.06 * @spare_height() }
   }
 }
 

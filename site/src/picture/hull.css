@@ -27,3 +27,8 @@
 .tag { fill: var(--paper); stroke: var(--team); stroke-width: 1.5; }
 text { fill: var(--team); font-size: 19px; font-weight: bold; text-anchor: middle; }
 .caption { fill: var(--ink); font-size: 15px; font-style: italic; font-weight: normal; }
+
+/* The rival is far off, so its figure is drawn larger. */
+:global(.rival) .tag { r: 26px; }
+:global(.rival) .weight { font-size: 32px; translate: 0 4px; }
+:global(.rival) .caption { display: none; }

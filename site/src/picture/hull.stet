@@ -61,7 +61,7 @@ pub view Float(rocker: Stone, y: F64, turn: F64) {
     <circle class="knob" r={knob_radius - 2.0}/>
     <circle class="notches" r={knob_radius - 1.0}/>
   </g>
-  <g class="float" transform={moved_to(Point { x: float_x(rocker) - 3.0, y })}>
+  <g class="float {rocker.name}" transform={moved_to(Point { x: float_x(rocker) - 3.0, y })}>
     <path class="pennant" d="M0 -214q16 -3 24 3t20 4q-12 8 -23 6t-21 5z"/>
     <path class="notches" d="M3 -24V-192"/>
     <path class="reed" d="M0 0V-214"/>

@@ -18,6 +18,7 @@ pub view Paints() {
       <stop offset="1" stop-color="#b3a99d"/>
     </radialGradient>
     <Bleed id="bleed-ahead" color="var(--ahead)"/>
+    <Bleed id="bleed-wake" color="#ffe3a3"/>
     <Bleed id="bleed-astern" color="var(--astern)"/>
     <Bleed id="bleed-rocking" color="var(--rocking)"/>
   </defs>
