@@ -86,7 +86,7 @@ pub fn put_back() {
   @press = none
 }
 
-// While the keyboard is in use, a mouse that was left on the picture points at nothing.
+// A mouse points at nothing once it has left the picture, or the keyboard has taken over.
 pub fn forget_pointer() { @pointer = none }
 
 fn point_of(event: PointerEvent) -> Point {

@@ -46,6 +46,19 @@ test "one click picks a passenger up, and another puts it down" {
   expect tab.count(css(".player .part.crab")) == 1 and tab.count(css(".opening")) == 0
 }
 
+test "a tapped passenger stays in sight until a second tap puts it down" {
+  set_time_limit(120s)
+  tab = open_tab("/")
+  for (aboard, held_count) in [(perch_of(:crab), 1), (ratchet.position(), 0)] {
+    point = drawn_at(tab, aboard)
+    tab.finger_down(css("#scene"), point.x, point.y)
+    tab.finger_up()
+    expect tab.count(css(".held")) == held_count
+  }
+
+  expect tab.count(css(".player .part.crab")) == 1
+}
+
 test "a part that's dropped on nothing goes back to the driftwood, and still weighs the same" {
   set_time_limit(120s)
   tab = open_tab("/")

@@ -1,5 +1,6 @@
 .preview { opacity: .75; }
 .faint { opacity: .35; }
+.portrait circle { fill: var(--paper); stroke: var(--ink); }
 .dependent { fill: none; stroke: #c2432b; stroke-width: 2.5; stroke-dasharray: 7 5; }
 
 .span { stroke: #44691f; stroke-width: 2; stroke-dasharray: 1 5; stroke-linecap: round; }

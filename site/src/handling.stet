@@ -1,9 +1,12 @@
 // What's drawn around the hand: where a passenger could go, and the passenger itself.
 import ./game
 import ./hand
+import ./picture/anatomy { perch_of }
 import ./picture/creatures { Creature }
 import ./picture/machinery { Working }
 import ./picture/shapes { moved_to, xy }
+import ./rules/point { Point }
+import ./rules/species { Species }
 import ./rules/stones { Stone }
 import ./viewport
 
@@ -15,16 +18,28 @@ pub view Handling() {
     </g>
     if hand.held is some(held) {
       <Eddy/>
-      if hand.pointer is some(point) {
-        <g
-          class="held"
-          transform="{moved_to(point)} scale(1.15)"
-          class.faint={hand.target is some(:place(_))}
-        >
-          <Creature species={held.species}/>
-        </g>
-      }
+      <InHand species={held.species}/>
     }
+    // Parts overlap, so a small portrait says which one a press would take.
+    if hand.hovered?.origin is some(part) and hand.pointer is some(point) {
+      <g class="portrait" transform="{moved_to(point)} translate(26 -26) scale(.55)">
+        <circle r="32"/>
+        <Creature species={part.species()}/>
+      </g>
+    }
+  </g>
+}
+
+// After a tap or a key there's no pointer to follow, so the passenger waits above its perch.
+view InHand(species: Species) {
+  live at = hand.pointer else hand.deck.locate(perch_of(species) - Point { y: 72.0 })
+
+  <g
+    class="held"
+    transform="{moved_to(@at)} scale(1.15)"
+    class.faint={hand.target is some(:place(_))}
+  >
+    <Creature species={species}/>
   </g>
 }
 
