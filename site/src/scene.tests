@@ -1,7 +1,8 @@
 import test_tabs { css, open_tab, wait }
 import ./picture/anatomy { perch_of }
 import ./rules/point { Point }
-import ./sailing { build, drawn_at, grab, numbers_in, ratchet }
+import ./rules/stones { Stone }
+import ./sailing { angles, build, drawn_at, grab, numbers_in, ratchet, set_sail }
 
 with test_tabs
 
@@ -32,6 +33,20 @@ test "a float with nothing to drive is drawn on the surface that's drawn" {
       outline.chunks(2).map(xy => Point { x: xy[0], y: xy[1] }).min_by(it => (it.x - float.x).abs())
     expect nearest is some(water) and water.y.is_near(float.y, 2.5)
   }
+}
+
+test "the belt and the paddle are drawn moving with their stones, and counterclockwise" {
+  set_time_limit(120s)
+  tab = set_sail()
+  wait(3s)
+  degrees = angles(tab)
+  (pulley, hub) = (degrees[Int(Stone.a)], degrees[Int(Stone.c)])
+  expect pulley < -90.0
+  expect numbers_in(tab, ".player .part.scallop > g", "transform") == [-133.0, -70.0, hub]
+
+  // The belt runs at 0.66 of the stone's radius, which is 36.
+  travel = numbers_in(tab, ".player .belt", "stroke-dashoffset")[0]
+  expect travel.is_near(pulley.to_radians() * 23.76, 0.2)
 }
 
 test "random clicks and keys break nothing" {
