@@ -40,3 +40,16 @@ test "an island takes the working scallop that it wishes for, and sends a crab b
   wait(20s)
   expect tab.texts(css(".standing.player small"))[0].starts_with("0 m/s")
 }
+
+test "a rival that's behind is drawn to the east, and an island comes from the west" {
+  set_time_limit(120s)
+  tab = set_sail()
+  wait(10s)
+  expect position_of(tab, "#scene > g > .rival").x > 100.0
+  expect tab.texts(css(".standing.rival small")) == ["0 m/s · 1200 m to go"]
+  expect not tab.texts(css(".standing.player small"))[0].starts_with("0 m/s")
+
+  // It comes within reach 150 units from the edge of a picture that's 1280 wide.
+  expect becomes_true(60s, () => tab.count(css(".wishes.beside")) == 1)
+  expect position_of(tab, ".land").x.is_near(-490.0, 15.0)
+}
