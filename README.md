@@ -30,7 +30,7 @@ Where the brief was silent: the clock, the supply and the rival wait until you m
 
 The proofs are about the code in site/src/rules. Nothing that's drawn is proved.
 
-**All motion traces back to the waves.** It's proved that a stone turns only if an unbroken chain of fitted parts joins it to an end stone, that no link adds to the distance that a rim travels, and that a stone turns one way exactly when its chain has a crab in it. It's only tested that the floats follow the water, that nothing moves on a flat sea, and that a raft goes nowhere without a stroke. One that loses its stroke coasts to a stop.
+**All motion traces back to the waves.** It's proved that a stone turns only if an unbroken chain of fitted parts joins it to an end stone, that a chain passes on just as much travel as it's given, and that it counts as a stroke exactly when it has a crab in it. It's only tested that each stone turns as far as that and in the right direction, that the floats follow the water, that nothing moves on a flat sea, and that a raft goes nowhere without a stroke. One that loses its stroke coasts to a stop.
 
 **Removing a part stops exactly what it drove.** It's proved that the stones whose chains needed the part lose them, that all the others keep theirs, and that fitting a part never takes one away. That no stone is driven twice is checked on every fit. It's only tested, against a plain model, that this check refuses nothing else, and that a stone with a chain does turn.
 
