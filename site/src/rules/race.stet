@@ -43,10 +43,19 @@ pub fn Race.prize(self, side: Side) -> Int {
   if @phase == :finished(side) { first_prize } else { 0 }
 }
 
-pub fn Race.score(self, side: Side) -> Int { @racer(side).landed_points() + @prize(side) }
+pub fn Race.score(self, side: Side) -> Int {
+  // Points come from the islands, and 25 more go to the first raft home.
+  spec ashore = (if side == :player { @player } else { @rival }).landings.sum(it => it.points)
+  claim result == if @phase == :finished(side) { ashore + 25 } else { ashore }
+
+  @racer(side).landed_points() + @prize(side)
+}
 
 // Whoever has more points, or none if they're level.
 pub fn Race.winner(self) -> Side? {
+  claim (result is some(:player)) == (@score(:player) > @score(:rival))
+  claim (result is some(:rival)) == (@score(:rival) > @score(:player))
+
   margin = @score(:player) - @score(:rival)
   if margin > 0 { :player } else if margin < 0 { :rival } else { none }
 }

@@ -1,11 +1,11 @@
 import ./parts { Part }
 import ./stones { Pair }
 
+const high_gear: List<Part> = [:crab(Pair(:bow, :a)), :weed(Pair(:a, :c)), :scallop(:c)]
+
 fn under_way() -> Race {
   var race = Race(1)
-  expect race.play(:player, :fit(:crab(Pair(:bow, :a))))
-  expect race.play(:player, :fit(:weed(Pair(:a, :c))))
-  expect race.play(:player, :fit(:scallop(:c)))
+  for part in high_gear { expect race.play(:player, :fit(part)) }
   race
 }
 
@@ -82,6 +82,41 @@ test "the first raft home gets the prize, and then nothing changes" {
   race.advance(1.0)
   expect not race.play(:player, :pull(:scallop(:c)))
   expect race == at_the_line
+}
+
+// Both rafts have the same engine. One keeps light and lands nobody, and the other is slowed by
+// the cargo that it lands, in this order.
+fn finish(hare: Side, tortoise: Side, take cargo: List<Species>) -> Race {
+  var race = under_way()
+  for part in high_gear { expect race.play(:rival, :fit(part)) }
+  while not race.is_over() {
+    if cargo.first() is some(next) and race.play(tortoise, :land(next)) { _ = cargo.remove(0) }
+    for species in Species.all {
+      _ = race.play(hare, :toss(species))
+      if race.racer(tortoise).raft.crew.idle_count(species) > cargo.count(one => one == species) {
+        expect race.play(tortoise, :toss(species))
+      }
+    }
+
+    race.advance(0.05)
+  }
+
+  expect race.phase == :finished(hare)
+  race
+}
+
+test "the first raft home wins by a point, ties or loses by a point, as the scores say" {
+  (hare, tortoise) = each((Side.player, Side.rival), (Side.rival, Side.player))
+  endings: List<(List<Species>, Int, Side?)> = [
+    ([:barnacles, :scallop, :crab, :crab], 24, hare),
+    ([:weed, :scallop, :crab, :crab], 25, none),
+    ([:crab, :crab, :crab], 26, tortoise),
+  ]
+  for (cargo, points, winner) in endings {
+    race = finish(hare, tortoise, cargo)
+    expect (race.score(hare), race.score(tortoise)) == (25, points)
+    expect race.winner() == winner
+  }
 }
 
 test "the same moves give the two sides the same raft" (turns: List<(Move, u8)>) {
