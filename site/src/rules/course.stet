@@ -27,9 +27,19 @@ pub fn Island.wishes(self) -> List<Wish> {
 }
 
 pub fn Island.points_for(self, species: Species) -> Int? {
+  // It pays for every wish that it shows, and for nothing else.
+  claim every points: Int {
+    (result == some(points)) == @wishes().has(Wish { species, points })
+  }
+
   @wishes().first_where(wish => wish.species == species)?.points
 }
 
 pub fn island_beside(distance: F64) -> Island? {
+  // An island is beside a raft from 60 meters ahead to 60 astern, and at no other time.
+  claim every island: Island {
+    (result == some(island)) == (island.distance - 60.0 <= distance <= island.distance + 60.0)
+  }
+
   Island.all.first_where(island => (island.distance - distance).abs() <= landing_reach)
 }

@@ -63,6 +63,15 @@ test "an island takes only what it wishes for, once, and only from a raft that's
   expect race.score(:player) == 2 and race.score(:rival) == 0
 }
 
+test "an island that has gone by takes nobody, though it would have a moment before" {
+  var race = under_way()
+  sail_to(edit race, 279.0)
+  var in_time = copy race
+  expect in_time.play(:player, :land(:barnacles))
+  sail_to(edit race, 280.1)
+  expect not race.play(:player, :land(:barnacles))
+}
+
 test "a working part has to come out before it can go ashore" {
   var race = under_way()
   sail_to(edit race, 200.0)
