@@ -1,6 +1,7 @@
 // Everyone aboard one raft, at work or idle, and how low they make it ride.
 import ./engine { Engine, Misfit }
 import ./parts { Part }
+import ./rulebook
 import ./species { Species }
 
 pub const empty_draft = 44
@@ -53,6 +54,7 @@ pub fn Crew.board(edit self, species: Species) {
 }
 
 pub fn Crew.fit(edit self, part: Part) fails Misfit | NotAboard {
+  claim if succeeds { rulebook.has_fitted(part, old self, self) }
   claim @draft() == old @draft()
   claim if fails { identical(self, old self) }
   claim @boarded == old @boarded
@@ -63,6 +65,7 @@ pub fn Crew.fit(edit self, part: Part) fails Misfit | NotAboard {
 }
 
 pub fn Crew.pull(edit self, part: Part) fails NotAboard {
+  claim if succeeds { rulebook.has_pulled(part, old self, self) }
   claim @draft() == old @draft()
   claim @boarded == old @boarded
 
@@ -74,6 +77,7 @@ pub fn Crew.pull(edit self, part: Part) fails NotAboard {
 // An idle creature leaves, for an island or for the open sea.
 pub fn Crew.discharge(edit self, species: Species) fails NotAboard {
   claim succeeds == (old @idle).has(species)
+  claim if succeeds { rulebook.has_lost(species, old self, self) }
   claim if fails { identical(self, old self) } else { @draft() < old @draft() }
   claim identical(@engine, old @engine) and @boarded == old @boarded
 

@@ -1,6 +1,7 @@
 // Two rafts on one sea, fed from one supply.
 import ./course { course_length, first_prize }
 import ./racer { Move, Racer }
+import ./rulebook
 import ./sea { Sea }
 import ./species { Species }
 import ./supply { arrival_time, shuffled_supply }
@@ -62,7 +63,11 @@ pub fn Race.winner(self) -> Side? {
 
 // Returns false if the rules don't allow the move.
 pub fn Race.play(edit self, side: Side, move: Move) -> Bool {
+  claim if result { rulebook.is_outcome(move, old @racer(side), @racer(side)) }
   claim result or identical(self, old self)
+
+  // It leaves the clock, the sea, the supply and the other raft alone.
+  claim identical(self, Race { ..old self, player: @player, rival: @rival })
   claim if side == :player {
     identical(@rival, old @rival)
   } else {

@@ -5,6 +5,7 @@ import ./crew { Crew, NotAboard }
 import ./engine { Misfit }
 import ./parts { Part }
 import ./raft { Raft }
+import ./rulebook
 import ./sea { Sea }
 import ./species { Species }
 
@@ -40,7 +41,7 @@ pub fn Racer.offer_for(self, species: Species) -> Landing? {
 }
 
 pub fn Racer.play(edit self, move: Move) fails Misfit | NotAboard | Unwanted {
-  claim if fails { identical(self, old self) }
+  claim if fails { identical(self, old self) } else { rulebook.is_outcome(move, old self, self) }
 
   // No move brings anyone aboard, or pushes the raft along.
   claim @raft.crew.boarded == old @raft.crew.boarded

@@ -1,0 +1,82 @@
+// The four moves as a player would describe them. None of this runs: `Race.play` is proved to
+// follow it, so keep it apart from the code that it checks.
+import ./course { Island, Wish }
+import ./crew { Crew }
+import ./engine { Engine }
+import ./parts { Part }
+import ./racer { Move, Racer }
+import ./raft { Raft }
+import ./species { Species }
+import ./stones { Stone }
+
+pub spec fn is_outcome(move: Move, before: Racer, after: Racer) -> Bool {
+  (was, now) = (before.raft.crew, after.raft.crew)
+  is_unpaid = after.landings == before.landings
+  is_unmoved(before.raft, after.raft) and match move {
+    :fit(part) => has_fitted(part, was, now) and is_unpaid
+    :pull(part) => has_pulled(part, was, now) and is_unpaid
+    :toss(species) => has_lost(species, was, now) and is_unpaid
+    :land(species) => has_lost(species, was, now) and is_paid_for(species, before, after)
+  }
+}
+
+// Only the waves push a raft along or turn its stones.
+spec fn is_unmoved(before: Raft, after: Raft) -> Bool {
+  identical((after.distance, after.speed), (before.distance, before.speed))
+    and every stone: Stone { identical(after.turn(stone), before.turn(stone)) }
+}
+
+// An idle creature goes to work in that place, and whatever was running runs on.
+pub spec fn has_fitted(part: Part, was: Crew, now: Crew) -> Bool {
+  now.engine.parts == was.engine.parts + [part]
+    and has_one_more_idle(part.species(), was, now)
+    and now.departed == was.departed
+    and every stone, chain in was.engine.chains { now.engine.chains.get(stone) == chain }
+}
+
+// That part alone comes out, and its creature stays aboard.
+pub spec fn has_pulled(part: Part, was: Crew, now: Crew) -> Bool {
+  has_one_more_idle(part.species(), now, was)
+    and now.departed == was.departed
+    and stops_what_it_drove(part, was.engine, now.engine)
+    and every other: Part {
+      now.engine.parts.has(other) == (other != part and was.engine.parts.has(other))
+    }
+}
+
+spec fn stops_what_it_drove(part: Part, was: Engine, now: Engine) -> Bool {
+  every stone: Stone {
+    if was.chains.get(stone) is some(chain) and not chain.any(link => link.needs(part)) {
+      now.chains.get(stone) == chain
+    } else {
+      not now.chains.has(stone)
+    }
+  }
+}
+
+// One idle creature of that species leaves, and the engine is untouched.
+pub spec fn has_lost(species: Species, was: Crew, now: Crew) -> Bool {
+  has_one_more_idle(species, was, now)
+    and now.departed == was.departed + [species]
+    and identical(now.engine, was.engine)
+}
+
+spec fn has_one_more_idle(species: Species, more: Crew, fewer: Crew) -> Bool {
+  every other: Species {
+    more.idle.count(one => one == other)
+      == fewer.idle.count(one => one == other) + if other == species { 1 } else { 0 }
+  }
+}
+
+// The island that's passing pays what it offered for that species.
+spec fn is_paid_for(species: Species, before: Racer, after: Racer) -> Bool {
+  landing = after.landings.last() else return false
+  after.landings == before.landings + [landing]
+    and landing.species == species
+    and is_passing(landing.island, before.raft)
+    and landing.island.wishes().has(Wish { species, points: landing.points })
+}
+
+spec fn is_passing(island: Island, raft: Raft) -> Bool {
+  island.distance - 60.0 <= raft.distance <= island.distance + 60.0
+}
