@@ -1,5 +1,6 @@
 // An engine is a raft's working parts, together with the reason why each moving stone moves.
 import ./parts { Link, Part, possible_links }
+import ./rulebook
 import ./species { Species }
 import ./stones { Stone }
 
@@ -66,6 +67,8 @@ pub fn Engine.is_driven_through(self, stone: Stone, part: Part) -> Bool {
 }
 
 pub fn Engine.fit(edit self, part: Part) fails Misfit {
+  // A part is refused only if no engine at all could have it along with these.
+  claim succeeds == rulebook.can_work(old @parts + [part])
   claim if fails { identical(self, old self) } else { @parts == old @parts + [part] }
 
   // Whatever was running goes on running, for the same reason.
@@ -78,12 +81,51 @@ pub fn Engine.fit(edit self, part: Part) fails Misfit {
   links = possible_links.filter(link => link.is_made_by(parts))
   var chains = @chains
   while links.first_where(link => is_frontier(link, chains)) is some(link) {
+    invariant chains.get(:bow) == some([]) and chains.get(:stern) == some([])
+    invariant every one, chain in chains { one.is_rocker() or is_fed(one, chain, parts, chains) }
+
     from = if chains.has(link.pair.west) { link.pair.west } else { link.pair.east }
     chains[link.across_from(from)] = chains[from] + [link]
   }
 
+  // Any engine with these parts has these chains, so if they jam, there is no such engine.
+  prove every other: Engine, stone: Stone {
+    if other.parts == parts and chains.has(stone) { other.chains.get(stone) == chains.get(stone) }
+  } by {
+    chain_is_forced(stone, chains, other)
+  }
+
+  prove every link in links { not is_frontier(link, chains) }
+  prove every other: Engine {
+    if other.parts == parts {
+      every link in links { runs_freely(link, other.chains) }
+    }
+  }
+
+  prove every other: Engine {
+    if other.parts == parts {
+      every link in links { runs_freely(link, chains) }
+    }
+  }
+
   if not links.all(link => runs_freely(link, chains)) { fail Misfit.jams }
   self = Engine { parts, chains }
+}
+
+// An engine's parts give the waves only one way to reach a stone.
+proof fn chain_is_forced(stone: Stone, chains: Chains, engine: Engine) {
+  require chains.get(:bow) == some([]) and chains.get(:stern) == some([])
+  require every one, chain in chains { one.is_rocker() or is_fed(one, chain, engine.parts, chains) }
+  require chains.has(stone)
+  decreases chains[stone].size
+
+  claim engine.chains.get(stone) == chains.get(stone)
+
+  if chains[stone].last() is some(link) {
+    prove is_fed(stone, chains[stone], engine.parts, chains)
+    chain_is_forced(link.across_from(stone), chains, engine)
+    prove runs_freely(link, engine.chains)
+  }
 }
 
 fn is_frontier(link: Link, chains: Chains) -> Bool {

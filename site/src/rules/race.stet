@@ -63,6 +63,7 @@ pub fn Race.winner(self) -> Side? {
 
 // Returns false if the rules don't allow the move.
 pub fn Race.play(edit self, side: Side, move: Move) -> Bool {
+  claim result == (old @phase is not :finished(_) and rulebook.is_legal(move, old @racer(side)))
   claim if result { rulebook.is_outcome(move, old @racer(side), @racer(side)) }
   claim result or identical(self, old self)
 

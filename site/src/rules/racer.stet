@@ -35,12 +35,15 @@ pub fn Racer.has_granted(self, island: Island, species: Species) -> Bool {
 
 // The landing that this species could make from where the raft is now.
 pub fn Racer.offer_for(self, species: Species) -> Landing? {
+  claim (result is not none) == rulebook.is_wanted(species, self)
+
   island = try island_beside(@raft.distance)
   if @has_granted(island, species) { return none }
   Landing { island, species, points: try island.points_for(species) }
 }
 
 pub fn Racer.play(edit self, move: Move) fails Misfit | NotAboard | Unwanted {
+  claim succeeds == rulebook.is_legal(move, old self)
   claim if fails { identical(self, old self) } else { rulebook.is_outcome(move, old self, self) }
 
   // No move brings anyone aboard, or pushes the raft along.

@@ -9,6 +9,30 @@ import ./raft { Raft }
 import ./species { Species }
 import ./stones { Stone }
 
+pub spec fn is_legal(move: Move, racer: Racer) -> Bool {
+  crew = racer.raft.crew
+  match move {
+    :fit(part) => crew.idle.has(part.species()) and can_work(crew.engine.parts + [part])
+    :pull(part) => crew.engine.parts.has(part)
+    :toss(species) => crew.idle.has(species)
+    :land(species) => crew.idle.has(species) and is_wanted(species, racer)
+  }
+}
+
+// By Engine's own claims, this says that each part has a real place to itself, and that together
+// they drive no stone in two ways.
+pub spec fn can_work(parts: [Part]) -> Bool {
+  any engine: Engine { engine.parts == parts }
+}
+
+pub spec fn is_wanted(species: Species, racer: Racer) -> Bool {
+  any island: Island {
+    is_passing(island, racer.raft)
+      and island.wishes().any(wish => wish.species == species)
+      and not racer.landings.any(made => made.island == island and made.species == species)
+  }
+}
+
 pub spec fn is_outcome(move: Move, before: Racer, after: Racer) -> Bool {
   (was, now) = (before.raft.crew, after.raft.crew)
   is_unpaid = after.landings == before.landings
