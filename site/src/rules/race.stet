@@ -21,6 +21,9 @@ pub type Race {
 }
   // Both rafts have always been given the same creatures, in the same order.
   claim @player.raft.crew.boarded == @rival.raft.crew.boarded
+  // That's the supply's order, with nobody left out.
+  claim @player.raft.crew.boarded.size <= @supply.size
+  claim every place, species in @player.raft.crew.boarded { @supply.get(place) == species }
 
 pub fn Race.new(seed: Int) -> Race {
   var race = Race { player: Racer(), rival: Racer(), supply: shuffled_supply(seed) }
@@ -82,6 +85,41 @@ pub fn Race.play(edit self, side: Side, move: Move) -> Bool {
 }
 
 pub fn Race.advance(edit self, seconds: F64) {
+  claim rulebook.has_only_sailed(old @player, @player)
+  claim rulebook.has_only_sailed(old @rival, @rival)
+  claim @supply == old @supply
+
+  // The sea favors neither side.
+  claim if identical(old @player, old @rival) { identical(@player, @rival) }
+
+  // The clock and the supply wait for the start, and nothing changes after the finish.
+  claim (@phase == :adrift)
+    == (old @phase == :adrift
+      and @player.raft.speed == 0.0
+      and @player.raft.crew.departed.size == 0)
+  claim if @phase == :adrift {
+    identical((@seconds, @arrived_count()), old (@seconds, @arrived_count()))
+  }
+
+  claim if old @phase is :finished(_) { identical(self, old self) }
+
+  // Nobody boards early, or is kept waiting.
+  claim every place in old @arrived_count()..@arrived_count() { arrival_time(place) <= @seconds }
+  claim if @phase == :racing and arrival_time(@arrived_count()) <= @seconds {
+    @arrived_count() == @supply.size
+  }
+
+  // The race ends once a raft is at the lighthouse, and the first home is never the one behind.
+  claim if @phase == :racing {
+    (ours, theirs) = (@player.raft.distance, @rival.raft.distance)
+    ours.is_nan() or theirs.is_nan() or (ours < 1200.0 and theirs < 1200.0)
+  }
+
+  claim if old @phase is not :finished(_) and @phase is :finished(first) {
+    home = @racer(first).raft.distance
+    home >= 1200.0 and not (@player.raft.distance > home or @rival.raft.distance > home)
+  }
+
   if @is_over() { return }
   @sea.advance(seconds, @seconds)
   @player.advance(@sea, seconds)

@@ -128,6 +128,14 @@ test "the first raft home wins by a point, ties or loses by a point, as the scor
   }
 }
 
+test "a dead heat goes to the player" {
+  var race = under_way()
+  for part in high_gear { expect race.play(:rival, :fit(part)) }
+  while not race.is_over() { race.advance(0.05) }
+  expect race.player == race.rival and race.phase == :finished(:player)
+  expect race.player.raft.crew.boarded == race.supply and race.next_arrival() is none
+}
+
 test "the same moves give the two sides the same raft" (turns: List<(Move, u8)>) {
   var race = under_way()
   for part in copy race.player.raft.crew.engine.parts { expect race.play(:rival, :fit(part)) }

@@ -1,5 +1,5 @@
-// The four moves as a player would describe them. None of this runs: `Race.play` is proved to
-// follow it, so keep it apart from the code that it checks.
+// The rules as a player would describe them. None of this runs: `Race.play` and `Race.advance` are
+// proved to follow it, so keep it apart from the code that it checks.
 import ./course { Island, Wish }
 import ./crew { Crew }
 import ./engine { Engine }
@@ -103,4 +103,13 @@ spec fn is_paid_for(species: Species, before: Racer, after: Racer) -> Bool {
 
 spec fn is_passing(island: Island, raft: Raft) -> Bool {
   island.distance - 60.0 <= raft.distance <= island.distance + 60.0
+}
+
+// Time alone rebuilds nothing, lands nobody and turns no stone that the waves don't reach.
+pub spec fn has_only_sailed(before: Racer, after: Racer) -> Bool {
+  (was, now) = (before.raft.crew, after.raft.crew)
+  identical((now.engine, now.departed, after.landings), (was.engine, was.departed, before.landings))
+    and every stone: Stone {
+      was.engine.chains.has(stone) or identical(after.raft.turn(stone), before.raft.turn(stone))
+    }
 }
