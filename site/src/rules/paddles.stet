@@ -15,6 +15,12 @@ const drowning_depth = 80.0
 pub data Paddle { stone: Stone, rocker: Stone, gait: Gait, clearance: F64 }
 
 pub fn driven_paddles(engine: Engine, draft: Int) -> List<Paddle> {
+  claim every paddle in result {
+    engine.parts.has(:scallop(paddle.stone))
+      and engine.chains.get(paddle.stone) is some(chain)
+      and paddle.gait.is_stroke() == chain.any(link => link.coupling == :ratchet)
+  }
+
   engine.parts.filter_map(part => {
     :scallop(stone) = part else return none
     chain = try engine.chains.get(stone)

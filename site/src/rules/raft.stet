@@ -1,6 +1,6 @@
 // A raft in motion: waves lift the floats, floats turn the stones, and paddles push the water.
 import ./crew { Crew }
-import ./engine { rocker_of }
+import ./engine { Engine, rocker_of }
 import ./gait { gait_of }
 import ./paddles { Paddle, driven_paddles, float_lag }
 import ./sea { Sea }
@@ -45,9 +45,20 @@ pub fn pose_on(sea: Sea) -> Pose {
 
 pub fn float_x(rocker: Stone) -> F64 { rocker.x - knob_radius }
 
+// A proof about floats needs some range, and the whole supply only makes a draft of 168.
+spec fn is_sane(draft: Int) -> Bool { 0 <= draft <= 1_000_000 }
+
 // A raft that rides lower has more water to push aside.
 pub fn drag(speed: F64, draft: Int) -> F64 {
+  claim if speed == 0.0 and is_sane(draft) { result == 0.0 }
+
   F64(draft + 50) / 110.0 * (speed + 0.05 * speed * speed.abs())
+}
+
+spec fn has_stroke(engine: Engine) -> Bool {
+  any stone, chain in engine.chains {
+    engine.parts.has(:scallop(stone)) and chain.any(link => link.coupling == :ratchet)
+  }
 }
 
 pub fn Raft.advance(edit self, sea: Sea, seconds: F64) {
@@ -58,13 +69,25 @@ pub fn Raft.advance(edit self, sea: Sea, seconds: F64) {
     @crew.engine.moves(stone) or identical(@turn(stone), (old self).turn(stone))
   }
 
+  // A raft at rest stays there, unless the waves reach a scallop by way of a crab.
+  spec is_in_range =
+    seconds.is_finite() and (old @distance).is_finite() and is_sane(old @crew.draft())
+  claim if old @speed == 0.0 and not has_stroke(@crew.engine) and is_in_range {
+    @speed == 0.0 and @distance == old @distance
+  }
+
   if seconds <= 0.0 { return }
   paddles = @paddles()
   var thrust = 0.0
   for rocker in rockers {
+    invariant identical((@crew, @speed, @distance), old (@crew, @speed, @distance))
+    invariant thrust == 0.0 or has_stroke(@crew.engine)
+
     swing = @swing(rocker, sea, seconds / float_lag(paddles, rocker))
     @turn_stones(rocker, swing)
     for paddle in paddles {
+      invariant thrust == 0.0 or has_stroke(@crew.engine)
+
       if paddle.rocker == rocker { thrust += paddle.thrust(swing / seconds) }
     }
   }

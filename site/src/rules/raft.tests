@@ -1,5 +1,7 @@
-import ./parts { Part }
-import ./stones { Pair }
+import random
+import ./parts { Part, places_for }
+import ./species { Species }
+import ./stones { Pair, contacts, gaps }
 
 const swell = Sea { swell: 1.0 }
 const chop = Sea { chop: 1.0 }
@@ -65,4 +67,80 @@ test "a second paddle speeds a raft up, and an idle turtle slows it down" {
   var laden = raft_with(high_gear)
   laden.crew.board(:turtle)
   expect after_a_minute(laden, swell).distance < 0.95 * plain
+}
+
+test "a paddle holds back its own float, and the other float's stones never notice" {
+  aft: List<Part> = [:crab(Pair(:m, :stern)), :crab(Pair(:k, :m)), :scallop(:k)]
+  both = after_a_minute(raft_with(high_gear + aft), chop)
+  var one = raft_with(high_gear + aft)
+  one.crew.pull(:scallop(:c))
+  one = after_a_minute(one, chop)
+  expect one.turn(:c) > 2.0 * both.turn(:c)
+  expect one.turn(:k) == both.turn(:k)
+}
+
+test "a raft that loses its stroke coasts to a stop" {
+  var raft = after_a_minute(raft_with(high_gear), swell)
+  raft.crew.pull(high_gear[each(0..3)])
+  later = after_a_minute(raft, swell)
+  expect raft.speed > 3.0 and 0.0 <= later.speed < 0.01
+  expect 10.0 < later.distance - raft.distance < 40.0
+}
+
+// Tries most of the places in a random order, which nearly always gives long, branching chains.
+fn random_raft(seed: Int) -> Raft {
+  var raft = Raft(), rng = random.new(seed), places = Species.all.flat_map(places_for)
+  rng.shuffle(edit places)
+  for part in places[..35] {
+    if raft.crew.engine.plus(part) is none { continue }
+    raft.crew.board(part.species())
+    raft.crew.fit(part)
+  }
+
+  raft
+}
+
+test "in any engine, each part passes on its neighbor's motion as the field guide says" (
+  seed: Int,
+) {
+  var raft = random_raft(seed)
+  engine = copy raft.crew.engine
+  for step in 0..30 {
+    before = copy raft
+    raft.advance(Sea { swell: 0.5, chop: 0.5, seconds: F64(step) * 0.05 }, 0.05)
+    rims = Stone.all.map(stone => (raft.turn(stone) - before.turn(stone)) * stone.radius())
+    expect Stone.all.all(stone => (rims[Int(stone)].abs() > 0.0) == engine.moves(stone))
+
+    for pair in contacts + gaps {
+      (west, east) = (rims[Int(pair.west)], rims[Int(pair.east)])
+      is_ringed = [pair.west, pair.east].all(stone => engine.parts.has(:barnacles(stone)))
+      if is_ringed and contacts.has(pair) { expect east.is_near(-west, 1e-9) }
+      if engine.parts.has(:weed(pair)) { expect east.is_near(west, 1e-9) }
+      if engine.parts.has(:crab(pair)) {
+        is_fed_from_west = engine.minus(:crab(pair)).moves(pair.west)
+        (given, hauled) = if is_fed_from_west { (west, east) } else { (east, west) }
+        expect hauled.is_near(given.abs(), 1e-9)
+      }
+    }
+  }
+}
+
+test "any engine is pushed along just as its own paddles turn" (seed: Int) {
+  var raft = random_raft(seed)
+  raft.advance(Sea { swell: 0.5, chop: 0.5, seconds: 1.0 }, 0.05)
+
+  // A stroke pushes by the square of its rate, and a raft at rest has no drag.
+  push = raft.paddles().filter(paddle => paddle.gait.is_stroke()).sum(paddle => {
+    rate = raft.turn(paddle.stone) / 0.05
+    paddle.bite() * rate * rate.abs()
+  })
+
+  expect raft.speed.is_near(push / inertia * 0.05, 1e-9)
+  expect raft.distance.is_near(raft.speed * 0.05, 1e-9)
+}
+
+test "no engine moves on a flat sea" (seed: Int) {
+  var raft = random_raft(seed)
+  for step in 0..10 { raft.advance(Sea { seconds: F64(step) }, 0.05) }
+  expect raft == random_raft(seed)
 }
