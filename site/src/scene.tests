@@ -1,8 +1,9 @@
-import test_tabs { css, open_tab, wait }
+import test_tabs { BrowserTab, css, open_tab, wait }
+import ./keyboard { fit_by_keys, toss_by_keys }
 import ./picture/anatomy { perch_of }
 import ./rules/point { Point }
 import ./rules/stones { Stone }
-import ./sailing { angles, build, drawn_at, grab, numbers_in, ratchet, set_sail }
+import ./sailing { angles, build, drawn_at, grab, numbers_in, position_of, ratchet, set_sail }
 
 with test_tabs
 
@@ -33,6 +34,57 @@ test "a float with nothing to drive is drawn on the surface that's drawn" {
       outline.chunks(2).map(xy => Point { x: xy[0], y: xy[1] }).min_by(it => (it.x - float.x).abs())
     expect nearest is some(water) and water.y.is_near(float.y, 2.5)
   }
+}
+
+// The y of the drawn water at x, between the two nearest corners of its outline.
+fn water_at(outline: [F64], x: F64) -> F64 {
+  corners = outline.chunks(2).map(xy => Point { x: xy[0], y: xy[1] })
+  at = corners.partition_point(corner => corner.x <= x)
+  (west, east) = (corners[at - 1], corners[at])
+  west.y + (east.y - west.y) * (x - west.x) / (east.x - west.x)
+}
+
+fn expect_afloat(tab: BrowserTab, side: Str, weight: Int) {
+  draft = F64(44 + 2 * weight)
+  expect tab.texts(css(".{side} .weight")) == ["{weight}"]
+  expect numbers_in(tab, ".{side} .level", "d") == [-280.0, -draft, 366.0]
+  expect numbers_in(tab, ".{side} .sunk", "y") == [-draft]
+  expect numbers_in(tab, ".{side} .sunk", "height") == [F64(2 * weight)]
+
+  // The marks ride with the hull, which is let down until the level line is in the water.
+  hull = numbers_in(tab, ".{side} .vessel", "transform")
+  expect numbers_in(tab, ".{side} g:has(> .draft)", "transform") == hull
+  [_, heave, tilt, _, depth] = hull else panic("the raft's transform has another form")
+  expect depth == draft
+  outline = numbers_in(tab, ".{side} .foam", "d")
+  under_hull = List.filled_by(56, i => water_at(outline, -275.0 + 10.0 * F64(i)))
+  expect heave.is_near(under_hull.sum() / 56.0, 0.5)
+
+  // However low the hull is, a float stays on top, unless a paddle holds it back.
+  if tab.count(css(".{side} .part.scallop")) > 0 { return }
+  at = position_of(tab, ".{side} .float.stern")
+  float = (at + Point { y: depth }).rotated(tilt.to_radians()) + Point { y: heave }
+  expect float.y.is_near(water_at(outline, float.x), 2.0)
+}
+
+test "each raft is drawn as deep in the water as its own weight, which its marks show" {
+  set_time_limit(120s)
+  tab = open_tab("/")
+  tab.set_frame_rate(4)
+  fit_by_keys(tab, [ratchet])
+  for (species, weight) in [(Species.scallop, 6), (:weed, 5), (:barnacles, 4)] {
+    toss_by_keys(tab, species)
+    wait(1s)
+    expect_afloat(tab, "player", weight)
+    expect_afloat(tab, "rival", 8)
+  }
+
+  // By the second spell of swell, two batches have boarded, which weigh 16 and 11.
+  wait(96s)
+  expect_afloat(tab, "player", 4 + 27)
+  rival_weight = tab.texts(css(".rival .weight"))[0].to_int() else panic("that's no weight")
+  expect rival_weight > 8 and rival_weight != 4 + 27
+  expect_afloat(tab, "rival", rival_weight)
 }
 
 test "the belt and the paddle are drawn moving with their stones, and counterclockwise" {

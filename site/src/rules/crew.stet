@@ -32,7 +32,10 @@ pub fn Crew.idle_count(self, species: Species) -> Int { @idle.count(one => one =
 
 pub fn Crew.count(self, species: Species) -> Int { @idle_count(species) + @engine.count(species) }
 
+// This is the figure that the draft marks show.
 pub fn Crew.weight(self) -> Int {
+  claim result == @boarded.sum(one => one.weight) - @departed.sum(one => one.weight)
+
   @idle.sum(one => one.weight) + @engine.parts.sum(part => part.species().weight)
 }
 

@@ -22,3 +22,17 @@ test "one crab can't do two jobs, or leave while it's working" {
   expect crew.fit(:crab(Pair(:a, :b))) fails NotAboard {}
   expect crew.discharge(:crab) fails NotAboard {}
 }
+
+test "each species sinks the raft by twice the weight that README.md gives it" {
+  for (species, weight) in [
+    (Species.crab, 3),
+    (:weed, 1),
+    (:scallop, 2),
+    (:barnacles, 1),
+    (:turtle, 5),
+  ] {
+    var crew = Crew()
+    crew.board(species)
+    expect (crew.weight(), crew.draft()) == (weight, 44 + 2 * weight)
+  }
+}
