@@ -13,6 +13,7 @@ pub fn numbers_in(tab: BrowserTab, selector: Str, attribute: Str) -> List<F64> {
   text = tab.attribute(css(selector), attribute) else panic("the attribute is missing")
   text
     .replace("M", " ")
+    .replace("L", " ")
     .replace("H", " ")
     .replace("(", " ")
     .replace(")", " ")
