@@ -53,3 +53,17 @@ test "a rival that's behind is drawn to the east, and an island comes from the w
   expect becomes_true(60s, () => tab.count(css(".wishes.beside")) == 1)
   expect position_of(tab, ".land").x.is_near(-490.0, 15.0)
 }
+
+test "an island that has gone by fades, and sends the scallop that it wished for back to work" {
+  set_time_limit(120s)
+  tab = set_sail()
+  expect becomes_true(60s, () => tab.count(css(".wishes.beside")) == 1)
+  expect becomes_true(120s, () => tab.count(css(".wishes.beside")) == 0)
+  expect position_of(tab, ".land").x.is_near(490.0, 15.0)
+
+  grab(tab, paddle.position())
+  expect tab.count(css(".held .scallop")) > 0
+  drop_at(tab, position_of(tab, ".land"))
+  expect tab.count(css(".player .part.scallop")) == 1
+  expect tab.texts(css(".standing.player strong")) == ["You 0 pts"]
+}

@@ -10,6 +10,11 @@ pub fn fit_by_keys(tab: BrowserTab, parts: [Part]) {
   }
 }
 
+pub fn pull_by_keys(tab: BrowserTab, part: Part) {
+  tab.press_in("Pull out the {part.species().name} {whereabouts(part)}", "enter")
+  tab.press_in("Leave idle", "enter")
+}
+
 pub fn toss_by_keys(tab: BrowserTab, species: Species) {
   tab.press_in("Pick up {species.phrase}", "enter")
   tab.press_in("Throw overboard", "enter")

@@ -1,8 +1,12 @@
-import test_tabs { BrowserTab, becomes_true, css, role, wait }
+import test_tabs { BrowserTab, becomes_true, css, open_tab, role, wait }
+import ./keyboard { fit_by_keys, pull_by_keys, toss_by_keys }
 import ./picture/anatomy { perch_of }
+import ./rules/parts { Part }
 import ./rules/species { Species }
 import ./rules/stones { Pair }
-import ./sailing { build, drop_at, grab, idlers, numbers_in, paddle, position_of, set_sail }
+import ./sailing {
+  belt, build, drop_at, grab, idlers, numbers_in, paddle, position_of, ratchet, set_sail,
+}
 
 with test_tabs
 
@@ -33,12 +37,10 @@ test "a race that ends in mid-drag is tallied, and the next one starts afresh" {
   expect idlers(tab) == ["ratchet", "belt", "paddle", "gear ×2"]
 }
 
-fn toss_idlers(tab: BrowserTab) {
+fn toss_idlers(tab: BrowserTab, keep: Species? = none) {
   for species in Species.all {
-    while tab.count(css(".player .idlers.{species.name}")) > 0 {
-      tab.press_in("Pick up {species.phrase}", "enter")
-      tab.press_in("Throw overboard", "enter")
-    }
+    if keep == species { continue }
+    while tab.count(css(".player .idlers.{species.name}")) > 0 { toss_by_keys(tab, species) }
   }
 }
 
@@ -65,4 +67,42 @@ test "a light raft with an engine on each float beats the dawdler home" {
   expect tab.count(css(".held")) == 0 and tab.count(css(".player .part.scallop")) == 3
   tab.click("Results")
   expect tab.is_visible("You win!")
+}
+
+fn meters_to_go(tab: BrowserTab) -> Int {
+  words =
+    tab.texts(css(".standing.player small"))[0].split(' ').list().filter_map(it => it.to_int())
+  words[1]
+}
+
+test "a player who is first home still only ties or loses, if the rival has landed enough" {
+  set_time_limit(240s)
+  (lands_turtle, headline, tally) =
+    each((false, "The dawdler wins", "25 0 0 0 0 25"), (true, "It's a tie", "32 0 0 0 7 25"))
+  aft_crab = Part.crab(Pair(:m, :stern))
+  tab = open_tab("/")
+  tab.set_frame_rate(4)
+  fit_by_keys(tab, [ratchet, belt, paddle])
+  wait(54s)
+  fit_by_keys(tab, [aft_crab, :weed(Pair(:m, :l)), :scallop(:l), :weed(Pair(:c, :g)), :scallop(:g)])
+  while meters_to_go(tab) > 220 {
+    toss_idlers(tab, keep: :turtle)
+    wait(4s)
+  }
+
+  if lands_turtle {
+    tab.press_in("Pick up a turtle", "enter")
+    tab.press_in("Put ashore on Last Chance Cay", "enter")
+  }
+
+  // The player waits off the lighthouse until the dawdler has called at the last island.
+  expect becomes_true(60s, () => meters_to_go(tab) < 70)
+  for crab in [ratchet, aft_crab] { pull_by_keys(tab, crab) }
+  expect becomes_true(200s, () => tab.texts(css(".standing.rival b")) == ["32 pts"])
+  fit_by_keys(tab, [ratchet, aft_crab])
+  wait(30s)
+
+  expect tab.texts(css("h2")) == [headline]
+    and tab.texts(css(".tally.player dd")).join(" ") == tally
+  expect tab.texts(css(".tally.rival dd")) == ["32", "6", "8", "8", "10", "0"]
 }
