@@ -63,6 +63,8 @@ pub fn set_sail() -> BrowserTab {
 
 pub fn idlers(tab: BrowserTab) -> List<Text> { tab.texts(css(".player .idlers")) }
 
-pub fn angles(tab: BrowserTab) -> List<F64> {
-  Stone.all.map(stone => numbers_in(tab, ".player [data-stone={stone.name}] > g", "transform")[0])
+pub fn angle_of(tab: BrowserTab, stone: Stone) -> F64 {
+  numbers_in(tab, ".player [data-stone={stone.name}] > g", "transform")[0]
 }
+
+pub fn angles(tab: BrowserTab) -> List<F64> { Stone.all.map(stone => angle_of(tab, stone)) }

@@ -4,7 +4,7 @@ import ../keyboard { fit_by_keys }
 import ../rules/parts { Part }
 import ../rules/point { Point }
 import ../rules/stones { Pair }
-import ../sailing { angles, belt, numbers_in, position_of, ratchet }
+import ../sailing { angle_of, angles, belt, numbers_in, position_of, ratchet }
 
 with test_tabs
 
@@ -37,9 +37,9 @@ test "a ring of barnacles turns just as its stone does, however that's driven" {
   for stone in [gears.west, gears.east] {
     var travel = 0.0
     for _ in 0..5 {
-      before = (angles(tab)[Int(stone)], ring_angle(tab, stone))
+      before = (angle_of(tab, stone), ring_angle(tab, stone))
       wait(1s)
-      turned = angles(tab)[Int(stone)] - before.0
+      turned = angle_of(tab, stone) - before.0
       travel += turned.abs()
 
       // Each of the four angles is rounded to a tenth of a degree.
@@ -69,15 +69,16 @@ test "a crab's legs ride the stone that drives it, and its claws go with the one
   ]
   (parts, driver, driven) = engines[each(0..4)]
   tab = afloat_with(parts)
-  var tips = limb_tips(tab), degrees = angles(tab), frames_carried = [0; 6]
+  stones = [driver, driven]
+  var tips = limb_tips(tab), degrees = stones.map(it => angle_of(tab, it)), frames_carried = [0; 6]
 
   // This is one whole wave, so the driver goes both ways.
   for _ in 0..100 {
     wait(50ms)
-    (new_tips, new_degrees) = (limb_tips(tab), angles(tab))
+    (new_tips, new_degrees) = (limb_tips(tab), stones.map(it => angle_of(tab, it)))
     is_carried = List.filled_by(6, limb => {
-      stone = if limb < 4 { driver } else { driven }
-      turned = (new_degrees[Int(stone)] - degrees[Int(stone)]).to_radians()
+      at = if limb < 4 { 0 } else { 1 }
+      (stone, turned) = (stones[at], (new_degrees[at] - degrees[at]).to_radians())
       hold = tips[limb] - stone.center()
       hold.length() < stone.radius()
         and new_tips[limb].distance_to(stone.center() + hold.rotated(turned)) < 0.25
@@ -94,7 +95,7 @@ test "a crab's legs ride the stone that drives it, and its claws go with the one
     (tips, degrees) = (new_tips, new_degrees)
   }
 
-  expect degrees[Int(driven)] < -360.0 and frames_carried.all(count => count > 50)
+  expect angle_of(tab, driven) < -360.0 and frames_carried.all(count => count > 50)
 }
 
 test "parts that no wave reaches are drawn stock-still" {
@@ -111,7 +112,7 @@ test "each float's reed rolls its own rocker's knob without slipping" {
   for _ in 0..5 {
     wait(700ms)
     for rocker in rockers {
-      degrees = angles(tab)[Int(rocker)]
+      degrees = angle_of(tab, rocker)
       knob = ".player [transform^='{moved_to(rocker.center())}']:has(> .knob)"
       expect numbers_in(tab, knob, "transform")[2] == degrees
 
