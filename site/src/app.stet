@@ -3,8 +3,13 @@ import ./game
 import ./guide { Guide }
 import ./hand
 import ./results { Results }
+import ./rules/race { Race }
 import ./scene { Scene }
 import ./scoreboard { Scoreboard }
+
+// No handler can move the rival's parts or the clock. Only the game's own step does that.
+claim never uses Race.play except [game.play, game.step]
+claim never uses Race.advance except [game.step]
 
 view Page() {
   live is_under_way = game.race.phase is not :adrift

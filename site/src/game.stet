@@ -21,6 +21,8 @@ var rival = Rival(new_seed())
 fn new_seed() -> Int { Random.below(1_000_000) }
 
 pub fn play(move: Move) -> Bool {
+  claim before Race.play(_, side, made) { side == :player and made == move }
+
   if not @race.play(:player, move) { return false }
   if move is :toss(species) { @tossed.push(species) }
   true
@@ -54,6 +56,8 @@ task run {
 }
 
 fn step(seconds: F64) {
+  claim before Race.play(_, side, _) { side == :rival }
+
   @race.advance(seconds)
   for side in Side.all { @wake.follow(@race, side) }
   if @race.is_over() { @sheet = :results }

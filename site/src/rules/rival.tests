@@ -1,9 +1,19 @@
 import ./race { Race }
 import ./stones { Pair }
 
+// A hand carries one creature, which it may have pulled out of the engine first.
+fn is_one_drag(moves: [Move]) -> Bool {
+  match moves {
+    [_] => true
+    [:pull(from), :fit(to)] => from.species() == to.species()
+    [:pull(from), :land(species) | :toss(species)] => from.species() == species
+    else => false
+  }
+}
+
 // The player makes one stroke to start the clock, and then leaves the rival to sail alone.
 fn solo(seed: Int, skill: Skill) -> Race {
-  var race = Race(seed), rival = Rival(seed)
+  var race = Race(seed), rival = Rival(seed), last_drag = 0.0
   for part in [Part.crab(Pair(:bow, :a)), Part.weed(Pair(:a, :c)), Part.scallop(:c)] {
     expect race.play(:player, :fit(part))
   }
@@ -13,19 +23,25 @@ fn solo(seed: Int, skill: Skill) -> Race {
   while not race.is_over() and race.seconds < 600.0 {
     race.advance(0.05)
     if race.is_over() { break }
-    for move in rival.think(race.rival, skill, race.seconds, 0.05) {
-      expect race.play(:rival, move)
-    }
+    moves = rival.think(race.rival, skill, race.seconds, 0.05)
+    if moves.is_empty() { continue }
+    expect is_one_drag(moves) and race.seconds - last_drag > skill.pace - 1e-9
+    last_drag = race.seconds
+    for move in moves { expect race.play(:rival, move) }
   }
 
   race
 }
 
-test "every rival makes only legal moves, lands passengers and gets home" {
+test "every rival makes only legal moves, a drag at a time, lands passengers and gets home" {
   set_time_limit(120s)
-  race = solo(each(0..4), each(Skill.dawdler, Skill.deckhand, Skill.old_salt))
+  skill = each(Skill.dawdler, Skill.deckhand, Skill.old_salt)
+  race = solo(each(0..4), skill)
   expect race.phase == :finished(:rival) and race.seconds < 330.0
   expect race.rival.landed_points() > 0
+  for island in Island.all {
+    expect race.rival.landings.count(made => made.island == island) <= skill.landings_per_island
+  }
 }
 
 test "an old salt is well ahead of a dawdler" {
