@@ -1,5 +1,5 @@
 import test_tabs { css, wait }
-import ./sailing { grab, paddle, set_sail }
+import ./sailing { grab, numbers_in, paddle, position_of, set_sail }
 
 test "color bleeds from a paddle only while it's stroking" with test_tabs {
   set_time_limit(120s)
@@ -9,4 +9,15 @@ test "color bleeds from a paddle only while it's stroking" with test_tabs {
   grab(tab, paddle.position())
   wait(4s)
   expect tab.count(css(".player .bloom")) == 0
+}
+
+test "a bloom stays where it was made in the water, as the flecks do" with test_tabs {
+  set_time_limit(120s)
+  tab = set_sail()
+  oldest = ".player > :not(.bloom) + .bloom"
+  wait(500ms)
+  (bloom, flecks) = (position_of(tab, oldest).x, numbers_in(tab, ".flecks", "transform")[0])
+  wait(2s)
+  slid = numbers_in(tab, ".flecks", "transform")[0] - flecks
+  expect slid > 10.0 and (position_of(tab, oldest).x - bloom).is_near(slid, 0.2)
 }

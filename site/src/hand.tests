@@ -1,5 +1,6 @@
 import test_tabs { BrowserTab, css, open_tab, wait }
 import ./picture/anatomy { nook_of, perch_of }
+import ./picture/shapes { moved_to }
 import ./rules/stones { Pair, Stone }
 import ./sailing {
   angles, belt, build, drawn_at, drop_at, position_of, grab, idlers, numbers_in, paddle, point_to,
@@ -26,6 +27,10 @@ test "dragging parts into place sets stones turning, and lifting one stops just 
 
   point_to(tab, drawn_at(tab, nook_of(Pair(:bow, :a))))
   expect tab.count(css(".dependent")) == 3
+  for stone in [Stone.a, Stone.c, Stone.e] {
+    expect tab.count(css(".dependent[transform='{moved_to(stone.center())}']")) == 1
+  }
+
   tab.pointer_down()
   expect turning(tab) == [:bow, :stern]
 

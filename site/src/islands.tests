@@ -35,6 +35,7 @@ test "an island takes the working scallop that it wishes for, and sends a crab b
   drop_at(tab, position_of(tab, ".land"))
   expect tab.count(css(".player .part.scallop")) == 0 and tab.count(css(".player .settler")) == 1
   expect tab.texts(css(".standing.player strong")) == ["You 6 pts"]
+  expect tab.count(css(".rival .settler")) == 0
 
   // That was the only paddle, so the raft coasts to a stop.
   wait(20s)

@@ -5,7 +5,8 @@ import ./rules/parts { Part }
 import ./rules/species { Species }
 import ./rules/stones { Pair }
 import ./sailing {
-  belt, build, drop_at, grab, idlers, numbers_in, paddle, position_of, ratchet, set_sail,
+  belt, build, drop_at, grab, idlers, meters_to_go, numbers_in, paddle, position_of, ratchet,
+  set_sail,
 }
 
 with test_tabs
@@ -67,12 +68,6 @@ test "a light raft with an engine on each float beats the dawdler home" {
   expect tab.count(css(".held")) == 0 and tab.count(css(".player .part.scallop")) == 3
   tab.click("Results")
   expect tab.is_visible("You win!")
-}
-
-fn meters_to_go(tab: BrowserTab) -> Int {
-  words =
-    tab.texts(css(".standing.player small"))[0].split(' ').list().filter_map(it => it.to_int())
-  words[1]
 }
 
 test "a player who is first home still only ties or loses, if the rival has landed enough" {

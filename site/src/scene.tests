@@ -3,7 +3,10 @@ import ./keyboard { fit_by_keys, toss_by_keys }
 import ./picture/anatomy { perch_of }
 import ./rules/point { Point }
 import ./rules/stones { Stone }
-import ./sailing { angles, build, drawn_at, grab, numbers_in, position_of, ratchet, set_sail }
+import ./sailing {
+  angles, belt, build, drawn_at, grab, meters_to_go, numbers_in, paddle, position_of, ratchet,
+  set_sail,
+}
 
 with test_tabs
 
@@ -99,6 +102,20 @@ test "the belt and the paddle are drawn moving with their stones, and counterclo
   // The belt runs at 0.66 of the stone's radius, which is 36.
   travel = numbers_in(tab, ".player .belt", "stroke-dashoffset")[0]
   expect travel.is_near(pulley.to_radians() * 23.76, 0.2)
+}
+
+test "the flecks in the water slide east only as fast as the raft goes west" {
+  tab = open_tab("/")
+  tab.set_frame_rate(4)
+  at_rest = numbers_in(tab, ".flecks", "transform")[0]
+  wait(3s)
+  expect numbers_in(tab, ".flecks", "transform") == [at_rest]
+
+  // A meter is 26 units, and the meters to go are rounded up.
+  fit_by_keys(tab, [ratchet, belt, paddle])
+  wait(8s)
+  meters = (numbers_in(tab, ".flecks", "transform")[0] - at_rest) / 26.0
+  expect meters > 10.0 and (1200.0 - meters).ceil() == F64(meters_to_go(tab))
 }
 
 test "random clicks and keys break nothing" {

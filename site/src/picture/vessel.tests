@@ -50,6 +50,23 @@ test "a ring of barnacles turns just as its stone does, however that's driven" {
   }
 }
 
+test "a belt and a paddle go with their own stone, at either end of the raft" {
+  (pair, hub) = each((Pair(:bow, :b), Stone.b), (Pair(:l, :stern), Stone.l))
+  tab = afloat_with([:weed(pair), :scallop(hub)])
+  var travel = 0.0
+  for _ in 0..5 {
+    wait(1s)
+    degrees = angle_of(tab, hub)
+    travel += degrees.abs()
+    expect numbers_in(tab, ".player .part.scallop > g", "transform")
+      == [hub.x, -hub.height, degrees]
+    run = numbers_in(tab, ".player .belt", "stroke-dashoffset")[0]
+    expect run.is_near(degrees.to_radians() * 0.66 * hub.radius(), 0.1)
+  }
+
+  expect travel > 180.0
+}
+
 // Where the crab's four legs end, and then its two arms.
 fn limb_tips(tab: BrowserTab) -> List<Point> {
   List.filled_by(6, limb => {
