@@ -88,13 +88,14 @@ pub fn Engine.fit(edit self, part: Part) fails Misfit {
     chains[link.across_from(from)] = chains[from] + [link]
   }
 
-  // Any engine with these parts has these chains, so if they jam, there is no such engine.
+  // Any engine with these parts has these chains.
   prove every other: Engine, stone: Stone {
     if other.parts == parts and chains.has(stone) { other.chains.get(stone) == chains.get(stone) }
   } by {
     chain_is_forced(stone, chains, other)
   }
 
+  // Its links run freely, so if one of these jams, there is no such engine.
   prove every link in links { not is_frontier(link, chains) }
   prove every other: Engine {
     if other.parts == parts {
@@ -124,6 +125,8 @@ proof fn chain_is_forced(stone: Stone, chains: Chains, engine: Engine) {
   if chains[stone].last() is some(link) {
     prove is_fed(stone, chains[stone], engine.parts, chains)
     chain_is_forced(link.across_from(stone), chains, engine)
+
+    // So the engine drives the neighbor in the same way, and the link can only run onward.
     prove runs_freely(link, engine.chains)
   }
 }

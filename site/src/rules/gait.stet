@@ -21,11 +21,7 @@ pub fn gait_of(chain: [Link]) -> Gait {
   claim result.is_stroke() == chain.any(link => link.coupling == :ratchet)
 
   var gait = Gait.with_rocker
-  for at, link in chain {
-    invariant gait.is_stroke() == chain[..at].any(earlier => earlier.coupling == :ratchet)
-
-    gait = after(link.coupling, gait)
-  }
+  for link in chain { gait = after(link.coupling, gait) }
 
   gait
 }
