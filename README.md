@@ -24,27 +24,48 @@ Waves lift two floats, which rock the two end stones. Drag passengers from the d
 - You can also tap a passenger and then a place, or use Tab and Enter. Escape puts it back.
 - The field guide pauses the race, and offers three rivals. Nothing can be rebuilt while it's open.
 
-Where the brief was silent: the clock, the supply and the rival wait until you make a stroke or throw someone overboard. A part that would drive a stone in two ways is refused. Each raft can grant each wish once, whatever the other has done. The rivals differ only in how often they move, how far ahead they read the forecast, and how many wishes they bother with.
+Where the brief was silent: the clock, the supply and the rival wait until you make a stroke or throw someone overboard. A part that would drive a stone in two ways is refused. Each raft can grant each wish once, whatever the other has done. In an exact dead heat, the player is first home. The rivals differ only in how often they move, how far ahead they read the forecast, and how many wishes they bother with.
 
 ## Its rules, and what's proved
 
-The proofs are about the code in site/src/rules. Nothing that's drawn is proved.
+The proofs are about the code in site/src/rules, out to `Race.play` and `Race.advance`, which are the page's only ways to change a race. They cover calls that return, so that none panics or hangs is only tested. Nothing that's drawn is proved, and nor is which move a drag or a key asks for.
 
-**All motion traces back to the waves.** It's proved that a stone turns only if an unbroken chain of fitted parts joins it to an end stone, that a chain passes on just as much travel as it's given, and that it counts as a stroke exactly when it has a crab in it. It's only tested that each stone turns as far as that and in the right direction, that the floats follow the water, that nothing moves on a flat sea, and that a raft goes nowhere without a stroke. One that loses its stroke coasts to a stop.
+**All motion traces back to the waves.**
 
-**Removing a part stops exactly what it drove.** It's proved that the stones whose chains needed the part lose them, that all the others keep theirs, and that fitting a part never takes one away. That no stone is driven twice is checked on every fit. It's only tested, against a plain model, that this check refuses nothing else, and that a stone with a chain does turn.
+- It's proved that a stone turns only if an unbroken chain of fitted parts joins it to an end stone, that a chain passes on just as much travel as it's given, and that it counts as a stroke exactly when it has a crab in it. No move turns a stone or pushes a raft. A raft at rest stays there unless a stroke reaches a scallop, given finite numbers and a draft of up to a million.
+- It's only tested, on random engines, that each stone with a chain turns as far as that and in the right direction, that paddles push as they turn, and that nothing moves on a flat sea. Examples test that the floats follow the water, that a raft which loses its stroke coasts to a stop, and which gearing suits which sea.
+- Page tests compare the player's rings, belts, paddles, floats and crabs' limbs with the stones that are drawn under them. The same view draws the rival. One thing moves without a wave: a ring shifts by up to half a tooth when a gear starts or stops driving it, so that their teeth mesh.
 
-**Weight always shows at the waterline.** It's proved that the draft is a fixed amount plus the weight of all who have boarded and not left, at two units each. So boarding lowers a raft, leaving lifts it, and rearranging does neither. Drawing the raft and its marks at that draft is only tested.
+**Removing a part stops exactly what it drove.**
 
-**The rival builds by the same rules from the same supply.** It's proved that both rafts have always been given the same creatures in the same order, that no move makes or loses a creature or pushes a raft along, and that one side's move leaves the other side alone. Both go through one function, and it's tested that the same moves give them the same raft. The rival's planning is only tested.
+- It's proved that pulling a part takes out that part alone, that the stones whose chains needed it lose them, and that all the others keep theirs. Fitting a part never takes a chain away, and tossing, landing and the passing of time leave the engine alone.
+- That no stone is driven twice is checked on every fit. It's proved that this check refuses nothing else, and a plain model tests that too.
 
-**Scoring.** It's proved that a landing earns what its island offered, that no wish pays a raft twice, and that landing someone lightens the raft. An island's reach, the prize and the totals are only tested, as is which gearing suits which sea.
+**Weight always shows at the waterline.**
+
+- It's proved that the draft is a fixed amount plus a fixed multiple of the weight of all who have boarded and not left. So boarding lowers a raft, leaving lifts it, and rearranging does neither.
+- The weights and those two numbers are only tested. So is the drawing: the level line, the staff and the figure at every weight, and both hulls against the drawn water.
+
+**The rival builds by the same rules from the same supply.**
+
+- It's proved, of both sides, that a move is accepted exactly when it's legal and the race isn't over. The creature that goes to work or leaves is the one that was named, a refused move changes nothing, and no move touches the other raft or the clock. [rulebook.stet](site/src/rules/rulebook.stet) says what's legal and what each move does. It shares the tables of stones, places and wishes with the code, and those are only tested.
+- It's proved that both rafts get the same creatures, in the supply's order and when they're due, and that two rafts which are alike stay alike as time passes. What's in the supply, and when each is due, are only tested.
+- It's proved that the player's controls make moves only on the player's raft, and the game's own step only on the rival's. That rests on Stet's experimental model of a page.
+- The rival's planning is only tested, as are its making one drag at a time at its own pace, its waiting for the start, and the field guide's pause.
+
+**An island takes creatures only while it passes.** It's proved that a landing needs an idle creature that the island wishes for, and a raft within 60 m of it, ahead or astern. That creature leaves, the raft earns what was offered, and no wish pays it twice. Nothing else adds a landing.
+
+**The higher score wins.**
+
+- It's proved that a score is the landings' points plus 25 for the first raft home, that the higher one wins, and that level scores tie.
+- It's proved that the race ends exactly when a raft has gone 1200 m, as long as neither distance is NaN, that the prize never goes to the raft that's behind, and that nothing changes afterward.
+- It's only tested that the clock runs and the rafts get there, and that the results show the right totals and verdict.
 
 Page tests play by mouse, touch and keyboard, interrupt drags, run whole races, and read the figures and drawings back.
 
 ## The code
 
-- site/src/rules has the game, with no vars or views. Start at engine.stet, and then read raft.stet and race.stet.
+- site/src/rules has the game, with no vars or views. Start at engine.stet, and then read raft.stet, race.stet and rulebook.stet.
 - site/src/picture has drawings that take all that they show as parameters.
 - In site/src, game.stet and hand.stet hold the state, and the views beside them read it.
 
