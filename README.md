@@ -58,7 +58,7 @@ The proofs are about the code in site/src/rules, out to `Race.play` and `Race.ad
 **The higher score wins.**
 
 - It's proved that a score is the landings' points plus 25 for the first raft home, that the higher one wins, and that level scores tie.
-- It's proved that the race ends exactly when a raft has gone 1200 m, as long as neither distance is NaN, that the prize never goes to the raft that's behind, and that nothing changes afterward.
+- It's proved that a race under way ends exactly when a raft has gone 1200 m, as long as neither distance is NaN, that the prize never goes to the raft that's behind, and that nothing changes afterward.
 - It's only tested that the clock runs and the rafts get there, and that the results show the right totals and verdict.
 
 Page tests play by mouse, touch and keyboard, interrupt drags, run whole races, and read the figures and drawings back.
