@@ -1,6 +1,6 @@
 // Whatever is drawn moving has to move with the stone that's drawn beneath it.
 import test_tabs { BrowserTab, css, open_tab, wait }
-import ../keyboard { fit_by_keys }
+import ../keyboard { fit_by_keys, pull_by_keys }
 import ../rules/parts { Part }
 import ../rules/point { Point }
 import ../rules/stones { Pair }
@@ -122,6 +122,23 @@ test "parts that no wave reaches are drawn stock-still" {
   expect limb_tips(tab) == tips
   expect numbers_in(tab, ".player .belt", "stroke-dashoffset") == [0.0]
   expect numbers_in(tab, ".player .part.scallop > g", "transform") == [-13.0, -63.0, 0.0]
+}
+
+test "a ring stops where it is when the part that drove it is pulled out" {
+  tab = afloat_with([ratchet, :barnacles(:a), :barnacles(:b)])
+  before = ring_angle(tab, :b)
+  pull_by_keys(tab, ratchet)
+  wait(1s)
+  expect ring_angle(tab, :b) == before
+}
+
+test "a crab keeps its hold when the part that drove it is pulled out" {
+  aft_belt = Part.weed(Pair(:l, :stern))
+  tab = afloat_with([aft_belt, :crab(Pair(:k, :l))])
+  before = limb_tips(tab)
+  pull_by_keys(tab, aft_belt)
+  wait(1s)
+  expect limb_tips(tab) == before
 }
 
 test "each float's reed rolls its own rocker's knob without slipping" {
