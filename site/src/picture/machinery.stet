@@ -59,14 +59,16 @@ fn around_rim(stone: Stone, corners: [(F64, F64)]) -> Text {
 }
 
 view Gear(stone: Stone, turn: F64) {
-  live shells = around_rim(stone, [(-7.0, -6.5), (5.5, -3.2), (5.5, 3.2), (-7.0, 6.5), (-8.5, 0.0)])
-  live mouths = around_rim(stone, [(5.0, -2.0), (5.0, 2.0)])
+  <g transform="{moved_to(stone.center())} {turned_ahead(turn)}"><Ring stone={stone}/></g>
+}
 
-  <g transform="{moved_to(stone.center())} {turned_ahead(turn)}">
-    <circle class="crust" r={stone.radius() - 4.0}/>
-    <path class="teeth" d={@shells}/>
-    <path class="mouths" d={@mouths}/>
-  </g>
+view Ring(stone: Stone) {
+  <circle class="crust" r={stone.radius() - 4.0}/>
+  <path
+    class="teeth"
+    d={around_rim(stone, [(-7.0, -6.5), (5.5, -3.2), (5.5, 3.2), (-7.0, 6.5), (-8.5, 0.0)])}
+  />
+  <path class="mouths" d={around_rim(stone, [(5.0, -2.0), (5.0, 2.0)])}/>
 }
 
 // The belt runs counterclockwise round its two pulleys.
@@ -84,13 +86,17 @@ fn on_pulley(stone: Stone, angle: F64) -> Text {
 }
 
 view Belt(pair: Pair, turn: F64) {
-  live path = belt_path(pair)
-
   <g class="belt" stroke-dashoffset={(-turn * pulley_radius(pair.west)).round_to(1)}>
-    <path class="fronds" d={@path}/>
-    <path class="strand" d={@path}/>
-    <path class="bladders" d={@path}/>
+    <Strands pair={pair}/>
   </g>
+}
+
+view Strands(pair: Pair) {
+  path = belt_path(pair)
+
+  <path class="fronds" d={path}/>
+  <path class="strand" d={path}/>
+  <path class="bladders" d={path}/>
 }
 
 view PaddleWheel(stone: Stone, turn: F64) {

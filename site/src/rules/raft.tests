@@ -88,7 +88,7 @@ test "a raft that loses its stroke coasts to a stop" {
 }
 
 // Tries most of the places in a random order, which nearly always gives long, branching chains.
-fn random_raft(seed: Int) -> Raft {
+pub fn random_raft(seed: Int) -> Raft {
   var raft = Raft(), rng = random.new(seed), places = Species.all.flat_map(places_for)
   rng.shuffle(edit places)
   for part in places[..35] {
