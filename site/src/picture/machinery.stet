@@ -13,16 +13,11 @@ pub view Working(part: Part, raft: Raft) {
     :barnacles(stone) => <Gear stone={stone} turn={meshed_turn(raft, stone)}/>
     :weed(pair) => <Belt pair={pair} turn={raft.turn(pair.west)}/>
     :scallop(stone) => <PaddleWheel stone={stone} turn={raft.turn(stone)}/>
+    // Motion may come from either stone, so a crab holds both alike and never has to turn round.
     :crab(pair) => {
-      faces_west = raft.crew.engine.is_driven_through(pair.west, part)
-      (from, to) = if faces_west { (pair.east, pair.west) } else { (pair.west, pair.east) }
-      <Ratchet
-        nook={nook_of(pair)}
-        from={from}
-        to={to}
-        from_turn={raft.turn(from)}
-        to_turn={raft.turn(to)}
-      />
+      <Limbs nook={nook_of(pair)} stone={pair.west} turn={raft.turn(pair.west)}/>
+      <Limbs nook={nook_of(pair)} stone={pair.east} turn={raft.turn(pair.east)}/>
+      <g transform="{moved_to(nook_of(pair))} scale(.92)"><Carapace/></g>
     }
   }
 }
@@ -122,15 +117,12 @@ fn limb(nook: Point, tip: Point, bend: F64) -> Text {
   "M{xy(nook)}L{xy(joint)} {xy(tip)}"
 }
 
-// The crab's legs ride the driving stone, and its claws haul the driven one.
-view Ratchet(nook: Point, from: Stone, to: Stone, from_turn: F64, to_turn: F64) {
-  for leg in 0..4 {
-    <path class="leg" d={limb(nook, grip(from, from_turn, nook, F64(leg) / 4.0), -7.0)}/>
+// One side of a crab, whose two legs and claw take turns to hold a stone.
+view Limbs(nook: Point, stone: Stone, turn: F64) {
+  for leg in 0..2 {
+    <path class="leg" d={limb(nook, grip(stone, turn, nook, 0.25 + F64(leg) / 2.0), -7.0)}/>
   }
-  for arm in 0..2 {
-    claw = grip(to, to_turn, nook, 0.1 + F64(arm) / 2.0)
-    <path class="arm" d={limb(nook, claw, 5.0)}/>
-    <g transform="{moved_to(claw)} {turned_ahead(-(claw - nook).angle())}"><Claw/></g>
-  }
-  <g transform="{moved_to(nook)} scale(.92)"><Carapace/></g>
+  claw = grip(stone, turn, nook, 0.0)
+  <path class="arm" d={limb(nook, claw, 5.0)}/>
+  <g transform="{moved_to(claw)} {turned_ahead(-(claw - nook).angle())}"><Claw/></g>
 }

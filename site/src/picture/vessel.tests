@@ -67,16 +67,16 @@ test "a belt and a paddle go with their own stone, at either end of the raft" {
   expect travel > 180.0
 }
 
-// Where the crab's four legs end, and then its two arms.
+// Where the crab's two legs and its arm end on the west side, and then on the east.
 fn limb_tips(tab: BrowserTab) -> List<Point> {
   List.filled_by(6, limb => {
-    kind = if limb < 4 { "leg" } else { "arm" }
+    kind = if limb % 3 < 2 { "leg" } else { "arm" }
     path = numbers_in(tab, ".player .part.crab > .{kind}:nth-of-type({limb + 1})", "d")
     Point { x: path[4], y: path[5] }
   })
 }
 
-test "a crab's legs ride the stone that drives it, and its claws go with the one that it drives" {
+test "one side of a crab rides the stone that drives it, and the other hauls the one that it drives" {
   set_time_limit(120s)
   engines: List<(List<Part>, Stone, Stone)> = [
     ([ratchet], :bow, :a),
@@ -86,7 +86,7 @@ test "a crab's legs ride the stone that drives it, and its claws go with the one
   ]
   (parts, driver, driven) = engines[each(0..4)]
   tab = afloat_with(parts)
-  stones = [driver, driven]
+  stones = if driver.x < driven.x { [driver, driven] } else { [driven, driver] }
   var tips = limb_tips(tab), degrees = stones.map(it => angle_of(tab, it)), frames_carried = [0; 6]
 
   // This is one whole wave, so the driver goes both ways.
@@ -94,7 +94,7 @@ test "a crab's legs ride the stone that drives it, and its claws go with the one
     wait(50ms)
     (new_tips, new_degrees) = (limb_tips(tab), stones.map(it => angle_of(tab, it)))
     is_carried = List.filled_by(6, limb => {
-      at = if limb < 4 { 0 } else { 1 }
+      at = limb / 3
       (stone, turned) = (stones[at], (new_degrees[at] - degrees[at]).to_radians())
       hold = tips[limb] - stone.center()
       hold.length() < stone.radius()
@@ -102,13 +102,13 @@ test "a crab's legs ride the stone that drives it, and its claws go with the one
     })
 
     // Limbs take turns to reach back for a new hold, so the crab never lets go of either stone.
-    expect is_carried[..4].has(true) and is_carried[4..].has(true)
+    expect is_carried[..3].has(true) and is_carried[3..].has(true)
     for limb in 0..6 {
       if is_carried[limb] { frames_carried[limb] += 1 }
     }
 
     claws = [1, 2].map(nth => position_of(tab, ".player .part.crab > g:nth-of-type({nth})"))
-    expect claws == new_tips[4..]
+    expect claws == [new_tips[2], new_tips[5]]
     (tips, degrees) = (new_tips, new_degrees)
   }
 
