@@ -1,5 +1,5 @@
 // The passengers at work. Nothing here has a clock: each one moves only as its stones turn.
-import math { pi, tau }
+import math { tau }
 import ../rules/parts { Part }
 import ../rules/point { Point }
 import ../rules/raft { Raft }
@@ -10,7 +10,7 @@ import ./shapes { moved_to, turned_ahead, xy }
 
 pub view Working(part: Part, raft: Raft) {
   match part {
-    :barnacles(stone) => <Gear stone={stone} turn={meshed_turn(raft, stone)}/>
+    :barnacles(stone) => <Gear stone={stone} turn={raft.ring_turn(stone)}/>
     :weed(pair) => <Belt pair={pair} turn={raft.turn(pair.west)}/>
     :scallop(stone) => <PaddleWheel stone={stone} turn={raft.turn(stone)}/>
     // Motion may come from either stone, so a crab holds both alike and never has to turn round.
@@ -22,23 +22,9 @@ pub view Working(part: Part, raft: Raft) {
   }
 }
 
-// Barnacles are the same size on every stone, so any two rings can mesh.
-fn tooth_count(stone: Stone) -> Int { (stone.radius() / 3.0).to_int_clamped(1, 99) }
-
-// A driven ring settles with its teeth in the gaps of the ring that drives it.
-fn meshed_turn(raft: Raft, stone: Stone) -> F64 {
-  link = raft.crew.engine.chains.get(stone)?.last() else return raft.turn(stone)
-  if link.coupling != :mesh { return raft.turn(stone) }
-
-  driver = link.across_from(stone)
-  bearing = (stone.center() - driver.center()).angle()
-  rolled = (meshed_turn(raft, driver) + bearing) * driver.radius() / stone.radius()
-  pi / F64(tooth_count(stone)) - rolled - bearing - pi
-}
-
 // Joins up the same corners once for each tooth, where x is measured outward from the rim.
 fn around_rim(stone: Stone, corners: [(F64, F64)]) -> Text {
-  count = tooth_count(stone)
+  count = stone.tooth_count()
   var path = ""
   for tooth in 0..count {
     angle = tau * F64(tooth) / F64(count)
@@ -122,7 +108,9 @@ view Limbs(nook: Point, stone: Stone, turn: F64) {
   for leg in 0..2 {
     <path class="leg" d={limb(nook, grip(stone, turn, nook, 0.25 + F64(leg) / 2.0), -7.0)}/>
   }
+
   claw = grip(stone, turn, nook, 0.0)
+
   <path class="arm" d={limb(nook, claw, 5.0)}/>
   <g transform="{moved_to(claw)} {turned_ahead(-(claw - nook).angle())}"><Claw/></g>
 }

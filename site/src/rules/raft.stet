@@ -1,4 +1,5 @@
 // A raft in motion: waves lift the floats, floats turn the stones, and paddles push the water.
+import math { pi }
 import ./crew { Crew }
 import ./engine { Engine, rocker_of }
 import ./gait { gait_of }
@@ -13,19 +14,25 @@ pub const rockers: List<Stone> = [:bow, :stern]
 
 const inertia = 6.0
 
-// Distances are in meters to the west. Only `advance` can move a raft or turn its stones.
+// Distances are in meters to the west. Only `advance` can move a raft or turn anything on it.
 pub type Raft {
   pub crew: Crew,
   pub readonly distance: F64 = 0.0,
   pub readonly speed: F64 = 0.0,
   turns: List<F64>,
+  ring_slips: List<F64>,
 }
-  claim @turns.size == Stone.all.size
+  claim @turns.size == Stone.all.size and @ring_slips.size == Stone.all.size
 
-pub fn Raft.new() -> Raft { Raft { crew: Crew(), turns: Stone.all.map(_ => 0.0) } }
+pub fn Raft.new() -> Raft {
+  Raft { crew: Crew(), turns: Stone.all.map(_ => 0.0), ring_slips: Stone.all.map(_ => 0.0) }
+}
 
 // The radians that a stone has turned ahead, which is counterclockwise.
 pub fn Raft.turn(self, stone: Stone) -> F64 { @turns[Int(stone)] }
+
+// The same for the ring of barnacles on a stone.
+pub fn Raft.ring_turn(self, stone: Stone) -> F64 { @turn(stone) + @ring_slips[Int(stone)] }
 
 // How far a rocker's float has dropped below the waterline.
 pub fn Raft.float_drop(self, rocker: Stone) -> F64 { @turn(rocker) * knob_radius }
@@ -69,6 +76,11 @@ pub fn Raft.advance(edit self, sea: Sea, seconds: F64) {
     @crew.engine.moves(stone) or identical(@turn(stone), (old self).turn(stone))
   }
 
+  // Nor does its ring.
+  claim every stone: Stone {
+    @crew.engine.moves(stone) or identical(@ring_turn(stone), (old self).ring_turn(stone))
+  }
+
   // A raft at rest stays there, unless the waves reach a scallop by way of a crab.
   spec is_in_range =
     seconds.is_finite() and (old @distance).is_finite() and is_sane(old @crew.draft())
@@ -107,6 +119,22 @@ fn Raft.swing(self, rocker: Stone, sea: Sea, lags: F64) -> F64 {
 fn Raft.turn_stones(edit self, rocker: Stone, swing: F64) {
   for stone, chain in @crew.engine.chains {
     if rocker_of(stone, chain) != rocker { continue }
-    @turns[Int(stone)] += gait_of(chain).rim_travel(swing * rocker.radius()) / stone.radius()
+    turn = gait_of(chain).rim_travel(swing * rocker.radius()) / stone.radius()
+    @turns[Int(stone)] += turn
+
+    // A driven ring slips on its stone until the teeth mesh, but only as the waves turn it.
+    if chain.last() is some(link) and link.coupling == :mesh {
+      most = turn.abs() / 2.0
+      @ring_slips[Int(stone)] += @turn_to_mesh(stone, link.across_from(stone)).clamp(-most, most)
+    }
   }
+}
+
+// The least turn that would put this ring's teeth in the gaps of its driver's.
+fn Raft.turn_to_mesh(self, stone: Stone, driver: Stone) -> F64 {
+  half_tooth = pi / F64(stone.tooth_count())
+  bearing = (stone.center() - driver.center()).angle()
+  rolled = (@ring_turn(driver) + bearing) * driver.radius() / stone.radius()
+  meshed = half_tooth - rolled - bearing - pi
+  (meshed - @ring_turn(stone) + half_tooth).floor_mod(2.0 * half_tooth) - half_tooth
 }

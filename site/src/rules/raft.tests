@@ -125,6 +125,36 @@ test "in any engine, each part passes on its neighbor's motion as the field guid
   }
 }
 
+// How many teeth a ring has turned past the one that points straight at its neighbor.
+fn teeth_past(raft: Raft, stone: Stone, neighbor: Stone) -> F64 {
+  bearing = (neighbor.center() - stone.center()).angle()
+  (raft.ring_turn(stone) + bearing) / (2.0 * pi) * F64(stone.tooth_count())
+}
+
+test "in any engine, rings go their stones' way, and soon mesh and turn exactly with them" (
+  seed: Int,
+) {
+  var raft = random_raft(seed)
+  for step in 0..100 {
+    before = copy raft
+    raft.advance(Sea { swell: 0.5, chop: 0.5, seconds: F64(step) * 0.05 }, 0.05)
+    for stone in Stone.all {
+      turned = raft.turn(stone) - before.turn(stone)
+      slip = if step < 60 { turned.abs() / 2.0 } else { 0.0 }
+      expect (raft.ring_turn(stone) - before.ring_turn(stone)).is_near(turned, slip + 1e-9)
+    }
+  }
+
+  engine = raft.crew.engine
+  for pair in contacts {
+    (west, east) = (pair.west, pair.east)
+    if [west, east].all(stone => engine.moves(stone) and engine.parts.has(:barnacles(stone))) {
+      teeth = teeth_past(raft, west, east) + teeth_past(raft, east, west)
+      expect teeth.floor_mod(1.0).is_near(0.5, 1e-9)
+    }
+  }
+}
+
 test "any engine is pushed along just as its own paddles turn" (seed: Int) {
   var raft = random_raft(seed)
   raft.advance(Sea { swell: 0.5, chop: 0.5, seconds: 1.0 }, 0.05)

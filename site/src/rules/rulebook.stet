@@ -44,10 +44,15 @@ pub spec fn is_outcome(move: Move, before: Racer, after: Racer) -> Bool {
   }
 }
 
-// Only the waves push a raft along or turn its stones.
+// Only the waves push a raft along or turn its stones and rings.
 spec fn is_unmoved(before: Raft, after: Raft) -> Bool {
   identical((after.distance, after.speed), (before.distance, before.speed))
-    and every stone: Stone { identical(after.turn(stone), before.turn(stone)) }
+    and every stone: Stone { is_unturned(stone, before, after) }
+}
+
+spec fn is_unturned(stone: Stone, before: Raft, after: Raft) -> Bool {
+  identical(after.turn(stone), before.turn(stone))
+    and identical(after.ring_turn(stone), before.ring_turn(stone))
 }
 
 // An idle creature goes to work in that place, and whatever was running runs on.
@@ -110,6 +115,6 @@ pub spec fn has_only_sailed(before: Racer, after: Racer) -> Bool {
   (was, now) = (before.raft.crew, after.raft.crew)
   identical((now.engine, now.departed, after.landings), (was.engine, was.departed, before.landings))
     and every stone: Stone {
-      was.engine.chains.has(stone) or identical(after.raft.turn(stone), before.raft.turn(stone))
+      was.engine.chains.has(stone) or is_unturned(stone, before.raft, after.raft)
     }
 }

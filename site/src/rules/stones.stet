@@ -30,6 +30,9 @@ pub table Stone | x: F64 | height: F64 | girth: Girth {
 pub fn Stone.radius(self) -> F64 { @girth.radius }
 pub fn Stone.center(self) -> Point { Point { x: @x, y: -@height } }
 
+// Barnacles are the same size on every stone, so any two rings can mesh.
+pub fn Stone.tooth_count(self) -> Int { (@radius() / 3.0).to_int_clamped(1, 99) }
+
 // A rocker has a float beneath it, so it's where the waves get into the machine.
 pub fn Stone.is_rocker(self) -> Bool { self is :bow | :stern }
 
