@@ -4,7 +4,7 @@ import ./picture/shapes { moved_to }
 import ./rules/stones { Pair, Stone }
 import ./sailing {
   angles, belt, build, drawn_at, drop_at, position_of, grab, idlers, numbers_in, paddle, point_to,
-  ratchet,
+  ratchet, set_sail,
 }
 
 with test_tabs
@@ -85,6 +85,17 @@ test "throwing the crab overboard lifts the raft by its weight" {
   tab.pointer_up()
   expect idlers(tab) == ["belt", "paddle", "gear ×2"]
   expect draft(tab) == 54.0 and tab.texts(css(".weight")) == ["8", "5"]
+}
+
+test "a laden raft in a square window can still throw a scallop overboard" {
+  set_time_limit(120s)
+  tab = set_sail()
+  tab.resize(700, 700)
+  wait(160s)
+  laden = draft(tab)
+  grab(tab, perch_of(:scallop))
+  drop_at(tab, position_of(tab, ".eddy") - Point { x: 30.0 })
+  expect (tab.count(css(".player .part.scallop")), draft(tab)) == (1, laden - 4.0)
 }
 
 test "a place that would jam says so, and is refused" {
