@@ -1,5 +1,8 @@
 // What a pointer means. Everything is moving, so it goes by what's nearest and forgives a miss.
 import ./picture/anatomy { distance_to_part, perch_of }
+import ./picture/camera { Camera }
+import ./picture/deck { Deck }
+import ./rules/course { Island }
 import ./rules/engine { Engine }
 import ./rules/parts { Part, places_for }
 import ./rules/point { Point }
@@ -8,6 +11,8 @@ import ./rules/species { Species }
 
 const grab_slack = 16.0
 const drop_slack = 58.0
+const eddy_reach = 70.0
+const island_reach = 165.0
 
 // A passenger in the hand, and the job that it was taken from.
 pub data Held { species: Species, origin: Part? = none }
@@ -48,6 +53,28 @@ fn outlook_of(place: Part, engine: Engine) -> Outlook {
   if fitted.moves(stone) { :moving } else { :still }
 }
 
-pub fn opening_near(aboard: Point, openings: [Opening]) -> Part? {
+// `distance` is how far the raft has sailed.
+pub fn target_near(
+  point: Point,
+  camera: Camera,
+  deck: Deck,
+  openings: [Opening],
+  distance: F64,
+) -> Target {
+  if opening_near(deck.aboard(point), openings) is some(place) { return :place(place) }
+  if point.distance_to(camera.eddy_at()) < eddy_reach { return :overboard }
+  if is_over_island(point, camera, distance) { :ashore } else { :driftwood }
+}
+
+fn opening_near(aboard: Point, openings: [Opening]) -> Part? {
   nearest(openings.map(it => (it.place, aboard.distance_to(it.place.position()))), drop_slack)
+}
+
+// An island that's out of reach counts too, so that a late drop is refused and not just let fall.
+fn is_over_island(point: Point, camera: Camera, distance: F64) -> Bool {
+  scale = camera.land_scale()
+  Island.all.any(island => {
+    shore = camera.land_at(island.distance - distance)
+    point.distance_to(shore - Point { y: 70.0 * scale }) < island_reach * scale
+  })
 }

@@ -1,15 +1,12 @@
 // The player's hand. A passenger can be dragged, or picked up with one tap and put down with
 // another.
-import ./aim { Held, Opening, Target, opening_near, openings_for, passenger_near }
+import ./aim { Held, Opening, Target, openings_for, passenger_near, target_near }
 import ./game
 import ./picture/deck { Deck }
-import ./rules/course { Island }
 import ./rules/point { Point }
 import ./viewport
 
 const tap_slack = 14.0
-const eddy_reach = 70.0
-const island_reach = 165.0
 
 // The pointer that's down. Lifting it drops the passenger, unless it was the tap that picked it up.
 data Press { id: Int, start: Point, will_drop: Bool }
@@ -45,18 +42,7 @@ fn passenger_at(point: Point) -> Held? {
 }
 
 fn target_at(point: Point) -> Target {
-  if opening_near(@deck.aboard(point), @openings) is some(place) { return :place(place) }
-  if point.distance_to(viewport.camera.eddy_at()) < eddy_reach { return :overboard }
-  if is_over_island(point) { :ashore } else { :driftwood }
-}
-
-// An island that's out of reach counts too, so that a late drop is refused and not just let fall.
-fn is_over_island(point: Point) -> Bool {
-  scale = viewport.camera.land_scale()
-  Island.all.any(island => {
-    shore = viewport.camera.land_at(island.distance - game.race.player.raft.distance)
-    point.distance_to(shore - Point { y: 70.0 * scale }) < island_reach * scale
-  })
+  target_near(point, viewport.camera, @deck, @openings, game.race.player.raft.distance)
 }
 
 // A working part comes out at once, so whatever it drove stops while it's in the hand.

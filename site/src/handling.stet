@@ -2,6 +2,7 @@
 import ./game
 import ./hand
 import ./picture/anatomy { perch_of }
+import ./picture/camera { eddy_radii }
 import ./picture/creatures { Creature }
 import ./picture/machinery { Working }
 import ./picture/shapes { moved_to, xy }
@@ -80,7 +81,7 @@ view Eddy() {
     class.aimed={hand.target is some(:overboard)}
     transform={moved_to(viewport.camera.eddy_at())}
   >
-    <ellipse rx="68" ry="42"/>
+    <ellipse rx={eddy_radii.x} ry={eddy_radii.y}/>
     <path d="M0 -12q10 -1 8 -6t-16 -1t-6 12t26 3t14 -16t-24 -10"/>
     <text y="21">"overboard"</text>
   </g>

@@ -7,6 +7,7 @@ const least_size = 800.0
 
 pub const units_per_meter = 26.0
 pub const far_scale = 0.42
+pub const eddy_radii = Point { x: 68.0, y: 42.0 }
 
 pub data Camera { width: F64 = least_size, height: F64 = least_size }
 
