@@ -1,6 +1,6 @@
 // What a pointer means. Everything is moving, so it goes by what's nearest and forgives a miss.
 import ./picture/anatomy { distance_to_part, perch_of }
-import ./picture/camera { Camera }
+import ./picture/camera { Camera, eddy_radii }
 import ./picture/deck { Deck }
 import ./rules/course { Island }
 import ./rules/engine { Engine }
@@ -11,7 +11,7 @@ import ./rules/species { Species }
 
 const grab_slack = 16.0
 const drop_slack = 58.0
-const eddy_reach = 70.0
+const eddy_reach = eddy_radii.x + 6.0
 const island_reach = 165.0
 
 // A passenger in the hand, and the job that it was taken from.
@@ -61,8 +61,8 @@ pub fn target_near(
   openings: [Opening],
   distance: F64,
 ) -> Target {
-  if opening_near(deck.aboard(point), openings) is some(place) { return :place(place) }
   if point.distance_to(camera.eddy_at()) < eddy_reach { return :overboard }
+  if opening_near(deck.aboard(point), openings) is some(place) { return :place(place) }
   if is_over_island(point, camera, distance) { :ashore } else { :driftwood }
 }
 

@@ -1,5 +1,4 @@
 import math { tau }
-import ./picture/camera { eddy_radii }
 import ./rules/raft { pose_on }
 import ./rules/sea { Sea }
 import ./rules/stones { Stone }

@@ -7,7 +7,7 @@ const least_size = 800.0
 
 pub const units_per_meter = 26.0
 pub const far_scale = 0.42
-pub const eddy_radii = Point { x: 68.0, y: 42.0 }
+pub const eddy_radii = Point { x: 52.0, y: 42.0 }
 
 pub data Camera { width: F64 = least_size, height: F64 = least_size }
 
@@ -33,7 +33,7 @@ pub fn Camera.eddy_at(self) -> Point {
   if @width > 1120.0 {
     Point { x: 485.0, y: 75.0 }
   } else {
-    Point { x: 322.0, y: 88.0 + 0.06 * @spare_height() }
+    Point { x: 345.0, y: 88.0 + 0.06 * @spare_height() }
   }
 }
 
