@@ -12,7 +12,8 @@ with test_tabs
 
 test "dragging works, and nothing is cut off or covered, in windows of many shapes" {
   set_time_limit(120s)
-  (width, height) = each((375, 640), (800, 370), (600, 600), (820, 1180), (1366, 650))
+  (width, height) =
+    each((320, 454), (360, 520), (375, 640), (800, 370), (600, 600), (820, 1180), (1366, 650))
   tab = open_tab("/")
   tab.resize(width, height)
   build(tab, [ratchet])
