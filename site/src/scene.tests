@@ -1,4 +1,4 @@
-import test_tabs { BrowserTab, css, open_tab, wait }
+import test_tabs { BrowserTab, becomes_true, css, open_tab, wait }
 import ./keyboard { fit_by_keys, toss_by_keys }
 import ./picture/anatomy { perch_of }
 import ./rules/point { Point }
@@ -25,6 +25,39 @@ test "dragging works, and nothing is cut off or covered, in windows of many shap
     box = tab.bounding_box(css(selector))
     expect box.x >= 0.0 and box.x + box.width <= F64(width) and not box.overlaps(footer)
   }
+}
+
+// The windows in which one of these things isn't wholly between the scoreboard and the advice.
+fn windows_that_hide(tab: BrowserTab, selector: Str) -> List<(Int, Int)> {
+  var hiding = List<(Int, Int)>()
+  for width in [320, 375, 400, 500, 561, 701, 1400] {
+    for height in [350, 420, 501, 560, 640, 760, 1000] {
+      tab.resize(width, height)
+      (header, footer) = (tab.bounding_boxes(css("header > *")), tab.bounding_box(css("footer")))
+      is_clear = tab.bounding_boxes(css(selector)).all(box => {
+        header.all(above => above.y + above.height <= box.y) and box.y + box.height <= footer.y
+      })
+
+      if not is_clear { hiding.push((width, height)) }
+    }
+  }
+
+  hiding
+}
+
+test "the raft, its weight, the eddy and an island's wishes are in the clear in every window" {
+  set_time_limit(240s)
+  tab = open_tab("/")
+  tab.set_frame_rate(4)
+
+  // No advice is longer than the first lesson.
+  tab.press_in("Pick up a crab", "enter")
+  over_raft = windows_that_hide(tab, ".player .vessel, .player .weight, .eddy")
+  tab.press("escape")
+
+  fit_by_keys(tab, [ratchet, belt, paddle])
+  expect becomes_true(60s, () => tab.count(css(".wishes.beside")) == 1)
+  expect (over_raft, windows_that_hide(tab, ".wishes")) == ([], [])
 }
 
 test "a float with nothing to drive is drawn on the surface that's drawn" {
