@@ -34,13 +34,25 @@ p { margin: 0; }
 .trail { stroke-dasharray: 2 8; }
 
 @media (max-width: 700px) and (aspect-ratio <= 2/3) {
-  footer { grid-template-columns: 1fr auto; }
-  .advice { grid-area: 1 / 1 / 2 / 3; min-height: 3.6em; align-content: center; }
   .complaint { font-size: 21px; }
 }
 
-@media (max-height: 500px), (max-width: 700px) and (aspect-ratio > 2/3) {
+/* A tall phone has room for two full rows. */
+@media (max-width: 700px) and (height >= 640px) and (aspect-ratio <= 3/5) {
+  footer { grid-template-columns: 1fr auto; }
+  .advice { grid-area: 1 / 1 / 2 / 3; min-height: 3.6em; align-content: center; }
+}
+
+@media (height < 640px), (max-width: 700px) and (aspect-ratio > 3/5) {
   footer { grid-template-columns: auto 1fr auto; bottom: .15rem; padding-block: .1rem; font-size: .8rem; }
   .advice, small { font-size: inherit; }
-  button { min-height: 0; height: 1.8rem; }
+  button { min-height: 0; height: 1.5rem; }
+
+  /* Three columns would squeeze the advice upward. Camera.fitting leaves room for two rows. */
+  @media (max-width: 560px) {
+    footer { grid-template-columns: 1fr auto; gap: 0 .3rem; inset-inline: .15rem; padding-inline: .3rem; font-size: .75rem; }
+    .advice { grid-area: 1 / 1 / 2 / 3; }
+    .forecast { display: block; }
+    button { padding-inline: .3rem; }
+  }
 }

@@ -23,11 +23,16 @@ text { fill: var(--ink); font-size: 17px; font-weight: bold; text-anchor: end; }
 
 @media (max-aspect-ratio: 4/5) {
   header { grid-template-columns: 1fr 1fr; padding-inline: .75rem; }
-  .chart { grid-area: 2 / 1 / 3 / 3; max-height: 4rem; }
+  .chart { grid-area: 2 / 1 / 3 / 3; max-height: min(4rem, 6.5vh); }
 }
 
-@media (max-height: 500px) {
-  header { padding-block: .1rem; }
+@media (height < 640px), (max-width: 700px) and (aspect-ratio > 3/5) {
+  header { padding-block: .1rem; row-gap: 0; }
+  .standing { line-height: 1.05; }
   strong { font-size: 1rem; }
   small { font-size: .7rem; }
+
+  @media (max-aspect-ratio: 4/5) {
+    .chart { max-height: 5.5vh; }
+  }
 }

@@ -9,14 +9,21 @@ pub const units_per_meter = 26.0
 pub const far_scale = 0.42
 pub const eddy_radii = Point { x: 52.0, y: 42.0 }
 
-pub data Camera { width: F64 = least_size, height: F64 = least_size }
+// `skirt` is a strip of the height, at the bottom, that's only there for the footer to cover.
+pub data Camera { width: F64 = least_size, height: F64 = least_size, skirt: F64 = 0.0 }
 
 pub fn Camera.fitting(width: Int, height: Int) -> Camera {
-  shape = F64(max(width, 1)) / F64(max(height, 1))
-  Camera { width: least_size * max(shape, 1.0), height: least_size / min(shape, 1.0) }
+  // At this width coach.css gives the footer a second row, which only a tall window has room for.
+  skirt = if width <= 560 and 4 * height < 5 * width { 26 } else { 0 }
+  shorter_side = F64(max(min(width, height - skirt), 1))
+  Camera {
+    width: least_size * F64(max(width, 1)) / shorter_side,
+    height: least_size * F64(max(height, 1)) / shorter_side,
+    skirt: least_size * F64(skirt) / shorter_side,
+  }
 }
 
-fn Camera.spare_height(self) -> F64 { @height - least_size }
+fn Camera.spare_height(self) -> F64 { @height - @skirt - least_size }
 
 pub fn Camera.left(self) -> F64 { -@width / 2.0 }
 pub fn Camera.top(self) -> F64 { -585.0 - 0.55 * @spare_height() }
