@@ -119,6 +119,7 @@ test "a second finger is ignored, and an interrupted touch puts the part back" {
   tab.finger_down(css("#scene"), crab.x, crab.y, finger: 2)
   tab.finger_up(finger: 2)
   expect tab.count(css(".held .scallop")) > 0 and tab.count(css(".player .part")) == 0
+  expect position_of(tab, ".held") == Point { x: 0.0, y: -300.0 }
   tab.cancel_touch()
   expect tab.count(css(".held")) == 0 and tab.count(css(".player .part.scallop")) == 1
 }
