@@ -123,3 +123,37 @@ test "a second finger is ignored, and an interrupted touch puts the part back" {
   tab.cancel_touch()
   expect tab.count(css(".held")) == 0 and tab.count(css(".player .part.scallop")) == 1
 }
+
+test "nothing that another finger does, wherever and whenever it lands, disturbs a drag" {
+  set_time_limit(120s)
+  tab = open_tab("/")
+  scene = css("#scene")
+  (crab, place) = (drawn_at(tab, perch_of(:crab)), drawn_at(tab, ratchet.position()))
+
+  // This finger is already resting on the water when the drag begins.
+  tab.finger_down(scene, -450.0, 50.0, finger: 2)
+  tab.finger_down(scene, crab.x, crab.y)
+  tab.finger_move(scene, place.x, place.y)
+  spots = [
+    position_of(tab, ".eddy"),
+    drawn_at(tab, perch_of(:weed)),
+    drawn_at(tab, belt.position()),
+  ]
+  always(
+    () => position_of(tab, ".held").distance_to(place) < 1.0 and tab.count(css(".preview")) == 1,
+    () => {
+      tab.finger_up(finger: 2)
+      for from in spots {
+        for to in spots {
+          tab.finger_down(scene, from.x, from.y, finger: 2)
+          if to != from { tab.finger_move(scene, to.x, to.y, finger: 2) }
+          tab.finger_up(finger: 2)
+        }
+      }
+    },
+  )
+
+  tab.finger_up()
+  expect tab.count(css(".player .stone.ahead")) == 1
+    and idlers(tab) == ["belt", "paddle", "gear ×2"]
+}
