@@ -72,7 +72,7 @@ pub fn put_back() {
   @press = none
 }
 
-// A mouse points at nothing once it has left the picture, or the keyboard has taken over.
+// A mouse points at nothing once the keyboard has taken over.
 pub fn forget_pointer() { @pointer = none }
 
 fn point_of(event: PointerEvent) -> Point {
@@ -103,6 +103,10 @@ pub fn lift(event: PointerEvent) {
   if is_second_finger(event) { return }
   if @press.take() is some(press) and press.will_drop { put_down(target_at(point_of(event))) }
   if event.touch { @pointer = none }
+}
+
+pub fn leave(event: PointerEvent) {
+  if not is_second_finger(event) { @pointer = none }
 }
 
 pub fn cancel(event: PointerEvent) {

@@ -36,7 +36,7 @@ pub view Scene() {
     on.pointerdown={hand.press_down(event)}
     on.pointermove={hand.follow(event)}
     on.pointerup={hand.lift(event)}
-    on.pointerleave={hand.forget_pointer()}
+    on.pointerleave={hand.leave(event)}
     on.pointercancel={hand.cancel(event)}
   >
     <Paints/>
