@@ -51,3 +51,14 @@ test "the keyboard can build an engine, throw a passenger overboard and land ano
   expect tab.texts(css(".standing.player strong")) == ["You 3 pts"]
   expect tab.texts(css(".complaint")) == ["stopped"]
 }
+
+test "the focus tells a paddle from the ring on the same stone" {
+  tab = open_tab("/")
+  fit_by_keys(tab, [:scallop(:c), :barnacles(:c)])
+  tab.focus("Pull out the scallop on small stone 3")
+  expect tab.is_visible(css(".portrait .scallop"))
+    and not tab.is_visible(css(".portrait .barnacle"))
+  tab.press("tab")
+  expect tab.is_visible(css(".portrait .barnacle"))
+    and not tab.is_visible(css(".portrait .scallop"))
+}
