@@ -1,4 +1,5 @@
 import test_tabs { BrowserTab, becomes_true, css, open_tab }
+import ./rules/stones { Pair }
 
 with test_tabs
 
@@ -61,4 +62,35 @@ test "the focus tells a paddle from the ring on the same stone" {
   tab.press("tab")
   expect tab.is_visible(css(".portrait .barnacle"))
     and not tab.is_visible(css(".portrait .scallop"))
+}
+
+fn stones_matching(tab: BrowserTab, selector: Str) -> List<Stone> {
+  Stone.all.filter(it => tab.count(css("{selector}[transform='{moved_to(it.center())}']")) == 1)
+}
+
+test "any part that has the focus shows who Enter would take, and just which stones would stop" {
+  tab = open_tab("/")
+  parts: List<Part> = [
+    :crab(Pair(:bow, :a)), :weed(Pair(:a, :c)), :barnacles(:c), :barnacles(:e), :scallop(:e),
+  ]
+  fit_by_keys(tab, parts)
+  moving = stones_matching(tab, ".player .stone:not(.still)")
+  for part in parts {
+    tab.focus("Pull out the {part.species().name} {whereabouts(part)}")
+    expect tab.count(css(".portrait")) == 1
+    ringed = stones_matching(tab, ".dependent")
+    looks = [".crab", ".leaf", ".scallop", ".barnacle"]
+    pictured = looks.filter(look => tab.is_visible(css(".portrait {look}")))
+
+    tab.press("enter")
+    expect pictured == looks.filter(look => tab.is_visible(css(".held {look}")))
+    expect ringed == stones_matching(tab, ".player .stone.still").filter(it => moving.has(it))
+    tab.press("escape")
+    expect tab.count(css(".portrait, .dependent")) == 0
+  }
+
+  tab.press("tab")
+  expect tab.count(css(".portrait")) == 1
+  tab.focus("Field guide")
+  expect tab.count(css(".portrait, .dependent")) == 0
 }
