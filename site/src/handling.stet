@@ -6,6 +6,7 @@ import ./picture/camera { eddy_radii }
 import ./picture/creatures { Creature }
 import ./picture/machinery { Working }
 import ./picture/shapes { moved_to, xy }
+import ./rules/parts { Part }
 import ./rules/point { Point }
 import ./rules/species { Species }
 import ./rules/stones { Stone }
@@ -13,20 +14,13 @@ import ./viewport
 
 pub view Handling() {
   <g class="handling">
-    <g transform={hand.deck.transform()}>
-      <Dependents/>
-      <Openings/>
-    </g>
+    <g transform={hand.deck.transform()}><Openings/></g>
     if hand.held is some(held) {
       <Eddy/>
       <InHand species={held.species}/>
     }
-    // Parts overlap, so a small portrait says which one a press would take.
     if hand.hovered?.origin is some(part) and hand.pointer is some(point) {
-      <g class="portrait" transform="{moved_to(point)} translate(26 -26) scale(.55)">
-        <circle r="32"/>
-        <Creature species={part.species()}/>
-      </g>
+      <Consequences part={part} at={point}/>
     }
   </g>
 }
@@ -44,15 +38,19 @@ view InHand(species: Species) {
   </g>
 }
 
-// Pointing at a part rings the stones that would stop without it.
-view Dependents() {
+// Rings the stones that would stop without a part. Parts overlap, so a portrait says which it is.
+pub view Consequences(part: Part, at: Point) {
   live engine = game.race.player.raft.crew.engine
 
-  if hand.hovered?.origin is some(part) {
+  <g transform={hand.deck.transform()}>
     for stone in Stone.all.filter(one => @engine.is_driven_through(one, part)) {
       <circle class="dependent" r={stone.radius() + 7.0} transform={moved_to(stone.center())}/>
     }
-  }
+  </g>
+  <g class="portrait" transform="{moved_to(at)} translate(26 -26) scale(.55)">
+    <circle r="32"/>
+    <Creature species={part.species()}/>
+  </g>
 }
 
 view Openings() {

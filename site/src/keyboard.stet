@@ -2,6 +2,7 @@
 import ./aim { Held, Opening, Target }
 import ./game
 import ./hand
+import ./handling { Consequences }
 import ./picture/anatomy { perch_of }
 import ./picture/shapes { moved_to }
 import ./rules/parts { Part }
@@ -39,6 +40,7 @@ pub view Controls() {
 }
 
 view Passengers() {
+  var focused: Part? = none
   live crew = game.race.player.raft.crew
 
   fn lift(passenger: Held) {
@@ -59,9 +61,14 @@ view Passengers() {
         at={part.position()}
         label="Pull out the {part.species().name} {whereabouts(part)}"
         on.choose={lift(Held { species: part.species(), origin: part })}
+        on.focusin={@focused = part}
+        on.focusout={@focused = none}
       />
     }
   </g>
+  if @focused is some(part) and hand.hovered is none {
+    <g aria-hidden="true"><Consequences part={part} at={hand.deck.locate(part.position())}/></g>
+  }
 }
 
 view Destinations(species: Species) {
@@ -95,7 +102,7 @@ view Destination(at: Point, label: Str, target: Target) {
   />
 }
 
-view Spot(at: Point, label: Str, on.choose) {
+view Spot(at: Point, label: Str, on.choose, ...circle) {
   <circle
     r="27"
     transform={moved_to(at)}
@@ -106,5 +113,6 @@ view Spot(at: Point, label: Str, on.choose) {
     on.keydown.enter={if not event.repeat { on.choose() }}
     on.keydown.space={if not event.repeat { on.choose() }}
     on.focus={hand.forget_pointer()}
+    ...
   />
 }
