@@ -66,6 +66,7 @@ test "a light raft with an engine on each float beats the dawdler home" {
   grab(tab, paddle.position())
   tab.pointer_up()
   expect tab.count(css(".held")) == 0 and tab.count(css(".player .part.scallop")) == 3
+  expect tab.count(css(".can-grab")) == 0
   tab.click("Results")
   expect tab.is_visible("You win!")
 }
