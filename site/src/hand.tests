@@ -1,6 +1,8 @@
 import test_tabs { BrowserTab, css, open_tab, wait }
+import ./keyboard { toss_by_keys }
 import ./picture/anatomy { nook_of, perch_of }
 import ./picture/shapes { moved_to }
+import ./rules/species { Species }
 import ./rules/stones { Pair, Stone }
 import ./sailing {
   angles, belt, build, drawn_at, drop_at, position_of, grab, idlers, numbers_in, paddle, point_to,
@@ -156,4 +158,34 @@ test "nothing that another finger does, wherever and whenever it lands, disturbs
   tab.finger_up()
   expect tab.count(css(".player .stone.ahead")) == 1
     and idlers(tab) == ["belt", "paddle", "gear ×2"]
+}
+
+// Presses on every stone and perch, and returns how many of those picked someone up.
+fn grabs_as_offered(tab: BrowserTab) -> Int {
+  var grabs = 0
+  for aboard in Stone.all.map(stone => stone.center()) + Species.all.map(perch_of) {
+    point_to(tab, drawn_at(tab, aboard))
+    offered = tab.count(css(".can-grab"))
+    tab.pointer_down()
+    expect tab.count(css(".held")) == offered
+    tab.press("escape")
+    tab.pointer_up()
+    grabs += offered
+  }
+
+  grabs
+}
+
+test "the cursor offers a grab exactly where a press takes one, before a race and after it" {
+  set_time_limit(240s)
+  tab = open_tab("/")
+  tab.set_frame_rate(4)
+  build(tab, [paddle])
+
+  // Three perches are taken, and the paddle is on one stone with a shell over the next.
+  expect grabs_as_offered(tab) == 5
+  toss_by_keys(tab, :weed)
+  wait(300s)
+  tab.press("escape")
+  expect tab.is_visible("The race is over.") and grabs_as_offered(tab) == 0
 }
