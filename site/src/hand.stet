@@ -38,6 +38,7 @@ pub live hovered: Held? = if @held is none and @pointer is some(point) {
 }
 
 fn passenger_at(point: Point) -> Held? {
+  if game.race.is_over() { return none }
   passenger_near(@deck.aboard(point), game.race.player.raft)
 }
 
