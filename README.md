@@ -49,7 +49,7 @@ The proofs are about the code in site/src/rules, out to `Race.play` and `Race.ad
 **The rival builds by the same rules from the same supply.**
 
 - It's proved, of both sides, that a move is accepted exactly when it's legal and the race isn't over. The creature that goes to work or leaves is the one that was named, a refused move changes nothing, and no move touches the other raft or the clock. [rulebook.stet](site/src/rules/rulebook.stet) says what's legal and what each move does. It shares the tables of stones, places and wishes with the code, and those are only tested.
-- It's proved that both rafts get the same creatures, in the supply's order and when they're due, and that two rafts which are alike stay alike as time passes. What's in the supply, and when each is due, are only tested.
+- It's proved that both rafts get the same creatures, in the supply's order and when they're due, and that each raft moves just as it would alone on the same sea, whoever is ahead. What's in the supply, and when each is due, are only tested.
 - It's proved that the player's controls make moves only on the player's raft, and the game's own step only on the rival's. That rests on Stet's experimental model of a page.
 - The rival's planning is only tested, as are its making one drag at a time at its own pace, its waiting for the start, and the field guide's pause.
 
@@ -59,7 +59,7 @@ The proofs are about the code in site/src/rules, out to `Race.play` and `Race.ad
 
 - It's proved that a score is the landings' points plus 25 for the first raft home, that the higher one wins, and that level scores tie.
 - It's proved that a race under way ends exactly when a raft has gone 1200 m, as long as neither distance is NaN, that the prize never goes to the raft that's behind, and that nothing changes afterward.
-- It's only tested that the clock runs and the rafts get there, and that the results show the right totals and verdict.
+- It's proved that the race's clock gains just the time that it's given. It's only tested that the page gives it real time, that the rafts get there, and that the results show the right totals and verdict.
 
 Page tests play by mouse, touch and keyboard, interrupt drags, run whole races, and read the figures and drawings back.
 

@@ -89,7 +89,12 @@ pub fn Race.advance(edit self, seconds: F64) {
   claim rulebook.has_only_sailed(old @rival, @rival)
   claim @supply == old @supply
 
-  // The sea favors neither side.
+  // The sea favors neither side, whoever is ahead.
+  claim if old @phase is not :finished(_) {
+    rulebook.has_ridden(@sea, seconds, old @player.raft, @player.raft)
+      and rulebook.has_ridden(@sea, seconds, old @rival.raft, @rival.raft)
+  }
+
   claim if identical(old @player, old @rival) { identical(@player, @rival) }
 
   // The clock and the supply wait for the start, and nothing changes after the finish.
@@ -102,6 +107,9 @@ pub fn Race.advance(edit self, seconds: F64) {
   }
 
   claim if old @phase is :finished(_) { identical(self, old self) }
+
+  // In between, the clock keeps time.
+  claim if @phase == :racing { identical(@seconds, old @seconds + seconds) }
 
   // Nobody boards early, or is kept waiting.
   claim every place in old @arrived_count()..@arrived_count() { arrival_time(place) <= @seconds }

@@ -6,6 +6,7 @@ import ./engine { Engine }
 import ./parts { Part }
 import ./racer { Move, Racer }
 import ./raft { Raft }
+import ./sea { Sea }
 import ./species { Species }
 import ./stones { Stone }
 
@@ -117,4 +118,11 @@ pub spec fn has_only_sailed(before: Racer, after: Racer) -> Bool {
     and every stone: Stone {
       was.engine.chains.has(stone) or is_unturned(stone, before.raft, after.raft)
     }
+}
+
+// The raft has moved just as it would have if it were alone on this sea.
+pub spec fn has_ridden(sea: Sea, seconds: F64, before: Raft, after: Raft) -> Bool {
+  var alone = before
+  alone.advance(sea, seconds)
+  is_unmoved(alone, after)
 }
