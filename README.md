@@ -33,7 +33,7 @@ The proofs are about the code in site/src/rules, out to `Race.play` and `Race.ad
 **All motion traces back to the waves.**
 
 - It's proved that a stone or its ring turns only if an unbroken chain of fitted parts joins it to an end stone, that a chain passes on just as much travel as it's given, and that it counts as a stroke exactly when it has a crab in it. No move turns a stone or a ring, or pushes a raft. A raft at rest stays there unless a stroke reaches a scallop, given finite numbers and a draft of up to a million.
-- It's only tested, on random engines, that each stone with a chain turns as far as that and in the right direction, that paddles push as they turn, and that nothing moves on a flat sea. Examples test that the floats follow the water, that a raft which loses its stroke coasts to a stop, and which gearing suits which sea.
+- It's only tested, on random engines, that each stone with a chain turns as far as that and in the right direction, that paddles push as they turn, that a moving raft with no stroke only slows, and that nothing moves on a flat sea. Examples test that the floats follow the water, that a raft which loses its stroke coasts to a stop, and which gearing suits which sea.
 - Page tests compare the player's rings, belts, paddles, floats and crabs' limbs with the stones that are drawn under them. The same view draws the rival. It's tested on random engines that fitting or pulling a part moves no other, and that a newly driven ring slips on its stone, by at most half of what that turns, until its teeth mesh.
 
 **Removing a part stops exactly what it drove.**

@@ -174,3 +174,18 @@ test "no engine moves on a flat sea" (seed: Int) {
   for step in 0..10 { raft.advance(Sea { seconds: F64(step) }, 0.05) }
   expect raft == random_raft(seed)
 }
+
+test "any raft that loses all its crabs or all its scallops only slows down" (seed: Int) {
+  var raft = random_raft(seed)
+  for step in 0..100 {
+    raft.advance(Sea { swell: 1.0, seconds: F64(step) * 0.05 }, 0.05)
+  }
+
+  lost = each(Species.crab, Species.scallop)
+  for part in raft.crew.engine.parts.filter(it => it.species() == lost) { raft.crew.pull(part) }
+  for step in 100..140 {
+    before = raft.speed
+    raft.advance(Sea { swell: 1.0, seconds: F64(step) * 0.05 }, 0.05)
+    expect if before == 0.0 { raft.speed == 0.0 } else { 0.0 < raft.speed / before < 1.0 }
+  }
+}
