@@ -31,7 +31,7 @@ pub view Guide(on.close) {
         "One stiff paddle holds back everything on its float."
       </p>
       <p>
-        "A stone can't be driven in two ways at once, so a part that would close a loop won't go in."
+        "A stone can't be driven in two ways at once, so a part that would leave a loop among the moving stones won't go in."
       </p>
       <p>
         "Islands pay for the creatures that they wish for. The first raft home gets {first_prize} more points and ends the race, and the higher score wins."

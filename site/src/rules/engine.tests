@@ -40,6 +40,12 @@ test "a part is refused if it's out of reach, in another's place, or would close
   expect built(branching + [:barnacles(:c)]) fails Misfit.jams
 }
 
+test "a loop of idle stones is allowed, and the part that would bring it motion is refused" {
+  idle_loop: List<Part> = [:crab(Pair(:b, :c)), :barnacles(:b), :barnacles(:c)]
+  expect moving(built(idle_loop)) == [:bow, :stern]
+  expect built(idle_loop + [:weed(Pair(:bow, :b))]) fails Misfit.jams
+}
+
 // The rest of this file is a plain model, which knows nothing of chains.
 fn joints(parts: [Part]) -> List<Pair> {
   var pairs =
