@@ -63,6 +63,6 @@ fn step(seconds: F64) {
   if @race.is_over() { @sheet = :results }
   if @race.phase is not :racing { return }
   for move in @rival.think(@race.rival, @skill, @race.seconds, seconds) {
-    _ = @race.play(:rival, move)
+    if not @race.play(:rival, move) { panic("the rival only makes legal moves") }
   }
 }

@@ -42,7 +42,7 @@ fn prune(edit engine: Engine) {
 
 // Wanders a few links out from a moving stone, and ends with a paddle.
 fn grow_branch(edit engine: Engine, crew: Crew, edit rng: Rng) {
-  var tip = rng.choice(engine.chains.keys()) else return
+  var tip = rng.choice(engine.chains.keys()) else panic("the rockers always move")
   for _ in 0..rng.below(4) {
     onward =
       possible_links.filter(link => link.touches(tip) and not engine.moves(link.across_from(tip)))
