@@ -6,6 +6,13 @@ A race between two pumice rafts, in HTML and SVG. Whatever drifts aboard yours i
     stet test           # needs Node 22.15 or later, and Chromium
     stet prove
 
+## Open questions
+
+- Should a race survive a reload? Nothing is saved, and choosing a rival in the field guide drops the race without asking. It could be kept in the browser, and the guide could ask first.
+- Should a dead heat share the prize? The raft that's ahead after the step in which one gets home takes it, and the player does if they're exactly level. A step is at most 25 ms.
+- Should a paddle push only while a shell is in the water? It pushes all through its turn, by its hub's height above the level line, so a raft can gain speed with both shells in the air. Pushing only on the dip would show the stroke better, but the rivals would need retuning.
+- Should a loop among idle stones be refused? It's allowed, and the part that would bring it motion is then the one that "would jam", with nothing to show where the loop is.
+
 ## How to play
 
 Waves lift two floats, which rock the two end stones. Drag passengers from the driftwood onto the stones to carry that motion down to the water. The page walks you through the first three.
@@ -22,9 +29,10 @@ Waves lift two floats, which rock the two end stones. Drag passengers from the d
 - Idle passengers sink you too. Drag those that you don't want to the eddy.
 - While an island passes, drag the creatures that it wishes for onto it. The first raft to the lighthouse gets 25 more points and ends the race, and the higher score wins.
 - You can also tap a passenger and then a place, or use Tab and Enter. Escape puts it back.
+- Point at a working part, or Tab to it, to see which stones would stop without it.
 - The field guide pauses the race, and offers three rivals. Nothing can be rebuilt while it's open.
 
-Where the brief was silent: the clock, the supply and the rival wait until you make a stroke or throw someone overboard. A part that would drive a stone in two ways is refused. Each raft can grant each wish once, whatever the other has done. In an exact dead heat, the player is first home. The rivals differ only in how often they move, how far ahead they read the forecast, and how many wishes they bother with.
+Where the brief was silent: the clock, the supply and the rival wait until you make a stroke or throw someone overboard. A part that would drive a stone in two ways is refused. Each raft can grant each wish once, whatever the other has done. The rivals differ only in how often they move, how far ahead they read the forecast, and how many wishes they bother with.
 
 ## Its rules, and what's proved
 
@@ -61,7 +69,7 @@ The proofs are about the code in site/src/rules, out to `Race.play` and `Race.ad
 - It's proved that a race under way ends exactly when a raft has gone 1200 m, as long as neither distance is NaN, that the prize never goes to the raft that's behind, and that nothing changes afterward.
 - It's proved that the race's clock gains just the time that it's given. It's only tested that the page gives it real time, that the rafts get there, and that the results show the right totals and verdict.
 
-Page tests play by mouse, touch and keyboard, interrupt drags, run whole races, and read the figures and drawings back.
+Page tests play by mouse, touch and keyboard, interrupt drags, run whole races, and read the figures and drawings back. It's tested that a drop goes to what's drawn under it, from the lightest raft to the heaviest. In windows from 320 by 350 pixels up, it's tested that the header and footer leave a starting raft, the eddy and an island's wishes in the clear.
 
 ## The code
 
