@@ -10,7 +10,10 @@ pub const belt = Part.weed(Pair(:a, :c))
 pub const paddle = Part.scallop(:c)
 
 pub fn numbers_in(tab: BrowserTab, selector: Str, attribute: Str) -> List<F64> {
-  text = tab.attribute(css(selector), attribute) else panic("the attribute is missing")
+  numbers_of(tab.attribute(css(selector), attribute) else panic("the attribute is missing"))
+}
+
+pub fn numbers_of(text: Str) -> List<F64> {
   text
     .replace("M", " ")
     .replace("L", " ")
@@ -27,6 +30,14 @@ pub fn drawn_at(tab: BrowserTab, aboard: Point) -> Point {
   [_, heave, tilt, _, draft] = numbers_in(tab, ".player .vessel", "transform")
     else panic("the raft's transform has another form")
   (aboard + Point { y: draft }).rotated(tilt.to_radians()) + Point { y: heave }
+}
+
+// The y of the drawn water at x, between the two nearest corners of its outline.
+pub fn water_at(outline: [F64], x: F64) -> F64 {
+  corners = outline.chunks(2).map(xy => Point { x: xy[0], y: xy[1] })
+  at = corners.partition_point(corner => corner.x <= x)
+  (west, east) = (corners[at - 1], corners[at])
+  west.y + (east.y - west.y) * (x - west.x) / (east.x - west.x)
 }
 
 pub fn point_to(tab: BrowserTab, point: Point) { tab.point_at(css("#scene"), point.x, point.y) }

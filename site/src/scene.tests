@@ -5,7 +5,7 @@ import ./rules/point { Point }
 import ./rules/stones { Stone }
 import ./sailing {
   angles, belt, build, drawn_at, grab, meters_to_go, numbers_in, paddle, position_of, ratchet,
-  set_sail,
+  set_sail, water_at,
 }
 
 with test_tabs
@@ -71,14 +71,6 @@ test "a float with nothing to drive is drawn on the surface that's drawn" {
       outline.chunks(2).map(xy => Point { x: xy[0], y: xy[1] }).min_by(it => (it.x - float.x).abs())
     expect nearest is some(water) and water.y.is_near(float.y, 2.5)
   }
-}
-
-// The y of the drawn water at x, between the two nearest corners of its outline.
-fn water_at(outline: [F64], x: F64) -> F64 {
-  corners = outline.chunks(2).map(xy => Point { x: xy[0], y: xy[1] })
-  at = corners.partition_point(corner => corner.x <= x)
-  (west, east) = (corners[at - 1], corners[at])
-  west.y + (east.y - west.y) * (x - west.x) / (east.x - west.x)
 }
 
 fn expect_afloat(tab: BrowserTab, side: Str, weight: Int) {

@@ -1,0 +1,64 @@
+// A paddle's pushes are judged here by the markup that draws its shells and the water.
+import ./picture/deck { Deck }
+import ./picture/machinery { Working }
+import ./picture/water { outline_near }
+import ./rules/parts { Part }
+import ./rules/point { Point }
+import ./rules/race { Race }
+import ./rules/raft { Raft }
+import ./rules/sea { Sea }
+import ./rules/stones { Pair, Stone }
+import ./sailing { numbers_of, water_at }
+
+pub const high_paddle: List<Part> = [
+  :barnacles(:stern), :barnacles(:m), :crab(Pair(:k, :m)), :scallop(:k),
+]
+
+fn values_of(markup: Str, attribute: Str) -> List<Text> {
+  markup.split_text(" {attribute}=\"").list()[1..].map(rest => Text(rest.cut('"').0))
+}
+
+// Each line or curve of a path ends at its last two numbers.
+fn corners_of(path: Str) -> List<Point> {
+  path.replace("z", "").replace("Q", "L").split('L').list().map(segment => {
+    numbers = numbers_of(segment)
+    Point { x: numbers[numbers.size - 2], y: numbers[numbers.size - 1] }
+  })
+}
+
+// The corners of each of a paddle's shells, in the picture.
+fn drawn_shells(raft: Raft, sea: Sea, hub: Stone) -> List<List<Point>> {
+  markup = Working.html(:scallop(hub), raft).into_text()
+  transforms = values_of(markup, "transform").map(it => numbers_of(it))
+  [x, y, degrees] = transforms[0] else panic("the paddle's transform has another form")
+  [_, heave, tilt, _, draft] =
+    numbers_of(Deck(raft, sea).transform()) else panic("the raft's transform has another form")
+  fan = corners_of(values_of(markup, `class="scallop" d`)[1])
+  transforms[1..].map(placing => {
+    [_, offset, scale] = placing else panic("the shell's transform has another form")
+    fan.map(corner => {
+      on_wheel = (corner * scale + Point { y: offset }).rotated(degrees.to_radians())
+      (on_wheel + Point { x, y: y + draft }).rotated(tilt.to_radians()) + Point { y: heave }
+    })
+  })
+}
+
+fn wet_shells(raft: Raft, sea: Sea, hub: Stone) -> List<List<Point>> {
+  outline = outline_near(hub.x, sea)
+  drawn_shells(raft, sea, hub).filter(shell => shell.any(it => it.y > water_at(outline, it.x)))
+}
+
+test "a high paddle takes the raft west, but adds no speed while both shells are in the air" {
+  var race = Race(1), dry_steps = 0
+  for part in high_paddle { expect race.play(:player, :fit(part)) }
+  for _ in 0..2880 {
+    before = race.player.raft.speed
+    race.advance(0.025)
+    if wet_shells(race.player.raft, race.sea, :k).is_empty() {
+      dry_steps += 1
+      expect race.player.raft.speed <= before
+    }
+  }
+
+  expect dry_steps > 200 and race.player.raft.distance > 100.0
+}
