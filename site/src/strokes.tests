@@ -5,7 +5,7 @@ import ./picture/water { outline_near }
 import ./rules/parts { Part }
 import ./rules/point { Point }
 import ./rules/race { Race }
-import ./rules/raft { Raft }
+import ./rules/raft { Raft, random_raft }
 import ./rules/sea { Sea }
 import ./rules/stones { Pair, Stone }
 import ./sailing { numbers_of, water_at }
@@ -61,4 +61,34 @@ test "a high paddle takes the raft west, but adds no speed while both shells are
   }
 
   expect dry_steps > 200 and race.player.raft.distance > 100.0
+}
+
+test "any raft whose shells are all in the air just coasts, at any weight and on any sea" (
+  seed: Int,
+  ballast: u8,
+  choppiness: u8,
+) {
+  var raft = random_raft(seed)
+  strokes = raft.paddles().filter(paddle => paddle.gait.is_stroke())
+  hub = strokes.last()?.stone else return
+
+  // It keeps one paddle and what drives it, which leaves it light enough to ride at any height.
+  engine = copy raft.crew.engine
+  for part in engine.parts {
+    if part != :scallop(hub) and not engine.is_driven_through(hub, part) {
+      raft.crew.pull(part)
+      raft.crew.discharge(part.species())
+    }
+  }
+
+  for _ in 0..ballast % 40 { raft.crew.board(:weed) }
+  chop = F64(choppiness % 5) / 4.0
+  for step in 0..100 {
+    sea = Sea { swell: 1.0 - chop, chop, seconds: F64(step) * 0.05 }
+    var coasting = copy raft
+    coasting.crew.pull(:scallop(hub))
+    coasting.advance(sea, 0.05)
+    raft.advance(sea, 0.05)
+    if wet_shells(raft, sea, hub).is_empty() { expect raft.speed == coasting.speed }
+  }
 }
