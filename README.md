@@ -10,7 +10,6 @@ A race between two pumice rafts, in HTML and SVG. Whatever drifts aboard yours i
 
 - Should a race survive a reload? Nothing is saved, and choosing a rival in the field guide drops the race without asking. It could be kept in the browser, and the guide could ask first.
 - Should a dead heat share the prize? The raft that's ahead after the step in which one gets home takes it, and the player does if they're exactly level. A step is at most 25 ms.
-- Should a paddle push only while a shell is in the water? It pushes all through its turn, by its hub's height above the level line, so a raft can gain speed with both shells in the air. Pushing only on the dip would show the stroke better, but the rivals would need retuning.
 - Should a loop among idle stones be refused? It's allowed, and the part that would bring it motion is then the one that "would jam", with nothing to show where the loop is.
 
 ## How to play
@@ -21,7 +20,7 @@ Waves lift two floats, which rock the two end stones. Drag passengers from the d
 |-|-|-|-|
 | Crab | ratchet | 3 | grips two stones that touch, and turns any motion into a forward stroke |
 | Weed | belt | 1 | spans a gap, and keeps the direction |
-| Scallop | paddle | 2 | bites best just above the waterline |
+| Scallop | paddle | 2 | pushes while a shell is in the water, and bites best just above the waterline |
 | Barnacles | gear | 1 | mesh with a ringed neighbor, and reverse the direction |
 | Turtle | cargo | 5 | does nothing, but two islands pay for one |
 
@@ -41,8 +40,13 @@ The proofs are about the code in site/src/rules, out to `Race.play` and `Race.ad
 **All motion traces back to the waves.**
 
 - It's proved that a stone or its ring turns only if an unbroken chain of fitted parts joins it to an end stone, that a chain passes on just as much travel as it's given, and that it counts as a stroke exactly when it has a crab in it. No move turns a stone or a ring, or pushes a raft. A raft at rest stays there unless a stroke reaches a scallop, given finite numbers and a draft of up to a million.
-- It's only tested, on random engines, that each stone with a chain turns as far as that and in the right direction, that paddles push as they turn, that a moving raft with no stroke only slows, and that nothing moves on a flat sea. Examples test that the floats follow the water, that a raft which loses its stroke coasts to a stop, and which gearing suits which sea.
+- It's only tested, on random engines, that each stone with a chain turns as far as that and in the right direction, that paddles push as they turn and dip, that a moving raft with no stroke only slows, and that nothing moves on a flat sea. Examples test that the floats follow the water, that a raft which loses its stroke coasts to a stop, and which gearing suits which sea.
 - Page tests compare the player's rings, belts, paddles, floats and crabs' limbs with the stones that are drawn under them. The same view draws the rival. It's tested on random engines that fitting or pulling a part moves no other, and that a newly driven ring slips on its stone, by at most half of what that turns, until its teeth mesh.
+
+**No paddle pushes while all of its shells are out of the water.** It pushes with its deeper shell, where a splash shows. One that dips briefly pushes harder while it does, so over a whole turn its place decides how well it bites. The labels "dry" and "sunk" go by that place alone, and a paddle that can't reach the level line gets nothing from a passing crest.
+
+- It's proved that only the paddles' pushes and the drag change a raft's speed, and that each push comes from a shell of a fitted scallop whose underside is below the waves. That claim shares its geometry with the code.
+- It's only tested that this agrees with the shells and the water that are drawn, and that the splashes and the color come from the shell that pushes. So is the pace: alone on supplies 0 to 11, the three rivals average within a tenth of 234, 209 and 189 s.
 
 **Removing a part stops exactly what it drove.**
 

@@ -1,4 +1,4 @@
-// What a raft leaves behind it: spreading color, and anyone who went overboard.
+// What a raft does to the water: splashes, spreading color, and anyone who went overboard.
 import ./game
 import ./picture/creatures { Creature }
 import ./picture/shapes { blot, dot, moved_to, scatter }
@@ -6,16 +6,28 @@ import ./rules/point { Point }
 import ./rules/race { Side }
 import ./viewport
 
+// Each push throws water the other way, and a harder one throws more.
+pub view Splashes(side: Side) {
+  for push in game.race.racer(side).raft.pushes key push.paddle.stone {
+    size = min(0.5 + push.force.abs().sqrt() / 8.0, 1.3).round_to(2)
+    eastward = if push.force > 0.0 { size } else { -size }
+    <g class="splash" transform="{moved_to(push.shell)} scale({eastward} {size})">
+      <path class="swirl" d="M-12 21Q18 30 35 17C45 8 36 -4 28 1Q23 6 30 9M4 31Q30 36 48 22"/>
+      <path class="spray" d="M27 -11l1 -2M39 -12l2 -3M48 -2l3 -2M53 10l2 0"/>
+    </g>
+  }
+}
+
 pub view Blooms(side: Side) {
   for bloom in game.wake.blooms {
     if bloom.side != side { continue }
     age = bloom.age(game.race.sea.seconds)
-    at = bloom.seen_from(game.race.racer(side).raft.distance)
-    sway = Point { y: 0.6 * game.race.sea.surface(at.x) + 44.0 * age }
+    at = bloom.seen_from(game.race.racer(side).raft.distance, game.race.sea)
+    sinking = Point { y: 44.0 * age }
     <g
       class="bloom"
       class.astern={bloom.is_astern}
-      transform="{moved_to(at + sway)} scale({(0.35 + 1.2 * age.sqrt()).to_fixed(2)})"
+      transform="{moved_to(at + sinking)} scale({(0.35 + 1.2 * age.sqrt()).to_fixed(2)})"
       fill-opacity={(bloom.strength * (1.0 - age)).round_to(2)}
     >
       <Stain seed={bloom.id}/>

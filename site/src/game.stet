@@ -59,7 +59,7 @@ fn step(seconds: F64) {
   claim before Race.play(_, side, _) { side == :rival }
 
   @race.advance(seconds)
-  for side in Side.all { @wake.follow(@race, side) }
+  for side in Side.all { @wake.follow(side, @race.racer(side).raft, @race.sea) }
   if @race.is_over() { @sheet = :results }
   if @race.phase is not :racing { return }
   for move in @rival.think(@race.rival, @skill, @race.seconds, seconds) {

@@ -27,7 +27,8 @@ pub view Guide(on.close) {
         }
       </ul>
       <p>
-        "A paddle on a small stone is in high gear, for long swell. On a big stone it's in low gear, for short chop. "
+        "A paddle pushes only while one of its shells is in the water, where it makes a splash. "
+        "On a small stone it's in high gear, for long swell. On a big stone it's in low gear, for short chop. "
         "One stiff paddle holds back everything on its float."
       </p>
       <p>

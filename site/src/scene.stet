@@ -1,5 +1,5 @@
 // The whole picture, from the horizon to the water in front of the player's raft.
-import ./blooms { Blooms, Castoff }
+import ./blooms { Blooms, Castoff, Splashes }
 import ./coach { Annotations }
 import ./game
 import ./hand
@@ -98,6 +98,7 @@ view Afloat(side: Side, in_hand: Species? = none, children: view()) {
   children()
   <Blooms side={side}/>
   <g transform={@deck.transform()}>
+    <Splashes side={side}/>
     <DraftMarks weight={game.race.racer(side).raft.crew.weight()}/>
   </g>
 }

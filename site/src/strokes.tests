@@ -1,4 +1,6 @@
 // A paddle's pushes are judged here by the markup that draws its shells and the water.
+import test_tabs { BrowserTab, becomes_true, css, open_tab, wait }
+import ./keyboard { fit_by_keys }
 import ./picture/deck { Deck }
 import ./picture/machinery { Working }
 import ./picture/water { outline_near }
@@ -8,9 +10,10 @@ import ./rules/race { Race }
 import ./rules/raft { Raft, random_raft }
 import ./rules/sea { Sea }
 import ./rules/stones { Pair, Stone }
-import ./sailing { numbers_of, water_at }
+import ./sailing { numbers_in, numbers_of, position_of, ratchet, water_at }
+import ./wake { Wake }
 
-pub const high_paddle: List<Part> = [
+const high_paddle: List<Part> = [
   :barnacles(:stern), :barnacles(:m), :crab(Pair(:k, :m)), :scallop(:k),
 ]
 
@@ -91,4 +94,86 @@ test "any raft whose shells are all in the air just coasts, at any weight and on
     raft.advance(sea, 0.05)
     if wet_shells(raft, sea, hub).is_empty() { expect raft.speed == coasting.speed }
   }
+}
+
+// A shell is about 40 across, so only a point at its middle is this near to all of its corners.
+fn is_on_one_of(shells: [List<Point>], point: Point) -> Bool {
+  shells.any(shell => shell.all(corner => corner.distance_to(point) < 20.0))
+}
+
+test "in any engine, each push and each new bloom is at a shell that's drawn in the water" (
+  seed: Int,
+) {
+  var raft = random_raft(seed), wake = Wake()
+  for step in 1..=30 {
+    sea = Sea { swell: 0.5, chop: 0.5, seconds: F64(step) * 0.05 }
+    raft.advance(sea, 0.05)
+    wake.follow(:player, raft, sea)
+    deck = Deck(raft, sea)
+    for push in raft.pushes {
+      expect is_on_one_of(wet_shells(raft, sea, push.paddle.stone), deck.locate(push.shell))
+    }
+
+    for bloom in wake.blooms.filter(it => it.born == sea.seconds) {
+      at = bloom.seen_from(raft.distance, sea)
+      expect raft.pushes.any(push => deck.locate(push.shell).distance_to(at) < 1e-6)
+    }
+  }
+}
+
+// Where the deeper shell of a raft's only paddle is aboard, and how far its middle is under water.
+fn deeper_shell(tab: BrowserTab, side: Str) -> (Point, F64) {
+  [x, y, degrees] = numbers_in(tab, ".{side} .part.scallop > g", "transform")
+    else panic("the paddle's transform has another form")
+  [_, heave, tilt, _, draft] = numbers_in(tab, ".{side} .vessel", "transform")
+    else panic("the raft's transform has another form")
+  outline = numbers_in(tab, ".{side} .foam", "d")
+  shells = [56.0, -56.0].map(offset => {
+    aboard = Point { y: offset }.rotated(degrees.to_radians()) + Point { x, y }
+    shell = (aboard + Point { y: draft }).rotated(tilt.to_radians()) + Point { y: heave }
+    (aboard, shell.y - water_at(outline, shell.x))
+  })
+
+  if shells[0].1 > shells[1].1 { shells[0] } else { shells[1] }
+}
+
+// Returns how many of the frames had a splash. A shell reaches 14 below its middle.
+fn watch_splashes(tab: BrowserTab, side: Str, frames: Int) -> Int {
+  var splashes = 0
+  for _ in 0..frames {
+    wait(250ms)
+    (shell, depth) = deeper_shell(tab, side)
+    if tab.count(css(".{side} .splash")) == 0 {
+      expect depth < -13.0
+    } else {
+      splashes += 1
+      expect depth > -15.0 and position_of(tab, ".{side} .splash").distance_to(shell) < 0.5
+    }
+  }
+
+  splashes
+}
+
+test "through swell and chop, a paddle splashes just when and where it dips, and is never dry"
+    with test_tabs {
+  set_time_limit(120s)
+  tab = open_tab("/")
+  tab.set_frame_rate(4)
+  fit_by_keys(tab, high_paddle)
+  always(
+    () => tab.texts(css(".complaint")).all(label => label == "too slack"),
+    () => { expect 150 < watch_splashes(tab, "player", 288) < 270 },
+  )
+}
+
+test "the rival's paddle splashes too, and a backward one throws water west" with test_tabs {
+  set_time_limit(120s)
+  tab = open_tab("/")
+  tab.set_frame_rate(4)
+  fit_by_keys(tab, [ratchet, :barnacles(:a), :barnacles(:b), :scallop(:b)])
+  expect becomes_true(5s, () => tab.count(css(".player .splash")) == 1)
+  expect numbers_in(tab, ".player .splash", "transform")[2] < 0.0
+  expect becomes_true(40s, () => tab.count(css(".rival .splash")) == 1)
+  expect numbers_in(tab, ".rival .splash", "transform")[2] > 0.0
+  expect watch_splashes(tab, "rival", 16) > 4
 }

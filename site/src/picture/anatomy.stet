@@ -1,14 +1,11 @@
 // Where the passengers sit, measured from the keel. Drawing and pointing both go by this.
 import math { pi }
-import ../rules/paddles { paddle_reach }
+import ../rules/paddles { shells_of }
 import ../rules/parts { Part }
 import ../rules/point { Point }
 import ../rules/raft { Raft }
 import ../rules/species { Species }
 import ../rules/stones { Pair, Stone }
-
-// How far the middle of each shell is from its paddle's hub.
-pub const shell_distance = paddle_reach - 18.0
 
 pub fn perch_of(species: Species) -> Point {
   Point { x: -150.0 + 75.0 * F64(Int(species)), y: -232.0 }
@@ -27,10 +24,9 @@ pub fn distance_to_part(point: Point, part: Part, raft: Raft) -> F64 {
     :crab(pair) => point.distance_to(nook_of(pair)) - 22.0
     :weed(pair) => distance_to_belt(point, pair) - 5.0
     :scallop(stone) => {
-      spoke = Point.polar(shell_distance, pi / 2.0 - raft.turn(stone))
-      from_hub = point - stone.center()
-      to_shell = min(from_hub.distance_to(spoke), from_hub.distance_to(spoke * -1.0))
-      min(from_hub.length() - 14.0, to_shell - 18.0)
+      (one, other) = shells_of(stone, raft.turn(stone))
+      to_shell = min(point.distance_to(one), point.distance_to(other))
+      min(point.distance_to(stone.center()) - 14.0, to_shell - 18.0)
     }
   }
 }

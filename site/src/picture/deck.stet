@@ -16,9 +16,7 @@ pub fn Deck.transform(self) -> Text {
 }
 
 // Where a point that's measured from the keel is in the picture.
-pub fn Deck.locate(self, aboard: Point) -> Point {
-  (aboard + Point { y: F64(@draft) }).rotated(@pose.pitch) + Point { y: @pose.heave }
-}
+pub fn Deck.locate(self, aboard: Point) -> Point { @pose.locate(aboard, @draft) }
 
 pub fn Deck.aboard(self, point: Point) -> Point {
   (point - Point { y: @pose.heave }).rotated(-@pose.pitch) - Point { y: F64(@draft) }

@@ -1,10 +1,11 @@
 // The passengers at work. Nothing here has a clock: each one moves only as its stones turn.
 import math { tau }
+import ../rules/paddles { shell_distance }
 import ../rules/parts { Part }
 import ../rules/point { Point }
 import ../rules/raft { Raft }
 import ../rules/stones { Pair, Stone }
-import ./anatomy { nook_of, pulley_radius, shell_distance }
+import ./anatomy { nook_of, pulley_radius }
 import ./creatures { Carapace, Claw, Shell }
 import ./shapes { moved_to, turned_ahead, xy }
 

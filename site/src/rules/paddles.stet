@@ -1,15 +1,30 @@
 // What each scallop does with the motion that reaches it.
+import math { pi }
 import ./engine { Engine, rocker_of }
 import ./gait { Gait, gait_of }
+import ./point { Point }
+import ./sea { Sea }
 import ./stones { Stone }
 
 // How far a shell's lip is from the middle of its stone.
-pub const paddle_reach = 74.0
+const paddle_reach = 74.0
+
+// How far the middle of each shell is from its paddle's hub.
+pub const shell_distance = paddle_reach - 18.0
+
+// However it's turned, a shell is drawn reaching at least this far below its middle.
+const shell_radius = 14.0
 
 // A paddle bites fully while its hub is between these heights above the waterline.
 const lowest_full_bite = -8.0
 const highest_full_bite = 34.0
 const drowning_depth = 80.0
+
+// On level water, a paddle whose hub is no higher than this nearly always has a shell in.
+const highest_always_wet = 4.0
+
+// A dip that's less than this share of a turn isn't made up for, so grazing the water does little.
+const briefest_dip = 0.35
 
 // A paddle that the waves reach. `clearance` is the height of its hub above the waterline.
 pub data Paddle { stone: Stone, rocker: Stone, gait: Gait, clearance: F64 }
@@ -41,7 +56,7 @@ pub fn Paddle.bite(self) -> F64 {
   @wetness() * (1.0 - (lowest_full_bite - @clearance) / drowning_depth).clamp(0.1, 1.0)
 }
 
-// The push to the west, while the rocker turns at this many radians a second.
+// The push to the west over a whole turn, while the rocker turns at this many radians a second.
 pub fn Paddle.thrust(self, rocker_rate: F64) -> F64 {
   push = @bite() * (@gearing() * rocker_rate).powi(2)
   match @gait {
@@ -49,6 +64,23 @@ pub fn Paddle.thrust(self, rocker_rate: F64) -> F64 {
     :astern => -push
     :with_rocker | :against_rocker => 0.0
   }
+}
+
+// The middles of a paddle's two shells, measured from the keel.
+pub fn shells_of(stone: Stone, turn: F64) -> (Point, Point) {
+  spoke = Point.polar(shell_distance, pi / 2.0 - turn)
+  (stone.center() + spoke, stone.center() - spoke)
+}
+
+// How far the underside of a shell is below the surface, given its middle in the picture.
+pub fn depth_of(shell: Point, sea: Sea) -> F64 { shell.y + shell_radius - sea.surface(shell.x) }
+
+// How many times its usual thrust a paddle gives while a shell is this deep. It does a whole turn's
+// work in the dip, so one that dips briefly pushes harder while it does.
+pub fn Paddle.surge(self, depth: F64) -> F64 {
+  share_of_turn =
+    ((paddle_reach - @clearance) / (paddle_reach - highest_always_wet)).clamp(briefest_dip, 1.0)
+  (depth / shell_radius).clamp(0.0, 1.0) / share_of_turn
 }
 
 // The seconds that a rocker's float takes to catch up with the water, which its stiffest paddle

@@ -3,7 +3,8 @@ import math { pi }
 import ./crew { Crew }
 import ./engine { Engine, rocker_of }
 import ./gait { gait_of }
-import ./paddles { Paddle, driven_paddles, float_lag }
+import ./paddles { Paddle, depth_of, driven_paddles, float_lag, shells_of }
+import ./point { Point }
 import ./sea { Sea }
 import ./stones { Stone }
 
@@ -14,11 +15,16 @@ pub const rockers: List<Stone> = [:bow, :stern]
 
 const inertia = 6.0
 
+// One paddle's force to the west, and the middle of the shell that gave it, measured from the keel.
+pub data Push { paddle: Paddle, shell: Point, force: F64 }
+
 // Distances are in meters to the west. Only `advance` can move a raft or turn anything on it.
 pub type Raft {
   pub crew: Crew,
   pub readonly distance: F64 = 0.0,
   pub readonly speed: F64 = 0.0,
+  // These are from the latest step.
+  pub readonly pushes: List<Push> = [],
   turns: List<F64>,
   ring_slips: List<F64>,
 }
@@ -41,6 +47,11 @@ pub fn Raft.paddles(self) -> List<Paddle> { driven_paddles(@crew.engine, @crew.d
 
 // How a hull sits on the waves: the y of its waterline's middle, and its clockwise tilt.
 pub data Pose { heave: F64, pitch: F64 }
+
+// Where a point that's measured from the keel is in the picture.
+pub fn Pose.locate(self, aboard: Point, draft: Int) -> Point {
+  (aboard + Point { y: F64(draft) }).rotated(@pitch) + Point { y: @heave }
+}
 
 pub fn pose_on(sea: Sea) -> Pose {
   stations = [-240.0, -160.0, -80.0, 0.0, 80.0, 160.0, 240.0]
@@ -88,24 +99,58 @@ pub fn Raft.advance(edit self, sea: Sea, seconds: F64) {
     @speed == 0.0 and @distance == old @distance
   }
 
-  if seconds <= 0.0 { return }
-  paddles = @paddles()
-  var thrust = 0.0
-  for rocker in rockers {
-    invariant identical((@crew, @speed, @distance), old (@crew, @speed, @distance))
-    invariant thrust == 0.0 or has_stroke(@crew.engine)
-
-    swing = @swing(rocker, sea, seconds / float_lag(paddles, rocker))
-    @turn_stones(rocker, swing)
-    for paddle in paddles {
-      invariant thrust == 0.0 or has_stroke(@crew.engine)
-
-      if paddle.rocker == rocker { thrust += paddle.thrust(swing / seconds) }
-    }
+  // Nothing but the pushes and the drag changes its speed, and no shell pushes on air.
+  claim if seconds > 0.0 {
+    net = @pushes.sum(push => push.force) - drag(old @speed, @crew.draft())
+    identical(@speed, old @speed + net / inertia * seconds)
   }
 
+  claim if seconds > 0.0 {
+    every push in @pushes { @is_from_wet_shell(push, sea) }
+  }
+
+  if seconds <= 0.0 { return }
+  paddles = @paddles()
+  bow_swing = @swing(:bow, sea, seconds / float_lag(paddles, :bow))
+  stern_swing = @swing(:stern, sea, seconds / float_lag(paddles, :stern))
+  @turn_stones(:bow, bow_swing)
+  @turn_stones(:stern, stern_swing)
+  @pushes = paddles.filter_map(paddle => {
+    swing = if paddle.rocker == :bow { bow_swing } else { stern_swing }
+    @push_of(paddle, swing / seconds, sea)
+  })
+
+  prove has_stroke(@crew.engine) or every paddle in paddles { not paddle.gait.is_stroke() }
+  prove has_stroke(@crew.engine) or @pushes.is_empty()
+  thrust = @pushes.sum(push => push.force)
+  prove has_stroke(@crew.engine) or thrust == 0.0
   @speed += (thrust - drag(@speed, @crew.draft())) / inertia * seconds
   @distance += @speed * seconds
+}
+
+fn Raft.depth(self, shell: Point, sea: Sea) -> F64 {
+  depth_of(pose_on(sea).locate(shell, @crew.draft()), sea)
+}
+
+spec fn Raft.is_from_wet_shell(self, push: Push, sea: Sea) -> Bool {
+  hub = push.paddle.stone
+  (one, other) = shells_of(hub, @turn(hub))
+  @crew.engine.parts.has(:scallop(hub))
+    and (identical(push.shell, one) or identical(push.shell, other))
+    and @depth(push.shell, sea) > 0.0
+}
+
+// A paddle pushes with its deeper shell, if that's in the water.
+fn Raft.push_of(self, paddle: Paddle, rocker_rate: F64, sea: Sea) -> Push? {
+  (one, other) = shells_of(paddle.stone, @turn(paddle.stone))
+  shell = if @depth(one, sea) >= @depth(other, sea) { one } else { other }
+  depth = @depth(shell, sea)
+  force = paddle.thrust(rocker_rate) * paddle.surge(depth)
+  if paddle.gait.is_stroke() and depth > 0.0 and force != 0.0 {
+    Push { paddle, shell, force }
+  } else {
+    none
+  }
 }
 
 // The radians that a rocker turns as its float chases the surface for this many of its lags.
@@ -117,6 +162,11 @@ fn Raft.swing(self, rocker: Stone, sea: Sea, lags: F64) -> F64 {
 }
 
 fn Raft.turn_stones(edit self, rocker: Stone, swing: F64) {
+  claim identical((@crew, @speed, @distance), old (@crew, @speed, @distance))
+  claim every stone: Stone {
+    @crew.engine.moves(stone) or identical(@turn(stone), (old self).turn(stone))
+  }
+
   for stone, chain in @crew.engine.chains {
     if rocker_of(stone, chain) != rocker { continue }
     turn = gait_of(chain).rim_travel(swing * rocker.radius()) / stone.radius()

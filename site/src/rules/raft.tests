@@ -2,6 +2,7 @@ import random
 import ./parts { Part, places_for }
 import ./species { Species }
 import ./stones { Pair, contacts, gaps }
+import ./supply { castaways }
 
 const swell = Sea { swell: 1.0 }
 const chop = Sea { chop: 1.0 }
@@ -54,6 +55,22 @@ test "a belt to a stone of two thirds the size turns it half as fast again" {
 test "swell favors high gear, and chop favors low" {
   expect meters(high_gear, swell) > 1.5 * meters(low_gear, swell)
   expect meters(low_gear, chop) > 1.5 * meters(high_gear, chop)
+}
+
+fn meters_in_30_seconds(parts: [Part], sea: Sea) -> F64 {
+  var raft = Raft()
+  for species in castaways { raft.crew.board(species) }
+  for part in parts { raft.crew.fit(part) }
+  for step in 1..=1200 {
+    raft.advance(Sea { ..sea, seconds: F64(step) * 0.025 }, 0.025)
+  }
+
+  raft.distance
+}
+
+test "at the starting weight, the right gear goes half as far again in 30 seconds" {
+  expect meters_in_30_seconds(high_gear, swell) > 1.5 * meters_in_30_seconds(low_gear, swell)
+  expect meters_in_30_seconds(low_gear, chop) > 1.5 * meters_in_30_seconds(high_gear, chop)
 }
 
 test "a paddle that can't reach the water does nothing" {
@@ -155,14 +172,24 @@ test "in any engine, rings go their stones' way, and soon mesh and turn exactly 
   }
 }
 
-test "any engine is pushed along just as its own paddles turn" (seed: Int) {
+test "any engine is pushed along just as its own paddles turn and dip" (seed: Int) {
   var raft = random_raft(seed)
-  raft.advance(Sea { swell: 0.5, chop: 0.5, seconds: 1.0 }, 0.05)
+  sea = Sea { swell: 0.5, chop: 0.5, seconds: 1.0 }
+  raft.advance(sea, 0.05)
+  (pose, draft) = (pose_on(sea), F64(raft.crew.draft()))
 
   // A stroke pushes by the square of its rate, and a raft at rest has no drag.
   push = raft.paddles().filter(paddle => paddle.gait.is_stroke()).sum(paddle => {
-    rate = raft.turn(paddle.stone) / 0.05
-    paddle.bite() * rate * rate.abs()
+    (hub, turn) = (paddle.stone.center() + Point { y: draft }, raft.turn(paddle.stone))
+    depths = [56.0, -56.0].map(y => {
+      shell = (hub + Point { y }.rotated(-turn)).rotated(pose.pitch)
+      shell.y + pose.heave - sea.surface(shell.x)
+    })
+
+    dipped = (1.0 + max(depths[0], depths[1]) / 14.0).clamp(0.0, 1.0)
+    share_of_turn = ((74.0 + hub.y) / 70.0).clamp(0.35, 1.0)
+    rate = turn / 0.05
+    paddle.bite() * dipped / share_of_turn * rate * rate.abs()
   })
 
   expect raft.speed.is_near(push / inertia * 0.05, 1e-9)

@@ -48,3 +48,10 @@ test "an old salt is well ahead of a dawdler" {
   set_time_limit(120s)
   expect solo(7, :old_salt).seconds + 30.0 < solo(7, :dawdler).seconds
 }
+
+test "each rival averages within a tenth of its usual time, and a fiercer one is quicker" {
+  set_time_limit(120s)
+  times = Skill.all.map(skill => List.filled_by(12, seed => solo(seed, skill).seconds).sum() / 12.0)
+  for at, usual in [234.0, 209.0, 189.0] { expect times[at].is_near(usual, usual / 10.0) }
+  expect times[0] > times[1] > times[2]
+}
