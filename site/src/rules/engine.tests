@@ -40,10 +40,10 @@ test "a part is refused if it's out of reach, in another's place, or would close
   expect built(branching + [:barnacles(:c)]) fails Misfit.jams
 }
 
-test "a loop of idle stones is allowed, and the part that would bring it motion is refused" {
-  idle_loop: List<Part> = [:crab(Pair(:b, :c)), :barnacles(:b), :barnacles(:c)]
-  expect moving(built(idle_loop)) == [:bow, :stern]
-  expect built(idle_loop + [:weed(Pair(:bow, :b))]) fails Misfit.jams
+test "the part that closes a loop of still stones is refused, and not the one that feeds it" {
+  rings: List<Part> = [:barnacles(:a), :barnacles(:b)]
+  expect built(rings + [:crab(Pair(:a, :b))]) fails Misfit.jams
+  expect moving(built(rings + [:weed(Pair(:bow, :b))])) == [:bow, :a, :b, :stern]
 }
 
 // The rest of this file is a plain model, which knows nothing of chains.
