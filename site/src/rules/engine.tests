@@ -1,3 +1,4 @@
+import random
 import ./parts { places_for }
 import ./species { Species }
 import ./stones { Pair, contacts }
@@ -70,10 +71,16 @@ fn reached(parts: [Part]) -> List<Stone> {
   Stone.all.filter(stone => wet.has(stone))
 }
 
-// Two trees have two fewer joints than stones, so any more joints make a loop or join the rockers.
+// The sea joins the two rockers, and each joint has to join two groups of stones that were apart.
 fn is_jammed(parts: [Part]) -> Bool {
-  wet = reached(parts)
-  joints(parts).count(pair => wet.has(pair.west)) > wet.size - 2
+  var groups = Stone.all.map(stone => if stone == :stern { Stone.bow } else { stone })
+  for pair in joints(parts) {
+    (west, east) = (groups[Int(pair.west)], groups[Int(pair.east)])
+    if west == east { return true }
+    groups = groups.map(group => if group == east { west } else { group })
+  }
+
+  false
 }
 
 test "any run of fitting and pulling agrees with the model" (picks: List<u8>) {
@@ -91,4 +98,20 @@ test "any run of fitting and pulling agrees with the model" (picks: List<u8>) {
 
     expect moving(engine) == reached(engine.parts)
   }
+}
+
+test "in any order of building, just the parts that close a loop or join the floats are refused" (
+  seed: Int,
+) {
+  var engine = Engine(), rng = random.new(seed), places = Species.all.flat_map(places_for)
+  rng.shuffle(edit places)
+  for part in places {
+    if is_jammed(engine.parts + [part]) {
+      expect engine.fit(part) fails Misfit.jams
+    } else {
+      engine.fit(part)
+    }
+  }
+
+  for part in engine.parts { expect engine.minus(part).plus(part) is not none }
 }
