@@ -10,7 +10,6 @@ A race between two pumice rafts, in HTML and SVG. Whatever drifts aboard yours i
 
 - Should a race survive a reload? Nothing is saved, and choosing a rival in the field guide drops the race without asking. It could be kept in the browser, and the guide could ask first.
 - Should a dead heat share the prize? The raft that's ahead after the step in which one gets home takes it, and the player does if they're exactly level. A step is at most 25 ms.
-- Should a loop among idle stones be refused? It's allowed, and the part that would bring it motion is then the one that "would jam", with nothing to show where the loop is.
 
 ## How to play
 
@@ -31,7 +30,7 @@ Waves lift two floats, which rock the two end stones. Drag passengers from the d
 - Point at a working part, or Tab to it, to see which stones would stop without it.
 - The field guide pauses the race, and offers three rivals. Nothing can be rebuilt while it's open.
 
-Where the brief was silent: the clock, the supply and the rival wait until you make a stroke or throw someone overboard. A part that would drive a stone in two ways is refused. Each raft can grant each wish once, whatever the other has done. The rivals differ only in how often they move, how far ahead they read the forecast, and how many wishes they bother with.
+Where the brief was silent: the clock, the supply and the rival wait until you make a stroke or throw someone overboard. Each raft can grant each wish once, whatever the other has done. The rivals differ only in how often they move, how far ahead they read the forecast, and how many wishes they bother with.
 
 ## Its rules, and what's proved
 
@@ -51,7 +50,10 @@ The proofs are about the code in site/src/rules, out to `Race.play` and `Race.ad
 **Removing a part stops exactly what it drove.**
 
 - It's proved that pulling a part takes out that part alone, that the stones whose chains needed it lose them, and that all the others keep theirs. Fitting a part never takes a chain away, and tossing, landing and the passing of time leave the engine alone.
-- That no stone is driven twice is checked on every fit. It's proved that this check refuses nothing else, and a plain model tests that too.
+
+**No engine has a loop, moving or still.** The part that would close one "would jam", and is refused. So is one that would join the two floats. Anything else can be built on still stones.
+
+- It's proved that no engine has a loop or a path between the floats, that a part in a free place that it can reach is refused for nothing else, and that a part just pulled wouldn't jam if it went back. The claims put it as "no set of links lacks a loose end", and a plain model tests that this means the same.
 
 **Weight always shows at the waterline.**
 

@@ -32,7 +32,7 @@ pub view Guide(on.close) {
         "One stiff paddle holds back everything on its float."
       </p>
       <p>
-        "A stone can't be driven in two ways at once, so a part that would leave a loop among the moving stones won't go in."
+        "A part won't go in if it would close a loop, whether its stones are moving or still, or if it would join the two floats."
       </p>
       <p>
         "Islands pay for the creatures that they wish for. The first raft home gets {first_prize} more points and ends the race, and the higher score wins."

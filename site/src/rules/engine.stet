@@ -1,4 +1,5 @@
 // An engine is a raft's working parts, together with the reason why each moving stone moves.
+import ./knots { has_knot }
 import ./parts { Link, Part, possible_links }
 import ./rulebook
 import ./species { Species }
@@ -24,6 +25,8 @@ pub type Engine { pub readonly parts: List<Part>, pub readonly chains: Chains }
   claim every link in possible_links {
     if link.is_made_by(@parts) { runs_freely(link, @chains) }
   }
+  // There's no loop, moving or still, and nothing joins the two rockers.
+  claim not rulebook.would_jam(@parts)
 
 // Whether the chain is a moving neighbor's, with one more link that the parts really make.
 spec fn is_fed(stone: Stone, chain: [Link], parts: [Part], chains: Chains) -> Bool {
@@ -35,13 +38,13 @@ spec fn is_fed(stone: Stone, chain: [Link], parts: [Part], chains: Chains) -> Bo
     and chain == upstream + [link]
 }
 
-fn drives(link: Link, from: Stone, to: Stone, chains: Chains) -> Bool {
+spec fn drives(link: Link, from: Stone, to: Stone, chains: Chains) -> Bool {
   upstream = chains.get(from) else return false
   downstream = chains.get(to) else return false
   downstream == upstream + [link]
 }
 
-fn runs_freely(link: Link, chains: Chains) -> Bool {
+spec fn runs_freely(link: Link, chains: Chains) -> Bool {
   (west, east) = (link.pair.west, link.pair.east)
   is_idle = not chains.has(west) and not chains.has(east)
   is_idle or drives(link, west, east, chains) or drives(link, east, west, chains)
@@ -71,6 +74,11 @@ pub fn Engine.fit(edit self, part: Part) fails Misfit {
   claim succeeds == rulebook.can_work(old @parts + [part])
   claim if fails { identical(self, old self) } else { @parts == old @parts + [part] }
 
+  // In a place that's free, that means a loop or a joining of the rockers, and nothing else.
+  claim if part.is_within_reach() and not (old @parts).has(part) {
+    fails == rulebook.would_jam(old @parts + [part])
+  }
+
   // Whatever was running goes on running, for the same reason.
   claim every stone, chain in old @chains { @chains.get(stone) == chain }
 
@@ -78,56 +86,78 @@ pub fn Engine.fit(edit self, part: Part) fails Misfit {
   if @parts.has(part) { fail Misfit.taken }
 
   parts = @parts + [part]
+  if has_knot(parts) { fail Misfit.jams }
+
   links = possible_links.filter(link => link.is_made_by(parts))
   var chains = @chains
   while links.first_where(link => is_frontier(link, chains)) is some(link) {
-    invariant chains.get(:bow) == some([]) and chains.get(:stern) == some([])
-    invariant every one, chain in chains { one.is_rocker() or is_fed(one, chain, parts, chains) }
+    invariant is_traced(chains, parts)
 
     from = if chains.has(link.pair.west) { link.pair.west } else { link.pair.east }
     chains[link.across_from(from)] = chains[from] + [link]
   }
 
-  // Any engine with these parts has these chains.
-  prove every other: Engine, stone: Stone {
-    if other.parts == parts and chains.has(stone) { other.chains.get(stone) == chains.get(stone) }
-  } by {
-    chain_is_forced(stone, chains, other)
+  prove every link in links { runs_freely(link, chains) } by {
+    runs_unless_jammed(link, chains, parts)
   }
 
-  // Its links run freely, so if one of these jams, there is no such engine.
-  prove every link in links { not is_frontier(link, chains) }
-  prove every other: Engine {
-    if other.parts == parts {
-      every link in links { runs_freely(link, other.chains) }
-    }
-  }
-
-  prove every other: Engine {
-    if other.parts == parts {
-      every link in links { runs_freely(link, chains) }
-    }
-  }
-
-  if not links.all(link => runs_freely(link, chains)) { fail Misfit.jams }
   self = Engine { parts, chains }
 }
 
-// An engine's parts give the waves only one way to reach a stone.
-proof fn chain_is_forced(stone: Stone, chains: Chains, engine: Engine) {
-  require chains.get(:bow) == some([]) and chains.get(:stern) == some([])
-  require every one, chain in chains { one.is_rocker() or is_fed(one, chain, engine.parts, chains) }
-  require chains.has(stone)
+spec fn is_traced(chains: Chains, parts: [Part]) -> Bool {
+  chains.get(:bow) == some([])
+    and chains.get(:stern) == some([])
+    and every one, chain in chains { one.is_rocker() or is_fed(one, chain, parts, chains) }
+}
+
+// A link that drove a stone in a second way would make a knot with the chains of its two stones.
+proof fn runs_unless_jammed(link: Link, chains: Chains, parts: [Part]) {
+  require is_traced(chains, parts) and not rulebook.would_jam(parts)
+  require possible_links.has(link) and link.is_made_by(parts) and not is_frontier(link, chains)
+
+  claim runs_freely(link, chains)
+
+  if not runs_freely(link, chains) {
+    (west, east) = (link.pair.west, link.pair.east)
+    knot =
+      possible_links.filter(one => one == link or chains[west].has(one) or chains[east].has(one))
+    chain_is_made(west, chains, parts)
+    chain_is_made(east, chains, parts)
+    prove knot.has(link)
+    chain_leads_on(west, link, knot, chains, parts)
+    chain_leads_on(east, link, knot, chains, parts)
+    prove rulebook.is_knot(knot)
+    prove rulebook.is_knot_of(knot, parts)
+  }
+}
+
+proof fn chain_is_made(stone: Stone, chains: Chains, parts: [Part]) {
+  require is_traced(chains, parts) and chains.has(stone)
   decreases chains[stone].size
 
-  claim engine.chains.get(stone) == chains.get(stone)
+  claim every link in chains[stone] { possible_links.has(link) and link.is_made_by(parts) }
 
   if chains[stone].last() is some(link) {
-    prove is_fed(stone, chains[stone], engine.parts, chains)
-    chain_is_forced(link.across_from(stone), chains, engine)
+    prove is_fed(stone, chains[stone], parts, chains)
+    chain_is_made(link.across_from(stone), chains, parts)
+  }
+}
 
-    // So the engine drives the neighbor in the same way, and the link can only run onward.
-    prove runs_freely(link, engine.chains)
+// A chain has no loose end, once another link goes onward from its stone.
+proof fn chain_leads_on(stone: Stone, onward: Link, knot: [Link], chains: Chains, parts: [Part]) {
+  require is_traced(chains, parts) and chains.has(stone)
+  require knot.has(onward) and onward.touches(stone) and chains[stone].last() != some(onward)
+  require every link in chains[stone] { knot.has(link) }
+  decreases chains[stone].size
+
+  claim rulebook.leads_on(onward, stone, knot)
+  claim every link in chains[stone] {
+    rulebook.leads_on(link, link.pair.west, knot) and rulebook.leads_on(link, link.pair.east, knot)
+  }
+
+  if chains[stone].last() is some(link) {
+    prove is_fed(stone, chains[stone], parts, chains)
+    chain_leads_on(link.across_from(stone), link, knot, chains, parts)
   }
 }
 
@@ -156,8 +186,32 @@ pub fn Engine.pull(edit self, part: Part) {
     }
   }
 
+  // It can always go back.
+  claim if (old @parts).has(part) { not rulebook.would_jam(@parts + [part]) }
+
   if @parts.find(part) is some(at) { _ = @parts.remove(at) }
   @chains.retain((_, chain) => not chain.any(link => link.needs(part)))
+
+  // A chain that doesn't need the part is fed by one that doesn't either.
+  prove every stone, chain in @chains {
+    if not stone.is_rocker() { is_fed(stone, chain, @parts, @chains) }
+  } by {
+    prove is_fed(stone, chain, old @parts, old @chains)
+    link = chain[chain.size - 1]
+    upstream = (old @chains)[link.across_from(stone)]
+    prove chain == upstream + [link]
+    prove not upstream.any(one => one.needs(part)) and not link.needs(part)
+    prove @chains.get(link.across_from(stone)) == upstream
+  }
+
+  proof fewer_parts_run(@parts, old @parts)
+  proof if (old @parts).has(part) { fewer_parts_run(@parts + [part], old @parts) }
+}
+
+proof fn fewer_parts_run(fewer: [Part], parts: [Part]) {
+  require not rulebook.would_jam(parts) and every part in fewer { parts.has(part) }
+
+  claim not rulebook.would_jam(fewer)
 }
 
 pub fn Engine.minus(self, part: Part) -> Engine {

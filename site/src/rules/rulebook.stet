@@ -3,7 +3,7 @@
 import ./course { Island, Wish }
 import ./crew { Crew }
 import ./engine { Engine }
-import ./parts { Part }
+import ./parts { Link, Part, possible_links }
 import ./racer { Move, Racer }
 import ./raft { Raft }
 import ./sea { Sea }
@@ -21,9 +21,29 @@ pub spec fn is_legal(move: Move, racer: Racer) -> Bool {
 }
 
 // By Engine's own claims, this says that each part has a real place to itself, and that together
-// they drive no stone in two ways.
+// they wouldn't jam.
 pub spec fn can_work(parts: [Part]) -> Bool {
   any engine: Engine { engine.parts == parts }
+}
+
+// Parts jam if they make a loop or join the two rockers, whether their stones are moving or still.
+pub spec fn would_jam(parts: [Part]) -> Bool {
+  any links: List<Link> { is_knot_of(links, parts) }
+}
+
+pub spec fn is_knot_of(links: [Link], parts: [Part]) -> Bool {
+  is_knot(links) and every link in links { possible_links.has(link) and link.is_made_by(parts) }
+}
+
+// If links have no loose end, they lead round a loop or from one rocker to the other.
+pub spec fn is_knot(links: [Link]) -> Bool {
+  links.size > 0 and every link in links {
+    leads_on(link, link.pair.west, links) and leads_on(link, link.pair.east, links)
+  }
+}
+
+pub spec fn leads_on(link: Link, end: Stone, links: [Link]) -> Bool {
+  end is :bow | :stern or any next in links { next != link and next.touches(end) }
 }
 
 pub spec fn is_wanted(species: Species, racer: Racer) -> Bool {
