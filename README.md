@@ -28,6 +28,7 @@ Waves lift two floats, which rock the two end stones. Drag passengers from the d
 - While an island passes, drag the creatures that it wishes for onto it. The first raft to the lighthouse gets 25 more points and ends the race, and the higher score wins.
 - You can also tap a passenger and then a place, or use Tab and Enter. Escape puts it back.
 - Point at a working part, or Tab to it, to see which stones would stop without it.
+- Hold a passenger over a place that "would jam" to see the parts that it would jam with.
 - The field guide pauses the race, and offers three rivals. Nothing can be rebuilt while it's open.
 
 Where the brief was silent: the clock, the supply and the rival wait until you make a stroke or throw someone overboard. Each raft can grant each wish once, whatever the other has done. The rivals differ only in how often they move, how far ahead they read the forecast, and how many wishes they bother with.
@@ -54,6 +55,7 @@ The proofs are about the code in site/src/rules, out to `Race.play` and `Race.ad
 **No engine has a loop, moving or still.** The part that would close one "would jam", and is refused. So is one that would join the two floats. Anything else can be built on still stones.
 
 - It's proved that no engine has a loop or a path between the floats, that a part in a free place that it can reach is refused for nothing else, and that a part just pulled wouldn't jam if it went back. The claims put it as "no set of links lacks a loose end", and a plain model tests that this means the same.
+- It's only tested, on random engines, that the parts that are marked are those of one loop or one path.
 
 **Weight always shows at the waterline.**
 

@@ -32,7 +32,8 @@ pub view Guide(on.close) {
         "One stiff paddle holds back everything on its float."
       </p>
       <p>
-        "A part won't go in if it would close a loop, whether its stones are moving or still, or if it would join the two floats."
+        "A part won't go in if it would close a loop, whether its stones are moving or still, or if it would join the two floats. "
+        "The parts that it would jam with are outlined in red."
       </p>
       <p>
         "Islands pay for the creatures that they wish for. The first raft home gets {first_prize} more points and ends the race, and the higher score wins."

@@ -3,6 +3,7 @@
 import ./aim { Held, Opening, Target, openings_for, passenger_near, target_near }
 import ./game
 import ./picture/deck { Deck }
+import ./rules/parts { Part }
 import ./rules/point { Point }
 import ./viewport
 
@@ -30,6 +31,9 @@ pub live target: Target? = if @held is none {
 } else {
   @pointer.map(point => target_at(point))
 }
+
+// The place that the player is thinking of for the passenger.
+pub live considered: Part? = if @target is some(:place(place)) { place } else { none }
 
 pub live hovered: Held? = if @held is none and @pointer is some(point) {
   passenger_at(point)

@@ -5,8 +5,8 @@ import ./picture/shapes { moved_to }
 import ./rules/species { Species }
 import ./rules/stones { Pair, Stone }
 import ./sailing {
-  angles, belt, build, drawn_at, drop_at, position_of, grab, idlers, numbers_in, paddle, point_to,
-  ratchet, set_sail,
+  angle_of, angles, belt, build, drawn_at, drop_at, position_of, grab, idlers, numbers_in, paddle,
+  point_to, ratchet, set_sail,
 }
 
 with test_tabs
@@ -109,6 +109,27 @@ test "a place that would jam says so, and is refused" {
   expect tab.texts(css(".opening.jamming")) == ["would jam"]
   tab.pointer_up()
   expect idlers(tab) == ["belt", "paddle", "gear"]
+}
+
+test "a crab that would close a loop of still stones marks both rings, and isn't let in" {
+  set_time_limit(120s)
+  tab = open_tab("/")
+  build(tab, [:barnacles(:a), :barnacles(:b)])
+  grab(tab, perch_of(:crab))
+  point_to(tab, drawn_at(tab, ratchet.position()))
+  expect tab.count(css(".culprit")) == 0
+  point_to(tab, drawn_at(tab, Pair(:a, :b).middle()))
+  expect tab.texts(css(".opening.jamming")) == ["would jam"] and tab.count(css(".culprit")) == 2
+  for stone in [Stone.a, Stone.b] {
+    expect tab.count(css(".culprit.barnacles > [transform^='{moved_to(stone.center())}']")) == 1
+  }
+
+  tab.pointer_up()
+  expect idlers(tab) == ["ratchet", "belt", "paddle"] and tab.count(css(".culprit")) == 0
+  build(tab, [:weed(Pair(:bow, :b))])
+  wait(1s)
+  expect tab.count(css(".player .stone.rocking")) == 4
+  expect angle_of(tab, :a) * angle_of(tab, :b) < 0.0
 }
 
 test "a second finger is ignored, and an interrupted touch puts the part back" {

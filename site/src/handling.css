@@ -2,6 +2,7 @@
 .faint { opacity: .35; }
 .portrait circle { fill: var(--paper); stroke: var(--ink); }
 .dependent { fill: none; stroke: #c2432b; stroke-width: 2.5; stroke-dasharray: 7 5; }
+.culprit :global(:is(path, circle)) { stroke: #c81e1e !important; stroke-width: 11 !important; }
 
 .span { stroke: #44691f; stroke-width: 2; stroke-dasharray: 1 5; stroke-linecap: round; }
 .opening circle { fill: #fffdf6cc; stroke: var(--ink); stroke-opacity: .55; }

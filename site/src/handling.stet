@@ -53,7 +53,19 @@ pub view Consequences(part: Part, at: Point) {
   </g>
 }
 
+// The parts that one in this place would jam with, each drawn again over its own outline.
+view Culprits(place: Part) {
+  live engine = game.race.player.raft.crew.engine
+  live culprits = @engine.would_jam_with(place)
+
+  for part in @culprits key part {
+    <g class="culprit {part.species().name}"><Working part={part} raft={game.race.player.raft}/></g>
+    <Working part={part} raft={game.race.player.raft}/>
+  }
+}
+
 view Openings() {
+  if hand.considered is some(place) { <Culprits place={place}/> }
   for opening in hand.openings {
     is_aimed = hand.target is some(:place(aimed)) and aimed == opening.place
     if is_aimed and opening.outlook != :jamming {
@@ -65,7 +77,7 @@ view Openings() {
     <g class="opening {opening.outlook.name}" transform={moved_to(opening.place.position())}>
       if opening.outlook == :jamming {
         <path d="M-6 -6L6 6M6 -6L-6 6"/>
-        if is_aimed { <text y="-34">"would jam"</text> }
+        if hand.considered == opening.place { <text y="-34">"would jam"</text> }
       } else {
         <circle r={if opening.outlook == :moving { 11 } else { 6 }}/>
       }

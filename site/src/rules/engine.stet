@@ -172,6 +172,18 @@ pub fn Engine.plus(self, part: Part) -> Engine? {
   trial
 }
 
+// The fitted parts that would make one loop with this one, or one path between the rockers.
+pub fn Engine.would_jam_with(self, part: Part) -> List<Part> {
+  if not has_knot(@parts + [part]) { return [] }
+  var needed = @parts
+  for spared in @parts {
+    fewer = needed.filter(other => other != spared)
+    if has_knot(fewer + [part]) { needed = fewer }
+  }
+
+  needed
+}
+
 // Removing a part stops exactly what it drove, and leaves the rest running as it was.
 pub fn Engine.pull(edit self, part: Part) {
   claim every other: Part {

@@ -47,6 +47,23 @@ test "the part that closes a loop of still stones is refused, and not the one th
   expect moving(built(rings + [:weed(Pair(:bow, :b))])) == [:bow, :a, :b, :stern]
 }
 
+test "a third weed would jam with the two still ones, and a still paddle can be fed afterward" {
+  weeds: List<Part> = [:weed(Pair(:a, :c)), :weed(Pair(:d, :c))]
+  expect built(weeds + [:weed(Pair(:a, :d))]) fails Misfit.jams
+  expect built(weeds).would_jam_with(:weed(Pair(:a, :d))) == weeds
+  expect built([weeds[0], :scallop(:c), :crab(Pair(:bow, :a))]).moves(:c)
+}
+
+test "a part that would join the floats jams with the whole path, and not with a paddle on it" {
+  path: List<Part> = [
+    :crab(Pair(:bow, :a)), :crab(Pair(:h, :j)), :crab(Pair(:m, :stern)), :weed(Pair(:a, :c)),
+    :weed(Pair(:c, :g)), :weed(Pair(:g, :h)),
+  ]
+  var engine = built(path + [:scallop(:c)])
+  expect engine.would_jam_with(:weed(Pair(:j, :m))) == path
+  expect engine.fit(:weed(Pair(:j, :m))) fails Misfit.jams
+}
+
 // The rest of this file is a plain model, which knows nothing of chains.
 fn joints(parts: [Part]) -> List<Pair> {
   var pairs =
@@ -114,4 +131,23 @@ test "in any order of building, just the parts that close a loop or join the flo
   }
 
   for part in engine.parts { expect engine.minus(part).plus(part) is not none }
+}
+
+test "the parts that are blamed for a jam are enough to cause it, and each of them is needed" (
+  seed: Int,
+) {
+  var engine = Engine(), rng = random.new(seed), places = Species.all.flat_map(places_for)
+  rng.shuffle(edit places)
+  for part in places {
+    blamed = engine.would_jam_with(part)
+    if engine.plus(part) is some(fitted) {
+      expect blamed == []
+      engine = fitted
+    } else {
+      expect blamed.all(one => engine.parts.has(one)) and is_jammed(blamed + [part])
+      for spared in blamed {
+        expect not is_jammed(blamed.filter(one => one != spared) + [part])
+      }
+    }
+  }
 }
