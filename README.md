@@ -28,7 +28,7 @@ Waves lift two floats, which rock the two end stones. Drag passengers from the d
 - While an island passes, drag the creatures that it wishes for onto it. The first raft to the lighthouse gets 25 more points and ends the race, and the higher score wins.
 - You can also tap a passenger and then a place, or use Tab and Enter. Escape puts it back.
 - Point at a working part, or Tab to it, to see which stones would stop without it.
-- Hold a passenger over a place that "would jam" to see the parts that it would jam with.
+- Hold a passenger over a place that "would jam", or Tab to it, to see the parts that it would jam with.
 - The field guide pauses the race, and offers three rivals. Nothing can be rebuilt while it's open.
 
 Where the brief was silent: the clock, the supply and the rival wait until you make a stroke or throw someone overboard. Each raft can grant each wish once, whatever the other has done. The rivals differ only in how often they move, how far ahead they read the forecast, and how many wishes they bother with.

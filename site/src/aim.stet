@@ -34,7 +34,11 @@ pub fn passenger_near(aboard: Point, raft: Raft) -> Held? {
 }
 
 // Whether a part would be moving, if it were put in a place.
-pub type Outlook = moving | still | jamming
+pub table Outlook | label: Str {
+  moving | "moving"
+  still | "still"
+  jamming | "would jam"
+}
 
 pub data Opening { key place: Part, outlook: Outlook }
 

@@ -15,6 +15,7 @@ data Press { id: Int, start: Point, will_drop: Bool }
 pub var held: Held? = none
 pub var pointer: Point? = none
 var press: Press? = none
+var focused_place: Part? = none
 
 live engine = game.race.player.raft.crew.engine
 
@@ -32,8 +33,8 @@ pub live target: Target? = if @held is none {
   @pointer.map(point => target_at(point))
 }
 
-// The place that the player is thinking of for the passenger.
-pub live considered: Part? = if @target is some(:place(place)) { place } else { none }
+// The place that the pointer is over, or else the one that the keyboard is on.
+pub live considered: Part? = if @target is some(:place(place)) { place } else { @focused_place }
 
 pub live hovered: Held? = if @held is none and @pointer is some(point) {
   passenger_at(point)
@@ -75,10 +76,13 @@ pub fn put_back() {
   if @held?.origin is some(part) { _ = game.play(:fit(part)) }
   @held = none
   @press = none
+  @focused_place = none
 }
 
 // A mouse points at nothing once the keyboard has taken over.
 pub fn forget_pointer() { @pointer = none }
+
+pub fn focus_place(place: Part?) { @focused_place = place }
 
 fn point_of(event: PointerEvent) -> Point {
   viewport.camera.point_at(event.x / event.width, event.y / event.height)

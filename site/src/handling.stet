@@ -77,7 +77,7 @@ view Openings() {
     <g class="opening {opening.outlook.name}" transform={moved_to(opening.place.position())}>
       if opening.outlook == :jamming {
         <path d="M-6 -6L6 6M6 -6L-6 6"/>
-        if hand.considered == opening.place { <text y="-34">"would jam"</text> }
+        if hand.considered == opening.place { <text y="-34">{opening.outlook.label}</text> }
       } else {
         <circle r={if opening.outlook == :moving { 11 } else { 6 }}/>
       }

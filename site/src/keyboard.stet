@@ -72,18 +72,20 @@ view Passengers() {
 }
 
 view Destinations(species: Species) {
-  live usable = hand.openings.filter(it => it.outlook != :jamming).sorted_by(it => Int(it.outlook))
+  live openings = hand.openings.sorted_by(it => Int(it.outlook))
 
   if game.race.player.offer_for(species) is some(offer) {
     shore = viewport.camera.land_at(offer.island.distance - game.race.player.raft.distance)
     <Destination at={shore} label="Put ashore on {offer.island.label}" target={:ashore}/>
   }
   <g transform={hand.deck.transform()}>
-    for opening in @usable {
+    for opening in @openings {
       <Destination
         at={opening.place.position()}
-        label="Put {whereabouts(opening.place)} ({opening.outlook.name})"
+        label="Put {whereabouts(opening.place)} ({opening.outlook.label})"
         target={:place(opening.place)}
+        on.focusin={hand.focus_place(opening.place)}
+        on.focusout={hand.focus_place(none)}
       />
     }
     <Destination at={perch_of(species)} label="Leave idle" target={:driftwood}/>
@@ -91,7 +93,7 @@ view Destinations(species: Species) {
   <Destination at={viewport.camera.eddy_at()} label="Throw overboard" target={:overboard}/>
 }
 
-view Destination(at: Point, label: Str, target: Target) {
+view Destination(at: Point, label: Str, target: Target, ...circle) {
   <Spot
     at={at}
     label={label}
@@ -99,6 +101,7 @@ view Destination(at: Point, label: Str, target: Target) {
       hand.put_down(target)
       refocus()
     }
+    ...
   />
 }
 

@@ -94,3 +94,17 @@ test "any part that has the focus shows who Enter would take, and just which sto
   tab.focus("Field guide")
   expect tab.count(css(".portrait, .dependent")) == 0
 }
+
+test "a place that would jam says so and marks its loop, for as long as it has the focus" {
+  tab = open_tab("/")
+  fit_by_keys(tab, [:barnacles(:a), :barnacles(:b), :scallop(:b)])
+  tab.press_in("Pick up a crab", "enter")
+  tab.focus("Put between medium stone 1 and large stone 2 (would jam)")
+  expect tab.texts(css(".opening text")) == ["would jam"]
+  expect tab.count(css(".culprit")) == 2 and tab.count(css(".culprit.barnacles")) == 2
+
+  key = each("tab", "enter", "escape")
+  tab.press(key)
+  if key != "tab" { tab.press_in("Pick up a crab", "enter") }
+  expect tab.count(css(".culprit, .opening text, .player .part.crab")) == 0
+}
