@@ -128,12 +128,25 @@ test "the first raft home wins by a point, ties or loses by a point, as the scor
   }
 }
 
-test "a dead heat goes to the player" {
+test "a dead heat is a tie at 25 each, whether the rafts keep their idlers or toss them" {
+  keeps_light = each(true, false)
   var race = under_way()
   for part in high_gear { expect race.play(:rival, :fit(part)) }
-  while not race.is_over() { race.advance(0.05) }
-  expect race.player == race.rival and race.phase == :finished(:player)
-  expect race.player.raft.crew.boarded == race.supply and race.next_arrival() is none
+  while not race.is_over() {
+    if keeps_light and race.player.raft.crew.idle.first() is some(species) {
+      for side in Side.all { expect race.play(side, :toss(species)) }
+    }
+
+    race.advance(0.05)
+  }
+
+  expect race.player == race.rival
+  expect (race.score(:player), race.score(:rival)) == (25, 25) and race.winner() is none
+
+  // Laden rafts are slow enough to see out the whole supply.
+  if not keeps_light {
+    expect race.player.raft.crew.boarded == race.supply and race.next_arrival() is none
+  }
 }
 
 test "the same moves give the two sides the same raft" (turns: List<(Move, u8)>) {
