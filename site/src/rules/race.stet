@@ -128,6 +128,13 @@ pub fn Race.advance(edit self, seconds: F64) {
     home >= 1200.0 and not (@player.raft.distance > home or @rival.raft.distance > home)
   }
 
+  // Each raft that's ahead or level then gets the prize, whichever side it's on.
+  claim if not old @is_over() and @is_over() {
+    (ours, theirs) = (@player.raft.distance, @rival.raft.distance)
+    @prize(:player) == (if ours >= theirs { 25 } else { 0 })
+      and @prize(:rival) == (if theirs >= ours { 25 } else { 0 })
+  }
+
   if @is_over() { return }
   @sea.advance(seconds, @seconds)
   @player.advance(@sea, seconds)

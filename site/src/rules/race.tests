@@ -1,4 +1,5 @@
 import ./parts { Part }
+import ./rival { Rival }
 import ./stones { Pair }
 
 const high_gear: List<Part> = [:crab(Pair(:bow, :a)), :weed(Pair(:a, :c)), :scallop(:c)]
@@ -157,4 +158,28 @@ test "the same moves give the two sides the same raft" (turns: List<(Move, u8)>)
     for _ in 0..steps { race.advance(0.05) }
     expect race.player == race.rival
   }
+}
+
+// Two minds race each other, from rafts that have started the clock alike. Returns their scores.
+fn duel(supply: Int, player_mind: Int, rival_mind: Int) -> (Int, Int) {
+  var race = Race(supply), minds = [Rival(player_mind), Rival(rival_mind)]
+  for side in Side.all { expect race.play(side, :toss(:barnacles)) }
+  while not race.is_over() {
+    for side in Side.all {
+      for move in minds[Int(side)].think(race.racer(side), :old_salt, race.seconds, 0.05) {
+        expect race.play(side, move)
+      }
+    }
+
+    race.advance(0.05)
+  }
+
+  (race.score(:player), race.score(:rival))
+}
+
+test "swapping the rafts and their moves swaps their scores" (supply: Int, are_twins: Bool) {
+  set_time_limit(120s)
+  other_mind = if are_twins { 0 } else { 1 }
+  (ours, theirs) = duel(supply, 0, other_mind)
+  expect duel(supply, other_mind, 0) == (theirs, ours)
 }
