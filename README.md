@@ -9,7 +9,6 @@ A race between two pumice rafts, in HTML and SVG. Whatever drifts aboard yours i
 ## Open questions
 
 - Should a race survive a reload? Nothing is saved, and choosing a rival in the field guide drops the race without asking. It could be kept in the browser, and the guide could ask first.
-- Should a dead heat share the prize? The raft that's ahead after the step in which one gets home takes it, and the player does if they're exactly level. A step is at most 25 ms.
 
 ## How to play
 
@@ -25,7 +24,7 @@ Waves lift two floats, which rock the two end stones. Drag passengers from the d
 
 - Paddle on small stones in long swell, and on big ones in short chop. The weather changes every 36 seconds.
 - Idle passengers sink you too. Drag those that you don't want to the eddy.
-- While an island passes, drag the creatures that it wishes for onto it. The first raft to the lighthouse gets 25 more points and ends the race, and the higher score wins.
+- While an island passes, drag the creatures that it wishes for onto it. The first raft to the lighthouse gets 25 more points and ends the race, and the higher score wins. If the rafts are exactly level then, each gets the 25.
 - You can also tap a passenger and then a place, or use Tab and Enter. Escape puts it back.
 - Point at a working part, or Tab to it, to see which stones would stop without it.
 - Hold a passenger over a place that "would jam", or Tab to it, to see the parts that it would jam with.
@@ -73,7 +72,8 @@ The proofs are about the code in site/src/rules, out to `Race.play` and `Race.ad
 
 **The higher score wins.**
 
-- It's proved that a score is the landings' points plus 25 for the first raft home, that the higher one wins, and that level scores tie.
+- It's proved that a score is the landings' points plus 25 for a raft that's ahead or level at the finish, that the higher one wins, and that level scores tie.
+- It's proved that swapping the two rafts swaps their scores. That this holds through a whole race of swapped moves, once the clock has started, is only tested.
 - It's proved that a race under way ends exactly when a raft has gone 1200 m, as long as neither distance is NaN, that the prize never goes to the raft that's behind, and that nothing changes afterward.
 - It's proved that the race's clock gains just the time that it's given. It's only tested that the page gives it real time, that the rafts get there, and that the results show the right totals and verdict.
 

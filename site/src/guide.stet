@@ -36,7 +36,8 @@ pub view Guide(on.close) {
         "The parts that it would jam with are outlined in red."
       </p>
       <p>
-        "Islands pay for the creatures that they wish for. The first raft home gets {first_prize} more points and ends the race, and the higher score wins."
+        "Islands pay for the creatures that they wish for. The first raft home gets {first_prize} more points and ends the race, and the higher score wins. "
+        "In a dead heat, both get the {first_prize}."
       </p>
       <NewRace/>
     </div>

@@ -9,7 +9,7 @@ import ./supply { arrival_time, shuffled_supply }
 pub type Side = player | rival
 
 // The clock and the supply wait for the first stroke, so there's time to learn the parts.
-pub type Phase = adrift | racing | finished(first: Side)
+pub type Phase = adrift | racing | finished
 
 pub type Race {
   pub readonly player: Racer,
@@ -35,7 +35,7 @@ pub fn Race.racer(self, side: Side) -> read Racer {
   if side == :player { @player } else { @rival }
 }
 
-pub fn Race.is_over(self) -> Bool { @phase is :finished(_) }
+pub fn Race.is_over(self) -> Bool { @phase is :finished }
 pub fn Race.arrived_count(self) -> Int { @player.raft.crew.boarded.size }
 
 // The creature that will board next, and the seconds until it does.
@@ -43,14 +43,22 @@ pub fn Race.next_arrival(self) -> (Species, F64)? {
   (try @supply.get(@arrived_count()), arrival_time(@arrived_count()) - @seconds)
 }
 
+// In a dead heat, both rafts are.
+pub fn Race.is_first_home(self, side: Side) -> Bool {
+  distance = @racer(side).raft.distance
+  @is_over() and distance >= @player.raft.distance and distance >= @rival.raft.distance
+}
+
 pub fn Race.prize(self, side: Side) -> Int {
-  if @phase == :finished(side) { first_prize } else { 0 }
+  if @is_first_home(side) { first_prize } else { 0 }
 }
 
 pub fn Race.score(self, side: Side) -> Int {
-  // Points come from the islands, and 25 more go to the first raft home.
-  spec ashore = (if side == :player { @player } else { @rival }).landings.sum(it => it.points)
-  claim result == if @phase == :finished(side) { ashore + 25 } else { ashore }
+  // Points come from the islands, and 25 more go to a raft that finishes ahead or level.
+  spec own = if side == :player { @player } else { @rival }
+  spec other = if side == :player { @rival } else { @player }
+  spec is_first = @phase == :finished and own.raft.distance >= other.raft.distance
+  claim result == own.landings.sum(it => it.points) + if is_first { 25 } else { 0 }
 
   @racer(side).landed_points() + @prize(side)
 }
@@ -66,7 +74,7 @@ pub fn Race.winner(self) -> Side? {
 
 // Returns false if the rules don't allow the move.
 pub fn Race.play(edit self, side: Side, move: Move) -> Bool {
-  claim result == (old @phase is not :finished(_) and rulebook.is_legal(move, old @racer(side)))
+  claim result == (old @phase is not :finished and rulebook.is_legal(move, old @racer(side)))
   claim if result { rulebook.is_outcome(move, old @racer(side), @racer(side)) }
   claim result or identical(self, old self)
 
@@ -90,7 +98,7 @@ pub fn Race.advance(edit self, seconds: F64) {
   claim @supply == old @supply
 
   // The sea favors neither side, whoever is ahead.
-  claim if old @phase is not :finished(_) {
+  claim if old @phase is not :finished {
     rulebook.has_ridden(@sea, seconds, old @player.raft, @player.raft)
       and rulebook.has_ridden(@sea, seconds, old @rival.raft, @rival.raft)
   }
@@ -106,7 +114,7 @@ pub fn Race.advance(edit self, seconds: F64) {
     identical((@seconds, @arrived_count()), old (@seconds, @arrived_count()))
   }
 
-  claim if old @phase is :finished(_) { identical(self, old self) }
+  claim if old @phase is :finished { identical(self, old self) }
 
   // In between, the clock keeps time.
   claim if @phase == :racing { identical(@seconds, old @seconds + seconds) }
@@ -117,22 +125,14 @@ pub fn Race.advance(edit self, seconds: F64) {
     @arrived_count() == @supply.size
   }
 
-  // The race ends once a raft is at the lighthouse, and the first home is never the one behind.
+  // The race ends once a raft is at the lighthouse, and no sooner.
   claim if @phase == :racing {
     (ours, theirs) = (@player.raft.distance, @rival.raft.distance)
     ours.is_nan() or theirs.is_nan() or (ours < 1200.0 and theirs < 1200.0)
   }
 
-  claim if old @phase is not :finished(_) and @phase is :finished(first) {
-    home = @racer(first).raft.distance
-    home >= 1200.0 and not (@player.raft.distance > home or @rival.raft.distance > home)
-  }
-
-  // Each raft that's ahead or level then gets the prize, whichever side it's on.
   claim if not old @is_over() and @is_over() {
-    (ours, theirs) = (@player.raft.distance, @rival.raft.distance)
-    @prize(:player) == (if ours >= theirs { 25 } else { 0 })
-      and @prize(:rival) == (if theirs >= ours { 25 } else { 0 })
+    @player.raft.distance >= 1200.0 or @rival.raft.distance >= 1200.0
   }
 
   if @is_over() { return }
@@ -146,8 +146,7 @@ pub fn Race.advance(edit self, seconds: F64) {
 
   @seconds += seconds
   @take_on_arrivals()
-  leader: Side = if @player.raft.distance >= @rival.raft.distance { :player } else { :rival }
-  if @racer(leader).raft.distance >= course_length { @phase = :finished(leader) }
+  if Side.all.any(side => @racer(side).raft.distance >= course_length) { @phase = :finished }
 }
 
 fn Race.take_on_arrivals(edit self) {
@@ -156,4 +155,12 @@ fn Race.take_on_arrivals(edit self) {
     @player.board(species)
     @rival.board(species)
   }
+}
+
+spec fn Race.swapped(self) -> Race { Race { ..self, player: @rival, rival: @player } }
+
+// With the claims that moves and the sea treat both sides alike, this makes the whole race fair.
+pub proof fn scores_ignore_sides(race: Race) {
+  claim race.swapped().score(:player) == race.score(:rival)
+  claim race.swapped().score(:rival) == race.score(:player)
 }

@@ -111,7 +111,7 @@ fn finish(hare: Side, tortoise: Side, take cargo: List<Species>) -> Race {
     race.advance(0.05)
   }
 
-  expect race.phase == :finished(hare)
+  expect race.is_first_home(hare) and not race.is_first_home(tortoise)
   race
 }
 
@@ -177,9 +177,9 @@ fn duel(supply: Int, player_mind: Int, rival_mind: Int) -> (Int, Int) {
   (race.score(:player), race.score(:rival))
 }
 
-test "swapping the rafts and their moves swaps their scores" (supply: Int, are_twins: Bool) {
+test "swapping the rafts and their moves swaps their scores" {
   set_time_limit(120s)
-  other_mind = if are_twins { 0 } else { 1 }
+  (supply, other_mind) = (each(0..12), each(0, 1))
   (ours, theirs) = duel(supply, 0, other_mind)
   expect duel(supply, other_mind, 0) == (theirs, ours)
 }

@@ -37,7 +37,7 @@ test "every rival makes only legal moves, a drag at a time, lands passengers and
   set_time_limit(120s)
   skill = each(Skill.dawdler, Skill.deckhand, Skill.old_salt)
   race = solo(each(0..4), skill)
-  expect race.phase == :finished(:rival) and race.seconds < 330.0
+  expect race.is_first_home(:rival) and race.seconds < 330.0
   expect race.rival.landed_points() > 0
   for island in Island.all {
     expect race.rival.landings.count(made => made.island == island) <= skill.landings_per_island
