@@ -1,5 +1,6 @@
 h2 { font-size: 2rem; font-style: italic; text-align: center; outline: none; }
 h3 { font-size: 1rem; }
+.dead-heat { text-align: center; }
 
 .tallies { display: grid; grid-template-columns: 1fr 1fr; gap: 1.5rem; }
 .tally { display: block; margin: 0; }

@@ -2,13 +2,13 @@
 import widgets/dialog
 import ./game
 import ./rules/course { Island }
-import ./rules/race { Side }
+import ./rules/race { Race, Side }
 import ./rules/rival { Skill }
 
-fn verdict() -> Text {
-  match game.race.winner() {
+fn verdict(race: Race, rival: Skill) -> Text {
+  match race.winner() {
     some(:player) => "You win!"
-    some(:rival) => "The {game.skill.label.lower_ascii()} wins"
+    some(:rival) => "The {rival.label.lower_ascii()} wins"
     none => "It's a tie"
   }
 }
@@ -16,23 +16,30 @@ fn verdict() -> Text {
 pub view Results(on.close) {
   <dialog.AlertDialog aria-label="Results" on.close={on.close()}>
     <div class="stack">
-      <h2 tabindex="-1" autofocus>{verdict()}</h2>
-      <div class="tallies">
-        <Tally side={:player} name="You"/>
-        <Tally side={:rival} name={game.skill.label}/>
-      </div>
+      <Outcome race={game.race} rival={game.skill}/>
       <NewRace/>
     </div>
   </dialog.AlertDialog>
 }
 
-view Tally(side: Side, name: Str) {
+view Outcome(race: Race, rival: Skill) {
+  <h2 tabindex="-1" autofocus>{verdict(race, rival)}</h2>
+  if Side.all.all(side => race.is_first_home(side)) {
+    <p class="dead-heat">"A dead heat! Both rafts were first home."</p>
+  }
+  <div class="tallies">
+    <Tally race={race} side={:player} name="You"/>
+    <Tally race={race} side={:rival} name={rival.label}/>
+  </div>
+}
+
+view Tally(race: Race, side: Side, name: Str) {
   <dl class="tally {side.name}">
-    <div class="total"><dt>{name}</dt><dd>"{game.race.score(side)}"</dd></div>
+    <div class="total"><dt>{name}</dt><dd>"{race.score(side)}"</dd></div>
     for island in Island.all {
-      <div><dt>{island.label}</dt><dd>"{game.race.racer(side).points_at(island)}"</dd></div>
+      <div><dt>{island.label}</dt><dd>"{race.racer(side).points_at(island)}"</dd></div>
     }
-    <div><dt>"First home"</dt><dd>"{game.race.prize(side)}"</dd></div>
+    <div><dt>"First home"</dt><dd>"{race.prize(side)}"</dd></div>
   </dl>
 }
 

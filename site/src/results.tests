@@ -2,6 +2,7 @@ import test_tabs { BrowserTab, becomes_true, css, open_tab, role, wait }
 import ./keyboard { fit_by_keys, pull_by_keys, toss_by_keys }
 import ./picture/anatomy { perch_of }
 import ./rules/parts { Part }
+import ./rules/race { dead_heat }
 import ./rules/species { Species }
 import ./rules/stones { Pair }
 import ./sailing {
@@ -101,4 +102,14 @@ test "a player who is first home still only ties or loses, if the rival has land
   expect tab.texts(css("h2")) == [headline]
     and tab.texts(css(".tally.player dd")).join(" ") == tally
   expect tab.texts(css(".tally.rival dd")) == ["32", "6", "8", "8", "10", "0"]
+  expect tab.count(css(".dead-heat")) == 0
+}
+
+// No player could mirror the rival through the page, so this reads the results' markup.
+test "a dead heat is shown as a tie, with the prize on both tallies" {
+  markup = Outcome.html(dead_heat(true), :dawdler).into_text()
+  texts = markup.split('>').list().map(piece => Text(piece.cut('<').0))
+  tally = "25|Tern Rock|0|Two Palms|0|Cinder Cone|0|Last Chance Cay|0|First home|25"
+  expect texts.filter(text => not text.is_empty()).join("|").replace("&#39;", "'")
+    == "It's a tie|A dead heat! Both rafts were first home.|You|{tally}|Dawdler|{tally}"
 }

@@ -129,8 +129,8 @@ test "the first raft home wins by a point, ties or loses by a point, as the scor
   }
 }
 
-test "a dead heat is a tie at 25 each, whether the rafts keep their idlers or toss them" {
-  keeps_light = each(true, false)
+// Both rafts make the same moves at the same moments.
+pub fn dead_heat(keeps_light: Bool) -> Race {
   var race = under_way()
   for part in high_gear { expect race.play(:rival, :fit(part)) }
   while not race.is_over() {
@@ -141,6 +141,12 @@ test "a dead heat is a tie at 25 each, whether the rafts keep their idlers or to
     race.advance(0.05)
   }
 
+  race
+}
+
+test "a dead heat is a tie at 25 each, whether the rafts keep their idlers or toss them" {
+  keeps_light = each(true, false)
+  race = dead_heat(keeps_light)
   expect race.player == race.rival
   expect (race.score(:player), race.score(:rival)) == (25, 25) and race.winner() is none
 
