@@ -19,3 +19,12 @@ test "both rafts start with the same passengers, and show their weight" {
   expect tab.texts(css(".{side} .idlers")) == ["ratchet", "belt", "paddle", "gear ×2"]
   expect tab.texts(css(".{side} .weight")) == ["8"]
 }
+
+test "on a small phone, the title and the subtitle lie over neither raft" {
+  tab = open_tab("/")
+  tab.resize(320, 454)
+  expect tab.is_visible("The Passengers Are the Engine")
+  for words in tab.bounding_boxes(css(".title > *")) {
+    expect not tab.bounding_boxes(css(".vessel")).any(raft => raft.overlaps(words))
+  }
+}
