@@ -28,3 +28,39 @@ test "on a small phone, the title and the subtitle lie over neither raft" {
     expect not tab.bounding_boxes(css(".vessel")).any(raft => raft.overlaps(words))
   }
 }
+
+test "in every window, the title and subtitle are between the header and the rafts as they bob" {
+  set_time_limit(240s)
+  tab = open_tab("/")
+  tab.set_frame_rate(4)
+
+  // The rival's pennant is at its highest once in each wave, which takes five seconds.
+  var tops = List<F64>()
+  for _ in 0..20 {
+    tops.push(tab.bounding_box(css(".rival .vessel")).y)
+    wait(250ms)
+  }
+
+  wait(250ms * (tops.find_where(top => tops.all(other => top <= other)) else panic("one is least")))
+  tab.click("Field guide")
+
+  var crowded = List<(Int, Int)>()
+  for width in [320, 375, 430, 500, 561, 701, 1400] {
+    for height in [350, 400, 454, 540, 640, 760, 1000, 1800] {
+      tab.resize(width, height)
+      (header, rafts) = (tab.bounding_boxes(css("header > *")), tab.bounding_boxes(css(".vessel")))
+      lines = tab.bounding_boxes(css(".title > *"))
+      is_clear = lines.all(words => {
+        header.all(above => above.y + above.height <= words.y)
+          and rafts.all(raft => words.y + words.height <= raft.y)
+      })
+
+      if not is_clear { crowded.push((width, height)) }
+
+      // The subtitle may only go from a small window.
+      expect lines.size == 2 or lines.size == 1 and min(width, height) < 701
+    }
+  }
+
+  expect crowded == []
+}
