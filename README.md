@@ -77,7 +77,7 @@ The proofs are about the code in site/src/rules, out to `Race.play` and `Race.ad
 - It's proved that a race under way ends exactly when a raft has gone 1200 m, as long as neither distance is NaN, that the prize never goes to the raft that's behind, and that nothing changes afterward.
 - It's proved that the race's clock gains just the time that it's given. It's only tested that the page gives it real time, that the rafts get there, and that the results show the right totals and verdict.
 
-Page tests play by mouse, touch and keyboard, interrupt drags, run whole races, and read the figures and drawings back. It's tested that a drop goes to what's drawn under it, from the lightest raft to the heaviest. In windows from 320 by 350 pixels up, it's tested that the header and footer leave a starting raft, the eddy and an island's wishes in the clear.
+Page tests play by mouse, touch and keyboard, interrupt drags, run whole races, and read the figures and drawings back. It's tested that a drop goes to what's drawn under it, from the lightest raft to the heaviest. In windows from 320 by 350 pixels up, it's tested that the header and footer leave a starting raft, the eddy and an island's wishes in the clear, and that the title and subtitle lie between the header and the rafts. The subtitle goes where there's no room for it.
 
 ## The code
 

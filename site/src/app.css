@@ -1,9 +1,29 @@
 main { position: fixed; inset: 0; overflow: clip; color: var(--ink); background: var(--paper); }
 
-.title { position: absolute; inset: 10% 1rem auto; text-align: center; pointer-events: none; }
-h1 { font-size: clamp(1.5rem, 7vmin, 5rem); font-style: italic; font-weight: normal; line-height: 1.1; }
-p { max-width: none; margin: .2em 0 0; color: inherit; text-wrap: balance; font-size: clamp(.8rem, 2.5vmin, 1.6rem); }
+/* The scoreboard is at the top, and the title has whatever is left between that and the rival. */
+.headroom {
+  position: absolute;
+  inset: 0 0 auto;
+  display: flex;
+  flex-direction: column-reverse;
+  justify-content: flex-end;
+  pointer-events: none;
+}
 
-@media (max-aspect-ratio: 4/5) {
-  .title { top: max(14%, 6.4rem); }
+.title {
+  container-type: size;
+  flex: 1;
+  display: grid;
+  align-content: center;
+  margin: 0 .5rem;
+  font-size: clamp(.8rem, 2.5vmin, 1.6rem);
+  text-align: center;
+}
+
+h1 { font-size: min(clamp(1.5rem, 7vmin, 5rem), 7.6cqw, 90cqh); font-style: italic; font-weight: normal; line-height: 1.1; white-space: nowrap; }
+p { max-width: none; margin: .2em 0 0; color: inherit; text-wrap: balance; font-size: inherit; line-height: 1.2; }
+
+/* The subtitle goes if there's no room for its one line, or its two in a narrow window. */
+@container (height < 4.6em) or ((width < 36em) and (height < 5.5em)) {
+  p { display: none; }
 }

@@ -6,6 +6,7 @@ import ./results { Results }
 import ./rules/race { Race }
 import ./scene { Scene }
 import ./scoreboard { Scoreboard }
+import ./viewport
 
 // No handler can move the rival's parts or the clock. Only the game's own step does that.
 claim never uses Race.play except [game.play, game.step]
@@ -16,11 +17,13 @@ view Page() {
 
   <main class="light" on.keydown.escape={hand.put_back()}>
     <Scene/>
-    <hgroup class.sr-only={@is_under_way} class.title={not @is_under_way}>
-      <h1>"The Passengers Are the Engine"</h1>
-      <p>"Turn your hitchhikers into a wave-driven machine, and race the other raft west."</p>
-    </hgroup>
-    <Scoreboard/>
+    <div class="headroom" style.height="{100.0 * viewport.camera.headroom()}%">
+      <hgroup class.sr-only={@is_under_way} class.title={not @is_under_way}>
+        <h1>"The Passengers Are the Engine"</h1>
+        <p>"Turn your hitchhikers into a wave-driven machine, and race the other raft west."</p>
+      </hgroup>
+      <Scoreboard/>
+    </div>
     <Coach/>
     match game.sheet {
       some(:guide) => <Guide on.close={game.close_sheet()}/>

@@ -1,11 +1,8 @@
 header {
-  position: absolute;
-  inset: 0 0 auto;
   display: grid;
   grid-template-columns: 1fr minmax(0, min(520px, 70vh)) 1fr;
   gap: .25rem 1rem;
   padding: .5rem 1.25rem;
-  pointer-events: none;
 }
 
 .standing { display: grid; margin: 0; color: var(--team); line-height: 1.2; white-space: nowrap; align-content: start; }

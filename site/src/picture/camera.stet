@@ -9,6 +9,9 @@ pub const units_per_meter = 26.0
 pub const far_scale = 0.42
 pub const eddy_radii = Point { x: 52.0, y: 42.0 }
 
+// Nothing on a starting raft rises this far above the level line, even on the crest of a swell.
+const raft_height = 255.0
+
 // `skirt` is a strip of the height, at the bottom, that's only there for the footer to cover.
 pub data Camera { width: F64 = least_size, height: F64 = least_size, skirt: F64 = 0.0 }
 
@@ -33,6 +36,11 @@ pub fn Camera.horizon(self) -> F64 { -375.0 - 0.2 * @spare_height() }
 pub fn Camera.rival_at(self, meters_ahead: F64) -> Point {
   room = @width / 2.0 - 185.0
   Point { x: -room * (meters_ahead / landing_reach).tanh(), y: -296.0 - 0.12 * @spare_height() }
+}
+
+// How much of the window's height is clear above both rafts at the start, from 0 to 1.
+pub fn Camera.headroom(self) -> F64 {
+  (@rival_at(0.0).y - far_scale * raft_height - @top()) / @height
 }
 
 // The eddy where passengers go overboard is astern if there's room, and otherwise below.
