@@ -6,10 +6,6 @@ A race between two pumice rafts, in HTML and SVG. Whatever drifts aboard yours i
     stet test           # needs Node 22.15 or later, and Chromium
     stet prove
 
-## Open questions
-
-- Should a race survive a reload? Nothing is saved, and choosing a rival in the field guide drops the race without asking. It could be kept in the browser, and the guide could ask first.
-
 ## How to play
 
 Waves lift two floats, which rock the two end stones. Drag passengers from the driftwood onto the stones to carry that motion down to the water. The page walks you through the first three.
@@ -28,9 +24,9 @@ Waves lift two floats, which rock the two end stones. Drag passengers from the d
 - You can also tap a passenger and then a place, or use Tab and Enter. Escape puts it back.
 - Point at a working part, or Tab to it, to see which stones would stop without it.
 - Hold a passenger over a place that "would jam", or Tab to it, to see the parts that it would jam with.
-- The field guide pauses the race, and offers three rivals. Nothing can be rebuilt while it's open.
+- The field guide pauses the race, and offers three rivals. Nothing can be rebuilt while it's open. Once the clock has started, it asks before it drops the race, and keeping that is the default.
 
-Where the brief was silent: the clock, the supply and the rival wait until you make a stroke or throw someone overboard. Each raft can grant each wish once, whatever the other has done. The rivals differ only in how often they move, how far ahead they read the forecast, and how many wishes they bother with.
+Where the brief was silent: the clock, the supply and the rival wait until you make a stroke or throw someone overboard. Each raft can grant each wish once, whatever the other has done. The rivals differ only in how often they move, how far ahead they read the forecast, and how many wishes they bother with. Nothing is saved, so a reload drops the race. A part that's in the hand at the finish is shown idle, since it had been pulled.
 
 ## Its rules, and what's proved
 

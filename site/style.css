@@ -24,3 +24,7 @@ dialog { background: var(--paper); color: var(--ink); }
 .player { --team: #c2432b; }
 .rival { --team: #44489c; }
 dialog::backdrop { background: #1b3f8640; }
+
+/* Keeping the race is the default, so it has the bold button. */
+.confirm-buttons button { background: #b8432c; color: #fff; }
+.confirm-buttons button.danger { background: #26344a14; color: var(--ink); }

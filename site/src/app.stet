@@ -1,3 +1,4 @@
+import widgets/dialog
 import ./coach { Coach }
 import ./game
 import ./guide { Guide }
@@ -30,5 +31,6 @@ view Page() {
       some(:results) => <Results on.close={game.close_sheet()}/>
       none => {}
     }
+    <dialog.ConfirmDialog/>
   </main>
 }

@@ -1,4 +1,5 @@
 // The race that's on the page, and the clock that runs it.
+import widgets/dialog
 import ./rules/race { Race, Side }
 import ./rules/racer { Move }
 import ./rules/rival { Rival, Skill }
@@ -31,7 +32,25 @@ pub fn play(move: Move) -> Bool {
 pub fn open_sheet(which: Sheet) { @sheet = which }
 pub fn close_sheet() { @sheet = none }
 
-pub fn start_over(against: Skill) {
+// Starts a new race, but asks first if that would drop one.
+pub action challenge(against: Skill) {
+  skip if running
+
+  if @race.phase == :racing {
+    is_agreed = await dialog.confirm(
+      "Give up this race?",
+      detail: "A new one against the {against.label.lower_ascii()} would take its place.",
+      accept: "Start a new race",
+      decline: "Keep this race",
+      is_destructive: true,
+    )
+    if not is_agreed { return }
+  }
+
+  start_over(against)
+}
+
+fn start_over(against: Skill) {
   @skill = against
   @race = Race(new_seed())
   @rival = Rival(new_seed())

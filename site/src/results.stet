@@ -53,7 +53,7 @@ pub view NewRace() {
   <h3>"Start a new race against"</h3>
   <div class="rivals">
     for skill in Skill.all {
-      <button class.primary={skill == game.skill} on.click={game.start_over(skill)}>
+      <button class.primary={skill == game.skill} on.click={game.challenge(skill)}>
         {skill.label} " " <i>"({difficulty(skill)})"</i>
       </button>
     }
