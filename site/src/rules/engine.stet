@@ -123,7 +123,6 @@ proof fn runs_unless_jammed(link: Link, chains: Chains, parts: [Part]) {
       possible_links.filter(one => one == link or chains[west].has(one) or chains[east].has(one))
     chain_is_made(west, chains, parts)
     chain_is_made(east, chains, parts)
-    prove knot.has(link)
     chain_leads_on(west, link, knot, chains, parts)
     chain_leads_on(east, link, knot, chains, parts)
     prove rulebook.is_knot(knot)
@@ -137,10 +136,7 @@ proof fn chain_is_made(stone: Stone, chains: Chains, parts: [Part]) {
 
   claim every link in chains[stone] { possible_links.has(link) and link.is_made_by(parts) }
 
-  if chains[stone].last() is some(link) {
-    prove is_fed(stone, chains[stone], parts, chains)
-    chain_is_made(link.across_from(stone), chains, parts)
-  }
+  if chains[stone].last() is some(link) { chain_is_made(link.across_from(stone), chains, parts) }
 }
 
 // A chain has no loose end, once another link goes onward from its stone.
@@ -156,7 +152,6 @@ proof fn chain_leads_on(stone: Stone, onward: Link, knot: [Link], chains: Chains
   }
 
   if chains[stone].last() is some(link) {
-    prove is_fed(stone, chains[stone], parts, chains)
     chain_leads_on(link.across_from(stone), link, knot, chains, parts)
   }
 }

@@ -19,7 +19,6 @@ fn knotted(take links: List<Link>) -> List<Link> {
   claim keeps_knots(old links, result)
 
   while links.first_where(link => is_loose(link, links)) is some(loose) {
-    invariant every link in links { (old links).has(link) }
     invariant keeps_knots(old links, links)
 
     links = links.filter(link => link != loose)
