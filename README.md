@@ -40,7 +40,7 @@ The proofs are about the code in site/src/rules, out to `Race.play` and `Race.ad
 
 **No paddle pushes while all of its shells are out of the water.** It pushes with its deeper shell, where a splash shows. One that dips briefly pushes harder while it does, so over a whole turn its place decides how well it bites. The labels "dry" and "sunk" go by that place alone, and a paddle that can't reach the level line gets nothing from a passing crest.
 
-- It's proved that only the paddles' pushes and the drag change a raft's speed, and that each push comes from a shell of a fitted scallop whose underside is below the waves. That claim shares its geometry with the code.
+- It's proved that only the paddles' pushes and the drag change a raft's speed, and that each push comes from a shell of a fitted scallop whose underside is below the waves. That claim finds the shells and the waves by the code's own geometry.
 - It's only tested that this agrees with the shells and the water that are drawn, and that the splashes and the color come from the shell that pushes. So is the pace: alone on supplies 0 to 11, the three rivals average within a tenth of 234, 209 and 189 s.
 
 **Removing a part stops exactly what it drove.**
@@ -49,7 +49,7 @@ The proofs are about the code in site/src/rules, out to `Race.play` and `Race.ad
 
 **No engine has a loop, moving or still.** The part that would close one "would jam", and is refused. So is one that would join the two floats. Anything else can be built on still stones.
 
-- It's proved that no engine has a loop or a path between the floats, that a part in a free place that it can reach is refused for nothing else, and that a part just pulled wouldn't jam if it went back. The claims put it as "no set of links lacks a loose end", and a plain model tests that this means the same.
+- It's proved that no engine has a loop or a path between the floats, that a part in a free place that it can reach is refused for nothing else, and that a part just pulled wouldn't jam if it went back. The claims say that any set of an engine's links has a loose end away from the floats, and a plain model tests that this comes to the same thing.
 - It's only tested, on random engines, that the parts that are marked are those of one loop or one path.
 
 **Weight always shows at the waterline.**
@@ -62,7 +62,7 @@ The proofs are about the code in site/src/rules, out to `Race.play` and `Race.ad
 - It's proved, of both sides, that a move is accepted exactly when it's legal and the race isn't over. The creature that goes to work or leaves is the one that was named, a refused move changes nothing, and no move touches the other raft or the clock. [rulebook.stet](site/src/rules/rulebook.stet) says what's legal and what each move does. It shares the tables of stones, places and wishes with the code, and those are only tested.
 - It's proved that both rafts get the same creatures, in the supply's order and when they're due, and that each raft moves just as it would alone on the same sea, whoever is ahead. What's in the supply, and when each is due, are only tested.
 - It's proved that the player's controls make moves only on the player's raft, and the game's own step only on the rival's. That rests on Stet's experimental model of a page.
-- The rival's planning is only tested, as are its making one drag at a time at its own pace, its waiting for the start, and the field guide's pause.
+- The rival's planning is only tested, as are its making one drag at a time at its own pace, its waiting for the start, and the field guide's pause and its question.
 
 **An island takes creatures only while it passes.** It's proved that a landing needs an idle creature that the island wishes for, and a raft within 60 m of it, ahead or astern. That creature leaves, the raft earns what was offered, and no wish pays it twice. Nothing else adds a landing.
 
