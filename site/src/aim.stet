@@ -35,9 +35,9 @@ pub fn passenger_near(aboard: Point, raft: Raft) -> Held? {
 
 // Whether a part would be moving, if it were put in a place.
 pub table Outlook | label: Str {
-  moving | "moving"
-  still | "still"
-  jamming | "would jam"
+  moving          | "moving"
+  still           | "still"
+  jamming         | "would jam"
 }
 
 pub data Opening { key place: Part, outlook: Outlook }
