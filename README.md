@@ -26,7 +26,18 @@ Waves lift two floats, which rock the two end stones. Drag passengers from the d
 - Hold a passenger over a place that "would jam", or Tab to it, to see the parts that it would jam with.
 - The field guide pauses the race, and offers three rivals. Nothing can be rebuilt while it's open. Once the clock has started, it asks before it drops the race, and keeping that is the default.
 
-Where the brief was silent: the clock, the supply and the rival wait until you make a stroke or throw someone overboard. Each raft can grant each wish once, whatever the other has done. The rivals differ only in how often they move, how far ahead they read the forecast, and how many wishes they bother with. Nothing is saved, so a reload drops the race. A part that's in the hand at the finish is shown idle, since it had been pulled.
+Where the brief was silent, in a single race: the clock, the supply and the rival wait until you make a stroke or throw someone overboard. Each raft can grant each wish once, whatever the other has done. The rivals differ only in how often they move, how far ahead they read the forecast, and how many wishes they bother with. It isn't saved, so a reload drops it. A part that's in the hand at the finish is shown idle, since it had been pulled.
+
+## Voyages
+
+A voyage is three legs of 800 m on the same two rafts. Start one from the opening screen, the field guide or the results. Its number, 1 to 9999, is drawn or typed, and alone fixes its islands, weather and supply.
+
+- Each leg has three islands with three wishes each, worth 2 to 12 points. Ten creatures drift in, one every 8 s, and those still due at the finish never come. Spells of weather last 15 to 60 s. One leg is mostly swell, and another mostly chop. You see a leg's islands, wishes and weather before it starts.
+- **A wish goes to whoever lands first.** Landings at the same instant of the clock both pay. The island and the chart show who took each, and a drop that's too late is refused with the reason.
+- The first leg starts like a single race. The first raft home ends a leg and gets 25, or both do in a dead heat. Both start the next level and at rest, with the passengers and engine that they finished with. Nothing is rebuilt between legs, and "Sail on" starts the clock at once.
+- The higher total after three legs wins, and level totals tie.
+- A voyage is saved when it starts and as each leg ends. After a reload, you can resume it from the start of its first unfinished leg. A new race or voyage asks before it drops one. If what's saved is unreadable or impossible, the page says so and opens a single race. Without storage, a voyage still plays.
+- The rival plays for the whole voyage, at its usual pace, and knows only what you could.
 
 ## Its rules, and what's proved
 
