@@ -77,14 +77,14 @@ pub table use_of(species: Species) -> Str {
 }
 
 pub fn advice(race: Race, in_hand: Species?) -> Text {
-  raft = race.player.raft
+  (raft, seen) = (race.player.raft, race.vantage(:player))
   if race.is_over() { return "The race is over." }
   if next_lesson(race) is some(lesson) { return lesson.words }
-  if in_hand is some(species) and race.player.offer_for(species) is none { return use_of(species) }
+  if in_hand is some(species) and seen.offer_for(species) is none { return use_of(species) }
 
   aboard = Species.all.filter(species => raft.crew.count(species) > 0)
-  if aboard.filter_map(species => race.player.offer_for(species)).first() is some(offer) {
-    return "{offer.island.label} is in reach! Drag a creature that it wishes for ashore."
+  if aboard.filter_map(species => seen.offer_for(species)).first() is some(offer) {
+    return "{race.course.islands[offer.island].name} is in reach! Drag a creature that it wishes for ashore."
   }
 
   worst = complaints(raft, race.sea.weather()).min_by(complaint => Int(complaint.trouble))

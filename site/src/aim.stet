@@ -63,11 +63,12 @@ pub fn target_near(
   camera: Camera,
   deck: Deck,
   openings: [Opening],
+  islands: [Island],
   distance: F64,
 ) -> Target {
   if point.distance_to(camera.eddy_at()) < eddy_reach { return :overboard }
   if opening_near(deck.aboard(point), openings) is some(place) { return :place(place) }
-  if is_over_island(point, camera, distance) { :ashore } else { :driftwood }
+  if is_over_island(point, camera, islands, distance) { :ashore } else { :driftwood }
 }
 
 fn opening_near(aboard: Point, openings: [Opening]) -> Part? {
@@ -75,9 +76,9 @@ fn opening_near(aboard: Point, openings: [Opening]) -> Part? {
 }
 
 // An island that's out of reach counts too, so that a late drop is refused and not just let fall.
-fn is_over_island(point: Point, camera: Camera, distance: F64) -> Bool {
+fn is_over_island(point: Point, camera: Camera, islands: [Island], distance: F64) -> Bool {
   scale = camera.land_scale()
-  Island.all.any(island => {
+  islands.any(island => {
     shore = camera.land_at(island.distance - distance)
     point.distance_to(shore - Point { y: 70.0 * scale }) < island_reach * scale
   })

@@ -1,4 +1,5 @@
 import math { tau }
+import ./rules/course { single_course }
 import ./rules/raft { pose_on }
 import ./rules/sea { Sea }
 import ./rules/stones { Stone }
@@ -11,26 +12,28 @@ fn spots_on(center: Point, across: F64, down: F64) -> List<Point> {
 
 fn expect_true_aim(camera: Camera, deck: Deck, species: Species) {
   openings = openings_for(species, Engine())
-  abreast = Island.tern.distance
+  islands = single_course.islands
+  abreast = islands[0].distance
   for point in spots_on(camera.eddy_at(), eddy_radii.x, eddy_radii.y) {
-    expect target_near(point, camera, deck, openings, abreast) == :overboard
+    expect target_near(point, camera, deck, openings, islands, abreast) == :overboard
   }
 
   for point in spots_on(camera.land_at(0.0), 140.0, 10.0) {
-    expect target_near(point, camera, deck, openings, abreast) == :ashore
+    expect target_near(point, camera, deck, openings, islands, abreast) == :ashore
   }
 
   for opening in openings {
     point = deck.locate(opening.place.position())
-    expect target_near(point, camera, deck, openings, abreast) == :place(opening.place)
+    expect target_near(point, camera, deck, openings, islands, abreast) == :place(opening.place)
   }
 
-  expect target_near(deck.locate(perch_of(species)), camera, deck, openings, abreast) == :driftwood
+  expect target_near(deck.locate(perch_of(species)), camera, deck, openings, islands, abreast)
+    == :driftwood
 
   // Leaving can't be undone, so nobody who's dropped on a stone may leave.
   for stone in Stone.all {
     for point in spots_on(deck.locate(stone.center()), stone.radius(), stone.radius()) {
-      expect target_near(point, camera, deck, openings, abreast) is :place(_) | :driftwood
+      expect target_near(point, camera, deck, openings, islands, abreast) is :place(_) | :driftwood
     }
   }
 }

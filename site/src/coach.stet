@@ -5,7 +5,7 @@ import ./hand
 import ./picture/anatomy { perch_of }
 import ./picture/shapes { moved_to, xy }
 import ./rules/point { Point }
-import ./rules/sea { Weather, seconds_until_change, weather_at }
+import ./rules/sea { Weather }
 
 pub view Coach() {
   <footer>
@@ -20,8 +20,9 @@ pub view Coach() {
 }
 
 view Forecast() {
-  live weather = weather_at(game.race.seconds)
-  live seconds = seconds_until_change(game.race.seconds).ceil().to_fixed(0)
+  live spell = game.race.course.forecast.spell_at(game.race.seconds)
+  live weather = @spell.weather
+  live seconds = @spell.seconds.ceil().to_fixed(0)
 
   <p class="forecast">
     <strong>"{@weather.label} for {@seconds} s"</strong>

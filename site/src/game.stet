@@ -81,7 +81,7 @@ fn step(seconds: F64) {
   for side in Side.all { @wake.follow(side, @race.racer(side).raft, @race.sea) }
   if @race.is_over() { @sheet = :results }
   if @race.phase is not :racing { return }
-  for move in @rival.think(@race.rival, @skill, @race.seconds, seconds) {
+  for move in @rival.think(@race.vantage(:rival), @skill, seconds) {
     if not @race.play(:rival, move) { panic("the rival only makes legal moves") }
   }
 }

@@ -48,7 +48,8 @@ fn passenger_at(point: Point) -> Held? {
 }
 
 fn target_at(point: Point) -> Target {
-  target_near(point, viewport.camera, @deck, @openings, game.race.player.raft.distance)
+  distance = game.race.player.raft.distance
+  target_near(point, viewport.camera, @deck, @openings, game.race.course.islands, distance)
 }
 
 // A working part comes out at once, so whatever it drove stops while it's in the hand.

@@ -4,7 +4,7 @@ import ./hand
 import ./picture/creatures { Creature }
 import ./picture/land { FarShore, Landscape }
 import ./picture/shapes { blot, moved_to }
-import ./rules/course { Island, Wish, course_length, island_beside }
+import ./rules/course { Island, Wish }
 import ./viewport
 
 const sight_meters = 150.0
@@ -12,10 +12,10 @@ const sight_meters = 150.0
 live distance = game.race.player.raft.distance
 
 pub view Islands() {
-  for island in Island.all {
-    <OnHorizon meters_ahead={island.distance - @distance}><Harbor island={island}/></OnHorizon>
+  for at, island in game.race.course.islands key at {
+    <OnHorizon meters_ahead={island.distance - @distance}><Harbor at={at} island={island}/></OnHorizon>
   }
-  <OnHorizon meters_ahead={course_length - @distance}><FarShore/></OnHorizon>
+  <OnHorizon meters_ahead={game.race.course.length - @distance}><FarShore/></OnHorizon>
 }
 
 view OnHorizon(meters_ahead: F64, children: view()) {
@@ -29,18 +29,18 @@ view OnHorizon(meters_ahead: F64, children: view()) {
   }
 }
 
-view Harbor(island: Island) {
-  live is_beside = island_beside(@distance) == island
+view Harbor(at: Int, island: Island) {
+  live is_beside = island.is_in_reach(@distance)
 
-  <Landscape island={island}/>
+  <Landscape scenery={island.scenery}/>
   <g class="wishes" class.beside={@is_beside}>
-    for i, wish in island.wishes() key i {
-      <g transform="translate({(i - 1) * 78} -102)"><Bubble island={island} wish={wish}/></g>
+    for i, wish in island.wishes key i {
+      <g transform="translate({(i - 1) * 78} -102)"><Bubble island={at} wish={wish}/></g>
     }
   </g>
 }
 
-view Bubble(island: Island, wish: Wish) {
+view Bubble(island: Int, wish: Wish) {
   live is_granted = game.race.player.has_granted(island, wish.species)
   live is_held = hand.held?.species == wish.species
 

@@ -74,9 +74,10 @@ view Passengers() {
 view Destinations(species: Species) {
   live openings = hand.openings.sorted_by(it => Int(it.outlook))
 
-  if game.race.player.offer_for(species) is some(offer) {
-    shore = viewport.camera.land_at(offer.island.distance - game.race.player.raft.distance)
-    <Destination at={shore} label="Put ashore on {offer.island.label}" target={:ashore}/>
+  if game.race.vantage(:player).offer_for(species) is some(offer) {
+    island = game.race.course.islands[offer.island]
+    shore = viewport.camera.land_at(island.distance - game.race.player.raft.distance)
+    <Destination at={shore} label="Put ashore on {island.name}" target={:ashore}/>
   }
   <g transform={hand.deck.transform()}>
     for opening in @openings {

@@ -1,7 +1,6 @@
 // The tally at the far shore, and the choice of the next rival.
 import widgets/dialog
 import ./game
-import ./rules/course { Island }
 import ./rules/race { Race, Side }
 import ./rules/rival { Skill }
 
@@ -36,8 +35,8 @@ view Outcome(race: Race, rival: Skill) {
 view Tally(race: Race, side: Side, name: Str) {
   <dl class="tally {side.name}">
     <div class="total"><dt>{name}</dt><dd>"{race.score(side)}"</dd></div>
-    for island in Island.all {
-      <div><dt>{island.label}</dt><dd>"{race.racer(side).points_at(island)}"</dd></div>
+    for at, island in race.course.islands key at {
+      <div><dt>{island.name}</dt><dd>"{race.racer(side).points_at(at)}"</dd></div>
     }
     <div><dt>"First home"</dt><dd>"{race.prize(side)}"</dd></div>
   </dl>

@@ -1,7 +1,7 @@
 // The bar along the top: both scores, and a chart of the course.
 import ./game
 import ./picture/creatures { Creature }
-import ./rules/course { Island, course_length, first_prize }
+import ./rules/course { first_prize }
 import ./rules/race { Side }
 
 pub view Scoreboard() {
@@ -13,7 +13,7 @@ pub view Scoreboard() {
 }
 
 view Standing(side: Side, name: Str) {
-  live meters_left = max(course_length - game.race.racer(side).raft.distance, 0.0).ceil()
+  live meters_left = max(game.race.course.length - game.race.racer(side).raft.distance, 0.0).ceil()
   live speed = game.race.racer(side).raft.speed.round().to_int_clamped()
 
   <p class="standing {side.name}">
@@ -24,7 +24,7 @@ view Standing(side: Side, name: Str) {
 
 // West is to the left, as it is in the picture.
 fn chart_x(distance: F64) -> F64 {
-  (500.0 - 450.0 * (distance / course_length).clamp(0.0, 1.0)).round_to(1)
+  (500.0 - 450.0 * (distance / game.race.course.length).clamp(0.0, 1.0)).round_to(1)
 }
 
 view Chart() {
@@ -37,10 +37,10 @@ view Chart() {
     <path class="route" d="M50 0H500"/>
     <path class="finish" d="M50 8V-20l16 5l-16 6"/>
     <text x="42" y="5">"+{first_prize}"</text>
-    for island in Island.all {
+    for at, island in game.race.course.islands key at {
       <g transform="translate({chart_x(island.distance)})">
         <path class="isle" d="M-22 2Q-8 -13 2 -8T22 2z"/>
-        for i, wish in island.wishes() key i {
+        for i, wish in island.wishes key i {
           <g transform="translate({(i - 1) * 25} 21) scale(.42)">
             <Creature species={wish.species}/>
           </g>

@@ -1,9 +1,9 @@
 // The islands and the far shore, each with the middle of its waterline at the origin.
-import ../rules/course { Island }
+import ../rules/course { Scenery }
 
-pub view Landscape(island: Island) {
-  match island {
-    :tern => {
+pub view Landscape(scenery: Scenery) {
+  match scenery {
+    :rock => {
       <path
         class="rock"
         d="M-120 0L-96 -26L-70 -30L-52 -62L-20 -66L-4 -40L26 -36L40 -54L66 -48L84 -18L124 0z"
@@ -15,18 +15,18 @@ pub view Landscape(island: Island) {
       <path class="green" d="M-108 -8Q-80 -40 -50 -22T10 -16T70 -6z"/>
       <path class="birds" d="M-150 -52q7 -7 12 1q5 -8 12 -3M118 -46q6 -6 10 1q4 -7 10 -2"/>
     }
-    :palm => {
+    :palms => {
       <path class="green" d="M-124 -4Q-80 -40 -20 -26T124 -4z"/>
       <path class="green" d="M-40 -4Q30 -44 96 -4z"/>
       <g transform="translate(-44 -14)"><Palm/></g>
       <g transform="translate(40 -14) scale(-.9 .9)"><Palm/></g>
     }
-    :cinder => {
+    :cone => {
       <path class="rock" d="M-134 0Q-56 -16 -24 -66L-4 -61L22 -67Q58 -18 136 0z"/>
       <path class="lava" d="M-24 -66L-4 -61L22 -67L34 -44L16 -50L8 -24L-4 -48L-30 -38z"/>
       <path class="green" d="M-130 -2Q-70 -34 -30 -16T50 -20T130 -2z"/>
     }
-    :last_chance => {
+    :cay => {
       <path class="green" d="M-104 -5Q-84 -34 -56 -18Q-30 -38 0 -16Q30 -26 60 -5z"/>
       <g transform="translate(44 -6)"><Palm/></g>
     }

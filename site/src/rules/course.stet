@@ -1,45 +1,72 @@
-// The islands along the way, and what everything is worth. Distances are in meters.
+// The islands and the weather along the way, and what everything is worth. Distances are in meters.
+import ./sea { Forecast, Spell }
 import ./species { Species }
 
-pub const course_length = 1200.0
 pub const landing_reach = 60.0
 pub const first_prize = 25
 
-pub table Island | label: Str        | distance: F64 {
-  tern           | "Tern Rock"       | 220.0
-  palm           | "Two Palms"       | 480.0
-  cinder         | "Cinder Cone"     | 740.0
-  last_chance    | "Last Chance Cay" | 1000.0
-}
-
 pub data Wish { species: Species, points: Int }
 
-fn Wish.new(species: Species, points: Int) -> Wish { Wish { species, points } }
+pub fn Wish.new(species: Species, points: Int) -> Wish { Wish { species, points } }
 
-// Each raft may grant each wish once.
-pub fn Island.wishes(self) -> List<Wish> {
-  match self {
-    :tern => [Wish(:barnacles, 2), Wish(:weed, 3), Wish(:scallop, 6)]
-    :palm => [Wish(:weed, 3), Wish(:crab, 8), Wish(:turtle, 6)]
-    :cinder => [Wish(:barnacles, 3), Wish(:scallop, 6), Wish(:crab, 8)]
-    :last_chance => [Wish(:scallop, 6), Wish(:crab, 10), Wish(:turtle, 7)]
-  }
+pub type Scenery = rock | palms | cone | cay
+
+pub data Island { name: Text, scenery: Scenery, distance: F64, wishes: List<Wish> }
+  where are_for_different_species(wishes)
+
+fn are_for_different_species(wishes: [Wish]) -> Bool {
+  wishes.all(one => wishes.all(other => one == other or one.species != other.species))
+}
+
+pub fn Island.new(name: Str, scenery: Scenery, distance: F64, wishes: [Wish]) -> Island {
+  Island { name, scenery, distance, wishes }
 }
 
 pub fn Island.points_for(self, species: Species) -> Int? {
   // It pays for every wish that it shows, and for nothing else.
   claim every points: Int {
-    (result == some(points)) == @wishes().has(Wish { species, points })
+    (result == some(points)) == @wishes.has(Wish { species, points })
   }
 
-  @wishes().first_where(wish => wish.species == species)?.points
+  @wishes.first_where(wish => wish.species == species)?.points
 }
 
-pub fn island_beside(distance: F64) -> Island? {
-  // An island is beside a raft from 60 meters ahead to 60 astern, and at no other time.
-  claim every island: Island {
-    (result == some(island)) == (island.distance - 60.0 <= distance <= island.distance + 60.0)
+pub fn Island.is_in_reach(self, distance: F64) -> Bool {
+  @distance - landing_reach <= distance <= @distance + landing_reach
+}
+
+// Elsewhere, an island is known by its place in `islands`.
+pub data Course { length: F64, islands: List<Island>, forecast: Forecast } where are_apart(islands)
+
+// No raft can have two islands in reach.
+fn are_apart(islands: [Island]) -> Bool {
+  for later, far in islands {
+    for near in islands[..later] {
+      if not (near.distance + landing_reach < far.distance - landing_reach) { return false }
+    }
   }
 
-  Island.all.first_where(island => (island.distance - distance).abs() <= landing_reach)
+  true
+}
+
+pub fn Course.island_beside(self, distance: F64) -> Int? {
+  // An island is beside a raft from 60 meters ahead to 60 astern, and at no other time.
+  claim every at, island in @islands {
+    (result == some(at)) == (island.distance - 60.0 <= distance <= island.distance + 60.0)
+  }
+
+  claim if result is some(at) { 0 <= at < @islands.size }
+
+  @islands.find_where(island => island.is_in_reach(distance))
+}
+
+pub const single_course = Course {
+  length: 1200.0,
+  islands: [
+    Island("Tern Rock", :rock, 220.0, [Wish(:barnacles, 2), Wish(:weed, 3), Wish(:scallop, 6)]),
+    Island("Two Palms", :palms, 480.0, [Wish(:weed, 3), Wish(:crab, 8), Wish(:turtle, 6)]),
+    Island("Cinder Cone", :cone, 740.0, [Wish(:barnacles, 3), Wish(:scallop, 6), Wish(:crab, 8)]),
+    Island("Last Chance Cay", :cay, 1000.0, [Wish(:scallop, 6), Wish(:crab, 10), Wish(:turtle, 7)]),
+  ],
+  forecast: Forecast { spells: [Spell(:swell, 36.0), Spell(:chop, 36.0)] },
 }

@@ -1,10 +1,11 @@
 // Two rafts on one sea, fed from one supply.
-import ./course { course_length, first_prize }
+import ./course { Course, first_prize, single_course }
 import ./racer { Move, Racer }
 import ./rulebook
 import ./sea { Sea }
 import ./species { Species }
-import ./supply { arrival_time, shuffled_supply }
+import ./supply { Supply, shuffled_supply }
+import ./vantage { Vantage }
 
 pub type Side = player | rival
 
@@ -14,7 +15,8 @@ pub type Phase = adrift | racing | finished
 pub type Race {
   pub readonly player: Racer,
   pub readonly rival: Racer,
-  pub readonly supply: List<Species>,
+  pub readonly course: Course,
+  pub readonly supply: Supply,
   pub readonly sea: Sea = Sea { swell: 1.0 },
   pub readonly phase: Phase = :adrift,
   pub readonly seconds: F64 = 0.0,
@@ -22,11 +24,24 @@ pub type Race {
   // Both rafts have always been given the same creatures, in the same order.
   claim @player.raft.crew.boarded == @rival.raft.crew.boarded
   // That's the supply's order, with nobody left out.
-  claim @player.raft.crew.boarded.size <= @supply.size
-  claim every place, species in @player.raft.crew.boarded { @supply.get(place) == species }
+  claim @player.raft.crew.boarded.size <= @supply.creatures.size
+  claim every place, species in @player.raft.crew.boarded {
+    @supply.creatures.get(place) == species
+  }
+  // A landing earns what its island offered, and no wish pays a raft twice.
+  claim rulebook.are_earned(@player.landings, @course)
+  claim rulebook.are_earned(@rival.landings, @course)
 
 pub fn Race.new(seed: Int) -> Race {
-  var race = Race { player: Racer(), rival: Racer(), supply: shuffled_supply(seed) }
+  claim result.course.length == 1200.0
+
+  var race = Race {
+    player: Racer(),
+    rival: Racer(),
+    course: single_course,
+    supply: shuffled_supply(seed),
+  }
+
   race.take_on_arrivals()
   race
 }
@@ -35,12 +50,16 @@ pub fn Race.racer(self, side: Side) -> read Racer {
   if side == :player { @player } else { @rival }
 }
 
+pub fn Race.vantage(self, side: Side) -> Vantage {
+  Vantage { own: @racer(side), course: @course, seconds: @seconds }
+}
+
 pub fn Race.is_over(self) -> Bool { @phase is :finished }
 pub fn Race.arrived_count(self) -> Int { @player.raft.crew.boarded.size }
 
 // The creature that will board next, and the seconds until it does.
 pub fn Race.next_arrival(self) -> (Species, F64)? {
-  (try @supply.get(@arrived_count()), arrival_time(@arrived_count()) - @seconds)
+  (try @supply.creatures.get(@arrived_count()), @supply.arrival_time(@arrived_count()) - @seconds)
 }
 
 // In a dead heat, both rafts are.
@@ -74,8 +93,9 @@ pub fn Race.winner(self) -> Side? {
 
 // Returns false if the rules don't allow the move.
 pub fn Race.play(edit self, side: Side, move: Move) -> Bool {
-  claim result == (old @phase is not :finished and rulebook.is_legal(move, old @racer(side)))
+  claim result == (old @phase is not :finished and rulebook.is_legal(move, side, old self))
   claim if result { rulebook.is_outcome(move, old @racer(side), @racer(side)) }
+  claim if result and move is :land(_) { rulebook.has_just_landed(@racer(side), self) }
   claim result or identical(self, old self)
 
   // It leaves the clock, the sea, the supply and the other raft alone.
@@ -87,15 +107,16 @@ pub fn Race.play(edit self, side: Side, move: Move) -> Bool {
   }
 
   if @is_over() { return false }
+  offer = if move is :land(species) { @vantage(side).offer_for(species) } else { none }
   edit racer = if side == :player { @player } else { @rival }
-  racer.play(move) catch _ { return false }
+  racer.play(move, offer) catch _ { return false }
   true
 }
 
 pub fn Race.advance(edit self, seconds: F64) {
   claim rulebook.has_only_sailed(old @player, @player)
   claim rulebook.has_only_sailed(old @rival, @rival)
-  claim @supply == old @supply
+  claim identical((@course, @supply), old (@course, @supply))
 
   // The sea favors neither side, whoever is ahead.
   claim if old @phase is not :finished {
@@ -120,23 +141,26 @@ pub fn Race.advance(edit self, seconds: F64) {
   claim if @phase == :racing { identical(@seconds, old @seconds + seconds) }
 
   // Nobody boards early, or is kept waiting.
-  claim every place in old @arrived_count()..@arrived_count() { arrival_time(place) <= @seconds }
-  claim if @phase == :racing and arrival_time(@arrived_count()) <= @seconds {
-    @arrived_count() == @supply.size
+  claim every place in old @arrived_count()..@arrived_count() {
+    @supply.arrival_time(place) <= @seconds
+  }
+
+  claim if @phase == :racing and @supply.arrival_time(@arrived_count()) <= @seconds {
+    @arrived_count() == @supply.creatures.size
   }
 
   // The race ends once a raft is at the lighthouse, and no sooner.
   claim if @phase == :racing {
     (ours, theirs) = (@player.raft.distance, @rival.raft.distance)
-    ours.is_nan() or theirs.is_nan() or (ours < 1200.0 and theirs < 1200.0)
+    ours.is_nan() or theirs.is_nan() or (ours < @course.length and theirs < @course.length)
   }
 
   claim if not old @is_over() and @is_over() {
-    @player.raft.distance >= 1200.0 or @rival.raft.distance >= 1200.0
+    @player.raft.distance >= @course.length or @rival.raft.distance >= @course.length
   }
 
   if @is_over() { return }
-  @sea.advance(seconds, @seconds)
+  @sea.advance(seconds, @course.forecast, @seconds)
   @player.advance(@sea, seconds)
   @rival.advance(@sea, seconds)
 
@@ -146,12 +170,12 @@ pub fn Race.advance(edit self, seconds: F64) {
 
   @seconds += seconds
   @take_on_arrivals()
-  if Side.all.any(side => @racer(side).raft.distance >= course_length) { @phase = :finished }
+  if Side.all.any(side => @racer(side).raft.distance >= @course.length) { @phase = :finished }
 }
 
 fn Race.take_on_arrivals(edit self) {
-  while arrival_time(@arrived_count()) <= @seconds {
-    species = @supply.get(@arrived_count()) else return
+  while @supply.arrival_time(@arrived_count()) <= @seconds {
+    species = @supply.creatures.get(@arrived_count()) else return
     @player.board(species)
     @rival.board(species)
   }

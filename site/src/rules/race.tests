@@ -29,7 +29,7 @@ test "the clock and the supply wait for the first stroke" {
 
   expect idle.phase == :adrift and idle.seconds == 0.0 and idle.arrived_count() == 5
   expect busy.phase == :racing and busy.arrived_count() == 8
-  expect busy.rival.raft.crew.idle == busy.supply[..8]
+  expect busy.rival.raft.crew.idle == busy.supply.creatures[..8]
 }
 
 test "throwing the only crab overboard starts the race, so that another one comes" {
@@ -152,7 +152,7 @@ test "a dead heat is a tie at 25 each, whether the rafts keep their idlers or to
 
   // Laden rafts are slow enough to see out the whole supply.
   if not keeps_light {
-    expect race.player.raft.crew.boarded == race.supply and race.next_arrival() is none
+    expect race.player.raft.crew.boarded == race.supply.creatures and race.next_arrival() is none
   }
 }
 
@@ -172,7 +172,7 @@ fn duel(supply: Int, player_mind: Int, rival_mind: Int) -> (Int, Int) {
   for side in Side.all { expect race.play(side, :toss(:barnacles)) }
   while not race.is_over() {
     for side in Side.all {
-      for move in minds[Int(side)].think(race.racer(side), :old_salt, race.seconds, 0.05) {
+      for move in minds[Int(side)].think(race.vantage(side), :old_salt, 0.05) {
         expect race.play(side, move)
       }
     }

@@ -1,13 +1,14 @@
-// The rival's mind. It can only read its raft, and answers with the moves of one drag at a time.
+// The rival's mind. It reads only what can be seen from its raft, and answers with the moves of one
+// drag at a time.
 import random { Rng }
 import ./blueprint { promise, varied }
-import ./course { Island }
 import ./crew { Crew }
 import ./engine { Engine }
 import ./parts { Part }
-import ./racer { Move, Racer }
-import ./sea { Weather, weather_at }
+import ./racer { Move }
+import ./sea { Weather }
 import ./species { Species }
+import ./vantage { Vantage }
 
 // `pace` is the seconds between its drags, and `foresight` how far ahead it reads the forecast.
 pub table Skill | label: Str | pace: F64 | foresight: F64 | landings_per_island: Int {
@@ -25,15 +26,9 @@ pub type Rival { plan: Engine, rng: Rng, since_drag: F64 = 0.0, since_idea: F64 
 
 pub fn Rival.new(seed: Int) -> Rival { Rival { plan: Engine(), rng: random.new(seed) } }
 
-pub fn Rival.think(
-  edit self,
-  racer: Racer,
-  skill: Skill,
-  race_seconds: F64,
-  seconds: F64,
-) -> List<Move> {
-  crew = racer.raft.crew
-  weather = weather_at(race_seconds + skill.foresight)
+pub fn Rival.think(edit self, seen: Vantage, skill: Skill, seconds: F64) -> List<Move> {
+  crew = seen.own.raft.crew
+  weather = seen.course.forecast.weather_at(seen.seconds + skill.foresight)
   if Species.all.any(species => @plan.count(species) > crew.count(species)) { @plan = crew.engine }
 
   @since_idea += seconds
@@ -45,7 +40,7 @@ pub fn Rival.think(
   @since_drag += seconds
   if @since_drag < skill.pace { return [] }
   @since_drag = 0.0
-  landing(racer, weather, skill) else @building(crew) else @lightening(racer) else []
+  landing(seen, weather, skill) else @building(crew) else @lightening(seen) else []
 }
 
 fn Rival.try_idea(edit self, crew: Crew, weather: Weather, skill: Skill) {
@@ -60,12 +55,12 @@ fn appeal(plan: Engine, crew: Crew, weather: Weather, skill: Skill) -> F64 {
   promise(plan, crew.draft(), weather) / (1.0 + F64(drags) * skill.pace / 45.0)
 }
 
-fn landing(racer: Racer, weather: Weather, skill: Skill) -> List<Move>? {
-  crew = racer.raft.crew
-  offers = Species.all.filter_map(species => racer.offer_for(species))
+fn landing(seen: Vantage, weather: Weather, skill: Skill) -> List<Move>? {
+  crew = seen.own.raft.crew
+  offers = Species.all.filter_map(species => seen.offer_for(species))
   for offer in offers.sorted_by(it => -it.points) {
     species = offer.species
-    if racer.landings.count(made => made.island == offer.island) >= skill.landings_per_island {
+    if seen.own.landings.count(made => made.island == offer.island) >= skill.landings_per_island {
       break
     }
 
@@ -104,9 +99,9 @@ fn Rival.building(self, crew: Crew) -> List<Move>? {
 }
 
 // It keeps one spare of each working species, and whatever the islands ahead will ask for.
-fn Rival.lightening(self, racer: Racer) -> List<Move>? {
-  crew = racer.raft.crew
-  ahead = Island.all.filter(island => island.distance > racer.raft.distance)
+fn Rival.lightening(self, seen: Vantage) -> List<Move>? {
+  crew = seen.own.raft.crew
+  ahead = seen.course.islands.filter(island => island.distance > seen.own.raft.distance)
   surplus = crew.idle.filter(species => {
     is_wanted = ahead.any(island => island.points_for(species) is not none)
     kept = (if species == :turtle { 0 } else { 1 }) + (if is_wanted { 1 } else { 0 })

@@ -23,7 +23,7 @@ fn solo(seed: Int, skill: Skill) -> Race {
   while not race.is_over() and race.seconds < 600.0 {
     race.advance(0.05)
     if race.is_over() { break }
-    moves = rival.think(race.rival, skill, race.seconds, 0.05)
+    moves = rival.think(race.vantage(:rival), skill, 0.05)
     if moves.is_empty() { continue }
     expect is_one_drag(moves) and race.seconds - last_drag > skill.pace - 1e-9
     last_drag = race.seconds
@@ -39,7 +39,7 @@ test "every rival makes only legal moves, a drag at a time, lands passengers and
   race = solo(each(0..4), skill)
   expect race.is_first_home(:rival) and race.seconds < 330.0
   expect race.rival.landed_points() > 0
-  for island in Island.all {
+  for island in 0..4 {
     expect race.rival.landings.count(made => made.island == island) <= skill.landings_per_island
   }
 }

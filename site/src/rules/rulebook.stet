@@ -1,22 +1,26 @@
 // The rules as a player would describe them. None of this runs: `Race.play` and `Race.advance` are
 // proved to follow it, so keep it apart from the code that it checks.
-import ./course { Island, Wish }
+import ./course { Course, Island, Wish }
 import ./crew { Crew }
 import ./engine { Engine }
 import ./parts { Link, Part, possible_links }
-import ./racer { Move, Racer }
+import ./race { Race, Side }
+import ./racer { Landing, Move, Racer }
 import ./raft { Raft }
 import ./sea { Sea }
 import ./species { Species }
 import ./stones { Stone }
 
-pub spec fn is_legal(move: Move, racer: Racer) -> Bool {
-  crew = racer.raft.crew
+pub spec fn is_legal(move: Move, side: Side, race: Race) -> Bool {
+  is_possible(move, race.racer(side).raft.crew)
+    and if move is :land(species) { is_wanted(species, side, race) } else { true }
+}
+
+pub spec fn is_possible(move: Move, crew: Crew) -> Bool {
   match move {
     :fit(part) => crew.idle.has(part.species()) and can_work(crew.engine.parts + [part])
     :pull(part) => crew.engine.parts.has(part)
-    :toss(species) => crew.idle.has(species)
-    :land(species) => crew.idle.has(species) and is_wanted(species, racer)
+    :toss(species) | :land(species) => crew.idle.has(species)
   }
 }
 
@@ -46,11 +50,12 @@ pub spec fn leads_on(link: Link, end: Stone, links: [Link]) -> Bool {
   end is :bow | :stern or any next in links { next != link and next.touches(end) }
 }
 
-pub spec fn is_wanted(species: Species, racer: Racer) -> Bool {
-  any island: Island {
+pub spec fn is_wanted(species: Species, side: Side, race: Race) -> Bool {
+  racer = race.racer(side)
+  any at, island in race.course.islands {
     is_passing(island, racer.raft)
-      and island.wishes().any(wish => wish.species == species)
-      and not racer.landings.any(made => made.island == island and made.species == species)
+      and island.wishes.any(wish => wish.species == species)
+      and not racer.landings.any(made => made.island == at and made.species == species)
   }
 }
 
@@ -61,7 +66,7 @@ pub spec fn is_outcome(move: Move, before: Racer, after: Racer) -> Bool {
     :fit(part) => has_fitted(part, was, now) and is_unpaid
     :pull(part) => has_pulled(part, was, now) and is_unpaid
     :toss(species) => has_lost(species, was, now) and is_unpaid
-    :land(species) => has_lost(species, was, now) and is_paid_for(species, before, after)
+    :land(species) => has_lost(species, was, now) and has_landed(species, before, after)
   }
 }
 
@@ -118,13 +123,28 @@ spec fn has_one_more_idle(species: Species, more: Crew, fewer: Crew) -> Bool {
   }
 }
 
-// The island that's passing pays what it offered for that species.
-spec fn is_paid_for(species: Species, before: Racer, after: Racer) -> Bool {
+spec fn has_landed(species: Species, before: Racer, after: Racer) -> Bool {
   landing = after.landings.last() else return false
-  after.landings == before.landings + [landing]
-    and landing.species == species
-    and is_passing(landing.island, before.raft)
-    and landing.island.wishes().has(Wish { species, points: landing.points })
+  after.landings == before.landings + [landing] and landing.species == species
+}
+
+// Its latest landing was on the island that's passing.
+pub spec fn has_just_landed(racer: Racer, race: Race) -> Bool {
+  landing = racer.landings.last() else return false
+  race.course.islands.get(landing.island) is some(island) and is_passing(island, racer.raft)
+}
+
+// Each landing earned what its island offered, and no wish paid this raft twice.
+pub spec fn are_earned(landings: [Landing], course: Course) -> Bool {
+  every later, landing in landings {
+    course.islands.get(landing.island) is some(island)
+      and island.wishes.has(Wish { species: landing.species, points: landing.points })
+      and every earlier in 0..later { not is_same_wish(landings[earlier], landing) }
+  }
+}
+
+spec fn is_same_wish(one: Landing, other: Landing) -> Bool {
+  one.island == other.island and one.species == other.species
 }
 
 spec fn is_passing(island: Island, raft: Raft) -> Bool {

@@ -20,20 +20,31 @@ fn Sea.wave(self, weather: Weather, x: F64) -> F64 {
   weather.height * (tau * (x / weather.length - @seconds / weather.period)).sin()
 }
 
-// Swell and chop take turns, and each gives way to the other over its last few seconds.
-const spell_seconds = 36.0
+pub data Spell { weather: Weather, seconds: F64 }
+
+pub fn Spell.new(weather: Weather, seconds: F64) -> Spell { Spell { weather, seconds } }
+
+// The spells come round again, for as long as a race lasts.
+pub data Forecast { spells: List<Spell> } where spells.size > 0
+
+// What's left of the spell that's blowing at this time.
+pub fn Forecast.spell_at(self, race_seconds: F64) -> Spell {
+  var into = race_seconds.floor_mod(@spells.sum(spell => spell.seconds))
+  for spell in @spells {
+    if into < spell.seconds { return Spell(spell.weather, spell.seconds - into) }
+    into -= spell.seconds
+  }
+
+  @spells[0]
+}
+
+pub fn Forecast.weather_at(self, race_seconds: F64) -> Weather { @spell_at(race_seconds).weather }
+
+// Each spell gives way to the next over a few seconds.
 const blend_seconds = 5.0
 
-pub fn weather_at(race_seconds: F64) -> Weather {
-  if race_seconds.floor_mod(2.0 * spell_seconds) < spell_seconds { :swell } else { :chop }
-}
-
-pub fn seconds_until_change(race_seconds: F64) -> F64 {
-  spell_seconds - race_seconds.floor_mod(spell_seconds)
-}
-
-pub fn Sea.advance(edit self, seconds: F64, race_seconds: F64) {
-  is_rising = weather_at(race_seconds + blend_seconds / 2.0) == :chop
+pub fn Sea.advance(edit self, seconds: F64, forecast: Forecast, race_seconds: F64) {
+  is_rising = forecast.weather_at(race_seconds + blend_seconds / 2.0) == :chop
   change = if is_rising { seconds } else { -seconds }
   @chop = (@chop + change / blend_seconds).clamp(0.0, 1.0)
   @swell = 1.0 - @chop

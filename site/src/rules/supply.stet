@@ -2,26 +2,30 @@
 import random
 import ./species { Species }
 
+// The first `starting_count` of the creatures have boarded before the clock starts.
+pub data Supply { creatures: List<Species>, starting_count: Int, seconds_apart: F64 }
+
+// When the creature at this place in the supply comes aboard, in seconds from the start.
+pub fn Supply.arrival_time(self, place: Int) -> F64 {
+  F64(place + 1 - @starting_count) * @seconds_apart
+}
+
 // These are aboard from the start, and are enough for one paddle in either gear.
 pub const castaways: List<Species> = [:crab, :weed, :scallop, :barnacles, :barnacles]
 
 // The rest come in shuffled batches, so that nobody waits long for any species.
 const batch: List<Species> = [:barnacles, :barnacles, :weed, :weed, :scallop, :scallop, :crab]
 const batch_count = 4
-const seconds_apart = 6.5
 
-pub fn shuffled_supply(seed: Int) -> List<Species> {
+pub fn shuffled_supply(seed: Int) -> Supply {
   var rng = random.new(seed)
-  var supply = castaways
+  var creatures = castaways
   for number in 0..batch_count {
     var drifters = batch
     if number % 2 == 0 { drifters.push(:turtle) }
     rng.shuffle(edit drifters)
-    supply.append(drifters)
+    creatures.append(drifters)
   }
 
-  supply
+  Supply { creatures, starting_count: castaways.size, seconds_apart: 6.5 }
 }
-
-// When the creature at this place in the supply comes aboard, in seconds from the start.
-pub fn arrival_time(place: Int) -> F64 { F64(place + 1 - castaways.size) * seconds_apart }
