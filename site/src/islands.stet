@@ -13,7 +13,9 @@ live distance = game.race.player.raft.distance
 
 pub view Islands() {
   for at, island in game.race.course.islands key at {
-    <OnHorizon meters_ahead={island.distance - @distance}><Harbor at={at} island={island}/></OnHorizon>
+    <OnHorizon meters_ahead={island.distance - @distance}>
+      <Harbor at={at} island={island}/>
+    </OnHorizon>
   }
   <OnHorizon meters_ahead={game.race.course.length - @distance}><FarShore/></OnHorizon>
 }

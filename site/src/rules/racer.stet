@@ -29,7 +29,8 @@ pub fn Racer.has_granted(self, island: Int, species: Species) -> Bool {
 
 // `offer` is the landing that's open to the creature in this move, if there is one.
 pub fn Racer.play(edit self, move: Move, offer: Landing?) fails Misfit | NotAboard | Unwanted {
-  claim succeeds == (rulebook.is_possible(move, old @raft.crew) and (move is not :land(_) or offer is not none))
+  claim succeeds
+    == (rulebook.is_possible(move, old @raft.crew) and (move is not :land(_) or offer is not none))
   claim if fails { identical(self, old self) } else { rulebook.is_outcome(move, old self, self) }
   claim if succeeds and move is :land(_) { identical(@landings.last(), offer) }
 

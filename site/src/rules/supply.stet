@@ -1,5 +1,5 @@
 // The one stream of creatures that drifts down on both rafts.
-import random
+import random { Rng }
 import ./species { Species }
 
 // The first `starting_count` of the creatures have boarded before the clock starts.
@@ -28,4 +28,17 @@ pub fn shuffled_supply(seed: Int) -> Supply {
   }
 
   Supply { creatures, starting_count: castaways.size, seconds_apart: 6.5 }
+}
+
+// A leg's ten are a batch and one of these, so a whole voyage weighs no more than a single race.
+const extras: List<List<Species>> = [
+  [:turtle, :weed, :barnacles],
+  [:turtle, :weed, :weed],
+  [:crab, :scallop, :weed],
+]
+
+pub fn leg_drifters(edit rng: Rng) -> List<Species> {
+  var drifters = batch + extras[rng.below(extras.size)]
+  rng.shuffle(edit drifters)
+  drifters
 }
