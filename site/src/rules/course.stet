@@ -35,8 +35,10 @@ pub fn Island.is_in_reach(self, distance: F64) -> Bool {
   @distance - landing_reach <= distance <= @distance + landing_reach
 }
 
-// Elsewhere, an island is known by its place in `islands`.
-pub data Course { length: F64, islands: List<Island>, forecast: Forecast } where are_apart(islands)
+// Elsewhere, an island is known by its place in `islands`. If the course is contested, a wish goes
+// to whoever lands first, and otherwise each raft may grant it once.
+pub data Course { length: F64, islands: List<Island>, forecast: Forecast, is_contested: Bool }
+  where are_apart(islands)
 
 // No raft can have two islands in reach.
 fn are_apart(islands: [Island]) -> Bool {
@@ -69,4 +71,5 @@ pub const single_course = Course {
     Island("Last Chance Cay", :cay, 1000.0, [Wish(:scallop, 6), Wish(:crab, 10), Wish(:turtle, 7)]),
   ],
   forecast: Forecast { spells: [Spell(:swell, 36.0), Spell(:chop, 36.0)] },
+  is_contested: false,
 }

@@ -22,7 +22,7 @@ const landmarks: List<(Text, Scenery)> = [
 pub fn leg_of(number: VoyageNumber, index: Int) -> Leg {
   require 0 <= index < leg_count
 
-  claim result.course.length == 800.0
+  claim result.course.length == 800.0 and result.course.is_contested
 
   var whole = random.stream(number, leg_count)
   var prevailing: List<Weather?> = [:swell, :chop, none]
@@ -37,7 +37,8 @@ pub fn leg_of(number: VoyageNumber, index: Int) -> Leg {
   }
 
   forecast = drawn_forecast(prevailing[index], edit rng)
-  Leg { course: Course { length: 800.0, islands, forecast }, drifters: leg_drifters(edit rng) }
+  course = Course { length: 800.0, islands, forecast, is_contested: true }
+  Leg { course, drifters: leg_drifters(edit rng) }
 }
 
 // The least and the most that an island offers. It's more for one who's hard to spare or to carry.

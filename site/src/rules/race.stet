@@ -1,13 +1,18 @@
 // Two rafts on one sea, fed from one supply.
 import ./course { Course, first_prize, single_course }
+import ./legs { Leg }
 import ./racer { Move, Racer }
 import ./rulebook
 import ./sea { Sea }
 import ./species { Species }
-import ./supply { Supply, shuffled_supply }
+import ./supply { Supply, castaways, leg_supply, shuffled_supply }
 import ./vantage { Vantage }
 
 pub type Side = player | rival
+
+pub fn Side.other(self) -> Side {
+  if self == :player { :rival } else { :player }
+}
 
 // The clock and the supply wait for the first stroke, so there's time to learn the parts.
 pub type Phase = adrift | racing | finished
@@ -17,7 +22,7 @@ pub type Race {
   pub readonly rival: Racer,
   pub readonly course: Course,
   pub readonly supply: Supply,
-  pub readonly sea: Sea = Sea { swell: 1.0 },
+  pub readonly sea: Sea,
   pub readonly phase: Phase = :adrift,
   pub readonly seconds: F64 = 0.0,
 }
@@ -31,17 +36,22 @@ pub type Race {
   // A landing earns what its island offered, and no wish pays a raft twice.
   claim rulebook.are_earned(@player.landings, @course)
   claim rulebook.are_earned(@rival.landings, @course)
+  // In a voyage, a wish pays both rafts only if they land at the same instant.
+  claim if @course.is_contested { rulebook.share_only_ties(@player.landings, @rival.landings) }
 
 pub fn Race.new(seed: Int) -> Race {
-  claim result.course.length == 1200.0
+  claim result.course.length == 1200.0 and not result.course.is_contested
 
-  var race = Race {
-    player: Racer(),
-    rival: Racer(),
-    course: single_course,
-    supply: shuffled_supply(seed),
-  }
+  Race.adrift(single_course, shuffled_supply(seed))
+}
 
+pub fn Race.first_leg(leg: Leg) -> Race {
+  Race.adrift(leg.course, leg_supply(castaways, leg.drifters))
+}
+
+fn Race.adrift(course: Course, supply: Supply) -> Race {
+  sea = Sea.steady(course.forecast.weather_at(0.0))
+  var race = Race { player: Racer(), rival: Racer(), course, supply, sea }
   race.take_on_arrivals()
   race
 }
@@ -51,7 +61,7 @@ pub fn Race.racer(self, side: Side) -> read Racer {
 }
 
 pub fn Race.vantage(self, side: Side) -> Vantage {
-  Vantage { own: @racer(side), course: @course, seconds: @seconds }
+  Vantage { own: @racer(side), other: @racer(side.other()), course: @course, seconds: @seconds }
 }
 
 pub fn Race.is_over(self) -> Bool { @phase is :finished }

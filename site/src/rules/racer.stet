@@ -11,7 +11,8 @@ import ./species { Species }
 pub type Move = fit(Part) | pull(Part) | toss(Species) | land(Species)
 pub type Unwanted {}
 
-pub data Landing { island: Int, species: Species, points: Int }
+// `seconds` is what the clock read.
+pub data Landing { island: Int, species: Species, points: Int, seconds: F64 }
 
 pub type Racer { pub readonly raft: Raft, pub readonly landings: List<Landing> = [] }
 

@@ -51,11 +51,21 @@ pub spec fn leads_on(link: Link, end: Stone, links: [Link]) -> Bool {
 }
 
 pub spec fn is_wanted(species: Species, side: Side, race: Race) -> Bool {
-  racer = race.racer(side)
+  (racer, other) = if side == :player {
+    (race.player, race.rival)
+  } else {
+    (race.rival, race.player)
+  }
+
   any at, island in race.course.islands {
     is_passing(island, racer.raft)
       and island.wishes.any(wish => wish.species == species)
       and not racer.landings.any(made => made.island == at and made.species == species)
+      and every made in other.landings {
+        if race.course.is_contested and made.island == at and made.species == species {
+          made.seconds == race.seconds
+        }
+      }
   }
 }
 
@@ -128,10 +138,12 @@ spec fn has_landed(species: Species, before: Racer, after: Racer) -> Bool {
   after.landings == before.landings + [landing] and landing.species == species
 }
 
-// Its latest landing was on the island that's passing.
+// Its latest landing was at this instant, on the island that's passing.
 pub spec fn has_just_landed(racer: Racer, race: Race) -> Bool {
   landing = racer.landings.last() else return false
-  race.course.islands.get(landing.island) is some(island) and is_passing(island, racer.raft)
+  identical(landing.seconds, race.seconds)
+    and race.course.islands.get(landing.island) is some(island)
+    and is_passing(island, racer.raft)
 }
 
 // Each landing earned what its island offered, and no wish paid this raft twice.
@@ -140,6 +152,12 @@ pub spec fn are_earned(landings: [Landing], course: Course) -> Bool {
     course.islands.get(landing.island) is some(island)
       and island.wishes.has(Wish { species: landing.species, points: landing.points })
       and every earlier in 0..later { not is_same_wish(landings[earlier], landing) }
+  }
+}
+
+pub spec fn share_only_ties(ours: [Landing], theirs: [Landing]) -> Bool {
+  every one in ours {
+    every other in theirs { not is_same_wish(one, other) or one.seconds == other.seconds }
   }
 }
 

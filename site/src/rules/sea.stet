@@ -9,6 +9,10 @@ pub table Weather | height: F64 | length: F64 | period: F64 | label: Str {
 // How much there is of each kind of wave, from 0 to 1, at one moment.
 pub data Sea { seconds: F64 = 0.0, swell: F64 = 0.0, chop: F64 = 0.0 }
 
+pub fn Sea.steady(weather: Weather) -> Sea {
+  if weather == :chop { Sea { chop: 1.0 } } else { Sea { swell: 1.0 } }
+}
+
 pub fn Sea.weather(self) -> Weather {
   if @chop > @swell { :chop } else { :swell }
 }

@@ -42,3 +42,8 @@ pub fn leg_drifters(edit rng: Rng) -> List<Species> {
   rng.shuffle(edit drifters)
   drifters
 }
+
+// Whoever was still due when the last leg ended isn't in `boarded`, and so never comes.
+pub fn leg_supply(boarded: [Species], drifters: [Species]) -> Supply {
+  Supply { creatures: boarded + drifters, starting_count: boarded.size, seconds_apart: 8.0 }
+}
