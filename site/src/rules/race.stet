@@ -1,5 +1,6 @@
 // Two rafts on one sea, fed from one supply.
 import ./course { Course, first_prize, single_course }
+import ./crew { Crew }
 import ./legs { Leg }
 import ./racer { Move, Racer }
 import ./rulebook
@@ -14,8 +15,9 @@ pub fn Side.other(self) -> Side {
   if self == :player { :rival } else { :player }
 }
 
-// The clock and the supply wait for the first stroke, so there's time to learn the parts.
-pub type Phase = adrift | racing | finished
+// While adrift, the clock and the supply wait for the first stroke, so there's time to learn the
+// parts. A voyage's later legs wait moored instead, where nothing moves or can be moved.
+pub type Phase = adrift | moored | racing | finished
 
 pub type Race {
   pub readonly player: Racer,
@@ -51,9 +53,31 @@ pub fn Race.first_leg(leg: Leg) -> Race {
 
 fn Race.adrift(course: Course, supply: Supply) -> Race {
   sea = Sea.steady(course.forecast.weather_at(0.0))
-  var race = Race { player: Racer(), rival: Racer(), course, supply, sea }
+  var race = Race { player: Racer(Crew()), rival: Racer(Crew()), course, supply, sea }
   race.take_on_arrivals()
   race
+}
+
+pub fn Race.later_leg(leg: Leg, take player: Crew, take rival: Crew) -> Race {
+  require player.boarded == rival.boarded
+
+  claim result.phase == :moored and identical(result.course, leg.course)
+  claim rulebook.starts_with(old player, old rival, result)
+
+  Race {
+    player: Racer(player),
+    rival: Racer(rival),
+    course: leg.course,
+    supply: leg_supply(player.boarded, leg.drifters),
+    sea: Sea.steady(leg.course.forecast.weather_at(0.0)),
+    phase: :moored,
+  }
+}
+
+pub fn Race.cast_off(edit self) {
+  require @phase == :moored
+
+  @phase = :racing
 }
 
 pub fn Race.racer(self, side: Side) -> read Racer {
@@ -65,6 +89,7 @@ pub fn Race.vantage(self, side: Side) -> Vantage {
 }
 
 pub fn Race.is_over(self) -> Bool { @phase is :finished }
+pub fn Race.is_halted(self) -> Bool { @phase is :moored | :finished }
 pub fn Race.arrived_count(self) -> Int { @player.raft.crew.boarded.size }
 
 // The creature that will board next, and the seconds until it does.
@@ -103,7 +128,7 @@ pub fn Race.winner(self) -> Side? {
 
 // Returns false if the rules don't allow the move.
 pub fn Race.play(edit self, side: Side, move: Move) -> Bool {
-  claim result == (old @phase is not :finished and rulebook.is_legal(move, side, old self))
+  claim result == (old @phase is :adrift | :racing and rulebook.is_legal(move, side, old self))
   claim if result { rulebook.is_outcome(move, old @racer(side), @racer(side)) }
   claim if result and move is :land(_) { rulebook.has_just_landed(@racer(side), self) }
   claim result or identical(self, old self)
@@ -116,7 +141,7 @@ pub fn Race.play(edit self, side: Side, move: Move) -> Bool {
     identical(@player, old @player)
   }
 
-  if @is_over() { return false }
+  if @is_halted() { return false }
   offer = if move is :land(species) { @vantage(side).offer_for(species) } else { none }
   edit racer = if side == :player { @player } else { @rival }
   racer.play(move, offer) catch _ { return false }
@@ -129,14 +154,15 @@ pub fn Race.advance(edit self, seconds: F64) {
   claim identical((@course, @supply), old (@course, @supply))
 
   // The sea favors neither side, whoever is ahead.
-  claim if old @phase is not :finished {
+  claim if old @phase is :adrift | :racing {
     rulebook.has_ridden(@sea, seconds, old @player.raft, @player.raft)
       and rulebook.has_ridden(@sea, seconds, old @rival.raft, @rival.raft)
   }
 
   claim if identical(old @player, old @rival) { identical(@player, @rival) }
 
-  // The clock and the supply wait for the start, and nothing changes after the finish.
+  // The clock and the supply wait for the start, and nothing changes at a mooring or after the
+  // finish.
   claim (@phase == :adrift)
     == (old @phase == :adrift
       and @player.raft.speed == 0.0
@@ -145,7 +171,7 @@ pub fn Race.advance(edit self, seconds: F64) {
     identical((@seconds, @arrived_count()), old (@seconds, @arrived_count()))
   }
 
-  claim if old @phase is :finished { identical(self, old self) }
+  claim if old @phase is :moored | :finished { identical(self, old self) }
 
   // In between, the clock keeps time.
   claim if @phase == :racing { identical(@seconds, old @seconds + seconds) }
@@ -169,7 +195,7 @@ pub fn Race.advance(edit self, seconds: F64) {
     @player.raft.distance >= @course.length or @rival.raft.distance >= @course.length
   }
 
-  if @is_over() { return }
+  if @is_halted() { return }
   @sea.advance(seconds, @course.forecast, @seconds)
   @player.advance(@sea, seconds)
   @rival.advance(@sea, seconds)

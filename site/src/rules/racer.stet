@@ -16,7 +16,7 @@ pub data Landing { island: Int, species: Species, points: Int, seconds: F64 }
 
 pub type Racer { pub readonly raft: Raft, pub readonly landings: List<Landing> = [] }
 
-pub fn Racer.new() -> Racer { Racer { raft: Raft() } }
+pub fn Racer.new(take crew: Crew) -> Racer { Racer { raft: Raft(crew) } }
 
 pub fn Racer.landed_points(self) -> Int { @landings.sum(landing => landing.points) }
 

@@ -30,8 +30,8 @@ pub type Raft {
 }
   claim @turns.size == Stone.all.size and @ring_slips.size == Stone.all.size
 
-pub fn Raft.new() -> Raft {
-  Raft { crew: Crew(), turns: Stone.all.map(_ => 0.0), ring_slips: Stone.all.map(_ => 0.0) }
+pub fn Raft.new(take crew: Crew = Crew()) -> Raft {
+  Raft { crew, turns: Stone.all.map(_ => 0.0), ring_slips: Stone.all.map(_ => 0.0) }
 }
 
 // The radians that a stone has turned ahead, which is counterclockwise.

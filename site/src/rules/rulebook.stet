@@ -184,3 +184,15 @@ pub spec fn has_ridden(sea: Sea, seconds: F64, before: Raft, after: Raft) -> Boo
   alone.advance(sea, seconds)
   is_unmoved(alone, after)
 }
+
+// Both rafts are level and at rest on the starting line, with these crews and every wish open.
+pub spec fn starts_with(player: Crew, rival: Crew, race: Race) -> Bool {
+  race.seconds == 0.0 and is_on_the_line(player, race.player) and is_on_the_line(rival, race.rival)
+}
+
+spec fn is_on_the_line(crew: Crew, racer: Racer) -> Bool {
+  identical(racer.raft.crew, crew)
+    and racer.raft.distance == 0.0
+    and racer.raft.speed == 0.0
+    and racer.landings.is_empty()
+}
