@@ -52,7 +52,7 @@ The proofs are about the code in site/src/rules, out to `Race.play` and `Race.ad
 **No paddle pushes while all of its shells are out of the water.** It pushes with its deeper shell, where a splash shows. One that dips briefly pushes harder while it does, so over a whole turn its place decides how well it bites. The labels "dry" and "sunk" go by that place alone, and a paddle that can't reach the level line gets nothing from a passing crest.
 
 - It's proved that only the paddles' pushes and the drag change a raft's speed, and that each push comes from a shell of a fitted scallop whose underside is below the waves. That claim finds the shells and the waves by the code's own geometry.
-- It's only tested that this agrees with the shells and the water that are drawn, and that the splashes and the color come from the shell that pushes. So is the pace: alone on supplies 0 to 11, the three rivals average within a tenth of 234, 209 and 189 s.
+- It's only tested that this agrees with the shells and the water that are drawn, and that the splashes and the color come from the shell that pushes. So is the pace: alone on supplies 0 to 11, the three rivals average within a tenth of 223, 179 and 172 s.
 
 **Removing a part stops exactly what it drove.**
 

@@ -5,10 +5,16 @@ import ./crew { Crew }
 import ./engine { Engine }
 import ./paddles { driven_paddles, float_lag }
 import ./parts { Link, Part, possible_links }
-import ./raft { knob_radius }
+import ./raft { knob_radius, steady_speed }
 import ./sea { Weather }
 
-// A guess at an engine's speed in steady weather, in no particular unit.
+// How much of its best thrust a paddle gives over a whole wave, as measured on real rafts.
+table mean_share(weather: Weather) -> F64 {
+  :swell => 0.46
+  :chop  => 0.66
+}
+
+// A guess at the meters a second that an engine would settle at, in steady weather.
 pub fn promise(engine: Engine, draft: Int, weather: Weather) -> F64 {
   paddles = driven_paddles(engine, draft)
   frequency = tau / weather.period
@@ -16,7 +22,7 @@ pub fn promise(engine: Engine, draft: Int, weather: Weather) -> F64 {
   thrust = paddles.sum(
     paddle => paddle.thrust(free_rate / (frequency * float_lag(paddles, paddle.rocker)).hypot(1.0))
   )
-  max(thrust, 0.0).sqrt()
+  steady_speed(max(thrust, 0.0) * mean_share(weather), draft)
 }
 
 // A random variation that needs no more creatures than the crew has.
@@ -46,7 +52,7 @@ fn grow_branch(edit engine: Engine, crew: Crew, edit rng: Rng) {
   for _ in 0..rng.below(4) {
     onward =
       possible_links.filter(link => link.touches(tip) and not engine.moves(link.across_from(tip)))
-    link = rng.choice(onward) else break
+    link = rng.choice(onward.filter(it => can_afford(it, engine, crew))) else break
     for part in parts_of(link) { fit_if_spare(edit engine, part, crew) }
     tip = link.across_from(tip)
     if not engine.moves(tip) { return }
@@ -61,6 +67,11 @@ fn parts_of(link: Link) -> List<Part> {
     :belt => [:weed(link.pair)]
     :ratchet => [:crab(link.pair)]
   }
+}
+
+fn can_afford(link: Link, engine: Engine, crew: Crew) -> Bool {
+  missing = parts_of(link).filter(part => not engine.parts.has(part))
+  missing.all(part => engine.count(part.species()) + missing.size <= crew.count(part.species()))
 }
 
 fn fit_if_spare(edit engine: Engine, part: Part, crew: Crew) {

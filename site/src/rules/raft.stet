@@ -73,6 +73,11 @@ pub fn drag(speed: F64, draft: Int) -> F64 {
   F64(draft + 50) / 110.0 * (speed + 0.05 * speed * speed.abs())
 }
 
+// The speed at which the drag would balance this thrust.
+pub fn steady_speed(thrust: F64, draft: Int) -> F64 {
+  10.0 * ((1.0 + 22.0 * thrust / F64(draft + 50)).sqrt() - 1.0)
+}
+
 spec fn has_stroke(engine: Engine) -> Bool {
   any stone, chain in engine.chains {
     engine.parts.has(:scallop(stone)) and chain.any(link => link.coupling == :ratchet)

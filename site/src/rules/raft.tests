@@ -216,3 +216,7 @@ test "any raft that loses all its crabs or all its scallops only slows down" (se
     expect if before == 0.0 { raft.speed == 0.0 } else { 0.0 < raft.speed / before < 1.0 }
   }
 }
+
+test "at its steady speed, a raft's drag is its thrust" (thrust: u8, draft: u8) {
+  expect drag(steady_speed(F64(thrust), draft), draft).is_near(F64(thrust), 1e-9)
+}

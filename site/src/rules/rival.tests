@@ -1,5 +1,7 @@
-import ./race { Race }
+import ./legs { VoyageNumber, leg_of }
+import ./race { Race, Side }
 import ./stones { Pair }
+import ./voyage { Voyage }
 
 // A hand carries one creature, which it may have pulled out of the engine first.
 fn is_one_drag(moves: [Move]) -> Bool {
@@ -52,6 +54,83 @@ test "an old salt is well ahead of a dawdler" {
 test "each rival averages within a tenth of its usual time, and a fiercer one is quicker" {
   set_time_limit(120s)
   times = Skill.all.map(skill => List.filled_by(12, seed => solo(seed, skill).seconds).sum() / 12.0)
-  for at, usual in [234.0, 209.0, 189.0] { expect times[at].is_near(usual, usual / 10.0) }
+  for at, usual in [223.0, 179.0, 172.0] { expect times[at].is_near(usual, usual / 10.0) }
   expect times[0] > times[1] > times[2]
+}
+
+const scripted_engine: List<Part> = [
+  :crab(Pair(:bow, :a)), :weed(Pair(:a, :c)), :scallop(:c), :crab(Pair(:m, :stern)),
+  :weed(Pair(:m, :l)), :scallop(:l), :weed(Pair(:c, :g)), :scallop(:g), :weed(Pair(:j, :m)),
+  :scallop(:j),
+]
+
+// The scripted player never regears or pulls a part. It makes the first of these moves that it can.
+fn scripted_moves(crew: Crew) -> List<Move> {
+  doubles = Species.all.filter(species => crew.idle_count(species) > 1)
+  Species.all.map(species => Move.land(species))
+    + scripted_engine.map(part => Move.fit(part))
+    + doubles.sorted_by(species => -species.weight).map(species => Move.toss(species))
+}
+
+// Sails all three legs, with the player making a move every 3 seconds. Returns the two totals.
+fn sail_voyage(
+  number: VoyageNumber,
+  skill: Skill,
+  mind: Int,
+  moves_for: fn(Crew) -> List<Move>,
+) -> (Int, Int) {
+  var voyage = Voyage { number }, race = Race.first_leg(leg_of(number, 0))
+  for part in scripted_engine[..3] { expect race.play(:player, :fit(part)) }
+  loop {
+    var rival = Rival(mind), steps = 0, last_drag = 0.0
+    loop {
+      race.advance(0.025)
+      if race.is_over() { break }
+      expect race.seconds < 400.0
+      moves = rival.think(race.vantage(:rival), skill, 0.025, voyage.legs_to_come())
+      if not moves.is_empty() {
+        expect is_one_drag(moves) and race.seconds - last_drag > skill.pace - 1e-9
+        last_drag = race.seconds
+      }
+
+      for move in moves { expect race.play(:rival, move) }
+      steps += 1
+      if steps % 120 != 0 { continue }
+      for move in moves_for(race.player.raft.crew) {
+        if race.play(:player, move) { break }
+      }
+    }
+
+    if not voyage.sail_on(edit race) { break }
+  }
+
+  (voyage.total(:player, race), voyage.total(:rival, race))
+}
+
+fn scripted_margins(skill: Skill) -> List<Int> {
+  List.filled_by(12, at => {
+    (ours, theirs) = sail_voyage(at + 1, skill, at, scripted_moves)
+    ours - theirs
+  })
+}
+
+test "the scripted player loses at least eight of voyages 1 to 12 to the old salt" {
+  set_time_limit(240s)
+  expect scripted_margins(:old_salt).count(margin => margin < 0) >= 8
+}
+
+test "the scripted player wins at least eight of voyages 1 to 12 against the dawdler" {
+  set_time_limit(240s)
+  expect scripted_margins(:dawdler).count(margin => margin > 0) >= 8
+}
+
+fn scuttling_moves(crew: Crew) -> List<Move> {
+  crew.idle.map(species => Move.toss(species)) + crew.engine.parts.map(part => Move.pull(part))
+}
+
+test "a player who throws everyone overboard still sees all three legs end" {
+  set_time_limit(120s)
+  skill = each(Skill.dawdler, Skill.deckhand, Skill.old_salt)
+  (ours, theirs) = sail_voyage(each(1, 7, 9999), skill, 0, scuttling_moves)
+  expect ours == 0 and theirs > 75
 }

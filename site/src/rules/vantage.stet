@@ -33,3 +33,13 @@ pub fn Vantage.offer_for(self, species: Species) -> Landing? {
   island = try @course.island_beside(@own.raft.distance)
   @landing_on(island, species) catch _ { return none }
 }
+
+// Whether an island that's still ahead has a wish for this species, which the other hasn't taken.
+pub fn Vantage.is_wished_for_ahead(self, species: Species) -> Bool {
+  for at, island in @course.islands {
+    is_open = island.points_for(species) is not none and not @is_beaten_to(at, species)
+    if is_open and island.distance > @own.raft.distance { return true }
+  }
+
+  false
+}
