@@ -1,4 +1,5 @@
 import math { tau }
+import ./picture/frame { Frame }
 import ./rules/course { single_course }
 import ./rules/raft { pose_on }
 import ./rules/sea { Sea }
@@ -39,7 +40,7 @@ fn expect_true_aim(camera: Camera, deck: Deck, species: Species) {
 }
 
 test "a drop goes to what's drawn under it, in any window, at any weight and on any wave" {
-  camera = Camera.fitting(each(360, 600, 700, 800, 1000, 1121, 1600), 800)
+  camera = Camera.fitting(Frame { width: each(360, 600, 700, 800, 1000, 1121, 1600), height: 800 })
   for draft in [44, 60, 100, 130, 150, 168] {
     for moment in 0..10 {
       deck = Deck { pose: pose_on(Sea { swell: 1.0, seconds: F64(moment) / 2.0 }), draft }

@@ -23,7 +23,4 @@ main { position: fixed; inset: 0; overflow: clip; color: var(--ink); background:
 h1 { font-size: min(clamp(1.5rem, 7vmin, 5rem), 7.6cqw, 90cqh); font-style: italic; font-weight: normal; line-height: 1.1; white-space: nowrap; }
 p { max-width: none; margin: .2em 0 0; color: inherit; text-wrap: balance; font-size: inherit; line-height: 1.2; }
 
-/* The subtitle goes if there's no room for its one line, or its two in a narrow window. */
-@container (height < 4.6em) or ((width < 36em) and (height < 5.5em)) {
-  p { display: none; }
-}
+.cramped p { display: none; }

@@ -15,11 +15,16 @@ claim never uses Race.advance except [game.step]
 
 view Page() {
   live is_under_way = game.race.phase is not :adrift
+  live is_cramped = viewport.camera.headroom() < F64(viewport.frame.header_height() + 110)
 
   <main class="light" on.keydown.escape={hand.put_back()}>
     <Scene/>
-    <div class="headroom" style.height="{100.0 * viewport.camera.headroom()}%">
-      <hgroup class.sr-only={@is_under_way} class.title={not @is_under_way}>
+    <div class="headroom" style.height="{viewport.camera.headroom()}px">
+      <hgroup
+        class.sr-only={@is_under_way}
+        class.title={not @is_under_way}
+        class.cramped={@is_cramped}
+      >
         <h1>"The Passengers Are the Engine"</h1>
         <p>"Turn your hitchhikers into a wave-driven machine, and race the other raft west."</p>
       </hgroup>

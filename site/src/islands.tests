@@ -50,9 +50,9 @@ test "a rival that's behind is drawn to the east, and an island comes from the w
   expect tab.texts(css(".standing.rival small")) == ["0 m/s · 1200 m to go"]
   expect not tab.texts(css(".standing.player small"))[0].starts_with("0 m/s")
 
-  // It comes within reach 150 units from the edge of a picture that's 1280 wide.
+  // It comes within reach 150 units from the edge of a picture that's 1489 wide.
   expect becomes_true(60s, () => tab.count(css(".wishes.beside")) == 1)
-  expect position_of(tab, ".land").x.is_near(-490.0, 15.0)
+  expect position_of(tab, ".land").x.is_near(-594.0, 15.0)
 }
 
 test "an island that has gone by fades, and sends the scallop that it wished for back to work" {
@@ -60,7 +60,7 @@ test "an island that has gone by fades, and sends the scallop that it wished for
   tab = set_sail()
   expect becomes_true(60s, () => tab.count(css(".wishes.beside")) == 1)
   expect becomes_true(120s, () => tab.count(css(".wishes.beside")) == 0)
-  expect position_of(tab, ".land").x.is_near(490.0, 15.0)
+  expect position_of(tab, ".land").x.is_near(594.0, 15.0)
 
   grab(tab, paddle.position())
   expect tab.count(css(".held .scallop")) > 0

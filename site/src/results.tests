@@ -17,8 +17,8 @@ test "a race that ends in mid-drag is tallied, and the next one starts afresh" {
   tab = set_sail()
   expect becomes_true(60s, () => tab.count(css(".wishes.beside")) == 1)
 
-  // Tern Rock comes within reach after 160 of the 1200 meters, which is 60 of the chart's 450.
-  expect numbers_in(tab, ".marker.player", "transform")[0].is_near(440.0, 1.0)
+  // Tern Rock comes within reach after 160 of the 1200 meters, which is 63 of the chart's 474.
+  expect numbers_in(tab, ".marker.player", "transform")[0].is_near(448.8, 1.0)
   grab(tab, paddle.position())
   drop_at(tab, position_of(tab, ".land"))
 

@@ -1,5 +1,5 @@
 import test_tabs { BrowserTab, becomes_true, css, open_tab, wait }
-import ./keyboard { fit_by_keys, toss_by_keys }
+import ./keyboard { fit_by_keys, pull_by_keys, toss_by_keys }
 import ./picture/anatomy { perch_of }
 import ./rules/point { Point }
 import ./rules/stones { Stone }
@@ -60,7 +60,30 @@ test "the raft, its weight, the eddy and an island's wishes are in the clear in 
   expect (over_raft, windows_that_hide(tab, ".wishes")) == ([], [])
 }
 
+test "the heaviest raft is clear of the footer in every window, and shows its weight" {
+  set_time_limit(240s)
+  tab = open_tab("/")
+  tab.set_frame_rate(4)
+  fit_by_keys(tab, [ratchet, belt, paddle])
+  wait(1s)
+
+  // This raft stands still and keeps everyone, with a paddle hanging straight down from its keel.
+  pull_by_keys(tab, paddle)
+  fit_by_keys(tab, [:scallop(:i)])
+  wait(195s)
+  lowest = ".player :is(.pumice, .part.scallop .scallop, .staff, .caption)"
+  for _ in 0..5 {
+    wait(250ms)
+    expect_afloat(tab, "player", 62)
+    footer = tab.bounding_box(css("footer"))
+    expect tab.bounding_boxes(css(lowest)).all(box => box.y + box.height <= footer.y)
+  }
+
+  expect windows_that_hide(tab, lowest) == []
+}
+
 test "a float with nothing to drive is drawn on the surface that's drawn" {
+  set_time_limit(120s)
   tab = open_tab("/")
   for _ in 0..6 {
     wait(700ms)

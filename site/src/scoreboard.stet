@@ -3,9 +3,10 @@ import ./game
 import ./picture/creatures { Creature }
 import ./rules/course { first_prize }
 import ./rules/race { Side }
+import ./viewport
 
 pub view Scoreboard() {
-  <header>
+  <header class.stacked={viewport.frame.is_stacked()} class.short={viewport.frame.is_short()}>
     <Standing side={:player} name="You"/>
     <Chart/>
     <Standing side={:rival} name={game.skill.label}/>
@@ -22,26 +23,41 @@ view Standing(side: Side, name: Str) {
   </p>
 }
 
+// The chart's units are pixels, so a narrow one is shorter but no smaller.
+live chart_width = F64(viewport.frame.chart_width())
+
+const finish_x = 38.0
+
 // West is to the left, as it is in the picture.
 fn chart_x(distance: F64) -> F64 {
-  (500.0 - 450.0 * (distance / game.race.course.length).clamp(0.0, 1.0)).round_to(1)
+  start = @chart_width - 8.0
+  (start - (start - finish_x) * (distance / game.race.course.length).clamp(0.0, 1.0)).round_to(1)
 }
 
+// In a short window, the wishes stand on their islands to save a row.
 view Chart() {
+  live is_short = viewport.frame.is_short()
+  live wish_width = min((@chart_width - 46.0) / 14.5, 25.0).round_to(1)
+
   <svg
     class="chart"
-    viewBox="0 -24 520 56"
+    width={@chart_width}
+    viewBox={if @is_short { "0 -15 {@chart_width} 30" } else { "0 -20 {@chart_width} 56" }}
     role="img"
-    aria-label="The course, which passes four islands"
+    aria-label="The course, which passes {game.race.course.islands.size} islands"
   >
-    <path class="route" d="M50 0H500"/>
-    <path class="finish" d="M50 8V-20l16 5l-16 6"/>
-    <text x="42" y="5">"+{first_prize}"</text>
+    <path class="route" d="M{finish_x} 0H{chart_x(0.0)}"/>
+    <path class="finish" d="M{finish_x} 10V-14l14 4l-14 6"/>
+    <text x={finish_x - 6.0} y="5">"+{first_prize}"</text>
     for at, island in game.race.course.islands key at {
-      <g transform="translate({chart_x(island.distance)})">
+      <g transform="translate({chart_x(island.distance)} {if @is_short { 7 } else { 0 }})">
         <path class="isle" d="M-22 2Q-8 -13 2 -8T22 2z"/>
         for i, wish in island.wishes key i {
-          <g transform="translate({(i - 1) * 25} 21) scale(.42)">
+          x = F64(i - 1) * @wish_width
+          <g
+            class="wished"
+            transform="translate({x} {if @is_short { -7 } else { 22 }}) scale({@wish_width / 54.0})"
+          >
             <Creature species={wish.species}/>
           </g>
         }
@@ -50,8 +66,8 @@ view Chart() {
     for side in Side.all {
       <path
         class="marker {side.name}"
-        transform="translate({chart_x(game.race.racer(side).raft.distance)})"
-        d={if side == :player { "M0 0l7 -14h-14z" } else { "M0 0l7 12h-14z" }}
+        transform="translate({chart_x(game.race.racer(side).raft.distance)}) scale(1 {if side == :player { -1 } else { 1 }})"
+        d={if @is_short { "M0 5l7 10h-14z" } else { "M0 0l7 13h-14z" }}
       />
     }
   </svg>

@@ -1,16 +1,18 @@
-// The camera for the window as it is now.
+// The window as it is now, and the camera for it.
 import ./picture/camera { Camera }
+import ./picture/frame { Frame }
 
-pub var camera = fitted()
+pub var frame = measured()
+pub live camera = Camera.fitting(@frame)
 
-fn fitted() -> Camera {
+fn measured() -> Frame {
   (width, height) = Window.size()
-  Camera.fitting(width, height)
+  Frame { width, height }
 }
 
 task follow_window {
   loop {
     await Window.wait_for(["resize"])
-    @camera = fitted()
+    @frame = measured()
   }
 }

@@ -1,46 +1,57 @@
 // Where things go in a window of any shape. The origin is the middle of the player's waterline.
 import ../rules/course { landing_reach }
 import ../rules/point { Point }
-
-// A square of this size is always in view, and the rest of the window is more sea and sky.
-const least_size = 800.0
+import ./frame { Frame }
 
 pub const units_per_meter = 26.0
 pub const far_scale = 0.42
 pub const eddy_radii = Point { x: 52.0, y: 42.0 }
 
-// Nothing on a starting raft rises this far above the level line, even on the crest of a swell.
+// Nothing on a raft rises this far above the level line, even on the crest of a swell.
 const raft_height = 255.0
 
-// `skirt` is a strip of the height, at the bottom, that's only there for the footer to cover.
-pub data Camera { width: F64 = least_size, height: F64 = least_size, skirt: F64 = 0.0 }
+// Nor does a paddle on the heaviest raft reach this far below it, in a trough.
+const raft_depth = 215.0
 
-pub fn Camera.fitting(width: Int, height: Int) -> Camera {
-  // At this width coach.css gives the footer a second row, which only a tall window has room for.
-  skirt = if width <= 560 and 4 * height < 5 * width { 26 } else { 0 }
-  shorter_side = F64(max(min(width, height - skirt), 1))
+// This much is always in view between the header and the footer, from the top of an island's wishes
+// down. The rest of the window is more sea and sky.
+const least_width = 800.0
+const least_height = 770.0
+
+// `pixel` is how many units there are to one of the screen's. `brim` and `skirt` are the strips of
+// the height that the header and the footer cover.
+pub data Camera { width: F64, height: F64, pixel: F64, brim: F64, skirt: F64 }
+
+pub fn Camera.fitting(frame: Frame) -> Camera {
+  (width, height) = (F64(max(frame.width, 1)), F64(max(frame.height, 1)))
+  (header, footer) = (F64(frame.header_height()), F64(frame.footer_height()))
+  pixel = max(least_width / width, least_height / max(height - header - footer, height / 2.0))
   Camera {
-    width: least_size * F64(max(width, 1)) / shorter_side,
-    height: least_size * F64(max(height, 1)) / shorter_side,
-    skirt: least_size * F64(skirt) / shorter_side,
+    width: pixel * width,
+    height: pixel * height,
+    pixel,
+    brim: pixel * header,
+    skirt: pixel * footer,
   }
 }
 
-fn Camera.spare_height(self) -> F64 { @height - @skirt - least_size }
+fn Camera.spare_height(self) -> F64 { @height - @brim - @skirt - least_height }
 
 pub fn Camera.left(self) -> F64 { -@width / 2.0 }
-pub fn Camera.top(self) -> F64 { -585.0 - 0.55 * @spare_height() }
-pub fn Camera.horizon(self) -> F64 { -375.0 - 0.2 * @spare_height() }
+pub fn Camera.top(self) -> F64 { raft_depth - least_height - @brim - 0.55 * @spare_height() }
+
+// Islands are on the horizon, which is well above the top of the rival's raft.
+pub fn Camera.horizon(self) -> F64 { -422.0 - 0.2 * @spare_height() }
 
 // The middle of the rival's waterline. A long lead is squeezed, so that it's never out of sight.
 pub fn Camera.rival_at(self, meters_ahead: F64) -> Point {
   room = @width / 2.0 - 185.0
-  Point { x: -room * (meters_ahead / landing_reach).tanh(), y: -296.0 - 0.12 * @spare_height() }
+  Point { x: -room * (meters_ahead / landing_reach).tanh(), y: -278.0 - 0.12 * @spare_height() }
 }
 
-// How much of the window's height is clear above both rafts at the start, from 0 to 1.
+// How many pixels of the window's height are above both rafts.
 pub fn Camera.headroom(self) -> F64 {
-  (@rival_at(0.0).y - far_scale * raft_height - @top()) / @height
+  (@rival_at(0.0).y - far_scale * raft_height - @top()) / @pixel
 }
 
 // The eddy where passengers go overboard is astern if there's room, and otherwise below.

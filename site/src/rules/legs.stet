@@ -30,9 +30,9 @@ pub fn leg_of(number: VoyageNumber, index: Int) -> Leg {
   sights = whole.sample(landmarks, 3 * leg_count)
 
   var rng = random.stream(number, index), islands = List<Island>()
-  for at, nearest in [130, 360, 600] {
+  for at, nearest in [130, 370, 610] {
     (name, scenery) = sights[3 * index + at]
-    distance = F64(nearest + 10 * rng.below(10))
+    distance = F64(nearest + 10 * rng.below(8))
     islands.push(Island(name, scenery, distance, drawn_wishes(edit rng)))
   }
 

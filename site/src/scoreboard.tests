@@ -1,0 +1,21 @@
+import test_tabs { css, open_tab }
+
+with test_tabs
+
+test "the chart can be read in every window, and fits beside or under the scores" {
+  set_time_limit(120s)
+  tab = open_tab("/")
+  tab.set_frame_rate(4)
+  for width in [320, 481, 639, 640, 819, 820, 1400] {
+    for height in [350, 640, 1200] {
+      tab.resize(width, height)
+      expect tab.bounding_box(css(".chart text")).height >= 16.0
+      expect tab.bounding_boxes(css(".wished")).all(wish => wish.width >= 14.0)
+      boxes = tab.bounding_boxes(css("header > *"))
+      for at, box in boxes {
+        expect box.x >= 0.0 and box.x + box.width <= F64(width)
+        expect not boxes[..at].any(other => other.overlaps(box))
+      }
+    }
+  }
+}
