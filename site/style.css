@@ -8,6 +8,8 @@
   --font-size: 17px;
   --paper: #fbf6e9;
   --ink: #26344a;
+  --player: #c2432b;
+  --rival: #44489c;
   --ahead: #f0a31c;
   --astern: #8d5cc4;
   --rocking: #3fb3a6;
@@ -21,8 +23,8 @@ body {
 
 dialog { background: var(--paper); color: var(--ink); }
 
-.player { --team: #c2432b; }
-.rival { --team: #44489c; }
+.player { --team: var(--player); }
+.rival { --team: var(--rival); }
 dialog::backdrop { background: #1b3f8640; }
 
 /* Keeping the race is the default, so it has the bold button. */

@@ -16,7 +16,11 @@ test "on a bare raft the waves turn the rockers and no other stone" {
 test "both rafts start with the same passengers, and show their weight" {
   tab = open_tab("/")
   side = each("player", "rival")
-  expect tab.texts(css(".{side} .idlers")) == ["ratchet", "belt", "paddle", "gear ×2"]
+  expect tab.texts(css(".player .idlers")) == ["ratchet", "belt", "paddle", "gear ×2"]
+  for look in [".crab", ".leaf", ".scallop", ".barnacle", ".turtle"] {
+    expect tab.count(css(".rival .idlers {look}")) == tab.count(css(".player .idlers {look}"))
+  }
+
   expect tab.texts(css(".{side} .weight")) == ["8"]
 }
 
@@ -63,4 +67,13 @@ test "in every window, the title and subtitle are between the header and the raf
   }
 
   expect crowded == []
+}
+
+test "the rival's only label is its weight, which can be read in any window" {
+  tab = open_tab("/")
+  for (width, height) in [(320, 350), (390, 800), (1280, 800)] {
+    tab.resize(width, height)
+    expect tab.texts(css("#scene .rival text")) == ["8"]
+    expect tab.bounding_box(css(".rival .weight")).height >= 12.0
+  }
 }

@@ -24,7 +24,7 @@ p { margin: 0; }
   stroke-width: 5;
   stroke-linejoin: round;
   paint-order: stroke;
-  font-size: 15px;
+  font-size: clamp(15px, 15 * var(--pixel), 23px);
   font-style: italic;
   font-weight: bold;
   text-anchor: middle;
@@ -32,10 +32,6 @@ p { margin: 0; }
 
 .lesson { fill: none; stroke: #c2432b; stroke-width: 2.5; stroke-linecap: round; stroke-linejoin: round; }
 .trail { stroke-dasharray: 2 8; }
-
-@media (max-width: 700px) and (aspect-ratio <= 2/3) {
-  .complaint { font-size: 21px; }
-}
 
 /* A tall phone has room for two full rows. */
 @media (max-width: 700px) and (height >= 640px) and (aspect-ratio <= 3/5) {

@@ -7,7 +7,15 @@
 .bubble { fill: #fffdf6dd; stroke: #26344a66; stroke-width: 1.2; }
 .beside .eager .bubble { fill: #ffe28a; stroke: #8a4b06; stroke-width: 2.5; }
 rect { fill: var(--ink); }
-text { fill: var(--paper); font-size: 17px; font-weight: bold; text-anchor: middle; }
+text { fill: var(--paper); font-size: clamp(17px, 10 * var(--pixel), 23px); font-weight: bold; text-anchor: middle; }
+
+.name, .reach { font-size: max(21px, 11 * var(--pixel)); stroke-linejoin: round; paint-order: stroke; }
+.name { fill: var(--ink); stroke: var(--paper); stroke-width: .25em; font-style: italic; }
+.reach { fill: var(--ink); stroke-width: .6em; font-weight: normal; }
+.reach:is(.ours, .theirs) { fill: #fff; font-weight: bold; }
+.reach.ours { stroke: var(--player); }
+.reach.theirs { stroke: var(--rival); }
+.reach.ours.theirs { stroke: var(--ink); }
 
 .settler { scale: .6; animation: settle .7s ease-out; }
 .stain { fill: var(--team); opacity: .5; }

@@ -31,10 +31,22 @@ view OnHorizon(meters_ahead: F64, children: view()) {
   }
 }
 
+table reach_words(is_player_near: Bool, is_rival_near: Bool) -> Str {
+  true  | true  => "In reach: both"
+  true  | false => "In reach: only you"
+  false | true  => "In reach: only rival"
+  false | false => "Out of reach"
+}
+
 view Harbor(at: Int, island: Island) {
   live is_beside = island.is_in_reach(@distance)
+  live is_beside_rival = island.is_in_reach(game.race.rival.raft.distance)
 
   <Landscape scenery={island.scenery}/>
+  <text class="name" y="-34">{island.name}</text>
+  <text class="reach" class.ours={@is_beside} class.theirs={@is_beside_rival} y="26">
+    {reach_words(@is_beside, @is_beside_rival)}
+  </text>
   <g class="wishes" class.beside={@is_beside}>
     for i, wish in island.wishes key i {
       <g transform="translate({(i - 1) * 78} -102)"><Bubble island={at} wish={wish}/></g>
@@ -54,7 +66,7 @@ view Bubble(island: Int, wish: Wish) {
   >
     <path class="bubble" d={blot(32.0, 1.8, wish.points)}/>
     <g transform="translate(0 -2) scale(.85)"><Creature species={wish.species}/></g>
-    <rect x="-18" y="19" width="36" height="20" rx="10"/>
+    <rect x="-22" y="19" width="44" height="20" rx="10"/>
     <text y="35">"+{wish.points}"</text>
   </g>
   if @is_granted {

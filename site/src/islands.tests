@@ -1,8 +1,11 @@
-import test_tabs { becomes_true, css, wait }
+import test_tabs { becomes_true, css, open_tab, wait }
+import ./keyboard { fit_by_keys, pull_by_keys }
 import ./picture/anatomy { nook_of }
 import ./rules/species { Species }
 import ./rules/stones { Pair }
-import ./sailing { drop_at, grab, numbers_in, paddle, position_of, set_sail }
+import ./sailing {
+  belt, drop_at, grab, meters_to_go, numbers_in, paddle, position_of, ratchet, set_sail,
+}
 
 with test_tabs
 
@@ -67,4 +70,45 @@ test "an island that has gone by fades, and sends the scallop that it wished for
   drop_at(tab, position_of(tab, ".land"))
   expect tab.count(css(".player .part.scallop")) == 1
   expect tab.texts(css(".standing.player strong")) == ["You 0 pts"]
+}
+
+test "with 932 and 1046 m to go, Tern Rock is named, clear of both rafts, and only in our reach" {
+  set_time_limit(120s)
+  tab = open_tab("/")
+  tab.set_frame_rate(4)
+  fit_by_keys(tab, [ratchet, belt, paddle])
+  expect becomes_true(90s, () => meters_to_go(tab) <= 941)
+  pull_by_keys(tab, paddle)
+  expect becomes_true(60s, () => meters_to_go(tab, "rival") <= 1046)
+  expect 930 <= meters_to_go(tab) <= 934
+  expect tab.texts(css(".land .name")) == ["Tern Rock"]
+  expect tab.texts(css(".land .reach")) == ["In reach: only you"]
+  for (width, height) in [(1280, 800), (320, 350), (390, 800)] {
+    tab.resize(width, height)
+    island = tab.bounding_box(css(".land"))
+    expect tab.bounding_boxes(css(".vessel")).all(raft => raft.y >= island.y + island.height)
+  }
+}
+
+test "an island says which rafts have it in reach, as they come and go" {
+  set_time_limit(120s)
+  tab = open_tab("/")
+  tab.set_frame_rate(4)
+  fit_by_keys(tab, [ratchet, belt, paddle])
+  expect becomes_true(60s, () => tab.count(css(".reach")) == 1)
+  var seen = Set<Text>()
+  while meters_to_go(tab) > 880 {
+    words = tab.texts(css(".reach"))[0]
+    near = ["player", "rival"].map(side => 920 < meters_to_go(tab, side) <= 1040)
+    expect words == reach_words(near[0], near[1])
+    seen.add(words)
+    wait(1s)
+  }
+
+  expect seen == Set.of<Text>([
+    "Out of reach",
+    "In reach: only you",
+    "In reach: both",
+    "In reach: only rival",
+  ])
 }

@@ -80,7 +80,7 @@ pub fn angle_of(tab: BrowserTab, stone: Stone) -> F64 {
 
 pub fn angles(tab: BrowserTab) -> List<F64> { Stone.all.map(stone => angle_of(tab, stone)) }
 
-pub fn meters_to_go(tab: BrowserTab) -> Int {
-  standing = tab.texts(css(".standing.player small"))[0]
+pub fn meters_to_go(tab: BrowserTab, side: Str = "player") -> Int {
+  standing = tab.texts(css(".standing.{side} small"))[0]
   standing.split(' ').list().filter_map(word => word.to_int())[1]
 }

@@ -29,6 +29,7 @@ pub view Scene() {
   <svg
     id="scene"
     viewBox="{@camera.left()} {@camera.top()} {@camera.width} {@camera.height}"
+    style.--pixel="{@camera.pixel}px"
     role="group"
     aria-label="Two pumice rafts on the sea"
     class.can-grab={hand.hovered is not none}

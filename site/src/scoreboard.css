@@ -15,6 +15,7 @@ small { color: var(--ink); font-variant-numeric: tabular-nums; }
 .route { stroke: var(--ink); stroke-width: 1.5; stroke-dasharray: 1 5; stroke-linecap: round; }
 .finish { fill: var(--ahead); stroke: var(--ink); stroke-linejoin: round; }
 .isle { fill: #5ea36c; }
+.sandbar { fill: var(--paper); stroke: #2f7044; }
 .marker { fill: var(--team); stroke: var(--paper); }
 text { fill: var(--ink); font-size: 17px; font-weight: bold; text-anchor: end; }
 

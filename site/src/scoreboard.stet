@@ -37,7 +37,7 @@ fn chart_x(distance: F64) -> F64 {
 // In a short window, the wishes stand on their islands to save a row.
 view Chart() {
   live is_short = viewport.frame.is_short()
-  live wish_width = min((@chart_width - 46.0) / 14.5, 25.0).round_to(1)
+  live wish_width = min((@chart_width - 46.0) / 16.0, 23.0).round_to(1)
 
   <svg
     class="chart"
@@ -50,13 +50,24 @@ view Chart() {
     <path class="finish" d="M{finish_x} 10V-14l14 4l-14 6"/>
     <text x={finish_x - 6.0} y="5">"+{first_prize}"</text>
     for at, island in game.race.course.islands key at {
-      <g transform="translate({chart_x(island.distance)} {if @is_short { 7 } else { 0 }})">
-        <path class="isle" d="M-22 2Q-8 -13 2 -8T22 2z"/>
+      <g transform="translate({chart_x(island.distance)})">
+        if @is_short {
+          <rect
+            class="sandbar"
+            x={-1.6 * @wish_width}
+            y="-11"
+            width={3.2 * @wish_width}
+            height="22"
+            rx="9"
+          />
+        } else {
+          <path class="isle" d="M-22 2Q-8 -13 2 -8T22 2z"/>
+        }
         for i, wish in island.wishes key i {
           x = F64(i - 1) * @wish_width
           <g
             class="wished"
-            transform="translate({x} {if @is_short { -7 } else { 22 }}) scale({@wish_width / 54.0})"
+            transform="translate({x} {if @is_short { 0 } else { 22 }}) scale({@wish_width / 48.0})"
           >
             <Creature species={wish.species}/>
           </g>

@@ -45,7 +45,7 @@ pub fn Camera.horizon(self) -> F64 { -422.0 - 0.2 * @spare_height() }
 
 // The middle of the rival's waterline. A long lead is squeezed, so that it's never out of sight.
 pub fn Camera.rival_at(self, meters_ahead: F64) -> Point {
-  room = @width / 2.0 - 185.0
+  room = @width / 2.0 - 192.0
   Point { x: -room * (meters_ahead / landing_reach).tanh(), y: -278.0 - 0.12 * @spare_height() }
 }
 

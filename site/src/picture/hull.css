@@ -25,10 +25,10 @@
 .tick { stroke: var(--ink); }
 .level { stroke: var(--team); stroke-width: 1.5; stroke-dasharray: 2 7; stroke-linecap: round; }
 .tag { fill: var(--paper); stroke: var(--team); stroke-width: 1.5; }
-text { fill: var(--team); font-size: 19px; font-weight: bold; text-anchor: middle; }
-.caption { fill: var(--ink); font-size: 15px; font-style: italic; font-weight: normal; }
+text { fill: var(--team); font-size: clamp(19px, 13 * var(--pixel), 23px); font-weight: bold; text-anchor: middle; }
+.caption { fill: var(--ink); font-size: 18px; font-style: italic; font-weight: normal; }
 
 /* The rival is far off, so its figure is drawn larger. */
-:global(.rival) .tag { r: 26px; }
-:global(.rival) .weight { font-size: 32px; translate: 0 4px; }
+:global(.rival) .tag { r: max(28px, 20 * var(--pixel)); }
+:global(.rival) .weight { font-size: max(36px, 28 * var(--pixel)); translate: 0 calc(.33em - 6px); }
 :global(.rival) .caption { display: none; }
