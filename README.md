@@ -16,7 +16,7 @@ Waves lift two floats, which rock the two end stones. Drag passengers from the d
 | Weed | belt | 1 | spans a gap, and keeps the direction |
 | Scallop | paddle | 2 | pushes while a shell is in the water, and bites best just above the waterline |
 | Barnacles | gear | 1 | mesh with a ringed neighbor, and reverse the direction |
-| Turtle | cargo | 5 | does nothing, but two islands pay for one |
+| Turtle | cargo | 5 | does nothing, but some islands pay for one |
 
 - Paddle on small stones in long swell, and on big ones in short chop. The weather changes every 36 seconds.
 - Idle passengers sink you too. Drag those that you don't want to the eddy.

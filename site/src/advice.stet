@@ -73,11 +73,15 @@ pub table use_of(species: Species) -> Str {
   :weed      => "Weed belts two stones across a gap, and they turn the same way."
   :crab      => "A crab grips two stones that touch, and ratchets any motion into a forward stroke."
   :scallop   => "A scallop is a paddle. It bites best on a gold stone just above the waterline."
-  :turtle    => "A turtle is heavy and does no work, but two of the islands pay for one."
+  :turtle    => "A turtle is heavy and does no work, but some islands pay for one."
 }
 
 pub fn advice(race: Race, in_hand: Species?) -> Text {
   (raft, seen) = (race.player.raft, race.vantage(:player))
+  if race.is_halted() and race.course.is_contested {
+    return "The leg is over, and nothing can be rebuilt. Open the results to go on."
+  }
+
   if race.is_over() { return "The race is over." }
   if next_lesson(race) is some(lesson) { return lesson.words }
   if in_hand is some(species) and seen.offer_for(species) is none { return use_of(species) }

@@ -24,3 +24,5 @@ h1 { font-size: min(clamp(1.5rem, 7vmin, 5rem), 7.6cqw, 90cqh); font-style: ital
 p { max-width: none; margin: .2em 0 0; color: inherit; text-wrap: balance; font-size: inherit; line-height: 1.2; }
 
 .cramped p { display: none; }
+
+.offer { align-self: center; height: 1.75em; min-height: 0; border: 1px solid var(--player); background: var(--paper); font-size: clamp(.8rem, 2.2vmin, 1.1rem); pointer-events: auto; }

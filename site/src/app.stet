@@ -3,10 +3,12 @@ import ./coach { Coach }
 import ./game
 import ./guide { Guide }
 import ./hand
+import ./logbook { Logbook }
 import ./results { Results }
 import ./rules/race { Race }
 import ./scene { Scene }
 import ./scoreboard { Scoreboard }
+import ./starting { VoyageDialog }
 import ./viewport
 
 // No handler can move the rival's parts or the clock. Only the game's own step does that.
@@ -15,11 +17,16 @@ claim never uses Race.advance except [game.step]
 
 view Page() {
   live is_under_way = game.race.phase is not :adrift
-  live is_cramped = viewport.camera.headroom() < F64(viewport.frame.header_height() + 110)
+  live is_cramped = viewport.camera.headroom() < F64(viewport.frame.header_height() + 118)
 
   <main class="light" on.keydown.escape={hand.put_back()}>
     <Scene/>
     <div class="headroom" style.height="{viewport.camera.headroom()}px">
+      if not @is_under_way and game.voyage is none {
+        <button class="offer" on.click={game.open_sheet(:new_voyage)}>
+          "Go on a voyage of three legs"
+        </button>
+      }
       <hgroup
         class.sr-only={@is_under_way}
         class.title={not @is_under_way}
@@ -34,6 +41,8 @@ view Page() {
     match game.sheet {
       some(:guide) => <Guide on.close={game.close_sheet()}/>
       some(:results) => <Results on.close={game.close_sheet()}/>
+      some(:new_voyage) => <VoyageDialog on.close={game.close_sheet()}/>
+      some(:logbook) => <Logbook key={game.voyages_begun} on.close={game.close_sheet()}/>
       none => {}
     }
     <dialog.ConfirmDialog/>

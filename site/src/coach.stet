@@ -11,8 +11,8 @@ pub view Coach() {
   <footer>
     <Forecast/>
     <p class="advice" role="status">{advice(game.race, hand.held?.species)}</p>
-    if game.race.is_over() {
-      <button on.click={game.open_sheet(:results)}>"Results"</button>
+    if game.race.is_halted() {
+      <button on.click={game.open_results()}>"Results"</button>
     } else {
       <button on.click={game.open_sheet(:guide)}>"Field guide"</button>
     }

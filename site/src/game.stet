@@ -1,25 +1,31 @@
-// The race that's on the page, and the clock that runs it.
+// The race that's on the page, any voyage that it's a leg of, and the clock that runs it.
 import widgets/dialog
+import ./rules/legs { VoyageNumber, leg_of }
 import ./rules/race { Race, Side }
 import ./rules/racer { Move }
 import ./rules/rival { Rival, Skill }
 import ./rules/species { Species }
+import ./rules/voyage { Voyage }
 import ./wake { Wake }
 
 // Longer steps than this would be too coarse for the chop.
 const longest_step = 0.025
 
 // A sheet covers the picture, and nothing moves or can be moved while it does.
-pub type Sheet = guide | results
+pub type Sheet = guide | results | new_voyage | logbook
 
 pub var sheet: Sheet? = none
 pub var skill = Skill.dawdler
 pub var race = Race(new_seed())
+pub var voyage: Voyage? = none
+pub var voyages_begun = 0
 pub var wake = Wake()
 pub var tossed: List<Species> = []
 var rival = Rival(new_seed())
 
 fn new_seed() -> Int { Random.below(1_000_000) }
+
+pub fn total(side: Side) -> Int { @voyage?.total(side, @race) else @race.score(side) }
 
 pub fn play(move: Move) -> Bool {
   claim before Race.play(_, side, made) { side == :player and made == move }
@@ -30,29 +36,56 @@ pub fn play(move: Move) -> Bool {
 }
 
 pub fn open_sheet(which: Sheet) { @sheet = which }
+
+pub fn open_results() {
+  @sheet = if @voyage is none { :results } else { :logbook }
+}
+
 pub fn close_sheet() { @sheet = none }
 
-// Starts a new race, but asks first if that would drop one.
 pub action challenge(against: Skill) {
   skip if running
 
-  if @race.phase == :racing {
-    is_agreed = await dialog.confirm(
-      "Give up this race?",
-      detail: "A new one against the {against.label.lower_ascii()} would take its place.",
-      accept: "Start a new race",
-      decline: "Keep this race",
-      is_destructive: true,
-    )
-    if not is_agreed { return }
-  }
-
-  start_over(against)
+  if not await may_replace("race", against) { return }
+  @skill = against
+  @voyage = none
+  @race = Race(new_seed())
+  begin()
 }
 
-fn start_over(against: Skill) {
+// Without a number, one is drawn.
+pub action embark(against: Skill, typed: VoyageNumber?) {
+  skip if running
+
+  if not await may_replace("voyage", against) { return }
+  number: VoyageNumber = typed else (1 + Random.below(9999))
   @skill = against
-  @race = Race(new_seed())
+  @voyage = Voyage { number }
+  @voyages_begun += 1
+  @race = Race.first_leg(leg_of(number, 0))
+  begin()
+  @sheet = :logbook
+}
+
+// Asks first, if there's anything to lose.
+fn may_replace(coming: Str, against: Skill) -> Bool {
+  is_on_voyage = @voyage is some(voyage) and not voyage.is_over(@race)
+  if not is_on_voyage and @race.phase != :racing { return true }
+  going = if is_on_voyage { "voyage" } else { "race" }
+  await dialog.confirm(
+    "Give up this {going}?",
+    detail: "A new {coming} against the {against.label.lower_ascii()} would take its place.",
+    accept: "Start a new {coming}",
+    decline: "Keep this {going}",
+    is_destructive: true,
+  )
+}
+
+pub fn sail_on() {
+  if edit @voyage is some(voyage) and voyage.sail_on(edit @race) { begin() }
+}
+
+fn begin() {
   @rival = Rival(new_seed())
   @wake = Wake()
   @tossed = []
@@ -60,7 +93,7 @@ fn start_over(against: Skill) {
 }
 
 task run {
-  run while @sheet is none and not @race.is_over()
+  run while @sheet is none and not @race.is_halted()
 
   var last_frame = await Window.next_frame()
   loop {
@@ -79,9 +112,10 @@ fn step(seconds: F64) {
 
   @race.advance(seconds)
   for side in Side.all { @wake.follow(side, @race.racer(side).raft, @race.sea) }
-  if @race.is_over() { @sheet = :results }
+  if @race.is_over() { open_results() }
   if @race.phase is not :racing { return }
-  for move in @rival.think(@race.vantage(:rival), @skill, seconds) {
+  legs_to_come = @voyage?.legs_to_come() else 0
+  for move in @rival.think(@race.vantage(:rival), @skill, seconds, legs_to_come) {
     if not @race.play(:rival, move) { panic("the rival only makes legal moves") }
   }
 }

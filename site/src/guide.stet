@@ -2,9 +2,9 @@
 import widgets/dialog
 import ./advice { use_of }
 import ./picture/creatures { Creature }
-import ./results { NewRace }
 import ./rules/course { first_prize }
 import ./rules/species { Species }
+import ./starting { NewRace, NewVoyage, VoyageRules }
 
 pub view Guide(on.close) {
   <dialog.Dialog class="guide" aria-label="Field guide" on.close={on.close()}>
@@ -39,7 +39,9 @@ pub view Guide(on.close) {
         "Islands pay for the creatures that they wish for. The first raft home gets {first_prize} more points and ends the race, and the higher score wins. "
         "In a dead heat, both get the {first_prize}."
       </p>
+      <VoyageRules/>
       <NewRace/>
+      <NewVoyage/>
     </div>
   </dialog.Dialog>
 }

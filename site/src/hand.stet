@@ -43,7 +43,7 @@ pub live hovered: Held? = if @held is none and @pointer is some(point) {
 }
 
 fn passenger_at(point: Point) -> Held? {
-  if game.race.is_over() { return none }
+  if game.race.is_halted() { return none }
   passenger_near(@deck.aboard(point), game.race.player.raft)
 }
 
@@ -55,7 +55,7 @@ fn target_at(point: Point) -> Target {
 // A working part comes out at once, so whatever it drove stops while it's in the hand.
 pub fn pick_up(passenger: Held) {
   put_back()
-  if game.race.is_over() { return }
+  if game.race.is_halted() { return }
   if passenger.origin is some(part) and not game.play(:pull(part)) { return }
   @held = passenger
 }

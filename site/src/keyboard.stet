@@ -33,7 +33,7 @@ pub view Controls() {
   <g id="controls" tabindex="-1">
     if hand.held is some(held) {
       <Destinations species={held.species}/>
-    } else if not game.race.is_over() {
+    } else if not game.race.is_halted() {
       <Passengers/>
     }
   </g>

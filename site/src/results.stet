@@ -3,13 +3,19 @@ import widgets/dialog
 import ./game
 import ./rules/race { Race, Side }
 import ./rules/rival { Skill }
+import ./starting { NewRace, NewVoyage }
 
-fn verdict(race: Race, rival: Skill) -> Text {
-  match race.winner() {
+pub fn verdict(winner: Side?, rival: Skill) -> Text {
+  match winner {
     some(:player) => "You win!"
     some(:rival) => "The {rival.label.lower_ascii()} wins"
     none => "It's a tie"
   }
+}
+
+pub fn clock_time(seconds: F64) -> Text {
+  whole = seconds.floor().to_int_clamped()
+  "{whole / 60}:{(whole % 60).zero_pad(2)}"
 }
 
 pub view Results(on.close) {
@@ -17,12 +23,14 @@ pub view Results(on.close) {
     <div class="stack">
       <Outcome race={game.race} rival={game.skill}/>
       <NewRace/>
+      <NewVoyage/>
     </div>
   </dialog.AlertDialog>
 }
 
 view Outcome(race: Race, rival: Skill) {
-  <h2 tabindex="-1" autofocus>{verdict(race, rival)}</h2>
+  <h2 tabindex="-1" autofocus>{verdict(race.winner(), rival)}</h2>
+  <p class="time">"The race took {clock_time(race.seconds)}."</p>
   if Side.all.all(side => race.is_first_home(side)) {
     <p class="dead-heat">"A dead heat! Both rafts were first home."</p>
   }
@@ -40,21 +48,4 @@ view Tally(race: Race, side: Side, name: Str) {
     }
     <div><dt>"First home"</dt><dd>"{race.prize(side)}"</dd></div>
   </dl>
-}
-
-table difficulty(skill: Skill) -> Str {
-  :dawdler  => "gentle"
-  :deckhand => "steady"
-  :old_salt => "fierce"
-}
-
-pub view NewRace() {
-  <h3>"Start a new race against"</h3>
-  <div class="rivals">
-    for skill in Skill.all {
-      <button class.primary={skill == game.skill} on.click={game.challenge(skill)}>
-        {skill.label} " " <i>"({difficulty(skill)})"</i>
-      </button>
-    }
-  </div>
 }

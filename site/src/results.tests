@@ -107,9 +107,12 @@ test "a player who is first home still only ties or loses, if the rival has land
 
 // No player could mirror the rival through the page, so this reads the results' markup.
 test "a dead heat is shown as a tie, with the prize on both tallies" {
-  markup = Outcome.html(dead_heat(true), :dawdler).into_text()
+  race = dead_heat(true)
+  markup = Outcome.html(race, :dawdler).into_text()
   texts = markup.split('>').list().map(piece => Text(piece.cut('<').0))
   tally = "25|Tern Rock|0|Two Palms|0|Cinder Cone|0|Last Chance Cay|0|First home|25"
   expect texts.filter(text => not text.is_empty()).join("|").replace("&#39;", "'")
-    == "It's a tie|A dead heat! Both rafts were first home.|You|{tally}|Dawdler|{tally}"
+    == "It's a tie|The race took {clock_time(race.seconds)}.|A dead heat! Both rafts were first home.|You|{tally}|Dawdler|{tally}"
 }
+
+expect [0.0, 59.99, 60.0, 3725.5].map(clock_time) == ["0:00", "0:59", "1:00", "62:05"]

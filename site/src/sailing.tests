@@ -72,6 +72,23 @@ pub fn set_sail() -> BrowserTab {
   tab
 }
 
+// Starts a voyage from the opening screen, which leaves its first leg's briefing open.
+pub fn embarked(number: Int, rival: Str) -> BrowserTab {
+  tab = open_tab("/")
+  tab.set_frame_rate(4)
+  tab.click("Go on a voyage of three legs")
+  embark(tab, "{number}", rival)
+  tab
+}
+
+pub fn embark(tab: BrowserTab, number: Str, rival: Str) {
+  tab.type("Voyage number", number)
+  tab.type("Rival", rival)
+  tab.click("Start the voyage")
+}
+
+pub fn totals(tab: BrowserTab) -> List<Text> { tab.texts(css(".standing strong")) }
+
 pub fn idlers(tab: BrowserTab) -> List<Text> { tab.texts(css(".player .idlers")) }
 
 pub fn angle_of(tab: BrowserTab, stone: Stone) -> F64 {

@@ -2,12 +2,19 @@
 import ./game
 import ./picture/creatures { Creature }
 import ./rules/course { first_prize }
+import ./rules/legs { leg_count }
 import ./rules/race { Side }
 import ./viewport
 
 pub view Scoreboard() {
   <header class.stacked={viewport.frame.is_stacked()} class.short={viewport.frame.is_short()}>
     <Standing side={:player} name="You"/>
+    if game.voyage is some(voyage) {
+      <p class="voyage">
+        <span>"Voyage {voyage.number}"</span> " "
+        <small>"leg {voyage.earlier.size + 1} of {leg_count}"</small>
+      </p>
+    }
     <Chart/>
     <Standing side={:rival} name={game.skill.label}/>
   </header>
@@ -18,7 +25,7 @@ view Standing(side: Side, name: Str) {
   live speed = game.race.racer(side).raft.speed.round().to_int_clamped()
 
   <p class="standing {side.name}">
-    <strong>{name} " " <b>{game.race.score(side).with_noun("pt", "pts")}</b></strong>
+    <strong>{name} " " <b>{game.total(side).with_noun("pt", "pts")}</b></strong>
     <small>"{@speed} m/s · {@meters_left.to_fixed(0)} m to go"</small>
   </p>
 }

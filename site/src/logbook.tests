@@ -1,0 +1,104 @@
+import test_tabs { BrowserTab, becomes_true, css, wait }
+import ./keyboard { fit_by_keys, toss_by_keys }
+import ./rules/species { Species }
+import ./rules/voyage { seesaw }
+import ./sailing { belt, embark, embarked, idlers, meters_to_go, paddle, ratchet, totals }
+
+with test_tabs
+
+pub fn finish_leg(tab: BrowserTab) {
+  for _ in 0..60 {
+    if tab.count(css("dialog")) == 0 { wait(5s) }
+  }
+}
+
+// The old salt ends leg 1 of voyage 7, while the player has a turtle idle and barnacles in the
+// hand.
+pub fn after_first_leg() -> BrowserTab {
+  tab = embarked(7, "Old salt")
+  tab.click("To the raft")
+  fit_by_keys(tab, [ratchet, belt, paddle])
+  wait(30s)
+  tab.press_in("Pick up weed", "enter")
+  tab.press_in("Put ashore on The Twins", "enter")
+  wait(51s)
+  for species in [Species.weed, :weed, :crab, :scallop, :scallop] { toss_by_keys(tab, species) }
+  for _ in 0..4 { toss_by_keys(tab, :barnacles) }
+  fit_by_keys(tab, [:barnacles(:c)])
+  tab.press_in("Pull out the barnacles on small stone 3", "enter")
+  finish_leg(tab)
+  tab
+}
+
+test "the rafts sail on as they finished, at once, and nothing can be rebuilt before that" {
+  set_time_limit(120s)
+  tab = after_first_leg()
+  [ours, theirs] = tab.texts(css("tfoot td")) else panic("there are two totals")
+  expect ours == "8" and tab.texts(css("tbody td"))[1..] == ["Old salt", "8", theirs]
+  expect tab.texts(css(".harbors b")) == ["Gannet Stack", "Seal Skerry", "Kettle Top"]
+  expect tab.texts(css(".spells li"))[0] == "chop 46 s"
+
+  tab.press("escape")
+  wait(20s)
+  expect tab.count(css("#controls circle, .held")) == 0
+  tab.click("Results")
+  tab.click("Sail on")
+  expect tab.texts(css(".standing small")) == ["0 m/s · 800 m to go", "0 m/s · 800 m to go"]
+  expect totals(tab) == ["You 8 pts", "Old salt {theirs} pts"]
+  expect tab.texts(css(".voyage")) == ["Voyage 7 leg 2 of 3"]
+  expect tab.count(css(".player .part")) == 3 and tab.count(css(".player .stone.ahead")) == 2
+  wait(7500ms)
+  expect tab.texts(css(".forecast strong")) == ["Short chop for 39 s"] and meters_to_go(tab) < 800
+  expect idlers(tab) == ["gear", "cargo"] and tab.texts(css(".player .weight")) == ["12"]
+  wait(1s)
+  expect tab.texts(css(".player .weight")) == ["13"]
+}
+
+test "between legs, a new race or voyage asks before it drops this one" {
+  set_time_limit(120s)
+  tab = after_first_leg()
+  before = totals(tab)
+  tab.click("Another race or voyage")
+  tab.click("Dawdler (gentle)")
+  expect tab.is_visible("Give up this voyage?")
+  tab.press("enter")
+  embark(tab, "8", "Dawdler")
+  tab.click("Keep this voyage")
+  expect tab.is_visible("Before leg 2 of 3") and totals(tab) == before
+
+  embark(tab, "8", "Dawdler")
+  tab.click("Start a new voyage")
+  expect tab.is_visible("Voyage 8, against the dawdler")
+    and tab.is_focused(css("h2", text: "Before leg 1 of 3"))
+  expect totals(tab) == ["You 0 pts", "Dawdler 0 pts"]
+}
+
+test "the results give each leg's time and points, and the totals" {
+  rows = ["1|2:01|You|39|6", "2|1:35|Dawdler|9|47", "3|1:59|Dead heat|45|40"]
+  for at, total in ["39|6", "48|53", "93|93"] {
+    markup = Scorecards.html(seesaw[..at + 1], :dawdler).into_text()
+    texts = markup.split('>').list().map(piece => Text(piece.cut('<').0))
+    expect texts.filter(text => not text.is_empty()).join("|")
+      == "Leg|Time|First home|You|Dawdler|{rows[..at + 1].join("|")}|Total|{total}"
+  }
+}
+
+test "a player who never makes a stroke sees all three legs end, and each is counted once" {
+  set_time_limit(240s)
+  tab = embarked(7, "Old salt")
+  tab.click("To the raft")
+  toss_by_keys(tab, :crab)
+  for leg in 1..=3 {
+    finish_leg(tab)
+    expect tab.count(css("tbody tr")) == leg
+    if leg < 3 { tab.click("Sail on") }
+  }
+
+  total = tab.texts(css("tbody .rival")).filter_map(text => text.to_int()).sum()
+  expect total > 75 and totals(tab) == ["You 0 pts", "Old salt {total} pts"]
+  expect tab.texts(css("tfoot td")) == ["0", "{total}"]
+  expect tab.is_visible("The old salt wins") and tab.count(css(".onward")) == 0
+
+  tab.click("Dawdler (gentle)")
+  expect tab.count(css("dialog, .voyage")) == 0 and meters_to_go(tab) == 1200
+}
