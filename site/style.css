@@ -25,6 +25,10 @@ dialog { background: var(--paper); color: var(--ink); }
 
 .player { --team: var(--player); }
 .rival { --team: var(--rival); }
+[data-taker=player] { --taker: var(--player); }
+[data-taker=rival] { --taker: var(--rival); }
+[data-taker=both] { --taker: url(#both-teams); }
+
 dialog::backdrop { background: #1b3f8640; }
 
 /* Keeping the race is the default, so it has the bold button. */

@@ -6,6 +6,7 @@ import ./rules/raft { Raft }
 import ./rules/sea { Weather }
 import ./rules/species { Species }
 import ./rules/stones { Pair, Stone }
+import ./rules/vantage { Refusal }
 
 // The worst troubles come first.
 pub table Trouble | tag: Str    | remedy: Str {
@@ -74,6 +75,16 @@ pub table use_of(species: Species) -> Str {
   :crab      => "A crab grips two stones that touch, and ratchets any motion into a forward stroke."
   :scallop   => "A scallop is a paddle. It bites best on a gold stone just above the waterline."
   :turtle    => "A turtle is heavy and does no work, but some islands pay for one."
+}
+
+pub fn reason_for(refusal: Refusal, island: Str, species: Species) -> Text {
+  match refusal {
+    :too_early => "{island} isn't in reach yet."
+    :gone_by => "Too late! {island} has gone by."
+    :unwished => "{island} has no wish for {species.phrase}."
+    :granted => "You've already landed {species.phrase} on {island}."
+    :beaten => "Too late! The rival got there first with {species.phrase}."
+  }
 }
 
 pub fn advice(race: Race, in_hand: Species?) -> Text {

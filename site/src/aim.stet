@@ -17,7 +17,7 @@ const island_reach = 165.0
 // A passenger in the hand, and the job that it was taken from.
 pub data Held { species: Species, origin: Part? = none }
 
-pub type Target = place(Part) | driftwood | overboard | ashore
+pub type Target = place(Part) | driftwood | overboard | ashore(island: Int)
 
 fn nearest<T: Copy>(choices: [(T, F64)], within: F64) -> T? {
   (choice, distance) = try choices.min_by(((_, gap)) => gap)
@@ -68,7 +68,11 @@ pub fn target_near(
 ) -> Target {
   if point.distance_to(camera.eddy_at()) < eddy_reach { return :overboard }
   if opening_near(deck.aboard(point), openings) is some(place) { return :place(place) }
-  if is_over_island(point, camera, islands, distance) { :ashore } else { :driftwood }
+  if island_under(point, camera, islands, distance) is some(island) {
+    :ashore(island)
+  } else {
+    :driftwood
+  }
 }
 
 fn opening_near(aboard: Point, openings: [Opening]) -> Part? {
@@ -76,9 +80,9 @@ fn opening_near(aboard: Point, openings: [Opening]) -> Part? {
 }
 
 // An island that's out of reach counts too, so that a late drop is refused and not just let fall.
-fn is_over_island(point: Point, camera: Camera, islands: [Island], distance: F64) -> Bool {
+fn island_under(point: Point, camera: Camera, islands: [Island], distance: F64) -> Int? {
   scale = camera.land_scale()
-  islands.any(island => {
+  islands.find_where(island => {
     shore = camera.land_at(island.distance - distance)
     point.distance_to(shore - Point { y: 70.0 * scale }) < island_reach * scale
   })

@@ -20,7 +20,7 @@ fn expect_true_aim(camera: Camera, deck: Deck, species: Species) {
   }
 
   for point in spots_on(camera.land_at(0.0), 140.0, 10.0) {
-    expect target_near(point, camera, deck, openings, islands, abreast) == :ashore
+    expect target_near(point, camera, deck, openings, islands, abreast) == :ashore(0)
   }
 
   for opening in openings {

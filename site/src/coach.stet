@@ -10,7 +10,7 @@ import ./rules/sea { Weather }
 pub view Coach() {
   <footer>
     <Forecast/>
-    <p class="advice" role="status">{advice(game.race, hand.held?.species)}</p>
+    <p class="advice" role="status">{hand.refusal else advice(game.race, hand.held?.species)}</p>
     if game.race.is_halted() {
       <button on.click={game.open_results()}>"Results"</button>
     } else {

@@ -1,10 +1,12 @@
 // The player's hand. A passenger can be dragged, or picked up with one tap and put down with
 // another.
+import ./advice { reason_for }
 import ./aim { Held, Opening, Target, openings_for, passenger_near, target_near }
 import ./game
 import ./picture/deck { Deck }
 import ./rules/parts { Part }
 import ./rules/point { Point }
+import ./rules/species { Species }
 import ./viewport
 
 const tap_slack = 14.0
@@ -14,6 +16,7 @@ data Press { id: Int, start: Point, will_drop: Bool }
 
 pub var held: Held? = none
 pub var pointer: Point? = none
+pub var refusal: Text? = none
 var press: Press? = none
 var focused_place: Part? = none
 
@@ -58,6 +61,7 @@ pub fn pick_up(passenger: Held) {
   if game.race.is_halted() { return }
   if passenger.origin is some(part) and not game.play(:pull(part)) { return }
   @held = passenger
+  @refusal = none
 }
 
 pub fn put_down(target: Target) {
@@ -65,11 +69,28 @@ pub fn put_down(target: Target) {
   is_allowed = match target {
     :place(part) => game.play(:fit(part))
     :overboard => game.play(:toss(passenger.species))
-    :ashore => game.play(:land(passenger.species))
+    :ashore(island) => land(passenger.species, island)
     :driftwood => true
   }
 
   if is_allowed { @held = none } else { put_back() }
+}
+
+fn land(species: Species, island: Int) -> Bool {
+  _ = game.race.vantage(:player).landing_on(island, species) catch why {
+    explain(reason_for(why, game.race.course.islands[island].name, species))
+    return false
+  }
+
+  game.play(:land(species))
+}
+
+action explain(reason: Text) {
+  restart if running
+
+  @refusal = reason
+  await sleep(5s)
+  @refusal = none
 }
 
 // After a refusal or an interruption, the passenger goes back to what it was doing.
@@ -129,6 +150,7 @@ task let_go_under_sheet {
   run while game.sheet is not none
 
   put_back()
+  @refusal = none
 }
 
 // A button that's let go in another window is never reported.

@@ -6,7 +6,8 @@
 .wish.aimed { scale: 1.2; }
 .bubble { fill: #fffdf6dd; stroke: #26344a66; stroke-width: 1.2; }
 .beside .eager .bubble { fill: #ffe28a; stroke: #8a4b06; stroke-width: 2.5; }
-rect { fill: var(--ink); }
+[data-taker] .bubble { fill: var(--taker); fill-opacity: .6; }
+rect { fill: var(--taker, var(--ink)); }
 text { fill: var(--paper); font-size: clamp(17px, 10 * var(--pixel), 23px); font-weight: bold; text-anchor: middle; }
 
 .name, .reach { font-size: max(21px, 11 * var(--pixel)); stroke-linejoin: round; paint-order: stroke; }

@@ -5,6 +5,7 @@ import ./picture/creatures { Creature }
 import ./picture/land { FarShore, Landscape }
 import ./picture/shapes { blot, moved_to }
 import ./rules/course { Island, Wish }
+import ./rules/race { Taker }
 import ./viewport
 
 const sight_meters = 150.0
@@ -54,20 +55,30 @@ view Harbor(at: Int, island: Island) {
   </g>
 }
 
+table taker_word(taker: Taker) -> Str {
+  :player => "you"
+  :rival  => "rival"
+  :both   => "both"
+}
+
 view Bubble(island: Int, wish: Wish) {
   live is_granted = game.race.player.has_granted(island, wish.species)
-  live is_held = hand.held?.species == wish.species
+  live taker = game.race.taker(island, wish.species)
+  live is_held = hand.held?.species == wish.species and @taker is none
 
   <g
     class="wish"
-    class.granted={@is_granted}
+    data-taker={@taker?.name}
+    class.granted={@is_granted and @taker is none}
     class.eager={@is_held and not @is_granted}
-    class.aimed={@is_held and hand.target is some(:ashore)}
+    class.aimed={@is_held and hand.target == some(:ashore(island))}
   >
     <path class="bubble" d={blot(32.0, 1.8, wish.points)}/>
     <g transform="translate(0 -2) scale(.85)"><Creature species={wish.species}/></g>
-    <rect x="-22" y="19" width="44" height="20" rx="10"/>
-    <text y="35">"+{wish.points}"</text>
+    <rect x="-27" y="19" width="54" height="20" rx="10"/>
+    <text y="35">
+      if @taker is some(taker) { {taker_word(taker)} } else { "+{wish.points}" }
+    </text>
   </g>
   if @is_granted {
     <g class="player" transform="translate(-16 88)"><Settler wish={wish}/></g>

@@ -4,7 +4,8 @@ import ./picture/anatomy { nook_of }
 import ./rules/species { Species }
 import ./rules/stones { Pair }
 import ./sailing {
-  belt, drop_at, grab, meters_to_go, numbers_in, paddle, position_of, ratchet, set_sail,
+  belt, drop_at, embarked, grab, meters_to_go, numbers_in, paddle, position_of, ratchet, set_sail,
+  totals,
 }
 
 with test_tabs
@@ -70,6 +71,7 @@ test "an island that has gone by fades, and sends the scallop that it wished for
   drop_at(tab, position_of(tab, ".land"))
   expect tab.count(css(".player .part.scallop")) == 1
   expect tab.texts(css(".standing.player strong")) == ["You 0 pts"]
+  expect tab.texts(css(".advice")) == ["Too late! Tern Rock has gone by."]
 }
 
 test "with 932 and 1046 m to go, Tern Rock is named, clear of both rafts, and only in our reach" {
@@ -111,4 +113,37 @@ test "an island says which rafts have it in reach, as they come and go" {
     "In reach: both",
     "In reach: only rival",
   ])
+}
+
+test "in a voyage, the island and the chart show who took each wish, and a late drop is told why" {
+  set_time_limit(120s)
+  tab = embarked(7, "Dawdler")
+  tab.click("To the raft")
+  fit_by_keys(tab, [ratchet, belt, paddle])
+  wait(33s)
+  pull_by_keys(tab, paddle)
+  tab.press_in("Pick up weed", "enter")
+  tab.press_in("Put ashore on Twin Palms", "enter")
+  expect tab.texts(css(".wish")) == ["you", "+12", "+8"]
+
+  tab.press_in("Pick up a turtle", "enter")
+  tab.focus("Put ashore on Twin Palms")
+  expect becomes_true(60s, () => tab.texts(css(".wish")) == ["you", "rival", "+8"])
+  if each("at the same instant", "a second later") == "at the same instant" {
+    tab.press("enter")
+    expect tab.texts(css(".wish")) == ["you", "both", "+8"]
+    expect totals(tab) == ["You 20 pts", "Dawdler 12 pts"]
+    return
+  }
+
+  wait(1s)
+  tab.press("enter")
+  expect tab.texts(css(".advice")) == ["Too late! The rival got there first with a turtle."]
+  expect totals(tab) == ["You 8 pts", "Dawdler 12 pts"]
+  expect tab.count(css(".player .idlers.turtle")) == 1
+    and tab.count(css(".chart [data-taker]")) == 2
+  expect tab.count(css(".wished:has(.leaf) [data-taker=player]")) == 1
+  expect tab.count(css(".wished:has(.turtle) [data-taker=rival]")) == 1
+  wait(6s)
+  expect not tab.has_text(css(".advice"), "Too late!")
 }

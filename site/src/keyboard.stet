@@ -74,10 +74,13 @@ view Passengers() {
 view Destinations(species: Species) {
   live openings = hand.openings.sorted_by(it => Int(it.outlook))
 
-  if game.race.vantage(:player).offer_for(species) is some(offer) {
-    island = game.race.course.islands[offer.island]
-    shore = viewport.camera.land_at(island.distance - game.race.player.raft.distance)
-    <Destination at={shore} label="Put ashore on {island.name}" target={:ashore}/>
+  // A wish that's gone keeps its button, so that the focus stays put and a late Enter is told why.
+  for at, island in game.race.course.islands key at {
+    distance = game.race.player.raft.distance
+    if island.is_in_reach(distance) and island.points_for(species) is not none {
+      shore = viewport.camera.land_at(island.distance - distance)
+      <Destination at={shore} label="Put ashore on {island.name}" target={:ashore(at)}/>
+    }
   }
   <g transform={hand.deck.transform()}>
     for opening in @openings {

@@ -20,7 +20,7 @@ pub fn after_first_leg() -> BrowserTab {
   fit_by_keys(tab, [ratchet, belt, paddle])
   wait(30s)
   tab.press_in("Pick up weed", "enter")
-  tab.press_in("Put ashore on The Twins", "enter")
+  tab.press_in("Put ashore on Twin Palms", "enter")
   wait(51s)
   for species in [Species.weed, :weed, :crab, :scallop, :scallop] { toss_by_keys(tab, species) }
   for _ in 0..4 { toss_by_keys(tab, :barnacles) }

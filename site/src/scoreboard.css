@@ -17,6 +17,8 @@ small { color: var(--ink); font-variant-numeric: tabular-nums; }
 .finish { fill: var(--ahead); stroke: var(--ink); stroke-linejoin: round; }
 .isle { fill: #5ea36c; }
 .sandbar { fill: var(--paper); stroke: #2f7044; }
+[data-taker] { fill: var(--taker); }
+[data-taker] ~ :global(*) { opacity: .35; }
 .marker { fill: var(--team); stroke: var(--paper); }
 text { fill: var(--ink); font-size: 17px; font-weight: bold; text-anchor: end; }
 

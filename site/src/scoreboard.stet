@@ -76,6 +76,9 @@ view Chart() {
             class="wished"
             transform="translate({x} {if @is_short { 0 } else { 22 }}) scale({@wish_width / 48.0})"
           >
+            if game.race.taker(at, wish.species) is some(taker) {
+              <circle r="26" data-taker={taker.name}/>
+            }
             <Creature species={wish.species}/>
           </g>
         }

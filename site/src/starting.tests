@@ -16,7 +16,7 @@ test "voyage 7 shows the same first leg against any rival, and then waits for a 
   rival = each("Dawdler", "Old salt")
   tab = embarked(7, rival)
   expect tab.texts(css(".harbors li")) == [
-    "The Twins at 180 m +8 +12 +8",
+    "Twin Palms at 180 m +8 +12 +8",
     "Sand Dollar at 370 m +10 +8 +5",
     "Plover Spit at 640 m +6 +8 +2",
   ]

@@ -11,6 +11,10 @@ pub view Paints() {
       <stop offset=".4" stop-color="#4ea3c6" stop-opacity=".42"/>
       <stop offset="1" stop-color="#6dbccd" stop-opacity="0"/>
     </linearGradient>
+    <linearGradient id="both-teams">
+      <stop offset=".5" style.stop-color="var(--player)"/>
+      <stop offset=".5" style.stop-color="var(--rival)"/>
+    </linearGradient>
     // Pigment gathers at the edge of a wash as it dries.
     <radialGradient id="pumice" fx=".4" fy=".36">
       <stop offset="0" stop-color="#f4eee0"/>

@@ -12,8 +12,8 @@ pub type VoyageNumber = Int where 1 <= it <= 9999
 pub data Leg { course: Course, drifters: List<Species> }
 
 const landmarks: List<(Text, Scenery)> = [
-  ("Gannet Stack", :rock), ("Seal Skerry", :rock), ("The Molars", :rock),
-  ("Coconut Key", :palms), ("Hammock Isle", :palms), ("The Twins", :palms),
+  ("Gannet Stack", :rock), ("Seal Skerry", :rock), ("Molar Rock", :rock),
+  ("Coconut Key", :palms), ("Hammock Isle", :palms), ("Twin Palms", :palms),
   ("Old Smoky", :cone), ("Ember Peak", :cone), ("Kettle Top", :cone),
   ("Sand Dollar", :cay), ("Lonely Cay", :cay), ("Plover Spit", :cay),
 ]

@@ -97,6 +97,19 @@ pub fn Race.next_arrival(self) -> (Species, F64)? {
   (try @supply.creatures.get(@arrived_count()), @supply.arrival_time(@arrived_count()) - @seconds)
 }
 
+pub type Taker = player | rival | both
+
+// Who has taken a wish. In a single race, none is ever taken from the other raft.
+pub fn Race.taker(self, island: Int, species: Species) -> Taker? {
+  if not @course.is_contested { return none }
+  match (@player.has_granted(island, species), @rival.has_granted(island, species)) {
+    (true, true) => :both
+    (true, false) => :player
+    (false, true) => :rival
+    (false, false) => none
+  }
+}
+
 // In a dead heat, both rafts are.
 pub fn Race.is_first_home(self, side: Side) -> Bool {
   distance = @racer(side).raft.distance

@@ -42,6 +42,8 @@ test "landings at the same instant both pay, in either order, and only once" {
   for side in Side.all {
     expect not race.play(side, :land(:scallop)) and race.score(side) == 6
   }
+
+  expect race.taker(0, :scallop) == some(:both) and race.taker(0, :weed) is none
 }
 
 test "in a single race both rafts get Tern Rock's 6, however far apart they land" {
