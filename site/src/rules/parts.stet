@@ -1,9 +1,11 @@
 // A part is a passenger at work, and a link is a way that parts pass motion between two stones.
+import json { Json }
 import ./point { Point }
 import ./species { Species }
 import ./stones { Pair, Stone, contacts, gaps }
 
 pub type Part = barnacles(Stone) | weed(Pair) | crab(Pair) | scallop(Stone)
+pub Part is Json
 
 pub fn Part.species(self) -> Species {
   match self {

@@ -1,5 +1,6 @@
 // A raft with its score, and the moves that can be made on it. The player and the rival have the
 // same four, and no others.
+import json { Json }
 import ./crew { Crew, NotAboard }
 import ./engine { Misfit }
 import ./parts { Part }
@@ -12,7 +13,7 @@ pub type Move = fit(Part) | pull(Part) | toss(Species) | land(Species)
 pub type Unwanted {}
 
 // `seconds` is what the clock read.
-pub data Landing { island: Int, species: Species, points: Int, seconds: F64 }
+pub data Landing is Json { island: Int, species: Species, points: Int, seconds: F64 }
 
 pub type Racer { pub readonly raft: Raft, pub readonly landings: List<Landing> = [] }
 

@@ -1,5 +1,6 @@
 // The rival's mind. It reads only what can be seen from its raft, and answers with the moves of one
 // drag at a time.
+import json { Json }
 import random { Rng }
 import ./blueprint { promise, varied }
 import ./crew { Crew }
@@ -16,6 +17,8 @@ pub table Skill | label: Str | pace: F64 | foresight: F64 | landings_per_island:
   deckhand      | "Deckhand" | 3.5       | 20.0           | 2
   old_salt      | "Old salt" | 1.6       | 40.0           | 3
 }
+
+pub Skill is Json
 
 const ideas_per_drag = 64.0
 const ideas_per_daydream = 80

@@ -1,11 +1,12 @@
 // What's remembered of a race or a leg, once it's over.
+import json { Json }
 import ./course { first_prize }
 import ./race { Race, Side }
 import ./racer { Landing }
 
-pub data Winnings { landings: List<Landing>, is_first_home: Bool }
+pub data Winnings is Json { landings: List<Landing>, is_first_home: Bool }
 
-pub data Scorecard { seconds: F64, player: Winnings, rival: Winnings }
+pub data Scorecard is Json { seconds: F64, player: Winnings, rival: Winnings }
 
 pub fn Scorecard.new(race: Race) -> Scorecard {
   claim every side: Side { result.score(side) == race.score(side) }

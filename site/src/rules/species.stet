@@ -1,3 +1,5 @@
+import json { Json }
+
 // The creatures that hitch a ride. The turtle does no work, but an island pays well for one.
 pub table Species | weight: Int | phrase: Str | role: Str {
   crab            | 3           | "a crab"    | "ratchet"
@@ -6,3 +8,5 @@ pub table Species | weight: Int | phrase: Str | role: Str {
   barnacles       | 1           | "barnacles" | "gear"
   turtle          | 5           | "a turtle"  | "cargo"
 }
+
+pub Species is Json

@@ -1,4 +1,5 @@
 // The cluster of stones that both rafts are made of.
+import json { Json }
 import ./point { Point }
 
 pub table Girth | radius: F64 {
@@ -27,6 +28,8 @@ pub table Stone | x: F64 | height: F64 | girth: Girth {
   stern         | 302.0  | 203.0       | :medium
 }
 
+pub Stone is Json
+
 pub fn Stone.radius(self) -> F64 { @girth.radius }
 pub fn Stone.center(self) -> Point { Point { x: @x, y: -@height } }
 
@@ -36,7 +39,7 @@ pub fn Stone.tooth_count(self) -> Int { (@radius() / 3.0).to_int_clamped(1, 99) 
 // A rocker has a float beneath it, so it's where the waves get into the machine.
 pub fn Stone.is_rocker(self) -> Bool { self is :bow | :stern }
 
-pub data Pair { west: Stone, east: Stone }
+pub data Pair is Json { west: Stone, east: Stone }
 
 pub fn Pair.new(west: Stone, east: Stone) -> Pair { Pair { west, east } }
 
