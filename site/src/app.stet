@@ -5,6 +5,7 @@ import ./guide { Guide }
 import ./hand
 import ./logbook { Logbook }
 import ./results { Results }
+import ./resuming { LostVoyage, ResumeOffer }
 import ./rules/race { Race }
 import ./scene { Scene }
 import ./scoreboard { Scoreboard }
@@ -43,6 +44,8 @@ view Page() {
       some(:results) => <Results on.close={game.close_sheet()}/>
       some(:new_voyage) => <VoyageDialog on.close={game.close_sheet()}/>
       some(:logbook) => <Logbook key={game.voyages_begun} on.close={game.close_sheet()}/>
+      some(:resume_offer) => <ResumeOffer/>
+      some(:lost_voyage) => <LostVoyage on.close={game.close_sheet()}/>
       none => {}
     }
     <dialog.ConfirmDialog/>

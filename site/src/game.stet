@@ -1,5 +1,7 @@
 // The race that's on the page, any voyage that it's a leg of, and the clock that runs it.
 import widgets/dialog
+import ./keeping
+import ./rules/bookmark { Bookmark }
 import ./rules/legs { VoyageNumber, leg_of }
 import ./rules/race { Race, Side }
 import ./rules/racer { Move }
@@ -12,7 +14,7 @@ import ./wake { Wake }
 const longest_step = 0.025
 
 // A sheet covers the picture, and nothing moves or can be moved while it does.
-pub type Sheet = guide | results | new_voyage | logbook
+pub type Sheet = guide | results | new_voyage | logbook | resume_offer | lost_voyage
 
 pub var sheet: Sheet? = none
 pub var skill = Skill.dawdler
@@ -46,9 +48,12 @@ pub fn close_sheet() { @sheet = none }
 pub action challenge(against: Skill) {
   skip if running
 
-  if not await may_replace("race", against) { return }
+  if not await may_replace(:race, against) { return }
   @skill = against
-  @voyage = none
+  if @voyage.take() is some(dropped) and not dropped.is_over(@race) {
+    keeping.forget(dropped.number)
+  }
+
   @race = Race(new_seed())
   begin()
 }
@@ -57,7 +62,7 @@ pub action challenge(against: Skill) {
 pub action embark(against: Skill, typed: VoyageNumber?) {
   skip if running
 
-  if not await may_replace("voyage", against) { return }
+  if not await may_replace(:voyage, against) { return }
   number: VoyageNumber = typed else (1 + Random.below(9999))
   @skill = against
   @voyage = Voyage { number }
@@ -65,18 +70,34 @@ pub action embark(against: Skill, typed: VoyageNumber?) {
   @race = Race.first_leg(leg_of(number, 0))
   begin()
   @sheet = :logbook
+  keeping.clear()
+  keep_voyage()
 }
 
+type Outing = race | voyage
+
 // Asks first, if there's anything to lose.
-fn may_replace(coming: Str, against: Skill) -> Bool {
-  is_on_voyage = @voyage is some(voyage) and not voyage.is_over(@race)
-  if not is_on_voyage and @race.phase != :racing { return true }
-  going = if is_on_voyage { "voyage" } else { "race" }
+fn may_replace(coming: Outing, against: Skill) -> Bool {
+  own_number = if @voyage is some(voyage) and not voyage.is_over(@race) {
+    some(voyage.number)
+  } else {
+    none
+  }
+
+  if coming == :voyage and keeping.peek() is :found(saved) and own_number != saved.number {
+    if not await gives_up("the saved voyage", coming, against) { return false }
+  }
+
+  if own_number is not none { return await gives_up("this voyage", coming, against) }
+  @race.phase != :racing or await gives_up("this race", coming, against)
+}
+
+fn gives_up(going: Text, coming: Outing, against: Skill) -> Bool {
   await dialog.confirm(
-    "Give up this {going}?",
-    detail: "A new {coming} against the {against.label.lower_ascii()} would take its place.",
-    accept: "Start a new {coming}",
-    decline: "Keep this {going}",
+    "Give up {going}?",
+    detail: "A new {coming.name} against the {against.label.lower_ascii()} would take its place.",
+    accept: "Start a new {coming.name}",
+    decline: "Keep {going}",
     is_destructive: true,
   )
 }
@@ -90,6 +111,36 @@ fn begin() {
   @wake = Wake()
   @tossed = []
   @sheet = none
+}
+
+fn keep_voyage() {
+  current = @voyage else return
+  if current.is_over(@race) {
+    keeping.forget(current.number)
+  } else {
+    keeping.save(Bookmark(current, @race, @skill))
+  }
+}
+
+task offer_saved_voyage {
+  match keeping.take_up() {
+    :nothing => return
+    :found(bookmark) => if resume(bookmark) { return }
+    :unreadable => {}
+  }
+
+  keeping.clear()
+  @sheet = :lost_voyage
+}
+
+// The voyage waits under the offer, so that turning it down takes the usual question.
+fn resume(bookmark: Bookmark) -> Bool {
+  (resumed, leg) = bookmark.resume() catch _ { return false }
+  @skill = bookmark.skill
+  @voyage = resumed
+  @race = leg
+  @sheet = :resume_offer
+  true
 }
 
 task run {
@@ -110,9 +161,15 @@ task run {
 fn step(seconds: F64) {
   claim before Race.play(_, side, _) { side == :rival }
 
+  // A frame's later steps may come after the finish.
+  if @race.is_over() { return }
   @race.advance(seconds)
   for side in Side.all { @wake.follow(side, @race.racer(side).raft, @race.sea) }
-  if @race.is_over() { open_results() }
+  if @race.is_over() {
+    keep_voyage()
+    open_results()
+  }
+
   if @race.phase is not :racing { return }
   legs_to_come = @voyage?.legs_to_come() else 0
   for move in @rival.think(@race.vantage(:rival), @skill, seconds, legs_to_come) {

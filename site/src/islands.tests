@@ -1,11 +1,12 @@
 import test_tabs { becomes_true, css, open_tab, wait }
+import ./keeping { before_last_leg, opened_with, sail_on }
 import ./keyboard { fit_by_keys, pull_by_keys }
 import ./picture/anatomy { nook_of }
 import ./rules/species { Species }
 import ./rules/stones { Pair }
 import ./sailing {
-  belt, drop_at, embarked, grab, meters_to_go, numbers_in, paddle, position_of, ratchet, set_sail,
-  totals,
+  angle_of, belt, drawn_at, drop_at, embarked, grab, meters_to_go, numbers_in, paddle, position_of,
+  ratchet, set_sail, totals,
 }
 
 with test_tabs
@@ -146,4 +147,34 @@ test "in a voyage, the island and the chart show who took each wish, and a late 
   expect tab.count(css(".wished:has(.turtle) [data-taker=rival]")) == 1
   wait(6s)
   expect not tab.has_text(css(".advice"), "Too late!")
+}
+
+test "a scallop that's beaten to its wish while it's in the hand goes back to work" {
+  set_time_limit(120s)
+  tab = opened_with(before_last_leg())
+  sail_on(tab)
+  wait(28s)
+  expect becomes_true(10s, () => tab.count(css(".wishes.beside")) == 1)
+  expect tab.texts(css(".wish")) == ["+5", "+9", "+5"]
+  (is_touch, hub) = (each(false, true), drawn_at(tab, paddle.position()))
+  if is_touch { tab.finger_down(css("#scene"), hub.x, hub.y) } else { grab(tab, paddle.position()) }
+  expect becomes_true(60s, () => tab.texts(css(".wish")) == ["+5", "rival", "+5"])
+  wait(1s)
+  expect tab.count(css(".player .part.scallop")) == 0
+
+  island = position_of(tab, ".land")
+  if is_touch {
+    tab.finger_move(css("#scene"), island.x, island.y)
+    tab.finger_up()
+  } else {
+    drop_at(tab, island)
+  }
+
+  expect tab.texts(css(".advice")) == ["Too late! The rival got there first with a scallop."]
+  expect totals(tab) == ["You 39 pts", "Dawdler 40 pts"]
+  before = angle_of(tab, :c)
+  wait(1s)
+  expect numbers_in(tab, ".player .part.scallop > g", "transform")
+    == [-133.0, -70.0, angle_of(tab, :c)]
+  expect angle_of(tab, :c) < before
 }

@@ -1,6 +1,7 @@
 // A voyage between its legs: the results so far, and what the next leg holds.
 import widgets/dialog
 import ./game
+import ./keeping
 import ./picture/creatures { Creature }
 import ./results { clock_time, verdict }
 import ./rules/course { Course }
@@ -28,6 +29,11 @@ pub view Logbook(on.close) {
       </hgroup>
       if not finished.is_empty() { <Scorecards legs={finished} rival={game.skill}/> }
       if not voyage.is_over(game.race) {
+        if keeping.has_failed {
+          <p class="warning unsaved">
+            "The voyage couldn't be saved. It still plays, but a reload won't come back to this point."
+          </p>
+        }
         <Briefing course={leg_of(voyage.number, finished.size).course}/>
         if finished.is_empty() {
           <button class="primary onward" on.click={on.close()}>"To the raft"</button>

@@ -1,0 +1,163 @@
+import test_tabs { BrowserTab, css, open_blank_tab, open_tab, wait }
+import ./keyboard { fit_by_keys }
+import ./logbook { after_first_leg, finish_leg }
+import ./rules/bookmark { Roster }
+import ./rules/scorecard { Scorecard, Winnings }
+import ./sailing { belt, embark, embarked, idlers, meters_to_go, paddle, ratchet, totals }
+
+with test_tabs
+
+// Voyage 7 at 39 to 6, written out so that a change to the format would be noticed.
+const after_one_leg: Text = `{"number":7,"skill":"old_salt","legs":[{"seconds":121.5,`
+  + `"player":{"is_first_home":true,"landings":[`
+  + `{"island":0,"species":"weed","points":8,"seconds":30},`
+  + `{"island":2,"species":"scallop","points":6,"seconds":99}]},`
+  + `"rival":{"is_first_home":false,"landings":[`
+  + `{"island":2,"species":"scallop","points":6,"seconds":99}]}}],`
+  + `"player":{"idle":["barnacles"],"parts":[{"barnacles":"bow"},{"barnacles":"a"},`
+  + `{"crab":{"west":"a","east":"b"}},{"scallop":"b"}]},`
+  + `"rival":{"idle":["crab","weed","scallop","scallop"],"parts":[{"barnacles":"k"}]}}`
+
+// The player has the first lesson's engine, and the dawdler has scallops but no stroke.
+pub fn before_last_leg() -> Text {
+  var saved = json.decode<Bookmark>(after_one_leg)
+  saved.legs.push(Scorecard {
+    seconds: 100.0,
+    player: Winnings { landings: [], is_first_home: false },
+    rival: Winnings { landings: [], is_first_home: true },
+  })
+
+  saved.skill = :dawdler
+  saved.player = Roster { parts: [ratchet, belt, paddle], idle: [] }
+  json.encode(saved)
+}
+
+pub fn opened_with(saved: Str) -> BrowserTab {
+  tab = open_blank_tab()
+  tab.store(:local, key, saved)
+  tab.visit("/")
+  tab.set_frame_rate(4)
+  tab
+}
+
+pub fn sail_on(tab: BrowserTab) {
+  tab.click("Resume the voyage")
+  tab.click("Sail on")
+}
+
+fn rafts(tab: BrowserTab) -> (List<Text>, List<Text>, List<Int>) {
+  counts = ["player", "rival"].flat_map(
+    side => ["crab", "weed", "scallop", "barnacles"].map(it => tab.count(css(".{side} .part.{it}")))
+  )
+  (tab.texts(css(".weight")), idlers(tab), counts)
+}
+
+test "after a reload at a leg's results, or two, the voyage waits there with the same rafts" {
+  set_time_limit(120s)
+  tab = after_first_leg()
+  before = (totals(tab), rafts(tab), tab.texts(css("dialog")))
+  for answer in ["enter", "escape"] {
+    tab.reload()
+    tab.reload()
+    tab.press(answer)
+    wait(10s)
+    expect (totals(tab), rafts(tab), tab.texts(css("dialog"))) == before
+  }
+}
+
+test "a reload 40 s into leg 2, after a landing, goes back to 39 to 6 with every wish open" {
+  set_time_limit(120s)
+  tab = opened_with(after_one_leg)
+  before = rafts(tab)
+  sail_on(tab)
+  wait(26s)
+  tab.press_in("Pick up barnacles", "enter")
+  tab.press_in("Put ashore on Gannet Stack", "enter")
+  wait(14s)
+  expect totals(tab)[0] == "You 44 pts" and tab.count(css("[data-taker]")) > 0
+
+  tab.reload()
+  expect tab.is_visible("It stands at 39 to 6 against the old salt, before leg 2 of 3.")
+  tab.click("Resume the voyage")
+  tab.press("escape")
+  wait(10s)
+  expect totals(tab) == ["You 39 pts", "Old salt 6 pts"] and rafts(tab) == before
+  expect meters_to_go(tab) == 800 and tab.count(css("[data-taker], #controls circle")) == 0
+}
+
+test "a reload in leg 1 offers that leg afresh" {
+  tab = embarked(8, "Deckhand")
+  tab.click("To the raft")
+  fit_by_keys(tab, [ratchet, belt, paddle])
+  wait(10s)
+  tab.reload()
+  tab.click("Resume the voyage")
+  expect tab.is_visible("Voyage 8, against the deckhand")
+  tab.click("To the raft")
+  expect idlers(tab) == ["ratchet", "belt", "paddle", "gear ×2"] and meters_to_go(tab) == 800
+}
+
+test "after the last leg, there's nothing to resume" {
+  set_time_limit(120s)
+  tab = opened_with(before_last_leg())
+  sail_on(tab)
+  finish_leg(tab)
+  expect tab.count(css("tbody tr")) == 3
+  tab.reload()
+  expect tab.count(css("dialog, .voyage")) == 0
+}
+
+test "a voyage is kept until giving it up is agreed to" {
+  tab = opened_with(after_one_leg)
+  for answer in ["Keep this voyage", "Start a new race"] {
+    tab.click("Play a single race")
+    tab.click(answer)
+    tab.reload()
+  }
+
+  expect tab.count(css("dialog, .voyage")) == 0
+}
+
+test "a save that's cut short, or has a loop, can't be resumed, and a single race plays" {
+  looped = after_one_leg.replace(`{"scallop":"b"}`, `{"barnacles":"b"}`)
+  tab = opened_with(each(after_one_leg.first_bytes(200), "", looped[..]))
+  expect tab.is_visible("Your voyage couldn't be resumed")
+  tab.click("To the raft")
+  fit_by_keys(tab, [ratchet, belt, paddle])
+  wait(5s)
+  expect 1100 < meters_to_go(tab) < 1200 and tab.count(css(".voyage")) == 0
+  tab.reload()
+  expect tab.count(css("dialog")) == 0
+}
+
+test "without storage, a voyage says so and still plays" {
+  set_time_limit(120s)
+  tab = open_tab("/")
+  tab.set_frame_rate(4)
+  tab.set_storage_full(true)
+  tab.click("Go on a voyage of three legs")
+  embark(tab, "7", "Old salt")
+  tab.click("To the raft")
+  fit_by_keys(tab, [ratchet, belt, paddle])
+  finish_leg(tab)
+  expect tab.count(css(".unsaved")) == 1 and tab.stored_keys(:local) == []
+  tab.click("Sail on")
+  wait(5s)
+  expect tab.texts(css(".voyage")) == ["Voyage 7 leg 2 of 3"] and meters_to_go(tab) < 800
+}
+
+test "another tab asks before it replaces the saved voyage, and the first then leaves that alone" {
+  set_time_limit(120s)
+  other = open_tab("/")
+  other.click("Go on a voyage of three legs")
+  first = opened_with(after_one_leg)
+  embark(other, "8", "Dawdler")
+  expect other.is_visible("Give up the saved voyage?")
+  other.click("Start a new voyage")
+
+  sail_on(first)
+  finish_leg(first)
+  expect first.count(css(".unsaved")) == 1
+  other.reload()
+  expect other.is_visible("Voyage 8 is unfinished")
+}
