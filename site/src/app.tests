@@ -54,7 +54,7 @@ test "in every window, the title and subtitle are between the header and the raf
       tab.resize(width, height)
       (header, rafts) = (tab.bounding_boxes(css("header > *")), tab.bounding_boxes(css(".vessel")))
       lines = tab.bounding_boxes(css(".title > *"))
-      is_clear = lines.all(words => {
+      is_clear = (lines + tab.bounding_boxes(css(".offer"))).all(words => {
         header.all(above => above.y + above.height <= words.y)
           and rafts.all(raft => words.y + words.height <= raft.y)
       })

@@ -21,5 +21,9 @@ ol, li { margin: 0; padding: 0; list-style: none; }
 .swell { background: #1c5f96; color: #fff; }
 .chop { background: #bfe3e4; }
 
-/* It stays in sight while a small window scrolls. */
-.onward { position: sticky; bottom: 0; width: 100%; }
+.onward { width: 100%; }
+
+@media (width <= 420px) or (height < 640px) {
+  .logbook { padding: .8rem; font-size: .9rem; }
+  h2 { font-size: 1.3rem; }
+}

@@ -1,4 +1,5 @@
 import test_tabs { BrowserTab, becomes_true, css, wait }
+import ./keeping { before_last_leg, opened_with }
 import ./keyboard { fit_by_keys, toss_by_keys }
 import ./rules/species { Species }
 import ./rules/voyage { seesaw }
@@ -101,4 +102,15 @@ test "a player who never makes a stroke sees all three legs end, and each is cou
 
   tab.click("Dawdler (gentle)")
   expect tab.count(css("dialog, .voyage")) == 0 and meters_to_go(tab) == 1200
+}
+
+test "on a small phone, taps resume a voyage and sail on, and the results fit the window" {
+  set_time_limit(120s)
+  tab = opened_with(before_last_leg())
+  tab.resize(320, 350)
+  tab.tap("Resume the voyage")
+  expect not tab.overflows_horizontally(css("dialog"))
+  tab.tap("Sail on")
+  wait(3s)
+  expect meters_to_go(tab) < 800
 }

@@ -44,7 +44,7 @@ fn chart_x(distance: F64) -> F64 {
 // In a short window, the wishes stand on their islands to save a row.
 view Chart() {
   live is_short = viewport.frame.is_short()
-  live wish_width = min((@chart_width - 46.0) / 16.0, 23.0).round_to(1)
+  live wish_width = ((@chart_width - 46.0) / 18.0).clamp(16.0, 23.0).round_to(1)
 
   <svg
     class="chart"

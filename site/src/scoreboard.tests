@@ -1,10 +1,11 @@
 import test_tabs { css, open_tab }
+import ./sailing { embarked }
 
 with test_tabs
 
 test "the chart can be read in every window, and fits beside or under the scores" {
   set_time_limit(120s)
-  tab = open_tab("/")
+  tab = if each(false, true) { embarked(9999, "Deckhand") } else { open_tab("/") }
   tab.set_frame_rate(4)
   for width in [320, 481, 639, 640, 819, 820, 1400] {
     for height in [350, 640, 1200] {

@@ -91,6 +91,6 @@ pub view DraftMarks(weight: Int) {
     <path class="level" d="M-280 {mark_y(weight)}H366"/>
     <circle class="tag" cx="380" cy={mark_y(weight)} r="16"/>
     <text class="weight" x="380" y={mark_y(weight) + 6}>"{weight}"</text>
-    <text class="caption" x="372" y={mark_y(0) + 32}>"weight"</text>
+    <text class="caption" x="362" y={mark_y(0) + 32}>"weight"</text>
   </g>
 }
