@@ -8,7 +8,7 @@ import ./parts { Part }
 import ./race { Race, Side }
 import ./racer { Landing }
 import ./rival { Skill }
-import ./scorecard { Scorecard }
+import ./scorecard { Scorecard, points_on }
 import ./species { Species }
 import ./supply { castaways, leg_supply }
 import ./voyage { Voyage }
@@ -41,9 +41,8 @@ pub fn Bookmark.new(voyage: Voyage, race: Race, skill: Skill) -> Bookmark {
     and result.rival.describes(race.rival.raft.crew)
   claim result.number == voyage.number and result.skill == skill
   claim if race.is_over() {
-    result.legs.size == voyage.earlier.size + 1 and every side: Side {
-      result.legs.sum(card => card.score(side)) == voyage.total(side, race)
-    }
+    result.legs.size == voyage.earlier.size + 1
+      and every side: Side { points_on(result.legs, side) == voyage.total(side, race) }
   }
 
   Bookmark {
@@ -59,9 +58,9 @@ pub fn Bookmark.new(voyage: Voyage, race: Race, skill: Skill) -> Bookmark {
 pub fn Bookmark.resume(self) -> (Voyage, Race) fails Impossible {
   claim if succeeds {
     (voyage, race) = result
-    voyage.number == @number and identical(voyage.earlier, @legs) and every side: Side {
-      voyage.total(side, race) == @legs.sum(card => card.score(side))
-    }
+    voyage.number == @number
+      and identical(voyage.earlier, @legs)
+      and every side: Side { voyage.total(side, race) == points_on(@legs, side) }
   }
 
   claim if succeeds and @legs.size > 0 {
@@ -144,8 +143,15 @@ fn muster(roster: Roster, boarded: [Species]) -> Crew fails Impossible {
   claim if succeeds { result.boarded == boarded and roster.describes(result) }
 
   var crew = Crew()
-  for species in boarded { crew.board(species) }
-  for part in roster.parts {
+  for at, species in boarded {
+    invariant crew.boarded == boarded[..at] and crew.engine.parts.is_empty()
+
+    crew.board(species)
+  }
+
+  for at, part in roster.parts {
+    invariant crew.engine.parts == roster.parts[..at]
+
     crew.fit(part) catch _ { fail Impossible {} }
   }
 

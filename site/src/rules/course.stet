@@ -38,7 +38,7 @@ pub fn Island.is_in_reach(self, distance: F64) -> Bool {
 // Elsewhere, an island is known by its place in `islands`. If the course is contested, a wish goes
 // to whoever lands first, and otherwise each raft may grant it once.
 pub data Course { length: F64, islands: List<Island>, forecast: Forecast, is_contested: Bool }
-  where are_apart(islands)
+  where length > 0.0 and are_apart(islands)
 
 // No raft can have two islands in reach.
 fn are_apart(islands: [Island]) -> Bool {

@@ -48,6 +48,8 @@ pub fn Race.new(seed: Int) -> Race {
 }
 
 pub fn Race.first_leg(leg: Leg) -> Race {
+  claim result.phase == :adrift and identical(result.course, leg.course)
+
   Race.adrift(leg.course, leg_supply(castaways, leg.drifters))
 }
 
@@ -219,10 +221,21 @@ pub fn Race.advance(edit self, seconds: F64) {
 
   @seconds += seconds
   @take_on_arrivals()
-  if Side.all.any(side => @racer(side).raft.distance >= @course.length) { @phase = :finished }
+  if @player.raft.distance >= @course.length or @rival.raft.distance >= @course.length {
+    @phase = :finished
+  }
 }
 
 fn Race.take_on_arrivals(edit self) {
+  claim if identical(old @player, old @rival) { identical(@player, @rival) }
+  claim every place in old @arrived_count()..@arrived_count() {
+    @supply.arrival_time(place) <= @seconds
+  }
+
+  claim if @supply.arrival_time(@arrived_count()) <= @seconds {
+    @arrived_count() == @supply.creatures.size
+  }
+
   while @supply.arrival_time(@arrived_count()) <= @seconds {
     species = @supply.creatures.get(@arrived_count()) else return
     @player.board(species)

@@ -31,6 +31,8 @@ pub fn Racer.has_granted(self, island: Int, species: Species) -> Bool {
 
 // `offer` is the landing that's open to the creature in this move, if there is one.
 pub fn Racer.play(edit self, move: Move, offer: Landing?) fails Misfit | NotAboard | Unwanted {
+  require if offer is some(landing) { move == :land(landing.species) }
+
   claim succeeds
     == (rulebook.is_possible(move, old @raft.crew) and (move is not :land(_) or offer is not none))
   claim if fails { identical(self, old self) } else { rulebook.is_outcome(move, old self, self) }
@@ -41,7 +43,7 @@ pub fn Racer.play(edit self, move: Move, offer: Landing?) fails Misfit | NotAboa
   claim identical((@raft.distance, @raft.speed), old (@raft.distance, @raft.speed))
 
   // Points always cost a passenger.
-  claim @landings == old @landings or @raft.crew.draft() < old @raft.crew.draft()
+  claim identical(@landings, old @landings) or @raft.crew.draft() < old @raft.crew.draft()
 
   match move {
     :fit(part) => @raft.crew.fit(part)

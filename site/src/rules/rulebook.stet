@@ -71,7 +71,7 @@ pub spec fn is_wanted(species: Species, side: Side, race: Race) -> Bool {
 
 pub spec fn is_outcome(move: Move, before: Racer, after: Racer) -> Bool {
   (was, now) = (before.raft.crew, after.raft.crew)
-  is_unpaid = after.landings == before.landings
+  is_unpaid = identical(after.landings, before.landings)
   is_unmoved(before.raft, after.raft) and match move {
     :fit(part) => has_fitted(part, was, now) and is_unpaid
     :pull(part) => has_pulled(part, was, now) and is_unpaid
@@ -135,7 +135,7 @@ spec fn has_one_more_idle(species: Species, more: Crew, fewer: Crew) -> Bool {
 
 spec fn has_landed(species: Species, before: Racer, after: Racer) -> Bool {
   landing = after.landings.last() else return false
-  after.landings == before.landings + [landing] and landing.species == species
+  identical(after.landings, before.landings + [landing]) and landing.species == species
 }
 
 // Its latest landing was at this instant, on the island that's passing.

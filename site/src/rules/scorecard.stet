@@ -27,3 +27,12 @@ pub fn Scorecard.score(self, side: Side) -> Int {
   winnings.landings.sum(landing => landing.points)
     + if winnings.is_first_home { first_prize } else { 0 }
 }
+
+// One side's points over these legs, as the rules count them.
+pub spec fn points_on(cards: [Scorecard], side: Side) -> Int {
+  cards.sum(card => worth(if side == :player { card.player } else { card.rival }))
+}
+
+spec fn worth(winnings: Winnings) -> Int {
+  winnings.landings.sum(landing => landing.points) + if winnings.is_first_home { 25 } else { 0 }
+}

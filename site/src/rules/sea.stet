@@ -48,6 +48,8 @@ pub fn Forecast.weather_at(self, race_seconds: F64) -> Weather { @spell_at(race_
 const blend_seconds = 5.0
 
 pub fn Sea.advance(edit self, seconds: F64, forecast: Forecast, race_seconds: F64) {
+  claim identical(@seconds, old @seconds + seconds)
+
   is_rising = forecast.weather_at(race_seconds + blend_seconds / 2.0) == :chop
   change = if is_rising { seconds } else { -seconds }
   @chop = (@chop + change / blend_seconds).clamp(0.0, 1.0)

@@ -2,7 +2,7 @@
 import ./legs { VoyageNumber, leg_count, leg_of }
 import ./race { Race, Side }
 import ./rulebook
-import ./scorecard { Scorecard }
+import ./scorecard { Scorecard, points_on }
 
 // A leg joins `earlier` just as its race is replaced, so it's always counted in one or the other.
 pub data Voyage { number: VoyageNumber, earlier: List<Scorecard> = [] }
@@ -17,12 +17,18 @@ pub fn Voyage.is_over(self, race: Race) -> Bool {
 }
 
 pub fn Voyage.finished_legs(self, race: Race) -> List<Scorecard> {
+  claim result.size == @earlier.size + if race.phase == :finished { 1 } else { 0 }
+  claim if race.phase == :finished {
+    every side: Side {
+      points_on(result, side) == points_on(@earlier, side) + race.score(side)
+    }
+  }
+
   if race.is_over() { @earlier + [Scorecard(race)] } else { @earlier }
 }
 
 pub fn Voyage.total(self, side: Side, race: Race) -> Int {
-  claim result == @earlier.sum(card => card.score(side)) + race.score(side)
-  claim if race.is_over() { result == @finished_legs(race).sum(card => card.score(side)) }
+  claim result == points_on(@earlier, side) + race.score(side)
 
   @earlier.sum(card => card.score(side)) + race.score(side)
 }
