@@ -50,12 +50,10 @@ pub action challenge(against: Skill) {
 
   if not await may_replace(:race, against) { return }
   @skill = against
-  if @voyage.take() is some(dropped) and not dropped.is_over(@race) {
-    keeping.forget(dropped.number)
-  }
-
+  @voyage = none
   @race = Race(new_seed())
   begin()
+  keeping.forget_own()
 }
 
 // Without a number, one is drawn.
@@ -78,17 +76,14 @@ type Outing = race | voyage
 
 // Asks first, if there's anything to lose.
 fn may_replace(coming: Outing, against: Skill) -> Bool {
-  own_number = if @voyage is some(voyage) and not voyage.is_over(@race) {
-    some(voyage.number)
-  } else {
-    none
-  }
-
-  if coming == :voyage and keeping.peek() is :found(saved) and own_number != saved.number {
+  if coming == :voyage and keeping.is_another_tabs() {
     if not await gives_up("the saved voyage", coming, against) { return false }
   }
 
-  if own_number is not none { return await gives_up("this voyage", coming, against) }
+  if @voyage is some(voyage) and not voyage.is_over(@race) {
+    return await gives_up("this voyage", coming, against)
+  }
+
   @race.phase != :racing or await gives_up("this race", coming, against)
 }
 
@@ -116,7 +111,7 @@ fn begin() {
 fn keep_voyage() {
   current = @voyage else return
   if current.is_over(@race) {
-    keeping.forget(current.number)
+    keeping.forget_own()
   } else {
     keeping.save(Bookmark(current, @race, @skill))
   }

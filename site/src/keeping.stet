@@ -1,7 +1,6 @@
 // The one voyage that the browser keeps, which all of its tabs share.
 import json
 import ./rules/bookmark { Bookmark }
-import ./rules/legs { VoyageNumber }
 
 const key = "voyage"
 
@@ -13,17 +12,13 @@ var own_text: Text? = none
 
 pub var has_failed = false
 
-fn decoded(text: Text?) -> Kept {
-  saved = text else return :nothing
-  if json.try_decode<Bookmark>(saved) is some(bookmark) { :found(bookmark) } else { :unreadable }
-}
-
-pub fn peek() -> Kept { decoded(Storage.get(:local, key)) }
-
 pub fn take_up() -> Kept {
   @own_text = Storage.get(:local, key)
-  decoded(@own_text)
+  text = @own_text else return :nothing
+  if json.try_decode<Bookmark>(text) is some(bookmark) { :found(bookmark) } else { :unreadable }
 }
+
+pub fn is_another_tabs() -> Bool { Storage.get(:local, key) is some(text) and @own_text != text }
 
 pub fn save(bookmark: Bookmark) {
   text = json.encode(bookmark)
@@ -37,7 +32,6 @@ pub fn clear() {
   @own_text = none
 }
 
-// Another tab may have started a different voyage since, which stays.
-pub fn forget(number: VoyageNumber) {
-  if peek() is :found(bookmark) and bookmark.number == number { clear() }
+pub fn forget_own() {
+  if not is_another_tabs() { clear() }
 }

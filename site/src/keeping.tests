@@ -161,3 +161,23 @@ test "another tab asks before it replaces the saved voyage, and the first then l
   other.reload()
   expect other.is_visible("Voyage 8 is unfinished")
 }
+
+test "two tabs that sail the same leg count it once, and the slower can't undo the other's" {
+  set_time_limit(240s)
+  quick = opened_with(after_one_leg)
+  slow = open_tab("/")
+  slow.set_frame_rate(4)
+  sail_on(quick)
+  wait(60s)
+  sail_on(slow)
+  finish_leg(quick)
+  standing = totals(quick)
+  finish_leg(slow)
+  expect slow.count(css(".unsaved")) == 1
+  for choice in ["Another race or voyage", "Dawdler (gentle)", "Start a new race"] {
+    slow.click(choice)
+  }
+
+  quick.reload()
+  expect quick.texts(css(".voyage")) == ["Voyage 7 leg 3 of 3"] and totals(quick) == standing
+}
