@@ -18,15 +18,15 @@ Waves lift two floats, which rock the two end stones. Drag passengers from the d
 | Barnacles | gear | 1 | mesh with a ringed neighbor, and reverse the direction |
 | Turtle | cargo | 5 | does nothing, but some islands pay for one |
 
-- Paddle on small stones in long swell, and on big ones in short chop. The weather changes every 36 seconds.
+- Paddle on small stones in long swell, and on big ones in short chop. In a single race, the weather changes every 36 seconds.
 - Idle passengers sink you too. Drag those that you don't want to the eddy.
-- While an island passes, drag the creatures that it wishes for onto it. The first raft to the lighthouse gets 25 more points and ends the race, and the higher score wins. If the rafts are exactly level then, each gets the 25.
+- While an island passes, drag the creatures that it wishes for onto it. The words under it say which rafts have it in reach. The first raft to the lighthouse gets 25 more points and ends the race, and the higher score wins. If the rafts are exactly level then, each gets the 25.
 - You can also tap a passenger and then a place, or use Tab and Enter. Escape puts it back.
 - Point at a working part, or Tab to it, to see which stones would stop without it.
 - Hold a passenger over a place that "would jam", or Tab to it, to see the parts that it would jam with.
 - The field guide pauses the race, and offers three rivals. Nothing can be rebuilt while it's open. Once the clock has started, it asks before it drops the race, and keeping that is the default.
 
-Where the brief was silent, in a single race: the clock, the supply and the rival wait until you make a stroke or throw someone overboard. Each raft can grant each wish once, whatever the other has done. The rivals differ only in how often they move, how far ahead they read the forecast, and how many wishes they bother with. It isn't saved, so a reload drops it. A part that's in the hand at the finish is shown idle, since it had been pulled.
+Where the brief was silent, in a single race: the clock, the supply and the rival wait until you make a stroke or throw someone overboard. Each raft can grant each wish once, whatever the other has done. The rivals differ only in how often they move and think, how far ahead they read the forecast, and how many wishes they bother with. It isn't saved, so a reload drops it. A part that's in the hand at the finish is shown idle, since it had been pulled.
 
 ## Voyages
 
@@ -37,11 +37,18 @@ A voyage is three legs of 800 m on the same two rafts. Start one from the openin
 - The first leg starts like a single race. The first raft home ends a leg and gets 25, or both do in a dead heat. Both start the next level and at rest, with the passengers and engine that they finished with. Nothing is rebuilt between legs, and "Sail on" starts the clock at once.
 - The higher total after three legs wins, and level totals tie.
 - A voyage is saved when it starts and as each leg ends. After a reload, you can resume it from the start of its first unfinished leg. A new race or voyage asks before it drops one. If what's saved is unreadable or impossible, the page says so and opens a single race. Without storage, a voyage still plays.
-- The rival plays for the whole voyage, at its usual pace, and knows only what you could.
+- The rival plays for the whole voyage, at its usual pace, and knows only what you could. It keeps a whole engine while there are legs to come.
+
+Where the ticket was silent:
+
+- A leg has four spells of weather, which then repeat. Its ten creatures weigh at most 18, so no raft ever weighs more than a single race's 62.
+- Nobody sees a later leg until the one before it has ended. A leg that a reload interrupts is played again from its start, and the rival may play it differently.
+- A save that can't be resumed is erased once the page has said so. If saving fails, the results say so, and any earlier save stays.
+- A browser keeps one voyage. A second tab asks before it replaces that, and a tab whose save has been replaced or overtaken plays on without saving.
 
 ## Its rules, and what's proved
 
-The proofs are about the code in site/src/rules, out to `Race.play` and `Race.advance`, which are the page's only ways to change a race. They cover calls that return, so that none panics or hangs is only tested. Nothing that's drawn is proved, and nor is which move a drag or a key asks for.
+The proofs are about the code in site/src/rules, out to `Race.play` and `Race.advance`, which are the page's only ways to change a race under way, and to `Voyage.sail_on` and `Bookmark`, which carry a voyage between legs. They cover calls that return, so that none panics or hangs is only tested. Nothing that's drawn is proved, and nor is which move a drag or a key asks for.
 
 **All motion traces back to the waves.**
 
@@ -70,10 +77,10 @@ The proofs are about the code in site/src/rules, out to `Race.play` and `Race.ad
 
 **The rival builds by the same rules from the same supply.**
 
-- It's proved, of both sides, that a move is accepted exactly when it's legal and the race isn't over. The creature that goes to work or leaves is the one that was named, a refused move changes nothing, and no move touches the other raft or the clock. [rulebook.stet](site/src/rules/rulebook.stet) says what's legal and what each move does. It shares the tables of stones, places and wishes with the code, and those are only tested.
+- It's proved, of both sides, that a move is accepted exactly when it's legal and the race isn't over or waiting between legs. The creature that goes to work or leaves is the one that was named, a refused move changes nothing, and no move touches the other raft or the clock. [rulebook.stet](site/src/rules/rulebook.stet) says what's legal and what each move does. It shares the tables of stones and places, and the course's wishes, with the code, and those are only tested.
 - It's proved that both rafts get the same creatures, in the supply's order and when they're due, and that each raft moves just as it would alone on the same sea, whoever is ahead. What's in the supply, and when each is due, are only tested.
 - It's proved that the player's controls make moves only on the player's raft, and the game's own step only on the rival's. That rests on Stet's experimental model of a page.
-- The rival's planning is only tested, as are its making one drag at a time at its own pace, its waiting for the start, and the field guide's pause and its question.
+- The rival is handed the two rafts, this leg's course, the clock and the count of legs to come, and nothing else. Its planning is only tested, as are its making one drag at a time at its own pace, its waiting for the start, and the field guide's pause and its question.
 
 **An island takes creatures only while it passes.** It's proved that a landing needs an idle creature that the island wishes for, and a raft within 60 m of it, ahead or astern. That creature leaves, the raft earns what was offered, and no wish pays it twice. Nothing else adds a landing.
 
@@ -81,21 +88,36 @@ The proofs are about the code in site/src/rules, out to `Race.play` and `Race.ad
 
 - It's proved that a score is the landings' points plus 25 for a raft that's ahead or level at the finish, that the higher one wins, and that level scores tie.
 - It's proved that swapping the two rafts swaps their scores. That this holds through a whole race of swapped moves, once the clock has started, is only tested.
-- It's proved that a race under way ends exactly when a raft has gone 1200 m, as long as neither distance is NaN, that the prize never goes to the raft that's behind, and that nothing changes afterward.
+- It's proved that a race under way ends exactly when a raft has gone 1200 m, or 800 on a leg, as long as neither distance is NaN, that the prize never goes to the raft that's behind, and that nothing changes afterward.
 - It's proved that the race's clock gains just the time that it's given. It's only tested that the page gives it real time, that the rafts get there, and that the results show the right totals and verdict.
 
-Page tests play by mouse, touch and keyboard, interrupt drags, run whole races, and read the figures and drawings back. It's tested that a drop goes to what's drawn under it, from the lightest raft to the heaviest. In windows from 320 by 350 pixels up, it's tested that the header and footer leave a starting raft, the eddy and an island's wishes in the clear, and that the title and subtitle lie between the header and the rafts. The subtitle goes where there's no room for it.
+**In a voyage, no wish pays twice, except once to each raft at the same instant.** It's proved of every leg that's played, and so is that a landing at that instant isn't refused. Who is shown as the taker, and the reason that's given for a refusal, are only tested.
+
+**No passenger, fitted part or point is gained or lost between legs, and each leg counts once.**
+
+- It's proved that nothing moves or is rebuilt between legs, and that sailing on keeps both crews and both totals, goes on by one leg to the course that the number gives, and starts both rafts level and at rest with the clock running. It's refused in mid-leg and after the third.
+- It's proved that a total is the sum of the legs' scores, that the higher one wins, and that level ones tie.
+- It's proved that what's written down at a leg's end has both rafts' parts, idlers and totals, and that if it resumes, the same ones come back.
+- It's only tested that an honest save does resume, that 15 kinds of impossible one don't, and that the page saves, asks and erases when it should. A save isn't replayed, so an edit that only claims an unlikely time or another winner isn't noticed.
+
+**A voyage is fair, and its choices matter.** This is only tested, apart from what's proved above of every race.
+
+- All 9999 numbers have the islands, weather and supply that the rules ask for.
+- Swapping the rafts and their moves swaps the totals, through whole voyages with reloads.
+- In voyages 1 to 12, a script that never regears or pulls a part loses at least eight to Old salt, and wins at least eight against Dawdler. Each rival gets home if the player throws everyone overboard.
+
+Page tests play by mouse, touch and keyboard, interrupt drags, run whole races, and read the figures and drawings back. It's tested that a drop goes to what's drawn under it, from the lightest raft to the heaviest. In windows from 320 by 350 pixels up, it's tested that the header and footer leave a starting raft, the heaviest one, the eddy and an island's wishes in the clear, that islands are drawn above both rafts, that the chart and the rival's weight are large enough to read, and that the title and subtitle lie between the header and the rafts. The subtitle goes where there's no room for it, and the rival's idlers have no labels.
 
 ## The code
 
-- site/src/rules has the game, with no vars or views. Start at engine.stet, and then read raft.stet, race.stet and rulebook.stet.
+- site/src/rules has the game, with no vars or views. Start at engine.stet, and then read raft.stet, race.stet and rulebook.stet. Voyages are in legs.stet, voyage.stet and bookmark.stet. A saved voyage relies on what legs.stet draws for its number, so changing that loses people's saves.
 - site/src/picture has drawings that take all that they show as parameters.
-- In site/src, game.stet and hand.stet hold the state, and the views beside them read it.
+- In site/src, game.stet and hand.stet hold the state, keeping.stet saves it, and the views beside them read it.
 
 It uses Stet's look and its dialogs. These parts were left out:
 
 - extra/sortable orders lists and extra/gestures pans and zooms, but passengers snap to places on a moving raft.
-- extra/data_table is for rows to sort and filter, and the results are two fixed scorecards.
+- extra/data_table is for rows to sort and filter, and the results are two fixed scorecards, or at most three legs in order above their total. On a phone it would turn those rows into cards, where they have to add up in columns.
 - Toasts would pile up over the raft, where advice is one line that lasts as long as its cause.
 - Tooltips wait for a resting pointer, and a paddle's trouble has to show without one.
 - Shortcuts has nothing to list, since the only keys are Tab, Enter, Space and Escape.
