@@ -28,6 +28,20 @@ Waves lift two floats, which rock the two end stones. Drag passengers from the d
 
 Where the brief was silent, in a single race: the clock, the supply and the rival wait until you make a stroke or throw someone overboard. Each raft can grant each wish once, whatever the other has done. The rivals differ only in how often they move and think, how far ahead they read the forecast, and how many wishes they bother with. It isn't saved, so a reload drops it. A part that's in the hand at the finish is shown idle, since it had been pulled.
 
+## Fishing a passenger out
+
+In a single race or a voyage, the passenger that you last threw overboard circles in the eddy for 5 s of the race's clock, and weighs nothing meanwhile. A button in the footer, such as "Fish out the crab", brings it back.
+
+- Anyone in your hand is put back first. Then it goes straight to where you picked it up: the driftwood, or its place in the engine. If that place is taken or would jam, it comes back idle, and the page says so.
+- Only the latest throw counts, so a second one loses the first passenger for good. Each comes back at most once for each time that it's thrown.
+- Neither score changes, a landing can't be taken back, and a clock that the throw started runs on.
+
+Where the ticket was silent:
+
+- At exactly 5 s it's still there. Landing someone else doesn't lose it.
+- Whoever is in the eddy when a race or a leg ends is gone.
+- The rules would let the rival fish too, but it never does.
+
 ## Voyages
 
 A voyage is three legs of 800 m on the same two rafts. Start one from the opening screen, the field guide or the results. Its number, 1 to 9999, is drawn or typed, and alone fixes its islands, weather and supply.
