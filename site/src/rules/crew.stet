@@ -14,6 +14,8 @@ pub type Crew {
   pub readonly idle: List<Species> = [],
   pub readonly boarded: List<Species> = [],
   pub readonly departed: List<Species> = [],
+  // Whoever is fished out is added here, and stays in `departed`.
+  pub readonly rescued: List<Species> = [],
 }
   // Nobody appears or vanishes. Each creature that boarded is idle, at work or gone.
   claim every species: Species {
@@ -21,10 +23,17 @@ pub type Crew {
       == @idle.count(one => one == species)
         + @engine.parts.count(part => part.species() == species)
         + @departed.count(one => one == species)
+        - @rescued.count(one => one == species)
   }
-  // The raft carries the weight of all who boarded and haven't left.
+  // Nobody comes back who hasn't left.
+  claim every species: Species {
+    @rescued.count(one => one == species) <= @departed.count(one => one == species)
+  }
+  // The raft carries the weight of all who boarded, less those who left and haven't come back.
   claim @idle.sum(one => one.weight) + @engine.parts.sum(part => part.species().weight)
-    == @boarded.sum(one => one.weight) - @departed.sum(one => one.weight)
+    == weight_of(@boarded) - weight_of(@departed) + weight_of(@rescued)
+
+spec fn weight_of(creatures: [Species]) -> Int { creatures.sum(one => one.weight) }
 
 pub fn Crew.new() -> Crew { Crew { engine: Engine() } }
 
@@ -34,7 +43,7 @@ pub fn Crew.count(self, species: Species) -> Int { @idle_count(species) + @engin
 
 // This is the figure that the draft marks show.
 pub fn Crew.weight(self) -> Int {
-  claim result == @boarded.sum(one => one.weight) - @departed.sum(one => one.weight)
+  claim result == weight_of(@boarded) - weight_of(@departed) + weight_of(@rescued)
 
   @idle.sum(one => one.weight) + @engine.parts.sum(part => part.species().weight)
 }
@@ -43,7 +52,7 @@ pub fn Crew.weight(self) -> Int {
 pub fn Crew.draft(self) -> Int {
   claim result
     == empty_draft
-      + draft_per_weight * (@boarded.sum(one => one.weight) - @departed.sum(one => one.weight))
+      + draft_per_weight * (weight_of(@boarded) - weight_of(@departed) + weight_of(@rescued))
 
   empty_draft + draft_per_weight * @weight()
 }
@@ -87,4 +96,15 @@ pub fn Crew.discharge(edit self, species: Species) fails NotAboard {
   at = @idle.find(species) else fail NotAboard {}
   _ = @idle.remove(at)
   @departed.push(species)
+}
+
+// A creature that had left comes back idle.
+pub fn Crew.rescue(edit self, species: Species) {
+  require @rescued.count(one => one == species) < @departed.count(one => one == species)
+
+  claim rulebook.has_regained(species, old self, self)
+  claim @draft() > old @draft() and @boarded == old @boarded
+
+  @idle.push(species)
+  @rescued.push(species)
 }

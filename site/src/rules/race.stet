@@ -2,7 +2,7 @@
 import ./course { Course, first_prize, single_course }
 import ./crew { Crew }
 import ./legs { Leg }
-import ./racer { Move, Racer }
+import ./racer { Move, Racer, Throw }
 import ./rulebook
 import ./sea { Sea }
 import ./species { Species }
@@ -99,6 +99,11 @@ pub fn Race.next_arrival(self) -> (Species, F64)? {
   (try @supply.creatures.get(@arrived_count()), @supply.arrival_time(@arrived_count()) - @seconds)
 }
 
+// Whoever is circling in a raft's eddy.
+pub fn Race.castoff(self, side: Side) -> Throw? {
+  if @is_halted() { none } else { @racer(side).castoff(@seconds) }
+}
+
 pub type Taker = player | rival | both
 
 // Who has taken a wish. In a single race, none is ever taken from the other raft.
@@ -144,7 +149,10 @@ pub fn Race.winner(self) -> Side? {
 // Returns false if the rules don't allow the move.
 pub fn Race.play(edit self, side: Side, move: Move) -> Bool {
   claim result == (old @phase is :adrift | :racing and rulebook.is_legal(move, side, old self))
-  claim if result { rulebook.is_outcome(move, old @racer(side), @racer(side)) }
+  claim if result {
+    rulebook.is_outcome(move, old @racer(side), @racer(side), @seconds)
+  }
+
   claim if result and move is :land(_) { rulebook.has_just_landed(@racer(side), self) }
   claim result or identical(self, old self)
 
@@ -159,7 +167,7 @@ pub fn Race.play(edit self, side: Side, move: Move) -> Bool {
   if @is_halted() { return false }
   offer = if move is :land(species) { @vantage(side).offer_for(species) } else { none }
   edit racer = if side == :player { @player } else { @rival }
-  racer.play(move, offer) catch _ { return false }
+  racer.play(move, offer, @seconds) catch _ { return false }
   true
 }
 

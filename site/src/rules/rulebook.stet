@@ -5,22 +5,24 @@ import ./crew { Crew }
 import ./engine { Engine }
 import ./parts { Link, Part, possible_links }
 import ./race { Race, Side }
-import ./racer { Landing, Move, Racer }
+import ./racer { Landing, Move, Racer, Throw }
 import ./raft { Raft }
 import ./sea { Sea }
 import ./species { Species }
 import ./stones { Stone }
 
 pub spec fn is_legal(move: Move, side: Side, race: Race) -> Bool {
-  is_possible(move, race.racer(side).raft.crew)
+  is_possible(move, race.racer(side), race.seconds)
     and if move is :land(species) { is_wanted(species, side, race) } else { true }
 }
 
-pub spec fn is_possible(move: Move, crew: Crew) -> Bool {
+pub spec fn is_possible(move: Move, racer: Racer, clock: F64) -> Bool {
+  crew = racer.raft.crew
   match move {
     :fit(part) => crew.idle.has(part.species()) and can_work(crew.engine.parts + [part])
     :pull(part) => crew.engine.parts.has(part)
     :toss(species) | :land(species) => crew.idle.has(species)
+    :fish_out => racer.last_throw is some(throw) and clock - throw.seconds <= 5.0
   }
 }
 
@@ -69,14 +71,24 @@ pub spec fn is_wanted(species: Species, side: Side, race: Race) -> Bool {
   }
 }
 
-pub spec fn is_outcome(move: Move, before: Racer, after: Racer) -> Bool {
+pub spec fn is_outcome(move: Move, before: Racer, after: Racer, clock: F64) -> Bool {
   (was, now) = (before.raft.crew, after.raft.crew)
   is_unpaid = identical(after.landings, before.landings)
-  is_unmoved(before.raft, after.raft) and match move {
+  is_unmoved(before.raft, after.raft) and is_eddy_after(move, before, after, clock) and match move {
     :fit(part) => has_fitted(part, was, now) and is_unpaid
     :pull(part) => has_pulled(part, was, now) and is_unpaid
     :toss(species) => has_lost(species, was, now) and is_unpaid
+    :fish_out => before.last_throw is some(throw) and has_regained(throw.species, was, now) and is_unpaid
     :land(species) => has_lost(species, was, now) and has_landed(species, before, after)
+  }
+}
+
+// Only a throw puts anyone in the eddy, in place of whoever was there, and fishing empties it.
+spec fn is_eddy_after(move: Move, before: Racer, after: Racer, clock: F64) -> Bool {
+  match move {
+    :toss(species) => identical(after.last_throw, some(Throw { species, seconds: clock }))
+    :fish_out => after.last_throw is none
+    :fit(_) | :pull(_) | :land(_) => identical(after.last_throw, before.last_throw)
   }
 }
 
@@ -96,6 +108,7 @@ pub spec fn has_fitted(part: Part, was: Crew, now: Crew) -> Bool {
   now.engine.parts == was.engine.parts + [part]
     and has_one_more_idle(part.species(), was, now)
     and now.departed == was.departed
+    and now.rescued == was.rescued
     and every stone, chain in was.engine.chains { now.engine.chains.get(stone) == chain }
 }
 
@@ -103,6 +116,7 @@ pub spec fn has_fitted(part: Part, was: Crew, now: Crew) -> Bool {
 pub spec fn has_pulled(part: Part, was: Crew, now: Crew) -> Bool {
   has_one_more_idle(part.species(), now, was)
     and now.departed == was.departed
+    and now.rescued == was.rescued
     and stops_what_it_drove(part, was.engine, now.engine)
     and every other: Part {
       now.engine.parts.has(other) == (other != part and was.engine.parts.has(other))
@@ -123,6 +137,15 @@ spec fn stops_what_it_drove(part: Part, was: Engine, now: Engine) -> Bool {
 pub spec fn has_lost(species: Species, was: Crew, now: Crew) -> Bool {
   has_one_more_idle(species, was, now)
     and now.departed == was.departed + [species]
+    and now.rescued == was.rescued
+    and identical(now.engine, was.engine)
+}
+
+// One creature of that species comes back idle, and the engine is untouched.
+pub spec fn has_regained(species: Species, was: Crew, now: Crew) -> Bool {
+  has_one_more_idle(species, now, was)
+    and now.departed == was.departed
+    and now.rescued == was.rescued + [species]
     and identical(now.engine, was.engine)
 }
 
@@ -169,10 +192,12 @@ spec fn is_passing(island: Island, raft: Raft) -> Bool {
   island.distance - 60.0 <= raft.distance <= island.distance + 60.0
 }
 
-// Time alone rebuilds nothing, lands nobody and turns no stone that the waves don't reach.
+// Time alone rebuilds nothing, lands or rescues nobody, and turns no stone that the waves don't
+// reach.
 pub spec fn has_only_sailed(before: Racer, after: Racer) -> Bool {
   (was, now) = (before.raft.crew, after.raft.crew)
   identical((now.engine, now.departed, after.landings), (was.engine, was.departed, before.landings))
+    and identical((now.rescued, after.last_throw), (was.rescued, before.last_throw))
     and every stone: Stone {
       was.engine.chains.has(stone) or is_unturned(stone, before.raft, after.raft)
     }
@@ -185,7 +210,8 @@ pub spec fn has_ridden(sea: Sea, seconds: F64, before: Raft, after: Raft) -> Boo
   is_unmoved(alone, after)
 }
 
-// Both rafts are level and at rest on the starting line, with these crews and every wish open.
+// Both rafts are level and at rest on the starting line, with these crews, empty eddies and every
+// wish open.
 pub spec fn starts_with(player: Crew, rival: Crew, race: Race) -> Bool {
   race.seconds == 0.0 and is_on_the_line(player, race.player) and is_on_the_line(rival, race.rival)
 }
@@ -195,4 +221,5 @@ spec fn is_on_the_line(crew: Crew, racer: Racer) -> Bool {
     and racer.raft.distance == 0.0
     and racer.raft.speed == 0.0
     and racer.landings.is_empty()
+    and racer.last_throw is none
 }
