@@ -1,4 +1,5 @@
 // What's wrong with an engine, and the one most useful thing to say about it.
+import ./rules/engine { Engine }
 import ./rules/paddles { Paddle }
 import ./rules/parts { Part }
 import ./rules/race { Race }
@@ -85,6 +86,12 @@ pub fn reason_for(refusal: Refusal, island: Str, species: Species) -> Text {
     :granted => "You've already landed {species.phrase} on {island}."
     :beaten => "Too late! The rival got there first with {species.phrase}."
   }
+}
+
+// For a part that was fished out, and that the engine wouldn't take back.
+pub fn why_idle(part: Part, engine: Engine) -> Text {
+  obstacle = if engine.parts.has(part) { "is taken" } else { "would jam" }
+  "The {part.species().name} came back idle, because the old place {obstacle} now."
 }
 
 pub fn advice(race: Race, in_hand: Species?) -> Text {

@@ -1,10 +1,11 @@
+/* The button that fishes out keeps its cell while it's away, so it moves and covers nothing. */
 footer {
   position: absolute;
   inset: auto .75rem .75rem;
   display: grid;
-  grid-template-columns: 10.5rem 1fr auto;
-  align-items: center;
-  gap: .4rem 1rem;
+  grid-template: "forecast advice fish sheet" / 10.5rem 1fr 6.25rem auto;
+  align-items: end;
+  gap: .3rem .6rem;
   max-width: 62rem;
   margin-inline: auto;
   padding: .45rem .6rem .45rem 1rem;
@@ -14,9 +15,12 @@ footer {
 }
 
 p { margin: 0; }
-.forecast { display: grid; color: #1c5f96; font-variant-numeric: tabular-nums; white-space: nowrap; }
+.forecast { grid-area: forecast; display: grid; color: #1c5f96; font-variant-numeric: tabular-nums; white-space: nowrap; }
 .forecast small { color: inherit; }
-.advice { font-size: 1.05rem; font-style: italic; }
+.advice { grid-area: advice; align-self: center; font-size: 1.05rem; font-style: italic; }
+button { grid-area: sheet; height: 2.4rem; }
+.fish { grid-area: fish; display: block; padding: 0; font-size: .9em; line-height: 1; white-space: normal; }
+.fish span { white-space: nowrap; }
 
 .complaint {
   fill: #8f1d1d;
@@ -33,22 +37,24 @@ p { margin: 0; }
 .lesson { fill: none; stroke: #c2432b; stroke-width: 2.5; stroke-linecap: round; stroke-linejoin: round; }
 .trail { stroke-dasharray: 2 8; }
 
-/* A tall phone has room for two full rows. */
+/* A tall phone has room for three rows. */
 @media (max-width: 700px) and (height >= 640px) and (aspect-ratio <= 3/5) {
-  footer { grid-template-columns: 1fr auto; }
-  .advice { grid-area: 1 / 1 / 2 / 3; min-height: 3.6em; align-content: center; }
+  footer { grid-template: "advice advice" "forecast forecast" "fish sheet" / 1fr auto; }
+  .forecast { display: block; font-size: min(1rem, 4.6vw); }
+  .forecast small { font-size: .875em; }
+  button { height: 2.25rem; }
+  .advice { min-height: 3.6em; align-content: center; }
 }
 
 @media (height < 640px), (max-width: 700px) and (aspect-ratio > 3/5) {
-  footer { grid-template-columns: auto 1fr auto; bottom: .15rem; padding-block: .1rem; font-size: .8rem; }
+  footer { grid-template: "forecast advice fish sheet" / auto 1fr 5rem auto; bottom: .15rem; padding-block: .1rem; font-size: .8rem; }
   .advice, small { font-size: inherit; }
-  button { min-height: 0; height: 1.5rem; }
+  button { min-height: 0; height: 1.9rem; }
 
   /* Three columns would squeeze the advice upward. Camera.fitting leaves room for two rows. */
   @media (max-width: 560px) {
-    footer { grid-template-columns: 1fr auto; gap: 0 .3rem; inset-inline: .15rem; padding-inline: .3rem; font-size: .75rem; }
-    .advice { grid-area: 1 / 1 / 2 / 3; }
-    .forecast { display: block; }
-    button { padding-inline: .3rem; }
+    footer { grid-template: "advice advice advice" "forecast fish sheet" / 1fr 6.75rem auto; gap: 0 .3rem; inset-inline: .15rem; padding-inline: .3rem; font-size: .75rem; }
+    .forecast { line-height: 1; }
+    button { height: 1.5rem; padding-inline: .3rem; }
   }
 }

@@ -2,21 +2,38 @@
 import ./advice { advice, complaints, next_lesson }
 import ./game
 import ./hand
+import ./keyboard { refocus }
 import ./picture/anatomy { perch_of }
 import ./picture/shapes { moved_to, xy }
 import ./rules/point { Point }
 import ./rules/sea { Weather }
+import ./rules/species { Species }
 
 pub view Coach() {
   <footer>
     <Forecast/>
     <p class="advice" role="status">{hand.refusal else advice(game.race, hand.held?.species)}</p>
+    if game.race.castoff(:player) is some(throw) {
+      <FishOut species={throw.species}/>
+    }
     if game.race.is_halted() {
       <button on.click={game.open_results()}>"Results"</button>
     } else {
       <button on.click={game.open_sheet(:guide)}>"Field guide"</button>
     }
   </footer>
+}
+
+view FishOut(species: Species) {
+  <button
+    class="fish primary"
+    on.click={
+      hand.fish_out()
+      refocus()
+    }
+  >
+    "Fish out " <span>"the {species.name}"</span>
+  </button>
 }
 
 view Forecast() {

@@ -1,6 +1,6 @@
 // The player's hand. A passenger can be dragged, or picked up with one tap and put down with
 // another.
-import ./advice { reason_for }
+import ./advice { reason_for, why_idle }
 import ./aim { Held, Opening, Target, openings_for, passenger_near, target_near }
 import ./game
 import ./picture/deck { Deck }
@@ -19,6 +19,9 @@ pub var pointer: Point? = none
 pub var refusal: Text? = none
 var press: Press? = none
 var focused_place: Part? = none
+
+// The job that the latest passenger to go overboard was taken from.
+var thrown_from: Part? = none
 
 live engine = game.race.player.raft.crew.engine
 
@@ -68,12 +71,24 @@ pub fn put_down(target: Target) {
   passenger = @held else return
   is_allowed = match target {
     :place(part) => game.play(:fit(part))
-    :overboard => game.play(:toss(passenger.species))
+    :overboard => toss(passenger)
     :ashore(island) => land(passenger.species, island)
     :driftwood => true
   }
 
   if is_allowed { @held = none } else { put_back() }
+}
+
+fn toss(passenger: Held) -> Bool {
+  if not game.play(:toss(passenger.species)) { return false }
+  @thrown_from = passenger.origin
+  true
+}
+
+pub fn fish_out() {
+  put_back()
+  if not game.play(:fish_out) { return }
+  if @thrown_from is some(part) and not game.play(:fit(part)) { explain(why_idle(part, @engine)) }
 }
 
 fn land(species: Species, island: Int) -> Bool {

@@ -11,7 +11,7 @@ import ./sailing {
 
 with test_tabs
 
-fn turning(tab: BrowserTab) -> List<Stone> {
+pub fn turning(tab: BrowserTab) -> List<Stone> {
   before = angles(tab)
   wait(400ms)
   after = angles(tab)

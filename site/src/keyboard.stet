@@ -27,7 +27,7 @@ fn whereabouts(part: Part) -> Text {
 }
 
 // A choice replaces all the buttons, so the focus goes back to just before the first.
-fn refocus() { Window.focus("controls") }
+pub fn refocus() { Window.focus("controls") }
 
 pub view Controls() {
   <g id="controls" tabindex="-1">
