@@ -1,10 +1,8 @@
-// What a raft does to the water: splashes, spreading color, and anyone who went overboard.
+// What a raft does to the water: splashes and spreading color.
 import ./game
-import ./picture/creatures { Creature }
 import ./picture/shapes { blot, dot, moved_to, scatter }
 import ./rules/point { Point }
 import ./rules/race { Side }
-import ./viewport
 
 // Each push throws water the other way, and a harder one throws more.
 pub view Splashes(side: Side) {
@@ -44,12 +42,4 @@ view Stain(seed: Int) {
   <path class="pigment" d={blot(42.0, 9.0, seed)} transform="scale(1.7 .85)"/>
   <path class="pigment" d={blot(20.0, 5.0, seed + 1)} transform="translate(-34 -8) scale(2.2 .8)"/>
   <path class="bubbles" d={@bubbles.join("")}/>
-}
-
-pub view Castoff() {
-  if game.tossed.last() is some(species) {
-    <g transform={moved_to(viewport.camera.eddy_at())}>
-      <g class="castoff" key={game.tossed.size}><Creature species={species}/></g>
-    </g>
-  }
 }

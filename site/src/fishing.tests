@@ -43,6 +43,28 @@ test "a click, a tap or the keyboard fishes the crab out, and the clock runs on"
   expect tab.texts(css(".forecast strong")) == ["Long swell for 32 s"]
 }
 
+test "the crab circles in the eddy while the clock runs, until it's fished out" {
+  tab = open_tab("/")
+  tab.set_frame_rate(4)
+  toss_by_keys(tab, :crab)
+  var quarters = Set<(Bool, Bool)>()
+  for _ in 0..10 {
+    wait(250ms)
+    at = position_of(tab, ".eddy .castoff:has(.crab)")
+    expect at.distance_to(Point {}) < 42.0
+    quarters.add((at.x < 0.0, at.y < 0.0))
+  }
+
+  expect quarters.size == 4
+  tab.click("Field guide")
+  paused = position_of(tab, ".castoff")
+  wait(1s)
+  expect position_of(tab, ".castoff") == paused
+  tab.click("Back to the raft")
+  tab.click("Fish out the crab")
+  expect tab.count(css(".eddy, .castoff")) == 0
+}
+
 test "weed that's dragged from its place to the eddy goes straight back to work" {
   set_time_limit(120s)
   tab = set_sail()
@@ -69,11 +91,12 @@ test "the scallop waits for five seconds of the race's clock, which the field gu
 
   wait(2900ms)
   if each("4.9 s", "5.1 s") == "4.9 s" {
+    expect tab.is_visible(css(".castoff .scallop"))
     tab.click("Fish out the scallop")
     expect weight(tab) == "8"
   } else {
     wait(200ms)
-    expect weight(tab) == "6" and offered(tab) == []
+    expect weight(tab) == "6" and offered(tab) == [] and tab.count(css(".eddy, .castoff")) == 0
   }
 }
 

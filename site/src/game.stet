@@ -6,7 +6,6 @@ import ./rules/legs { VoyageNumber, leg_of }
 import ./rules/race { Race, Side }
 import ./rules/racer { Move }
 import ./rules/rival { Rival, Skill }
-import ./rules/species { Species }
 import ./rules/voyage { Voyage }
 import ./wake { Wake }
 
@@ -22,7 +21,6 @@ pub var race = Race(new_seed())
 pub var voyage: Voyage? = none
 pub var voyages_begun = 0
 pub var wake = Wake()
-pub var tossed: List<Species> = []
 var rival = Rival(new_seed())
 
 fn new_seed() -> Int { Random.below(1_000_000) }
@@ -32,9 +30,7 @@ pub fn total(side: Side) -> Int { @voyage?.total(side, @race) else @race.score(s
 pub fn play(move: Move) -> Bool {
   claim before Race.play(_, side, made) { side == :player and made == move }
 
-  if not @race.play(:player, move) { return false }
-  if move is :toss(species) { @tossed.push(species) }
-  true
+  @race.play(:player, move)
 }
 
 pub fn open_sheet(which: Sheet) { @sheet = which }
@@ -104,7 +100,6 @@ pub fn sail_on() {
 fn begin() {
   @rival = Rival(new_seed())
   @wake = Wake()
-  @tossed = []
   @sheet = none
 }
 

@@ -8,6 +8,7 @@ import ./picture/machinery { Working }
 import ./picture/shapes { moved_to, xy }
 import ./rules/parts { Part }
 import ./rules/point { Point }
+import ./rules/racer { Throw, eddy_seconds }
 import ./rules/species { Species }
 import ./rules/stones { Stone }
 import ./viewport
@@ -15,10 +16,8 @@ import ./viewport
 pub view Handling() {
   <g class="handling">
     <g transform={hand.deck.transform()}><Openings/></g>
-    if hand.held is some(held) {
-      <Eddy/>
-      <InHand species={held.species}/>
-    }
+    if hand.held is not none or game.race.castoff(:player) is not none { <Eddy/> }
+    if hand.held is some(held) { <InHand species={held.species}/> }
     if hand.hovered?.origin is some(part) and hand.pointer is some(point) {
       <Consequences part={part} at={point}/>
     }
@@ -93,6 +92,17 @@ view Eddy() {
   >
     <ellipse rx={eddy_radii.x} ry={eddy_radii.y}/>
     <path d="M0 -12q10 -1 8 -6t-16 -1t-6 12t26 3t14 -16t-24 -10"/>
-    <text y="21">"overboard"</text>
+    if game.race.castoff(:player) is some(throw) { <Castoff throw={throw}/> }
+    if hand.held is not none { <text y="21">"overboard"</text> }
+  </g>
+}
+
+// It circles by the race's clock, and dwindles as its time runs out.
+view Castoff(throw: Throw) {
+  live age = game.race.seconds - throw.seconds
+  live size = 1.0 - 0.5 * @age / eddy_seconds
+
+  <g class="castoff" transform="{moved_to(Point.polar(20.0, -3.0 * @age))} scale({@size.to_fixed(2)})">
+    <Creature species={throw.species}/>
   </g>
 }

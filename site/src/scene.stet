@@ -1,5 +1,5 @@
 // The whole picture, from the horizon to the water in front of the player's raft.
-import ./blooms { Blooms, Castoff, Splashes }
+import ./blooms { Blooms, Splashes }
 import ./coach { Annotations }
 import ./game
 import ./hand
@@ -45,7 +45,6 @@ pub view Scene() {
       <Islands/>
       <FarLane/>
       <NearLane/>
-      <Castoff/>
       <Annotations/>
       <Handling/>
     </g>
