@@ -30,7 +30,7 @@ Where the brief was silent, in a single race: the clock, the supply and the riva
 
 ## Fishing a passenger out
 
-In a single race or a voyage, the passenger that you last threw overboard circles in the eddy for 5 s of the race's clock, and weighs nothing meanwhile. A button in the footer, such as "Fish out the crab", brings it back.
+In a single race or a voyage, the passenger that you last threw overboard circles in the eddy for 5 s of the race's clock, and weighs nothing meanwhile. A button in the footer, such as "Fish out the crab", brings it back. So does the F key, since Tab can take too long to get there.
 
 - Anyone in your hand is put back first. Then it goes straight to where you picked it up: the driftwood, or its place in the engine. If that place is taken or would jam, it comes back idle, and the page says so.
 - Only the latest throw counts, so a second one loses the first passenger for good. Each comes back at most once for each time that it's thrown.
@@ -128,10 +128,10 @@ Page tests play by mouse, touch and keyboard, interrupt drags, run whole races, 
 - site/src/picture has drawings that take all that they show as parameters.
 - In site/src, game.stet and hand.stet hold the state, keeping.stet saves it, and the views beside them read it.
 
-It uses Stet's look and its dialogs. These parts were left out:
+It uses Stet's look, its dialogs and its listener for shortcuts. These parts were left out:
 
 - extra/sortable orders lists and extra/gestures pans and zooms, but passengers snap to places on a moving raft.
 - extra/data_table is for rows to sort and filter, and the results are two fixed scorecards, or at most three legs in order above their total. On a phone it would turn those rows into cards, where they have to add up in columns.
 - Toasts would pile up over the raft, where advice is one line that lasts as long as its cause.
 - Tooltips wait for a resting pointer, and a paddle's trouble has to show without one.
-- Shortcuts has nothing to list, since the only keys are Tab, Enter, Space and Escape.
+- The shortcuts' palette and help sheet would list only F, which the field guide gives.

@@ -1,4 +1,5 @@
 import widgets/dialog
+import widgets/shortcuts
 import ./coach { Coach }
 import ./game
 import ./guide { Guide }
@@ -7,6 +8,7 @@ import ./logbook { Logbook }
 import ./results { Results }
 import ./resuming { LostVoyage, ResumeOffer }
 import ./rules/race { Race }
+import ./rules/racer { Move }
 import ./scene { Scene }
 import ./scoreboard { Scoreboard }
 import ./starting { VoyageDialog }
@@ -16,11 +18,24 @@ import ./viewport
 claim never uses Race.play except [game.play, game.step]
 claim never uses Race.advance except [game.step]
 
+// A full raft has too many stops for Tab to reach the footer's button in time.
+live commands: List<shortcuts.Command<Move>> = if game.sheet is none
+    and game.race.castoff(:player) is not none {
+  [shortcuts.Command { id: Move.fish_out, label: "Fish out", keys: "f" }]
+} else {
+  []
+}
+
 view Page() {
+  var listener = shortcuts.Listener()
   live is_under_way = game.race.phase is not :adrift
   live is_cramped = viewport.camera.headroom() < F64(viewport.frame.header_height() + 118)
 
-  <main class="light" on.keydown.escape={hand.put_back()}>
+  <main
+    class="light"
+    on.keydown.escape={hand.put_back()}
+    on.keydown={if @listener.press(event, @commands) is some(:fish_out) { hand.fish_out() }}
+  >
     <Scene/>
     <div class="headroom" style.height="{viewport.camera.headroom()}px">
       if not @is_under_way and game.voyage is none {

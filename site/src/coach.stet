@@ -27,6 +27,7 @@ pub view Coach() {
 view FishOut(species: Species) {
   <button
     class="fish primary"
+    aria-keyshortcuts="F"
     on.click={
       hand.fish_out()
       refocus()

@@ -4,7 +4,9 @@ import ./hand { turning }
 import ./keyboard { fit_by_keys, toss_by_keys }
 import ./rules/point { Point }
 import ./rules/stones { Stone }
-import ./sailing { belt, drop_at, grab, idlers, paddle, position_of, ratchet, set_sail, totals }
+import ./sailing {
+  belt, drop_at, embarked, grab, idlers, paddle, position_of, ratchet, set_sail, totals,
+}
 
 with test_tabs
 
@@ -26,9 +28,10 @@ test "a click, a tap or the keyboard fishes the crab out, and the clock runs on"
   toss_by_keys(tab, :crab)
   wait(2s)
   expect weight(tab) == "5" and offered(tab) == ["Fish out the crab"]
-  match each("click", "tap", "enter", "space") {
+  match each("click", "tap", "f", "enter", "space") {
     "click" => tab.click("Fish out the crab")
     "tap" => tab.tap("Fish out the crab")
+    "f" => tab.press("f")
     key => {
       // Three idlers come first.
       for _ in 0..4 { tab.press("tab") }
@@ -157,9 +160,30 @@ test "a scallop in the hand goes back to work when barnacles are fished out" {
   toss_by_keys(tab, :barnacles)
   tab.press_in("Pull out the scallop on small stone 3", "enter")
   wait(2s)
-  tab.press_in("Fish out the barnacles", "enter")
+  if each("enter", "f") == "f" {
+    tab.press("f")
+  } else {
+    tab.press_in("Fish out the barnacles", "enter")
+  }
+
   expect tab.is_visible("Pull out the scallop on small stone 3") and tab.count(css(".held")) == 0
   expect weight(tab) == "8" and idlers(tab) == ["gear ×2"]
+}
+
+test "in a voyage, F fishes, but not with Ctrl, under the field guide or from an empty eddy" {
+  tab = embarked(1, "Dawdler")
+  tab.click("To the raft")
+  tab.press_in("Pick up a crab", "enter")
+  tab.press("f")
+  tab.press_in("Throw overboard", "enter")
+  tab.press("ctrl+f")
+  tab.click("Field guide")
+  expect tab.has_text(css("dialog"), "The “Fish out” button, or the F key")
+  tab.press("f")
+  tab.click("Back to the raft")
+  expect weight(tab) == "5" and offered(tab) == ["Fish out the crab"]
+  tab.press("f")
+  expect weight(tab) == "8" and totals(tab) == ["You 0 pts", "Dawdler 0 pts"]
 }
 
 test "barnacles that land on Tern Rock earn 2, and aren't offered" {

@@ -3,6 +3,7 @@ import widgets/dialog
 import ./advice { use_of }
 import ./picture/creatures { Creature }
 import ./rules/course { first_prize }
+import ./rules/racer { eddy_seconds }
 import ./rules/species { Species }
 import ./starting { NewRace, NewVoyage, VoyageRules }
 
@@ -34,6 +35,11 @@ pub view Guide(on.close) {
       <p>
         "A part won't go in if it would close a loop, whether its stones are moving or still, or if it would join the two floats. "
         "The parts that it would jam with are outlined in red."
+      </p>
+      <p>
+        "The passenger that you last threw overboard circles in the eddy for {eddy_seconds.to_fixed(0)} seconds. "
+        "The “Fish out” button, or the F key, returns it to where you picked it up, or leaves it idle if it can't go there. "
+        "A second throw loses the first for good, and a landing can't be taken back."
       </p>
       <p>
         "Islands pay for the creatures that they wish for. The first raft home gets {first_prize} more points and ends the race, and the higher score wins. "

@@ -102,7 +102,10 @@ view Castoff(throw: Throw) {
   live age = game.race.seconds - throw.seconds
   live size = 1.0 - 0.5 * @age / eddy_seconds
 
-  <g class="castoff" transform="{moved_to(Point.polar(20.0, -3.0 * @age))} scale({@size.to_fixed(2)})">
+  <g
+    class="castoff"
+    transform="{moved_to(Point.polar(20.0, -3.0 * @age))} scale({@size.to_fixed(2)})"
+  >
     <Creature species={throw.species}/>
   </g>
 }

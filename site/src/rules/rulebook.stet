@@ -78,7 +78,8 @@ pub spec fn is_outcome(move: Move, before: Racer, after: Racer, clock: F64) -> B
     :fit(part) => has_fitted(part, was, now) and is_unpaid
     :pull(part) => has_pulled(part, was, now) and is_unpaid
     :toss(species) => has_lost(species, was, now) and is_unpaid
-    :fish_out => before.last_throw is some(throw) and has_regained(throw.species, was, now) and is_unpaid
+    :fish_out =>
+      before.last_throw is some(throw) and has_regained(throw.species, was, now) and is_unpaid
     :land(species) => has_lost(species, was, now) and has_landed(species, before, after)
   }
 }
