@@ -1,4 +1,4 @@
-.guide { width: 46rem; line-height: 1.3; }
+.guide { width: 58rem; line-height: 1.3; }
 .stack { --gap: .7rem; }
 h2 { font-size: 1.5rem; font-style: italic; }
 

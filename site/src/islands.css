@@ -10,13 +10,13 @@
 rect { fill: var(--taker, var(--ink)); }
 text { fill: var(--paper); font-size: clamp(17px, 10 * var(--pixel), 23px); font-weight: bold; text-anchor: middle; }
 
-.name, .reach { font-size: max(21px, 11 * var(--pixel)); stroke-linejoin: round; paint-order: stroke; }
-.name { fill: var(--ink); stroke: var(--paper); stroke-width: .25em; font-style: italic; }
-.reach { fill: var(--ink); stroke-width: .6em; font-weight: normal; }
-.reach:is(.ours, .theirs) { fill: #fff; font-weight: bold; }
-.reach.ours { stroke: var(--player); }
-.reach.theirs { stroke: var(--rival); }
-.reach.ours.theirs { stroke: var(--ink); }
+.name { font-size: max(21px, 11 * var(--pixel)); font-style: italic; fill: var(--ink); stroke: var(--paper); stroke-width: .25em; stroke-linejoin: round; paint-order: stroke; }
+.reach text { fill: var(--ink); font-size: 21px; font-weight: normal; }
+.reach:is(.ours, .theirs) text { fill: #fff; font-weight: bold; }
+.reach rect { fill: none; }
+.reach.ours rect { fill: var(--player); }
+.reach.theirs rect { fill: var(--rival); }
+.reach.ours.theirs rect { fill: var(--ink); }
 
 .settler { scale: .6; animation: settle .7s ease-out; }
 .stain { fill: var(--team); opacity: .5; }

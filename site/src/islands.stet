@@ -45,13 +45,28 @@ view Harbor(at: Int, island: Island) {
 
   <Landscape scenery={island.scenery}/>
   <text class="name" y="-34">{island.name}</text>
-  <text class="reach" class.ours={@is_beside} class.theirs={@is_beside_rival} y="26">
-    {reach_words(@is_beside, @is_beside_rival)}
-  </text>
   <g class="wishes" class.beside={@is_beside}>
     for i, wish in island.wishes key i {
       <g transform="translate({(i - 1) * 78} -102)"><Bubble island={at} wish={wish}/></g>
     }
+  </g>
+  <Reach is_ours={@is_beside} is_theirs={@is_beside_rival}/>
+}
+
+// The words are set to a known length, so that their backing fits them in any font.
+view Reach(is_ours: Bool, is_theirs: Bool) {
+  live words = reach_words(is_ours, is_theirs)
+  live length = 9 * @words.size
+  live scale = max(1.0, 11.0 * viewport.camera.pixel / 21.0)
+
+  <g
+    class="reach"
+    class.ours={is_ours}
+    class.theirs={is_theirs}
+    transform="translate(0 26) scale({@scale})"
+  >
+    <rect x={-@length / 2 - 11} y="-19" width={@length + 22} height="26" rx="13"/>
+    <text textLength={@length} lengthAdjust="spacingAndGlyphs">{@words}</text>
   </g>
 }
 

@@ -90,6 +90,11 @@ test "with 932 and 1046 m to go, Tern Rock is named, clear of both rafts, and on
     tab.resize(width, height)
     island = tab.bounding_box(css(".land"))
     expect tab.bounding_boxes(css(".vessel")).all(raft => raft.y >= island.y + island.height)
+
+    // One backing holds all of the words.
+    (backing, words) = (tab.bounding_box(css(".reach rect")), tab.bounding_box(css(".reach text")))
+    expect backing.x < words.x and words.x + words.width < backing.x + backing.width
+    expect backing.overlaps(words) and backing.height >= words.height >= 11.0
   }
 }
 

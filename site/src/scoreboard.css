@@ -12,13 +12,14 @@ strong { font-size: 1.35rem; font-style: italic; font-weight: normal; }
 b { margin-left: .2em; font-style: normal; font-weight: bold; }
 small { color: var(--ink); font-variant-numeric: tabular-nums; }
 
-.chart { grid-area: chart; justify-self: center; max-width: 100%; }
+.chart { grid-area: chart; justify-self: center; max-width: 100%; overflow: visible; }
 .route { stroke: var(--ink); stroke-width: 1.5; stroke-dasharray: 1 5; stroke-linecap: round; }
 .finish { fill: var(--ahead); stroke: var(--ink); stroke-linejoin: round; }
 .isle { fill: #5ea36c; }
 .sandbar { fill: var(--paper); stroke: #2f7044; }
 [data-taker] { fill: var(--taker); }
-[data-taker] ~ :global(*) { opacity: .35; }
+.mount { fill: var(--paper); }
+.mount + g { scale: .8; }
 .marker { fill: var(--team); stroke: var(--paper); }
 text { fill: var(--ink); font-size: 17px; font-weight: bold; text-anchor: end; }
 

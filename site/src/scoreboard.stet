@@ -3,7 +3,7 @@ import ./game
 import ./picture/creatures { Creature }
 import ./rules/course { first_prize }
 import ./rules/legs { leg_count }
-import ./rules/race { Side }
+import ./rules/race { Side, Taker }
 import ./viewport
 
 pub view Scoreboard() {
@@ -77,9 +77,9 @@ view Chart() {
             transform="translate({x} {if @is_short { 0 } else { 22 }}) scale({@wish_width / 48.0})"
           >
             if game.race.taker(at, wish.species) is some(taker) {
-              <circle r="26" data-taker={taker.name}/>
+              <TakenFrame taker={taker}/>
             }
-            <Creature species={wish.species}/>
+            <g><Creature species={wish.species}/></g>
           </g>
         }
       </g>
@@ -92,4 +92,14 @@ view Chart() {
       />
     }
   </svg>
+}
+
+// A taken wish is framed in its taker's color. The frame is thick on the same side as that raft's
+// marker, which is above for the player and below for the rival.
+view TakenFrame(taker: Taker) {
+  live top = if taker == :rival { -25 } else { -35 }
+  live bottom = if taker == :player { 25 } else { 35 }
+
+  <rect data-taker={taker.name} x="-24" y={@top} width="48" height={@bottom - @top} rx="8"/>
+  <rect class="mount" x="-21" y="-22" width="42" height="44" rx="6"/>
 }

@@ -1,4 +1,5 @@
-import test_tabs { css, open_tab }
+import test_tabs { css, open_tab, wait }
+import ./keyboard { toss_by_keys }
 import ./sailing { embarked }
 
 with test_tabs
@@ -17,6 +18,25 @@ test "the chart can be read in every window, and fits beside or under the scores
         expect box.x >= 0.0 and box.x + box.width <= F64(width)
         expect not boxes[..at].any(other => other.overlaps(box))
       }
+    }
+  }
+}
+
+test "weed and a turtle that the rival has taken each show on paper, in the rival's frame" {
+  set_time_limit(120s)
+  tab = embarked(30, "Old salt")
+  tab.click("To the raft")
+  toss_by_keys(tab, :crab)
+  wait(80s)
+  for (width, height) in [(1280, 800), (320, 350)] {
+    tab.resize(width, height)
+    for look in [".leaf", ".turtle"] {
+      wish = ".wished:has([data-taker=rival]):has({look})"
+      (frame, mount) =
+        (tab.bounding_box(css("{wish} [data-taker]")), tab.bounding_box(css("{wish} .mount")))
+      creature = tab.bounding_box(css("{wish} .mount + g"))
+      expect creature.width >= 12.0 and creature.overlaps(mount)
+      expect frame.y + frame.height >= mount.y + mount.height + 4.0
     }
   }
 }
