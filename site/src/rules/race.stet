@@ -101,6 +101,10 @@ pub fn Race.next_arrival(self) -> (Species, F64)? {
 
 // Whoever is circling in a raft's eddy.
 pub fn Race.castoff(self, side: Side) -> Throw? {
+  claim (result is not none)
+    == (@phase is :adrift | :racing and rulebook.is_legal(:fish_out, side, self))
+  claim result is none or identical(result, @racer(side).last_throw)
+
   if @is_halted() { none } else { @racer(side).castoff(@seconds) }
 }
 
@@ -155,6 +159,12 @@ pub fn Race.play(edit self, side: Side, move: Move) -> Bool {
 
   claim if result and move is :land(_) { rulebook.has_just_landed(@racer(side), self) }
   claim result or identical(self, old self)
+
+  // Only a landing changes a score, and only a throw gives a raft someone to fish out.
+  claim move is :land(_) or every either: Side { @score(either) == (old self).score(either) }
+  claim if move is not :toss(_) and @castoff(side) is not none {
+    move is not :fish_out and identical(@castoff(side), old @castoff(side))
+  }
 
   // It leaves the clock, the sea, the supply and the other raft alone.
   claim identical(self, Race { ..old self, player: @player, rival: @rival })
