@@ -47,7 +47,7 @@ Where the ticket was silent:
 A voyage is three legs of 800 m on the same two rafts. Start one from the opening screen, the field guide or the results. Its number, 1 to 9999, is drawn or typed, and alone fixes its islands, weather and supply.
 
 - Each leg has three islands with three wishes each, worth 2 to 12 points. Ten creatures drift in, one every 8 s, and those still due at the finish never come. Spells of weather last 15 to 60 s. One leg is mostly swell, and another mostly chop. You see a leg's islands, wishes and weather before it starts.
-- **A wish goes to whoever lands first.** Landings at the same instant of the clock both pay. The island and the chart show who took each, and a drop that's too late is refused with the reason.
+- **A wish goes to whoever lands first.** Landings at the same instant of the clock both pay. The island and the chart show who took each, and a drop that's too late is refused with the reason. The chart frames a taken wish in its taker's color, with a bar above for you and below for the rival.
 - The first leg starts like a single race. The first raft home ends a leg and gets 25, or both do in a dead heat. Both start the next level and at rest, with the passengers and engine that they finished with. Nothing is rebuilt between legs, and "Sail on" starts the clock at once.
 - The higher total after three legs wins, and level totals tie.
 - A voyage is saved when it starts and as each leg ends. After a reload, you can resume it from the start of its first unfinished leg. A new race or voyage asks before it drops one. If what's saved is unreadable or impossible, the page says so and opens a single race. Without storage, a voyage still plays.
@@ -77,7 +77,7 @@ The proofs are about the code in site/src/rules, out to `Race.play` and `Race.ad
 
 **Removing a part stops exactly what it drove.**
 
-- It's proved that pulling a part takes out that part alone, that the stones whose chains needed it lose them, and that all the others keep theirs. Fitting a part never takes a chain away, and tossing, landing and the passing of time leave the engine alone.
+- It's proved that pulling a part takes out that part alone, that the stones whose chains needed it lose them, and that all the others keep theirs. Fitting a part never takes a chain away, and tossing, landing and the passing of time leave the engine alone. So does fishing out, after which the page fits the passenger as any other.
 
 **No engine has a loop, moving or still.** The part that would close one "would jam", and is refused. So is one that would join the two floats. Anything else can be built on still stones.
 
@@ -86,7 +86,7 @@ The proofs are about the code in site/src/rules, out to `Race.play` and `Race.ad
 
 **Weight always shows at the waterline.**
 
-- It's proved that the draft is a fixed amount plus a fixed multiple of the weight of all who have boarded and not left. So boarding lowers a raft, leaving lifts it, and rearranging does neither.
+- It's proved that the draft is a fixed amount plus a fixed multiple of the weight of all who are aboard. So boarding or being fished out lowers a raft, leaving lifts it, and rearranging does neither.
 - The weights and those two numbers are only tested. So is the drawing: the level line, the staff and the figure at every weight, and both hulls against the drawn water.
 
 **The rival builds by the same rules from the same supply.**
@@ -97,6 +97,12 @@ The proofs are about the code in site/src/rules, out to `Race.play` and `Race.ad
 - The rival is handed the two rafts, this leg's course, the clock and the count of legs to come, and nothing else. Its planning is only tested, as are its making one drag at a time at its own pace, its waiting for the start, and the field guide's pause and its question.
 
 **An island takes creatures only while it passes.** It's proved that a landing needs an idle creature that the island wishes for, and a raft within 60 m of it, ahead or astern. That creature leaves, the raft earns what was offered, and no wish pays it twice. Nothing else adds a landing.
+
+**A passenger comes back at most once for each throw, and fishing changes neither score.**
+
+- It's proved that only a throw puts anyone in the eddy, in place of whoever was there, and that fishing brings back just that one and empties it. It's accepted exactly when there's a throw to take back that's at most 5 s old, and the race isn't over or waiting between legs. Nobody ashore comes back, and sailing on empties both eddies.
+- It's proved that no move but a landing changes either score, and that a throw of the player's starts the clock even if it's taken back at once.
+- It's only tested that the hand is emptied first, that the passenger goes back to its old place or the page says why not, and that the button, the F key and the eddy's drawing work. So is the button's covering and moving nothing, in eight windows from 320 by 350 up.
 
 **The higher score wins.**
 
