@@ -62,63 +62,68 @@ Where the ticket was silent:
 
 ## Its rules, and what's proved
 
-The proofs are about the code in site/src/rules, out to `Race.play` and `Race.advance`, which are the page's only ways to change a race under way, and to `Voyage.sail_on` and `Bookmark`, which carry a voyage between legs. They cover calls that return, so that none panics or hangs is only tested. Nothing that's drawn is proved, and nor is which move a drag or a key asks for.
+The proofs cover the game's rules, in site/src/rules: what a move does, what the passing of time does, and how a voyage goes from leg to leg. These gaps apply to every rule below:
+
+- Nothing that's drawn is proved, including the scores on the screen. Nor is which move a click, a drag or a key asks for.
+- The proofs take the game's tables as given: where the stones are, where each part can go, what each creature weighs and what each island wishes for. Those are only tested.
+- It's only tested that the game doesn't crash or hang, and that its distances and weights stay in a sensible range, which two of the proofs assume.
 
 **All motion traces back to the waves.**
 
-- It's proved that a stone or its ring turns only if an unbroken chain of fitted parts joins it to an end stone, that a chain passes on just as much travel as it's given, and that it counts as a stroke exactly when it has a crab in it. No move turns a stone or a ring, or pushes a raft. A raft at rest stays there unless a stroke reaches a scallop, given finite numbers and a draft of up to a million.
-- It's only tested, on random engines, that each stone with a chain turns as far as that and in the right direction, that paddles push as they turn and dip, that a moving raft with no stroke only slows, and that nothing moves on a flat sea. Examples test that the floats follow the water, that a raft which loses its stroke coasts to a stop, and which gearing suits which sea.
+- It's proved that a stone or its ring turns only if an unbroken chain of fitted parts joins it to an end stone, and that the chain makes a stroke exactly when it has a crab in it. No move turns a stone or a ring, or pushes a raft. A raft at rest stays there unless a stroke reaches a scallop.
+- It's only tested, on random engines, that each stone with a chain turns the right way, with its rim moving just as far as its end stone's, that paddles push as they turn and dip, that a moving raft with no stroke only slows, and that nothing moves on a flat sea. Examples test that the floats follow the water, that a raft which loses its stroke coasts to a stop, and which gearing suits which sea.
 - Page tests compare the player's rings, belts, paddles, floats and crabs' limbs with the stones that are drawn under them. The same view draws the rival. It's tested on random engines that fitting or pulling a part moves no other, and that a newly driven ring slips on its stone, by at most half of what that turns, until its teeth mesh.
 
 **No paddle pushes while all of its shells are out of the water.** It pushes with its deeper shell, where a splash shows. One that dips briefly pushes harder while it does, so over a whole turn its place decides how well it bites. The labels "dry" and "sunk" go by that place alone, and a paddle that can't reach the level line gets nothing from a passing crest.
 
-- It's proved that only the paddles' pushes and the drag change a raft's speed, and that each push comes from a shell of a fitted scallop whose underside is below the waves. That claim finds the shells and the waves by the code's own geometry.
-- It's only tested that this agrees with the shells and the water that are drawn, and that the splashes and the color come from the shell that pushes. So is the pace: alone on supplies 0 to 11, the three rivals average within a tenth of 223, 179 and 172 s.
+- It's proved that only the paddles' pushes and the drag change a raft's speed, and that each push comes from a fitted scallop's shell, while that shell's underside is below the waves.
+- It's only tested that the shells and the waves are drawn where the rules put them, and that the splashes and the color come from the shell that pushes. So is the pace: over twelve single races alone, the three rivals average within a tenth of 223, 179 and 172 s.
 
 **Removing a part stops exactly what it drove.**
 
-- It's proved that pulling a part takes out that part alone, that the stones whose chains needed it lose them, and that all the others keep theirs. Fitting a part never takes a chain away, and tossing, landing and the passing of time leave the engine alone. So does fishing out, after which the page fits the passenger as any other.
+- It's proved that pulling a part takes out that part alone, that the stones which it drove are cut off from the waves, and that no other stone is. Fitting a part cuts none off. Throwing, landing and the passing of time leave the engine alone. So does fishing out, which brings a passenger back idle for the page to fit again.
 
 **No engine has a loop, moving or still.** The part that would close one "would jam", and is refused. So is one that would join the two floats. Anything else can be built on still stones.
 
-- It's proved that no engine has a loop or a path between the floats, that a part in a free place that it can reach is refused for nothing else, and that a part just pulled wouldn't jam if it went back. The claims say that any set of an engine's links has a loose end away from the floats, and a plain model tests that this comes to the same thing.
-- It's only tested, on random engines, that the parts that are marked are those of one loop or one path.
+- It's proved that no engine has a loop or a path between the floats, that nothing else keeps a part out of a free place that suits it, and that a part just pulled wouldn't jam if it went back.
+- The proof defines a jam as a set of links with no loose end, other than at the floats. It's only tested that this means the same as a loop or such a path, and that the parts outlined in red make up one loop or one path.
 
 **Weight always shows at the waterline.**
 
 - It's proved that the draft is a fixed amount plus a fixed multiple of the weight of all who are aboard. So boarding or being fished out lowers a raft, leaving lifts it, and rearranging does neither.
-- The weights and those two numbers are only tested. So is the drawing: the level line, the staff and the figure at every weight, and both hulls against the drawn water.
+- Those two numbers are only tested. So is the drawing: the level line, the staff and the figure at every weight, and both hulls against the drawn water.
 
 **The rival builds by the same rules from the same supply.**
 
-- It's proved, of both sides, that a move is accepted exactly when it's legal and the race isn't over or waiting between legs. The creature that goes to work or leaves is the one that was named, a refused move changes nothing, and no move touches the other raft or the clock. [rulebook.stet](site/src/rules/rulebook.stet) says what's legal and what each move does. It shares the tables of stones and places, and the course's wishes, with the code, and those are only tested.
+- It's proved, of both sides, that a move is accepted exactly when it's legal and the race isn't over or waiting between legs. The creature that goes to work or leaves is the one that was named, a refused move changes nothing, and no move touches the other raft or the clock. [rulebook.stet](site/src/rules/rulebook.stet) says what's legal and what each move does.
 - It's proved that both rafts get the same creatures, in the supply's order and when they're due, and that each raft moves just as it would alone on the same sea, whoever is ahead. What's in the supply, and when each is due, are only tested.
 - It's proved that the player's controls make moves only on the player's raft, and the game's own step only on the rival's. That rests on Stet's experimental model of a page.
-- The rival is handed the two rafts, this leg's course, the clock and the count of legs to come, and nothing else. Its planning is only tested, as are its making one drag at a time at its own pace, its waiting for the start, and the field guide's pause and its question.
+- The rival sees only the two rafts, this leg's course, the clock and how many legs are left. It's only tested that it plans well, waits for the start and makes one drag at a time at its own pace. So are the field guide's pause, and its question before it drops a race.
 
 **An island takes creatures only while it passes.** It's proved that a landing needs an idle creature that the island wishes for, and a raft within 60 m of it, ahead or astern. That creature leaves, the raft earns what was offered, and no wish pays it twice. Nothing else adds a landing.
 
 **A passenger comes back at most once for each throw, and fishing changes neither score.**
 
-- It's proved that only a throw puts anyone in the eddy, in place of whoever was there, and that fishing brings back just that one and empties it. It's accepted exactly when there's a throw to take back that's at most 5 s old, and the race isn't over or waiting between legs. Nobody ashore comes back, and sailing on empties both eddies.
+- It's proved that only a throw puts anyone in the eddy, in place of whoever was there, and that fishing brings back just that one and empties it. Fishing works exactly when that throw is at most 5 s old, and the race isn't over or waiting between legs. Nobody ashore comes back, and sailing on empties both eddies.
 - It's proved that no move but a landing changes either score, and that a throw of the player's starts the clock even if it's taken back at once.
-- It's only tested that the hand is emptied first, that the passenger goes back to its old place or the page says why not, and that the button, the F key and the eddy's drawing work. So is the button's covering and moving nothing, in eight windows from 320 by 350 up.
+- It's only tested that the hand is emptied first, that the passenger goes back to its old place or the page says why not, and that the button, the F key and the eddy's drawing work. Tests in eight windows, from 320 by 350 up, check that the button covers and moves nothing.
 
 **The higher score wins.**
 
 - It's proved that a score is the landings' points plus 25 for a raft that's ahead or level at the finish, that the higher one wins, and that level scores tie.
-- It's proved that swapping the two rafts swaps their scores. That this holds through a whole race of swapped moves, once the clock has started, is only tested.
-- It's proved that a race under way ends exactly when a raft has gone 1200 m, or 800 on a leg, as long as neither distance is NaN, that the prize never goes to the raft that's behind, and that nothing changes afterward.
-- It's proved that the race's clock gains just the time that it's given. It's only tested that the page gives it real time, that the rafts get there, and that the results show the right totals and verdict.
+- It's proved that swapping the two rafts swaps their scores. It's only tested that swapping all their moves does too, once the clock has started.
+- It's proved that a race under way ends exactly when a raft has gone 1200 m, or 800 on a leg, that the prize never goes to the raft that's behind, and that nothing changes afterward.
+- It's proved that the race's clock gains just the time that it's given, until the finish. It's only tested that the page gives it real time, that a raft does reach the finish, and that the results show the right totals and verdict.
 
-**In a voyage, no wish pays twice, except once to each raft at the same instant.** It's proved of every leg that's played, and so is that a landing at that instant isn't refused. Who is shown as the taker, and the reason that's given for a refusal, are only tested.
+**In a voyage, no wish pays twice, except once to each raft at the same instant.** That's proved of every leg as it's played, and so is that both rafts can land at the same instant. It's only tested that the page names the right taker, and gives the right reason for a refusal.
 
-**No passenger, fitted part or point is gained or lost between legs, and each leg counts once.**
+**No passenger, fitted part or point is gained or lost between legs, and each leg counts once.** This goes by who is aboard and at work at the finish. So a part that's in your hand then sails on idle, and anyone in the eddy is lost.
 
-- It's proved that nothing moves or is rebuilt between legs, and that sailing on keeps both crews and both totals, goes on by one leg to the course that the number gives, and starts both rafts level and at rest with the clock running. It's refused in mid-leg and after the third.
+- It's proved that nothing moves or is rebuilt between legs, and that sailing on keeps both crews and both totals, and starts the clock. It's refused in mid-leg and after the third.
+- It's proved that sailing on starts the voyage's next leg with both rafts level and at rest, unless the page was reloaded in between. That case is only tested.
 - It's proved that a total is the sum of the legs' scores, that the higher one wins, and that level ones tie.
-- It's proved that what's written down at a leg's end has both rafts' parts, idlers and totals, and that if it resumes, the same ones come back.
-- It's only tested that an honest save does resume, that 15 kinds of impossible one don't, and that the page saves, asks and erases when it should. A save isn't replayed, so an edit that only claims an unlikely time or another winner isn't noticed.
+- It's proved that the save made at a leg's end has both rafts' parts, idlers and totals, and that resuming it either gives the same ones back or is refused.
+- It's only tested that the browser stores a save and reads it back unchanged, that an honest one isn't refused, that 15 kinds of impossible one are, and that the page saves, asks and erases when it should. A save isn't replayed, so an edit that only claims an unlikely time or another winner isn't noticed.
 
 **A voyage is fair, and its choices matter.** This is only tested, apart from what's proved above of every race.
 
@@ -126,11 +131,16 @@ The proofs are about the code in site/src/rules, out to `Race.play` and `Race.ad
 - Swapping the rafts and their moves swaps the totals, through whole voyages with reloads.
 - In voyages 1 to 12, a script that never regears or pulls a part loses at least eight to Old salt, and wins at least eight against Dawdler. Each rival gets home if the player throws everyone overboard.
 
-Page tests play by mouse, touch and keyboard, interrupt drags, run whole races, and read the figures and drawings back. It's tested that a drop goes to what's drawn under it, from the lightest raft to the heaviest. In windows from 320 by 350 pixels up, it's tested that the header and footer leave a starting raft, the heaviest one, the eddy and an island's wishes in the clear, that islands are drawn above both rafts, that the chart and the rival's weight are large enough to read, and that the title and subtitle lie between the header and the rafts. The subtitle goes where there's no room for it, and the rival's idlers have no labels.
+Page tests play by mouse, touch and keyboard, interrupt drags, run whole races, and read the figures and drawings back. It's tested that a drop goes to what's drawn under it, from the lightest raft to the heaviest. In windows from 320 by 350 pixels up, it's tested that:
+
+- The header and footer don't cover a starting raft, the heaviest one, the eddy or an island's wishes.
+- Islands are drawn above both rafts.
+- The chart and the rival's weight are large enough to read. The rival's idlers have no labels.
+- The title and subtitle lie between the header and the rafts. The subtitle is hidden when there's no room for it.
 
 ## The code
 
-- site/src/rules has the game, with no vars or views. Start at engine.stet, and then read raft.stet, race.stet and rulebook.stet. Voyages are in legs.stet, voyage.stet and bookmark.stet. A saved voyage relies on what legs.stet draws for its number, so changing that loses people's saves.
+- site/src/rules has the game, with no vars or views. The page changes a race under way only by `Race.play` and `Race.advance`. Start at engine.stet, and then read raft.stet, race.stet and rulebook.stet. Voyages are in legs.stet, voyage.stet and bookmark.stet. A saved voyage relies on what legs.stet draws for its number, so changing that loses people's saves.
 - site/src/picture has drawings that take all that they show as parameters.
 - In site/src, game.stet and hand.stet hold the state, keeping.stet saves it, and the views beside them read it.
 
