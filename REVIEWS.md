@@ -30,3 +30,41 @@ Each of these was seen, and may be as you want it.
 - **Layout:** in 140 windows from 320 by 350 to 2560 by 1400, with the fishing button showing, the footer was clear of the raft and the eddy.
 
 No other browser, real phone or screen reader was tried.
+
+## 2027-01-08, second review, at 2760cf9
+
+This one looked where the first didn't: at the browser's own settings and gestures, at the keyboard's timing, and at the rival over many more voyages. Two bugs were found, both in the page. None was found in the rules, the scores or the saves. The code hasn't changed since the first review, so its bug and its questions stand.
+
+### Bug 1: on a phone, zooming in on a dialog leaves the race stuck zoomed in
+
+- **Input.** By touch at 390 by 800, fit the crab, the weed and the scallop as the page teaches, and open the field guide. Spread two fingers near its top, to read it at twice the size. Tap "Back to the raft", and then pinch to zoom out.
+- **Right answer.** The whole page comes back, by itself or by that pinch. The player only enlarged some text, and the race is running again.
+- **What it did.** It stayed at twice the size, showing the sky and the top of the raft's middle. The paddle, both floats, the eddy and the footer were off the screen, so the field guide couldn't be reached to pause. Pinches at five heights, swipes, a double tap, turning the phone and a reload all left the zoom as it was. The race ran on, and the attempts dragged the weed out of its place, which stopped the paddle.
+- Zooming in on voyage 7's briefing and tapping "To the raft" did the same. There the end stone that the first lesson points to was off the screen, and the clock hadn't started, so no results would come to end it. The same pinch does zoom out while a dialog is open.
+- This was seen in Chromium's emulation of a phone, with touches sent as the browser's own input.
+
+### Bug 2: with the browser's font size at "Very large", the footer hides the raft
+
+- **Input.** Set Chromium's default font size to 24, as `--blink-settings=defaultFontSize=24` does, and open the page at 720 by 700, which is about half of a laptop's screen.
+- **Right answer.** The raft can be seen and built on. README.md says that from 320 by 350 up, the footer doesn't cover a starting raft or the eddy. SPEC.md says that weight always shows at the waterline.
+- **What it did.** The first lesson ran down the footer at about one word to a line. The footer's top was at 298, against 613 with the usual font, and it hid the player's whole raft. Pressing where the crab is picked up nothing, so the lesson couldn't be followed by mouse.
+- It also covered the middles of all 15 stones at 640 by 360, and of 12 at 768 by 650. At 390 by 660 it covered about half of the eddy. At 1024 by 700 and 1366 by 650 the raft and the eddy were clear. With a font size of 20, the stones were clear in all nine windows that were tried.
+
+### For the owner to decide
+
+Each of these was seen, and may be as you want it. The numbers go on from the first review's.
+
+7. **Should a part that's put down just where it was picked up go back to its place?** With the taught engine, click the weed's belt twice in one spot. At 9 of 11 spots around it, the weed moved to another gap. Two clicks on either of the scallop's shells moved it to a stone that's still. Touch players have no Escape for changing their minds.
+8. **Should a late landing by keyboard be told why it failed?** Hold barnacles, Tab to "Put ashore on Tern Rock", and press Enter just after the island goes out of reach. Nothing happens and nothing is said, and the barnacles stay in the hand. A late drag is refused with "Too late!".
+9. **Should the F key fish on every keyboard?** With a Russian layout, the key in F's place did nothing. Nor did Shift+F, though the field guide writes a capital. F with Caps Lock worked.
+10. **Is it all right that a rival sometimes founders?** In 18 of about 23,600 legs, a rival sailed east at over 1 m/s, and at worst 3.5. Half of those were Old salt's. Dawdler once took 49 s to reach 1 m/s, and four rivals ended a leg with no forward stroke. All of them got home.
+
+### What was tried
+
+- **The rival,** by a throwaway program on the game's rules: 7,871 whole voyages, over 2,300 against each rival, with an idle player and steps of 1/40 to 1/144 s. No move was illegal, the longest leg took 232 s, and no rival ended a leg without a crab, weed and a scallop. None of the 15,746 saves was refused after being written as text.
+- **The proved rules, on the built page:** 2,400 random moves on engines of up to 28 parts, against a separate model. It agreed on every stone's color, and on which of 15,646 offered places would jam. No stone that it called still turned.
+- **Touch:** a working part dragged onto the footer, and turning the phone in mid-drag.
+- **The keyboard:** the focus as creatures board, as an island leaves and as the fishing button goes, F after Escape, and Enter held down on "Sail on".
+- **The browser:** dark mode, forced colors with reduced motion, German and Arabic locales, windows of 280 by 650 and 667 by 300, and leaving mid-leg and coming back by the Back button. With the processor slowed six times, the race's clock still kept real time.
+
+No other browser, real phone or screen reader was tried.
