@@ -50,3 +50,35 @@ await withPage({ isPhone: true }, async page => {
   await page.drag(...lessons[0])
   assert.ok(await page.has("Pull out the crab between the bow rocker"), "one finger should drag the crab")
 })
+
+await withPage({ isPhone: true }, async page => {
+  await page.open(width, height)
+  for (const lesson of lessons) await page.drag(...lesson)
+  await page.drag("Pick up barnacles", "Throw overboard")
+
+  // Whatever is on the page, in each of its layers, has to let two fingers zoom.
+  const blockers = () => page.run(() => [...document.querySelectorAll("*")]
+    .filter(element => !/auto|manipulation|pinch-zoom/.test(getComputedStyle(element).touchAction))
+    .map(element => element.id || element.tagName))
+  assert.deepEqual(await blockers(), [])
+  await page.sail(1)
+  await page.press("Field guide")
+  await page.run(() => document.querySelector(".rivals").scrollIntoView())
+  await page.press("Dawdler")
+  await page.until(() => document.querySelectorAll("dialog").length === 2)
+  assert.deepEqual(await blockers(), [])
+  await page.press("Keep this race")
+  await page.run(() => document.querySelector(".guide").scrollTo(0, 0))
+  await page.press("Back to the raft")
+
+  // Each spread leaves another part of the page in view, for the pinch that has to undo it.
+  const aboard = () => page.run(() => [...document.querySelectorAll("#controls circle")].map(it => it.ariaLabel).sort())
+  const before = await aboard()
+  const grid = [20, 195, 370].flatMap(x => [20, 280, 520, 780].map(y => ({ x, y })))
+  for (const anchor of [...grid, ...await Promise.all(before.map(label => page.spot(label)))]) {
+    await pinch(page, anchor, 130, 330)
+    assert.ok(await zoomOf(page) >= 2)
+    await pinchBack(page, anchor)
+    assert.deepEqual(await aboard(), before)
+  }
+})

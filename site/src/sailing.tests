@@ -91,6 +91,13 @@ pub fn totals(tab: BrowserTab) -> List<Text> { tab.texts(css(".standing strong")
 
 pub fn idlers(tab: BrowserTab) -> List<Text> { tab.texts(css(".player .idlers")) }
 
+// The working parts by name, then the idlers and the weight, and how many are in the hand.
+pub fn passengers(tab: BrowserTab) -> List<Text> {
+  labels = tab.screen().split('[').list().map(control => Text(control.cut(']').0))
+  working = labels.filter(label => label.starts_with("Pull out")).sorted()
+  working + idlers(tab) + tab.texts(css(".player .weight")) + ["{tab.count(css(".held"))} held"]
+}
+
 pub fn angle_of(tab: BrowserTab, stone: Stone) -> F64 {
   numbers_in(tab, ".player [data-stone={stone.name}] > g", "transform")[0]
 }
