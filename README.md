@@ -3,7 +3,7 @@
 A race between two pumice rafts, in HTML and SVG. Whatever drifts aboard yours is a machine part, and the waves are the only power. It's written in Stet, whose pages are experimental, and it has only been tried in Chromium.
 
     stet run --watch    # serves it at http://127.0.0.1:8080
-    stet test           # needs Node 22.15 or later, and Chromium
+    stet test --scripts # needs Node 22.15 or later, and Chromium
     stet prove
 
 ## How to play
@@ -27,6 +27,10 @@ Waves lift two floats, which rock the two end stones. Drag passengers from the d
 - The field guide pauses the race, and offers three rivals. Nothing can be rebuilt while it's open. Once the clock has started, it asks before it drops the race, and keeping that is the default.
 
 Where the brief was silent, in a single race: the clock, the supply and the rival wait until you make a stroke or throw someone overboard. Each raft can grant each wish once, whatever the other has done. The rivals differ only in how often they move and think, how far ahead they read the forecast, and how many wishes they bother with. It isn't saved, so a reload drops it. A part that's in the hand at the finish is shown idle, since it had been pulled.
+
+## Presses and pinches
+
+- **Two fingers zoom the page, anywhere on it,** so a pinch undoes a zoom that began in a dialog. A pinch never moves, throws or lands a passenger. If either of two fingers moves, that's a pinch, and anyone in the hand goes back. A second finger that only taps is ignored.
 
 ## Fishing a passenger out
 

@@ -33,6 +33,7 @@ view Page() {
 
   <main
     class="light"
+    on.mount={hand.let_go_on_pinch()}
     on.keydown.escape={hand.put_back()}
     on.keydown={if @listener.press(event, @commands) is some(:fish_out) { hand.fish_out() }}
   >

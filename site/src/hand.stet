@@ -1,5 +1,6 @@
 // The player's hand. A passenger can be dragged, or picked up with one tap and put down with
 // another.
+import browser
 import ./advice { reason_for, why_idle }
 import ./aim { Held, Opening, Target, openings_for, passenger_near, target_near }
 import ./game
@@ -19,6 +20,9 @@ pub var pointer: Point? = none
 pub var refusal: Text? = none
 var press: Press? = none
 var focused_place: Part? = none
+
+// The fingers that are down anywhere on the page.
+var fingers = Set<Int>()
 
 // The job that the latest passenger to go overboard was taken from.
 var thrown_from: Part? = none
@@ -174,4 +178,18 @@ task let_go_on_blur {
     await Window.wait_for(["blur"])
     put_back()
   }
+}
+
+// The browser only takes a pinch over if both fingers are down before either has moved.
+pub fn let_go_on_pinch() {
+  window.on_pointerdown(event => count_finger(event), capture: true)
+  window.on_pointerup(event => _ = @fingers.swap_remove(event.pointer_id))
+  window.on_pointercancel(event => _ = @fingers.swap_remove(event.pointer_id))
+  window.on_pointermove(_ => if @fingers.size > 1 { put_back() })
+}
+
+// A primary pointer is the only finger that's down, even if another's lifting went unheard.
+fn count_finger(event: browser.PointerEvent) {
+  if event.is_primary { @fingers.clear() }
+  if event.pointer_type == "touch" { _ = @fingers.add(event.pointer_id) }
 }

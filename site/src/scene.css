@@ -10,6 +10,7 @@
 .backdrop img { display: block; width: 100%; border-radius: 0; }
 .grain { background: url(/paper.svg); pointer-events: none; }
 
-#scene { touch-action: none; user-select: none; -webkit-user-select: none; }
+/* One finger drags. Two zoom, or a zoom that began in a dialog could never be undone. */
+#scene { touch-action: pinch-zoom; user-select: none; -webkit-user-select: none; }
 .can-grab { cursor: grab; }
 .holding { cursor: grabbing; }
