@@ -52,6 +52,28 @@ pub fn drop_at(tab: BrowserTab, point: Point) {
   tab.pointer_up()
 }
 
+// This and the next three go by the window's pixels.
+pub fn middle_of(tab: BrowserTab, target: Str) -> Point {
+  box = tab.bounding_box(target)
+  Point { x: box.x + box.width / 2.0, y: box.y + box.height / 2.0 }
+}
+
+pub fn within_dialog(tab: BrowserTab, at: Point) -> Point {
+  box = tab.bounding_box(css("dialog"))
+  at - Point { x: box.x, y: box.y }
+}
+
+pub fn point_in_dialog(tab: BrowserTab, at: Point) {
+  inside = within_dialog(tab, at)
+  tab.point_at(css("dialog"), inside.x, inside.y)
+}
+
+pub fn tap_in_dialog(tab: BrowserTab, at: Point) {
+  inside = within_dialog(tab, at)
+  tab.finger_down(css("dialog"), inside.x, inside.y)
+  tab.finger_up()
+}
+
 pub fn position_of(tab: BrowserTab, selector: Str) -> Point {
   at = numbers_in(tab, selector, "transform")
   Point { x: at[0], y: at[1] }

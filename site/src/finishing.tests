@@ -1,0 +1,67 @@
+// The results open by themselves, over whatever the player was about to press.
+import test_tabs { BrowserTab, becomes_true, css, open_tab, wait }
+import ./keeping { before_last_leg, opened_with, sail_on }
+import ./keyboard { fit_by_keys }
+import ./rules/point { Point }
+import ./sailing { belt, embarked, middle_of, paddle, point_in_dialog, ratchet, tap_in_dialog }
+
+with test_tabs
+
+type Ending = single_race | first_leg | last_leg
+
+// Plays the taught engine against the dawdler, and stops at the frame in which the results open.
+pub fn at_finish(ending: Ending) -> BrowserTab {
+  tab = match ending {
+    :single_race => open_tab("/")
+    :first_leg => embarked(7, "Dawdler")
+    :last_leg => opened_with(before_last_leg())
+  }
+
+  tab.set_frame_rate(4)
+  if ending == :first_leg { tab.click("To the raft") }
+  if ending == :last_leg { sail_on(tab) } else { fit_by_keys(tab, [ratchet, belt, paddle]) }
+  expect becomes_true(400s, () => tab.count(css("dialog")) == 1)
+  tab
+}
+
+fn click_in_dialog(tab: BrowserTab, at: Point) {
+  point_in_dialog(tab, at)
+  tab.pointer_down()
+  tab.pointer_up()
+}
+
+test "a click on stone i, Tab and Enter, and a press that's let go late don't sail on unseen" {
+  set_time_limit(240s)
+  tab = at_finish(:first_leg)
+  wait(300ms)
+  click_in_dialog(tab, middle_of(tab, css(".player [data-stone=i] .pumice")))
+  expect tab.is_visible("Before leg 2 of 3")
+  wait(200ms)
+  tab.press("tab")
+  tab.press("enter")
+  expect tab.is_visible("Before leg 2 of 3")
+  wait(300ms)
+  point_in_dialog(tab, middle_of(tab, css(".onward")))
+  tab.pointer_down()
+  wait(700ms)
+  tab.pointer_up()
+  expect tab.is_visible("Before leg 2 of 3")
+  wait(500ms)
+  tab.click("Sail on")
+  expect tab.count(css("dialog")) == 0 and tab.texts(css(".voyage")) == ["Voyage 7 leg 2 of 3"]
+}
+
+test "a verdict outlasts a press on a rival at 0.3 s, and one at 1.2 s starts a new race" {
+  set_time_limit(240s)
+  ending = each(Ending.last_leg, :single_race)
+  tab = at_finish(ending)
+  if ending == :single_race { tab.resize(390, 800) }
+  (verdict, dawdler) = (tab.texts(css("dialog")), middle_of(tab, css(".rivals .primary")))
+  for (pause, left) in [(300ms, verdict), (900ms, List<Text>())] {
+    wait(pause)
+    if ending == :single_race { tap_in_dialog(tab, dawdler) } else { click_in_dialog(tab, dawdler) }
+    expect tab.texts(css("dialog")) == left
+  }
+
+  expect tab.texts(css(".standing.player small")) == ["0 m/s · 1200 m to go"]
+}
