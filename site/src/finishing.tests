@@ -3,7 +3,9 @@ import test_tabs { BrowserTab, becomes_true, css, open_tab, wait }
 import ./keeping { before_last_leg, opened_with, sail_on }
 import ./keyboard { fit_by_keys }
 import ./rules/point { Point }
-import ./sailing { belt, embarked, middle_of, paddle, point_in_dialog, ratchet, tap_in_dialog }
+import ./sailing {
+  belt, embarked, middle_of, paddle, point_in_dialog, ratchet, tap_in_dialog, within_dialog,
+}
 
 with test_tabs
 
@@ -64,4 +66,59 @@ test "a verdict outlasts a press on a rival at 0.3 s, and one at 1.2 s starts a 
   }
 
   expect tab.texts(css(".standing.player small")) == ["0 m/s · 1200 m to go"]
+}
+
+const controls = "dialog :is(button, input, select, summary)"
+
+fn is_untouched(tab: BrowserTab, screen: Str) -> Bool {
+  tab.screen() == screen and tab.is_focused(css("h2"))
+}
+
+test "after any finish, nothing that's pressed in the first second acts, then or later" {
+  set_time_limit(240s)
+  (ending, held_on) =
+    each((Ending.single_race, ".rivals .primary"), (:first_leg, "summary"), (:last_leg, "input"))
+  tab = at_finish(ending)
+  tab.resize(1280, 1000)
+  screen = tab.screen()
+  for pause in [0ms, 990ms] {
+    wait(pause)
+    for box in tab.bounding_boxes(css(controls)) {
+      at = Point { x: box.x + box.width / 2.0, y: box.y + box.height / 2.0 }
+      click_in_dialog(tab, at)
+      tap_in_dialog(tab, at)
+      for key in ["tab", "space", "tab", "enter", "7", "shift+tab", "down"] { tab.press(key) }
+      expect is_untouched(tab, screen)
+    }
+
+    expect tab.count(css("{controls}:not(:disabled, :disabled *)")) == 0
+  }
+
+  at = within_dialog(tab, middle_of(tab, css(held_on)))
+  tab.finger_down(css("dialog"), at.x, at.y)
+  tab.key_down("tab")
+  tab.key_down("enter")
+  wait(20ms)
+  expect tab.count(css("dialog :disabled")) == 0
+  ready = tab.screen()
+  tab.finger_up()
+  for key in ["tab", "enter"] {
+    tab.key_repeat(key)
+    tab.key_up(key)
+  }
+
+  expect is_untouched(tab, ready)
+  tab.press("tab")
+  tab.press("enter")
+  expect tab.count(css("dialog")) == 0
+}
+
+test "Escape closes the results at once, and they're ready at once when they're opened again" {
+  set_time_limit(120s)
+  (ending, button) = each((Ending.single_race, "Old salt (fierce)"), (:first_leg, "Sail on"))
+  tab = at_finish(ending)
+  tab.press("escape")
+  tab.click("Results")
+  tab.click(button)
+  expect tab.count(css("dialog")) == 0
 }
