@@ -31,6 +31,7 @@ Where the brief was silent, in a single race: the clock, the supply and the riva
 ## Presses and pinches
 
 - **Two fingers zoom the page, anywhere on it,** so a pinch undoes a zoom that began in a dialog. A pinch never moves, throws or lands a passenger. If either of two fingers moves, that's a pinch, and anyone in the hand goes back. A second finger that only taps is ignored.
+- **For a second after any finish, the results are faded and take no click, tap or key.** A press that begins before that second is up does nothing, however late it's let go. Escape still closes them, and results that you open yourself are ready at once.
 
 ## Fishing a passenger out
 

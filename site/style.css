@@ -31,6 +31,11 @@ dialog { background: var(--paper); color: var(--ink); }
 
 dialog::backdrop { background: #1b3f8640; }
 
+/* The results are in a fieldset only so that they can be unready. */
+fieldset { min-width: 0; margin: 0; padding: 0; border: 0; }
+fieldset:disabled { pointer-events: none; }
+fieldset:disabled summary { opacity: .5; }
+
 /* Keeping the race is the default, so it has the bold button. */
 .confirm-buttons button { background: #b8432c; color: #fff; }
 .confirm-buttons button.danger { background: #26344a14; color: var(--ink); }

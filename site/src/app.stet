@@ -5,6 +5,7 @@ import ./game
 import ./guide { Guide }
 import ./hand
 import ./logbook { Logbook }
+import ./presses
 import ./results { Results }
 import ./resuming { LostVoyage, ResumeOffer }
 import ./rules/race { Race }
@@ -33,7 +34,10 @@ view Page() {
 
   <main
     class="light"
-    on.mount={hand.let_go_on_pinch()}
+    on.mount={
+      presses.stop_blind_presses()
+      hand.let_go_on_pinch()
+    }
     on.keydown.escape={hand.put_back()}
     on.keydown={if @listener.press(event, @commands) is some(:fish_out) { hand.fish_out() }}
   >

@@ -110,7 +110,7 @@ test "after any finish, nothing that's pressed in the first second acts, then or
   expect is_untouched(tab, ready)
   tab.press("tab")
   tab.press("enter")
-  expect tab.count(css("dialog")) == 0
+  expect tab.screen() != ready
 }
 
 test "Escape closes the results at once, and they're ready at once when they're opened again" {

@@ -16,6 +16,10 @@ const longest_step = 0.025
 pub type Sheet = guide | results | new_voyage | logbook | resume_offer | lost_voyage
 
 pub var sheet: Sheet? = none
+
+// Results that have opened by themselves take no press until there's been time to see them.
+pub var are_results_unready = false
+
 pub var skill = Skill.dawdler
 pub var race = Race(new_seed())
 pub var voyage: Voyage? = none
@@ -39,7 +43,17 @@ pub fn open_results() {
   @sheet = if @voyage is none { :results } else { :logbook }
 }
 
-pub fn close_sheet() { @sheet = none }
+pub fn close_sheet() {
+  @sheet = none
+  @are_results_unready = false
+}
+
+task ready_results {
+  run while @are_results_unready
+
+  await sleep(1s)
+  @are_results_unready = false
+}
 
 pub action challenge(against: Skill) {
   skip if running
@@ -158,6 +172,7 @@ fn step(seconds: F64) {
   if @race.is_over() {
     keep_voyage()
     open_results()
+    @are_results_unready = true
   }
 
   if @race.phase is not :racing { return }

@@ -16,7 +16,7 @@ pub view Logbook(on.close) {
   finished = voyage.finished_legs(game.race)
 
   <dialog.AlertDialog class="logbook" aria-label="Voyage {voyage.number}" on.close={on.close()}>
-    <div class="stack">
+    <fieldset class="stack" disabled={game.are_results_unready}>
       <hgroup>
         <p>"Voyage {voyage.number}, against the {game.skill.label.lower_ascii()}"</p>
         <h2 tabindex="-1" autofocus>
@@ -45,7 +45,7 @@ pub view Logbook(on.close) {
         <summary>"Another race or voyage"</summary>
         <div class="stack"><NewRace/><NewVoyage/></div>
       </details>
-    </div>
+    </fieldset>
   </dialog.AlertDialog>
 }
 

@@ -11,6 +11,9 @@ pub fn finish_leg(tab: BrowserTab) {
   for _ in 0..60 {
     if tab.count(css("dialog")) == 0 { wait(5s) }
   }
+
+  // The results take no press for a second.
+  wait(1s)
 }
 
 // The old salt ends leg 1 of voyage 7, while the player has a turtle idle and barnacles in the

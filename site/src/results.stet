@@ -20,11 +20,11 @@ pub fn clock_time(seconds: F64) -> Text {
 
 pub view Results(on.close) {
   <dialog.AlertDialog aria-label="Results" on.close={on.close()}>
-    <div class="stack">
+    <fieldset class="stack" disabled={game.are_results_unready}>
       <Outcome race={game.race} rival={game.skill}/>
       <NewRace/>
       <NewVoyage/>
-    </div>
+    </fieldset>
   </dialog.AlertDialog>
 }
 
