@@ -1,11 +1,15 @@
 // A passenger that's put down where it was picked up goes back to what it was doing.
-import test_tabs { BrowserTab, css, wait }
+import test_tabs { BoundingBox, BrowserTab, css, open_tab, wait }
 import ./hand { turning }
-import ./picture/anatomy { perch_of }
+import ./keyboard { fit_by_keys }
+import ./picture/camera { Camera }
+import ./picture/frame { Frame }
 import ./rules/paddles { shells_of }
 import ./rules/point { Point }
 import ./rules/stones { Pair, Stone }
-import ./sailing { angle_of, belt, drawn_at, drop_at, grab, paddle, passengers, point_to, set_sail }
+import ./sailing {
+  angle_of, belt, drawn_at, drop_at, grab, paddle, passengers, point_to, ratchet, set_sail,
+}
 
 with test_tabs
 
@@ -49,4 +53,78 @@ test "a part that's put down farther off goes to the place that's there" {
   grab(tab, paddle.position())
   drop_at(tab, drawn_at(tab, Stone.e.center()))
   expect tab.is_visible("Pull out the scallop on medium stone 5")
+}
+
+type Way = clicks | taps | drag
+
+fn tap_at(tab: BrowserTab, point: Point) {
+  tab.finger_down(css("#scene"), point.x, point.y)
+  tab.finger_up()
+}
+
+fn boxes_of(tab: BrowserTab, selector: Str) -> List<BoundingBox> {
+  if tab.count(css(selector)) == 0 { [] } else { tab.bounding_boxes(css(selector)) }
+}
+
+test "whoever any spot picks up goes back from within 10 pixels of it, as the preview says" {
+  set_time_limit(240s)
+  (way, width) = each((Way.clicks, 1280), (:taps, 390), (:drag, 600))
+  tab = open_tab("/")
+  tab.set_frame_rate(4)
+  tab.resize(width, 800)
+  pixel = Camera.fitting(Frame { width, height: 800 }).pixel
+
+  // This engine makes no stroke, so the raft rides the waves but nobody else boards it.
+  fit_by_keys(tab, [ratchet, belt, :barnacles(:d), :scallop(:g)])
+  before = passengers(tab)
+  var lifted = 0
+  for at in 0..90 {
+    spot = drawn_at(tab, Point { x: -290.0 + 33.0 * F64(at % 10), y: -265.0 + 30.0 * F64(at / 10) })
+    if way == :taps {
+      tap_at(tab, spot)
+    } else {
+      point_to(tab, spot)
+      tab.pointer_down()
+    }
+
+    if way == :clicks { tab.pointer_up() }
+    if tab.count(css(".held")) == 0 {
+      if way == :drag { tab.pointer_up() }
+      continue
+    }
+
+    lifted += 1
+    if way == :drag { point_to(tab, spot + Point { x: 200.0 }) }
+    wait(750ms)
+    nearby = spot + Point.polar(9.9 * pixel, F64(at))
+    if way == :taps {
+      tab.finger_down(css("#scene"), nearby.x, nearby.y)
+    } else {
+      point_to(tab, nearby)
+    }
+
+    previewed = boxes_of(tab, ".preview")
+    was_idle = tab.count(css(".player .part")) == 4
+    if way == :clicks { tab.pointer_down() }
+    if way == :taps { tab.finger_up() } else { tab.pointer_up() }
+    expect passengers(tab) == before
+    if was_idle {
+      expect previewed == []
+    } else {
+      expect previewed is [preview] and boxes_of(tab, ".player .part").has(preview)
+    }
+  }
+
+  expect lifted >= 40
+}
+
+test "from 11 pixels away, the weed goes to the nearest gap" {
+  set_time_limit(120s)
+  width = each(390, 1280)
+  tab = set_sail()
+  tab.resize(width, 800)
+  spot = drawn_at(tab, belt_by_a)
+  click_at(tab, spot)
+  click_at(tab, spot - Point { x: 11.0 * Camera.fitting(Frame { width, height: 800 }).pixel })
+  expect tab.is_visible("Pull out the weed between the bow rocker and large stone 2")
 }
