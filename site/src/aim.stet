@@ -14,10 +14,19 @@ const drop_slack = 58.0
 const eddy_reach = eddy_radii.x + 6.0
 const island_reach = 165.0
 
-// A passenger in the hand, and the job that it was taken from.
-pub data Held { species: Species, origin: Part? = none }
+// This one is in the window's pixels, since it's the hand that's steady and not the raft.
+const return_slack = 10.0
+
+// A passenger in the hand, the job that it was taken from, and the pixel where a pointer took it.
+pub data Held { species: Species, origin: Part? = none, taken_at: Point? = none }
 
 pub type Target = place(Part) | driftwood | overboard | ashore(island: Int)
+
+// Its old place, if it would be put straight back from this pixel.
+pub fn Held.return_from(self, pixel: Point) -> Target? {
+  if pixel.distance_to(try @taken_at) > return_slack { return none }
+  if @origin is some(part) { :place(part) } else { :driftwood }
+}
 
 fn nearest<T: Copy>(choices: [(T, F64)], within: F64) -> T? {
   (choice, distance) = try choices.min_by(((_, gap)) => gap)

@@ -39,6 +39,15 @@ fn expect_true_aim(camera: Camera, deck: Deck, species: Species) {
   }
 }
 
+test "a passenger goes back from exactly 10 pixels, but never if the keyboard picked it up" {
+  (taken_at, paddle) = (Point { x: 500.0, y: 400.0 }, Part.scallop(:c))
+  held = Held { species: :scallop, origin: paddle, taken_at }
+  expect held.return_from(Point { x: 506.0, y: 392.0 }) == some(:place(paddle))
+  expect held.return_from(Point { x: 507.0, y: 392.0 }) is none
+  expect Held { ..held, origin: none }.return_from(taken_at) == some(:driftwood)
+  expect Held { ..held, taken_at: none }.return_from(taken_at) is none
+}
+
 test "a drop goes to what's drawn under it, in any window, at any weight and on any wave" {
   camera = Camera.fitting(Frame { width: each(360, 600, 700, 800, 1000, 1121, 1600), height: 800 })
   for draft in [44, 60, 100, 130, 150, 168] {

@@ -15,9 +15,12 @@ const tap_slack = 14.0
 // The pointer that's down. Lifting it drops the passenger, unless it was the tap that picked it up.
 data Press { id: Int, start: Point, will_drop: Bool }
 
+// Where a pointer is, in the picture and in the window.
+data Spot { point: Point, pixel: Point }
+
 pub var held: Held? = none
-pub var pointer: Point? = none
 pub var refusal: Text? = none
+var spot: Spot? = none
 var press: Press? = none
 var focused_place: Part? = none
 
@@ -28,6 +31,8 @@ var fingers = Set<Int>()
 var thrown_from: Part? = none
 
 live engine = game.race.player.raft.crew.engine
+
+pub live pointer: Point? = @spot?.point
 
 pub live deck = Deck(game.race.player.raft, game.race.sea)
 
@@ -40,7 +45,7 @@ pub live openings: List<Opening> = if @held is some(held) {
 pub live target: Target? = if @held is none {
   none
 } else {
-  @pointer.map(point => target_at(point))
+  @spot.map(spot => target_at(spot))
 }
 
 // The place that the pointer is over, or else the one that the keyboard is on.
@@ -57,9 +62,10 @@ fn passenger_at(point: Point) -> Held? {
   passenger_near(@deck.aboard(point), game.race.player.raft)
 }
 
-fn target_at(point: Point) -> Target {
+fn target_at(at: Spot) -> Target {
+  if @held is some(held) and held.return_from(at.pixel) is some(old_place) { return old_place }
   distance = game.race.player.raft.distance
-  target_near(point, viewport.camera, @deck, @openings, game.race.course.islands, distance)
+  target_near(at.point, viewport.camera, @deck, @openings, game.race.course.islands, distance)
 }
 
 // A working part comes out at once, so whatever it drove stops while it's in the hand.
@@ -121,48 +127,52 @@ pub fn put_back() {
 }
 
 // A mouse points at nothing once the keyboard has taken over.
-pub fn forget_pointer() { @pointer = none }
+pub fn forget_pointer() { @spot = none }
 
 pub fn focus_place(place: Part?) { @focused_place = place }
 
-fn point_of(event: PointerEvent) -> Point {
-  viewport.camera.point_at(event.x / event.width, event.y / event.height)
+fn spot_of(event: PointerEvent) -> Spot {
+  point = viewport.camera.point_at(event.x / event.width, event.y / event.height)
+  Spot { point, pixel: Point { x: event.x, y: event.y } }
 }
 
 fn is_second_finger(event: PointerEvent) -> Bool { @press is some(press) and press.id != event.id }
 
 pub fn press_down(event: PointerEvent) {
   if event.button != 0 or is_second_finger(event) { return }
-  point = point_of(event)
+  at = spot_of(event)
   will_drop = @held is not none
-  if not will_drop and passenger_at(point) is some(passenger) { pick_up(passenger) }
-  @pointer = point
-  if @held is not none { @press = Press { id: event.id, start: point, will_drop } }
+  if not will_drop and passenger_at(at.point) is some(passenger) {
+    pick_up(Held { ..passenger, taken_at: at.pixel })
+  }
+
+  @spot = at
+  if @held is not none { @press = Press { id: event.id, start: at.point, will_drop } }
 }
 
 pub fn follow(event: PointerEvent) {
   if is_second_finger(event) { return }
-  point = point_of(event)
-  @pointer = point
-  if edit @press is some(press) and point.distance_to(press.start) > tap_slack {
+  at = spot_of(event)
+  @spot = at
+  if edit @press is some(press) and at.point.distance_to(press.start) > tap_slack {
     press.will_drop = true
   }
 }
 
 pub fn lift(event: PointerEvent) {
   if is_second_finger(event) { return }
-  if @press.take() is some(press) and press.will_drop { put_down(target_at(point_of(event))) }
-  if event.touch { @pointer = none }
+  if @press.take() is some(press) and press.will_drop { put_down(target_at(spot_of(event))) }
+  if event.touch { @spot = none }
 }
 
 pub fn leave(event: PointerEvent) {
-  if not is_second_finger(event) { @pointer = none }
+  if not is_second_finger(event) { @spot = none }
 }
 
 pub fn cancel(event: PointerEvent) {
   if is_second_finger(event) { return }
   put_back()
-  @pointer = none
+  @spot = none
 }
 
 task let_go_under_sheet {

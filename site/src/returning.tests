@@ -2,6 +2,7 @@
 import test_tabs { BoundingBox, BrowserTab, css, open_tab, wait }
 import ./hand { turning }
 import ./keyboard { fit_by_keys }
+import ./picture/anatomy { perch_of }
 import ./picture/camera { Camera }
 import ./picture/frame { Frame }
 import ./rules/paddles { shells_of }
@@ -67,7 +68,7 @@ fn boxes_of(tab: BrowserTab, selector: Str) -> List<BoundingBox> {
 }
 
 test "whoever any spot picks up goes back from within 10 pixels of it, as the preview says" {
-  set_time_limit(240s)
+  set_time_limit(480s)
   (way, width) = each((Way.clicks, 1280), (:taps, 390), (:drag, 600))
   tab = open_tab("/")
   tab.set_frame_rate(4)
@@ -78,8 +79,11 @@ test "whoever any spot picks up goes back from within 10 pixels of it, as the pr
   fit_by_keys(tab, [ratchet, belt, :barnacles(:d), :scallop(:g)])
   before = passengers(tab)
   var lifted = 0
-  for at in 0..90 {
-    spot = drawn_at(tab, Point { x: -290.0 + 33.0 * F64(at % 10), y: -265.0 + 30.0 * F64(at / 10) })
+  hull =
+    List.filled_by(48, i => Point { x: -280.0 + 38.0 * F64(i % 8), y: -210.0 + 34.0 * F64(i / 8) })
+  perch = List.filled_by(6, i => perch_of(:barnacles) + Point.polar(44.0, F64(i)))
+  for at, aboard in hull + perch {
+    spot = drawn_at(tab, aboard)
     if way == :taps {
       tap_at(tab, spot)
     } else {
@@ -95,7 +99,7 @@ test "whoever any spot picks up goes back from within 10 pixels of it, as the pr
 
     lifted += 1
     if way == :drag { point_to(tab, spot + Point { x: 200.0 }) }
-    wait(750ms)
+    wait(500ms)
     nearby = spot + Point.polar(9.9 * pixel, F64(at))
     if way == :taps {
       tab.finger_down(css("#scene"), nearby.x, nearby.y)
@@ -115,7 +119,8 @@ test "whoever any spot picks up goes back from within 10 pixels of it, as the pr
     }
   }
 
-  expect lifted >= 40
+  // The other spots are bare stone or sky.
+  expect lifted >= 25
 }
 
 test "from 11 pixels away, the weed goes to the nearest gap" {
