@@ -33,3 +33,51 @@ for (const fontSize of [24, 20]) {
     }
   })
 }
+
+// The page tests check each of README.md's promises about windows, at font size 16. They hold at
+// another size if the picture is the same, nothing takes more of it, and no text is smaller.
+function layout() {
+  const around = [...document.querySelectorAll("header, header > *, .offer, .title > *, footer, footer > *")]
+  const texts = [...document.querySelectorAll("main *")].filter(it => [...it.childNodes].some(node => node.data?.trim()))
+  return {
+    picture: document.querySelector("#scene").getAttribute("viewBox"),
+    around: around.map(it => ({ name: it.getAttribute("class") || it.tagName, ...it.getBoundingClientRect().toJSON() })),
+    spills: around.filter(it => it.scrollWidth > it.clientWidth).length,
+    textSizes: texts.map(it => parseFloat(getComputedStyle(it).fontSize)),
+  }
+}
+
+// The first lesson is the longest advice, and a voyage has the fullest header.
+async function layoutsAt(fontSize) {
+  const layouts = new Map()
+  await withPage({ fontSize }, async page => {
+    async function measure(screen) {
+      for (const width of [320, 481, 561, 701, 820, 1400]) {
+        for (const height of [350, 640, 1200]) {
+          await page.resize(width, height)
+          layouts.set(`on ${screen}, in ${width} by ${height}`, await page.run(layout))
+        }
+      }
+    }
+
+    await page.open(1280, 800)
+    await measure("the opening screen")
+    await page.embark(9999)
+    await page.press("To the raft")
+    await page.drag("Pick up barnacles", "Throw overboard")
+    await measure("a voyage, with the fishing button")
+  })
+
+  return layouts
+}
+
+const usual = await layoutsAt(16)
+for (const fontSize of [17, 24]) {
+  for (const [where, large] of await layoutsAt(fontSize)) {
+    const [small, when] = [usual.get(where), `at font size ${fontSize}, ${where}`]
+    assert.equal(large.picture, small.picture, when)
+    large.around.forEach((box, at) => assert.ok(holds(small.around[at], box), `${when}: ${box.name} takes more room`))
+    assert.ok(large.spills <= small.spills, `${when}: text is cut off`)
+    assert.ok(large.textSizes.every((size, at) => size >= small.textSizes[at]), `${when}: text has shrunk`)
+  }
+}

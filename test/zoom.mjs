@@ -41,10 +41,7 @@ await withPage({ isPhone: true }, async page => {
   assert.ok(await page.has(belt), "the weed should stay where it was")
 
   await page.open(width, height)
-  await page.press("Go on a voyage")
-  await page.run(() => document.querySelector("input").focus())
-  await page.send("Input.insertText", { text: "7" })
-  await page.press("Start the voyage")
+  await page.embark(7)
   await enlargeAndClose(page, "To the raft")
   await pinchBack(page, { x: 100, y: 400 })
   await page.drag(...lessons[0])

@@ -156,6 +156,13 @@ class Page {
     await (this.isPhone ? this.touch(["touchStart", at], ["touchEnd"]) : this.mouse(["mousePressed", at], ["mouseReleased", at]))
   }
 
+  async embark(number) {
+    await this.press("Go on a voyage")
+    await this.run(() => document.querySelector("input").focus())
+    await this.send("Input.insertText", { text: `${number}` })
+    await this.press("Start the voyage")
+  }
+
   async drag(passenger, place) {
     const from = await this.spot(passenger)
     await (this.isPhone ? this.touch(["touchStart", from]) : this.mouse(["mousePressed", from]))
