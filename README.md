@@ -144,6 +144,8 @@ Page tests play by mouse, touch and keyboard, interrupt drags, run whole races, 
 - The chart and the rival's weight are large enough to read. The rival's idlers have no labels.
 - The title and subtitle lie between the header and the rafts. The subtitle is hidden when there's no room for it.
 
+That holds with the browser's font size anywhere from 16 to 24, because **the text around the picture stops growing at 16.** The header, the title and the footer keep the size that they have there, and only dialogs follow the setting. The browser's zoom enlarges everything. A script in test/ checks this at 17, 20 and 24.
+
 ## The code
 
 - site/src/rules has the game, with no vars or views. The page changes a race under way only by `Race.play` and `Race.advance`. Start at engine.stet, and then read raft.stet, race.stet and rulebook.stet. Voyages are in legs.stet, voyage.stet and bookmark.stet. A saved voyage relies on what legs.stet draws for its number, so changing that loses people's saves.

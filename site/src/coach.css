@@ -1,14 +1,16 @@
+/* Frame.footer_height counts on these sizes, so none of them follows the browser's font size. */
+
 /* The button that fishes out keeps its cell while it's away, so it moves and covers nothing. */
 footer {
   position: absolute;
-  inset: auto .75rem .75rem;
+  inset: auto 12px 12px;
   display: grid;
-  grid-template: "forecast advice fish sheet" / 10.5rem 1fr 6.25rem auto;
+  grid-template: "forecast advice fish sheet" / 168px 1fr 100px auto;
   align-items: end;
-  gap: .3rem .6rem;
-  max-width: 62rem;
+  gap: 4.8px 9.6px;
+  max-width: 992px;
   margin-inline: auto;
-  padding: .45rem .6rem .45rem 1rem;
+  padding: 7.2px 9.6px 7.2px 16px;
   border-radius: 14px 6px 16px 5px / 6px 14px 5px 16px;
   background: var(--paper);
   line-height: 1.2;
@@ -17,8 +19,8 @@ footer {
 p { margin: 0; }
 .forecast { grid-area: forecast; display: grid; color: #1c5f96; font-variant-numeric: tabular-nums; white-space: nowrap; }
 .forecast small { color: inherit; }
-.advice { grid-area: advice; align-self: center; font-size: 1.05rem; font-style: italic; }
-button { grid-area: sheet; height: 2.4rem; }
+.advice { grid-area: advice; align-self: center; font-size: 16.8px; font-style: italic; }
+button { grid-area: sheet; height: 38.4px; min-height: 0; }
 .fish { grid-area: fish; display: block; padding: 0; font-size: .9em; line-height: 1; white-space: normal; }
 .fish span { white-space: nowrap; }
 
@@ -40,21 +42,21 @@ button { grid-area: sheet; height: 2.4rem; }
 /* A tall phone has room for three rows. */
 @media (max-width: 700px) and (height >= 640px) and (aspect-ratio <= 3/5) {
   footer { grid-template: "advice advice" "forecast forecast" "fish sheet" / 1fr auto; }
-  .forecast { display: block; font-size: min(1rem, 4.6vw); }
+  .forecast { display: block; font-size: min(16px, 4.6vw); }
   .forecast small { font-size: .875em; }
-  button { height: 2.25rem; }
+  button { height: 36px; }
   .advice { min-height: 3.6em; align-content: center; }
 }
 
 @media (height < 640px), (max-width: 700px) and (aspect-ratio > 3/5) {
-  footer { grid-template: "forecast advice fish sheet" / auto 1fr 5rem auto; bottom: .15rem; padding-block: .1rem; font-size: .8rem; }
+  footer { grid-template: "forecast advice fish sheet" / auto 1fr 80px auto; bottom: 2.4px; padding-block: 1.6px; font-size: 12.8px; }
   .advice, small { font-size: inherit; }
-  button { min-height: 0; height: 1.9rem; }
+  button { height: 30.4px; }
 
   /* Three columns would squeeze the advice upward. Camera.fitting leaves room for two rows. */
   @media (max-width: 560px) {
-    footer { grid-template: "advice advice advice" "forecast fish sheet" / 1fr 6.75rem auto; gap: 0 .3rem; inset-inline: .15rem; padding-inline: .3rem; font-size: .75rem; }
+    footer { grid-template: "advice advice advice" "forecast fish sheet" / 1fr 108px auto; gap: 0 4.8px; inset-inline: 2.4px; padding-inline: 4.8px; font-size: 12px; }
     .forecast { line-height: 1; }
-    button { height: 1.5rem; padding-inline: .3rem; }
+    button { height: 24px; padding-inline: 4.8px; }
   }
 }
