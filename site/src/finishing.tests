@@ -4,12 +4,12 @@ import ./keeping { before_last_leg, opened_with, sail_on }
 import ./keyboard { fit_by_keys }
 import ./rules/point { Point }
 import ./sailing {
-  belt, embarked, middle_of, paddle, point_in_dialog, ratchet, tap_in_dialog, within_dialog,
+  belt, click_pixel, embarked, middle_of, paddle, point_at_pixel, ratchet, tap_pixel, touch_pixel,
 }
 
 with test_tabs
 
-type Ending = single_race | first_leg | last_leg
+pub type Ending = single_race | first_leg | last_leg
 
 // Plays the taught engine against the dawdler, and stops at the frame in which the results open.
 pub fn at_finish(ending: Ending) -> BrowserTab {
@@ -26,24 +26,18 @@ pub fn at_finish(ending: Ending) -> BrowserTab {
   tab
 }
 
-fn click_in_dialog(tab: BrowserTab, at: Point) {
-  point_in_dialog(tab, at)
-  tab.pointer_down()
-  tab.pointer_up()
-}
-
 test "a click on stone i, Tab and Enter, and a press that's let go late don't sail on unseen" {
   set_time_limit(240s)
   tab = at_finish(:first_leg)
   wait(300ms)
-  click_in_dialog(tab, middle_of(tab, css(".player [data-stone=i] .pumice")))
+  click_pixel(tab, middle_of(tab, css(".player [data-stone=i] .pumice")))
   expect tab.is_visible("Before leg 2 of 3")
   wait(200ms)
   tab.press("tab")
   tab.press("enter")
   expect tab.is_visible("Before leg 2 of 3")
   wait(300ms)
-  point_in_dialog(tab, middle_of(tab, css(".onward")))
+  point_at_pixel(tab, middle_of(tab, css(".onward")))
   tab.pointer_down()
   wait(700ms)
   tab.pointer_up()
@@ -61,7 +55,7 @@ test "a verdict outlasts a press on a rival at 0.3 s, and one at 1.2 s starts a 
   (verdict, dawdler) = (tab.texts(css("dialog")), middle_of(tab, css(".rivals .primary")))
   for (pause, left) in [(300ms, verdict), (900ms, List<Text>())] {
     wait(pause)
-    if ending == :single_race { tap_in_dialog(tab, dawdler) } else { click_in_dialog(tab, dawdler) }
+    if ending == :single_race { tap_pixel(tab, dawdler) } else { click_pixel(tab, dawdler) }
     expect tab.texts(css("dialog")) == left
   }
 
@@ -85,8 +79,8 @@ test "after any finish, nothing that's pressed in the first second acts, then or
     wait(pause)
     for box in tab.bounding_boxes(css(controls)) {
       at = Point { x: box.x + box.width / 2.0, y: box.y + box.height / 2.0 }
-      click_in_dialog(tab, at)
-      tap_in_dialog(tab, at)
+      click_pixel(tab, at)
+      tap_pixel(tab, at)
       for key in ["tab", "space", "tab", "enter", "7", "shift+tab", "down"] { tab.press(key) }
       expect is_untouched(tab, screen)
     }
@@ -94,8 +88,7 @@ test "after any finish, nothing that's pressed in the first second acts, then or
     expect tab.count(css("{controls}:not(:disabled, :disabled *)")) == 0
   }
 
-  at = within_dialog(tab, middle_of(tab, css(held_on)))
-  tab.finger_down(css("dialog"), at.x, at.y)
+  touch_pixel(tab, middle_of(tab, css(held_on)))
   tab.key_down("tab")
   tab.key_down("enter")
   wait(20ms)

@@ -52,25 +52,37 @@ pub fn drop_at(tab: BrowserTab, point: Point) {
   tab.pointer_up()
 }
 
-// This and the next three go by the window's pixels.
+// This, like the helpers that name a pixel, goes by the window and not the picture.
 pub fn middle_of(tab: BrowserTab, target: Str) -> Point {
   box = tab.bounding_box(target)
   Point { x: box.x + box.width / 2.0, y: box.y + box.height / 2.0 }
 }
 
-pub fn within_dialog(tab: BrowserTab, at: Point) -> Point {
-  box = tab.bounding_box(css("dialog"))
-  at - Point { x: box.x, y: box.y }
+// The topmost dialog, or else the page, and where a pixel is from its corner.
+fn surface_at(tab: BrowserTab, at: Point) -> (Text, Point) {
+  surface = css(["main", "dialog", "dialog:has(.confirm-buttons)"][tab.count(css("dialog"))])
+  box = tab.bounding_box(surface)
+  (surface, at - Point { x: box.x, y: box.y })
 }
 
-pub fn point_in_dialog(tab: BrowserTab, at: Point) {
-  inside = within_dialog(tab, at)
-  tab.point_at(css("dialog"), inside.x, inside.y)
+pub fn point_at_pixel(tab: BrowserTab, at: Point) {
+  (surface, inside) = surface_at(tab, at)
+  tab.point_at(surface, inside.x, inside.y)
 }
 
-pub fn tap_in_dialog(tab: BrowserTab, at: Point) {
-  inside = within_dialog(tab, at)
-  tab.finger_down(css("dialog"), inside.x, inside.y)
+pub fn touch_pixel(tab: BrowserTab, at: Point) {
+  (surface, inside) = surface_at(tab, at)
+  tab.finger_down(surface, inside.x, inside.y)
+}
+
+pub fn click_pixel(tab: BrowserTab, at: Point) {
+  point_at_pixel(tab, at)
+  tab.pointer_down()
+  tab.pointer_up()
+}
+
+pub fn tap_pixel(tab: BrowserTab, at: Point) {
+  touch_pixel(tab, at)
   tab.finger_up()
 }
 
