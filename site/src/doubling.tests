@@ -1,9 +1,13 @@
 // The second half of a double click or tap lands on whatever the first half has uncovered.
-import test_tabs { css, wait }
+import test_tabs { BrowserTab, css, open_tab, wait }
 import ./finishing { at_finish }
+import ./keeping { before_last_leg, opened_with }
+import ./keyboard { fit_by_keys }
 import ./picture/anatomy { perch_of }
 import ./rules/point { Point }
-import ./sailing { click_pixel, embarked, grab, meters_to_go, paddle }
+import ./sailing {
+  click_pixel, embarked, grab, meters_to_go, middle_of, paddle, passengers, ratchet, tap_pixel,
+}
 
 with test_tabs
 
@@ -43,4 +47,70 @@ test "just after a click on To the raft, a press elsewhere picks up the crab" {
   wait(200ms)
   grab(tab, perch_of(:crab))
   expect tab.count(css(".held .crab")) > 0
+}
+
+// Each button that opens, closes or reshapes a dialog, and the ones that lead to it after a reload.
+const routes: List<List<Text>> = [
+  ["Resume the voyage"],
+  ["Resume the voyage", "Sail on"],
+  ["Resume the voyage", "Another race or voyage"],
+  ["Resume the voyage", "Sail on", "Field guide"],
+  ["Resume the voyage", "Sail on", "Field guide", "Back to the raft"],
+  ["Resume the voyage", "Sail on", "Field guide", "Deckhand (steady)"],
+  ["Play a single race"],
+  ["Play a single race", "Keep this voyage"],
+  ["Play a single race", "Start a new race"],
+  ["Play a single race", "Start a new race", "Go on a voyage of three legs"],
+  ["Play a single race", "Start a new race", "Field guide", "Dawdler (gentle)"],
+  ["Play a single race", "Start a new race", "Field guide", "Start the voyage"],
+  ["Play a single race", "Start a new race", "Field guide", "Start the voyage", "To the raft"],
+]
+
+fn state_of(tab: BrowserTab) -> List<Text> { tab.texts(css("dialog, .voyage")) + passengers(tab) }
+
+test "a double click or tap on any of those buttons does just what a single one does" {
+  set_time_limit(480s)
+  (is_touch, width, height) = each((false, 1280, 800), (true, 390, 660))
+  tab = opened_with(before_last_leg())
+  tab.resize(width, height)
+  for route in routes {
+    for across in [0.2, 0.5] {
+      tab.store(:local, "voyage", before_last_leg())
+      tab.reload()
+      for button in route[..route.size - 1] { tab.press_in(button, "enter") }
+      button = route[route.size - 1]
+      tab.focus(button)
+      box = tab.bounding_box(button)
+      at = Point { x: box.x + across * box.width, y: box.y + box.height / 2.0 }
+      before = state_of(tab)
+      if is_touch { tap_pixel(tab, at) } else { click_pixel(tab, at) }
+      once = state_of(tab)
+      expect once != before
+
+      // A hand wobbles, and a finger more than a mouse.
+      wait(490ms)
+      if is_touch {
+        tap_pixel(tab, at + Point { x: 15.0 })
+      } else {
+        click_pixel(tab, at + Point { x: 4.0 })
+      }
+
+      expect (route, state_of(tab)) == (route, once)
+    }
+  }
+}
+
+test "a passenger under a click that closed a dialog can be picked up after half a second" {
+  set_time_limit(120s)
+  tab = open_tab("/")
+  fit_by_keys(tab, [ratchet])
+  crab = middle_of(tab, "Pull out the crab between the bow rocker and medium stone 1")
+
+  // The crab is outside this dialog, where a click closes it.
+  tab.click("Go on a voyage of three legs")
+  for (pause, held) in [(0ms, 0), (490ms, 0), (20ms, 1)] {
+    wait(pause)
+    click_pixel(tab, crab)
+    expect (tab.count(css("dialog")), tab.count(css(".held"))) == (0, held)
+  }
 }
