@@ -33,6 +33,7 @@ Where the brief was silent, in a single race: the clock, the supply and the riva
 - **Two fingers zoom the page, anywhere on it,** so a pinch undoes a zoom that began in a dialog. A pinch never moves, throws or lands a passenger. If either of two fingers moves, that's a pinch, and anyone in the hand goes back. A second finger that only taps is ignored.
 - **For a second after any finish, the results are faded and take no click, tap or key.** A press that begins before that second is up does nothing, however late it's let go. Escape still closes them, and results that you open yourself are ready at once.
 - **A passenger that's put down within 10 pixels of where a pointer picked it up goes back,** to its place or the driftwood, however the raft has moved. The preview shows that. It doesn't apply to the keyboard.
+- **The second half of a double click or tap does nothing to whatever the first uncovered,** whether that's the raft, the footer or another dialog's button. That goes for any button, and for a click outside a dialog. It covers a press within half a second and 10 pixels of the click, or 24 for a finger. A press elsewhere works at once.
 
 ## Fishing a passenger out
 

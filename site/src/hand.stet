@@ -42,11 +42,7 @@ pub live openings: List<Opening> = if @held is some(held) {
   []
 }
 
-pub live target: Target? = if @held is none {
-  none
-} else {
-  @spot.map(spot => target_at(spot))
-}
+pub live target: Target? = if @held is none { none } else { @spot.map(spot => target_at(spot)) }
 
 // The place that the pointer is over, or else the one that the keyboard is on.
 pub live considered: Part? = if @target is some(:place(place)) { place } else { @focused_place }
@@ -190,7 +186,7 @@ task let_go_on_blur {
   }
 }
 
-// The browser only takes a pinch over if both fingers are down before either has moved.
+// The browser doesn't cancel a drag that's under way when a second finger makes a pinch of it.
 pub fn let_go_on_pinch() {
   window.on_pointerdown(event => count_finger(event), capture: true)
   window.on_pointerup(event => _ = @fingers.swap_remove(event.pointer_id))
