@@ -21,7 +21,7 @@ Waves lift two floats, which rock the two end stones. Drag passengers from the d
 - Paddle on small stones in long swell, and on big ones in short chop. In a single race, the weather changes every 36 seconds.
 - Idle passengers sink you too. Drag those that you don't want to the eddy.
 - While an island passes, drag the creatures that it wishes for onto it. The words under it say which rafts have it in reach. The first raft to the lighthouse gets 25 more points and ends the race, and the higher score wins. If the rafts are exactly level then, each gets the 25.
-- You can also tap a passenger and then a place, or use Tab and Enter. Escape puts it back.
+- You can also tap a passenger and then a place, or use Tab and Enter. Escape puts it back. A landing by keyboard that comes after the island has gone out of reach just leaves the passenger in the hand, and nothing is said.
 - Point at a working part, or Tab to it, to see which stones would stop without it.
 - Hold a passenger over a place that "would jam", or Tab to it, to see the parts that it would jam with.
 - The field guide pauses the race, and offers three rivals. Nothing can be rebuilt while it's open. Once the clock has started, it asks before it drops the race, and keeping that is the default.
@@ -30,6 +30,8 @@ Where the brief was silent, in a single race: the clock, the supply and the riva
 
 ## Presses and pinches
 
+Two rules always hold. No press acts on something that appeared under it too late to be seen. Whenever the race runs, the whole raft and the footer can be brought into view.
+
 - **Two fingers zoom the page, anywhere on it,** so a pinch undoes a zoom that began in a dialog. A pinch never moves, throws or lands a passenger. If either of two fingers moves, that's a pinch, and anyone in the hand goes back. A second finger that only taps is ignored.
 - **For a second after any finish, the results are faded and take no click, tap or key.** A press that begins before that second is up does nothing, however late it's let go. Escape still closes them, and results that you open yourself are ready at once.
 - **A passenger that's put down within 10 pixels of where a pointer picked it up goes back,** to its place or the driftwood, however the raft has moved. The preview shows that. It doesn't apply to the keyboard.
@@ -37,7 +39,7 @@ Where the brief was silent, in a single race: the clock, the supply and the riva
 
 ## Fishing a passenger out
 
-In a single race or a voyage, the passenger that you last threw overboard circles in the eddy for 5 s of the race's clock, and weighs nothing meanwhile. A button in the footer, such as "Fish out the crab", brings it back. So does the F key, since Tab can take too long to get there.
+In a single race or a voyage, the passenger that you last threw overboard circles in the eddy for 5 s of the race's clock, and weighs nothing meanwhile. A button in the footer, such as "Fish out the crab", brings it back. So does the F key, since Tab can take too long to get there. Only a Latin F without Shift fishes, so the key in its place on another layout doesn't.
 
 - Anyone in your hand is put back first. Then it goes straight to where you picked it up: the driftwood, or its place in the engine. If that place is taken or would jam, it comes back idle, and the page says so.
 - Only the latest throw counts, so a second one loses the first passenger for good. Each comes back at most once for each time that it's thrown.
@@ -138,6 +140,8 @@ The proofs cover the game's rules, in site/src/rules: what a move does, what the
 - Swapping the rafts and their moves swaps the totals, through whole voyages with reloads.
 - In voyages 1 to 12, a script that never regears or pulls a part loses at least eight to Old salt, and wins at least eight against Dawdler. Each rival gets home if the player throws everyone overboard.
 
+**Presses and pinches are only tested.** Page tests press every control of the results in their first second, double the buttons that open and close dialogs, put passengers back from all over the raft, and pinch in the middle of a drag. A script in test/ zooms in and out all over the page, in Chromium's emulation of a phone. No real phone was tried.
+
 Page tests play by mouse, touch and keyboard, interrupt drags, run whole races, and read the figures and drawings back. It's tested that a drop goes to what's drawn under it, from the lightest raft to the heaviest. In windows from 320 by 350 pixels up, it's tested that:
 
 - The header and footer don't cover a starting raft, the heaviest one, the eddy or an island's wishes.
@@ -151,11 +155,12 @@ That holds with the browser's font size anywhere from 16 to 24, because **the te
 
 - site/src/rules has the game, with no vars or views. The page changes a race under way only by `Race.play` and `Race.advance`. Start at engine.stet, and then read raft.stet, race.stet and rulebook.stet. Voyages are in legs.stet, voyage.stet and bookmark.stet. A saved voyage relies on what legs.stet draws for its number, so changing that loses people's saves.
 - site/src/picture has drawings that take all that they show as parameters.
-- In site/src, game.stet and hand.stet hold the state, keeping.stet saves it, and the views beside them read it.
+- In site/src, game.stet and hand.stet hold the state, keeping.stet saves it, and the views beside them read it. presses.stet stops a press that came too soon before any of them hears it.
+- test/ has scripts that play the built page in Chromium, for its zoom and its font size, which a page test can't reach.
 
 It uses Stet's look, its dialogs and its listener for shortcuts. These parts were left out:
 
-- extra/sortable orders lists and extra/gestures pans and zooms, but passengers snap to places on a moving raft.
+- extra/sortable orders lists and extra/gestures pans and zooms, but passengers snap to places on a moving raft. The zoom that a pinch has to undo is the browser's own, and the page only counts fingers.
 - extra/data_table is for rows to sort and filter, and the results are two fixed scorecards, or at most three legs in order above their total. On a phone it would turn those rows into cards, where they have to add up in columns.
 - Toasts would pile up over the raft, where advice is one line that lasts as long as its cause.
 - Tooltips wait for a resting pointer, and a paddle's trouble has to show without one.

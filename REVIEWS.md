@@ -1,5 +1,7 @@
 # Reviews
 
+The three bugs below have been fixed, and the owner has answered all ten questions. README.md has the rules as they now are.
+
 ## 2027-01-08, at 7d2c0a7
 
 One small bug was found, in the page. None was found in the rules, the scores or the saves.

@@ -170,13 +170,14 @@ test "a scallop in the hand goes back to work when barnacles are fished out" {
   expect weight(tab) == "8" and idlers(tab) == ["gear ×2"]
 }
 
-test "in a voyage, F fishes, but not with Ctrl, under the field guide or from an empty eddy" {
+test "in a voyage, F fishes, but not with Ctrl or Shift, under the field guide or from an empty eddy" {
   tab = embarked(1, "Dawdler")
   tab.click("To the raft")
   tab.press_in("Pick up a crab", "enter")
   tab.press("f")
   tab.press_in("Throw overboard", "enter")
   tab.press("ctrl+f")
+  tab.press("shift+f")
   tab.click("Field guide")
   expect tab.has_text(css("dialog"), "The “Fish out” button, or the F key")
   tab.press("f")
