@@ -36,7 +36,7 @@ function connect(chromium) {
 }
 
 export async function withPage({ fontSize = 16, isPhone = false }, play) {
-  const server = createServer(serve).listen(0, "127.0.0.1")
+  const server = createServer(serve).listen(0, "127.0.0.1").unref()
   const profile = mkdtempSync(join(tmpdir(), "raft-"))
   const chromium = spawn(
     process.env.CHROME_PATH ?? "chromium",
