@@ -1,5 +1,8 @@
 import test_tabs { css, wait }
-import ./sailing { grab, numbers_in, paddle, position_of, set_sail }
+import ./helpers/looking { numbers_in, position_of }
+import ./helpers/pointing { grab }
+import ./helpers/sailing { set_sail }
+import ./rules/setups { paddle }
 
 test "color bleeds from a paddle only while it's stroking" with test_tabs {
   set_time_limit(120s)

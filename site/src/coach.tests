@@ -1,5 +1,8 @@
 import test_tabs { css, open_tab, role, wait }
-import ./sailing { angles, belt, build, paddle, ratchet, set_sail }
+import ./helpers/looking { angles }
+import ./helpers/pointing { build }
+import ./helpers/sailing { set_sail }
+import ./rules/setups { belt, paddle, ratchet }
 
 with test_tabs
 

@@ -1,13 +1,13 @@
 // The second half of a double click or tap lands on whatever the first half has uncovered.
 import test_tabs { BrowserTab, css, open_tab, wait }
-import ./finishing { at_finish }
-import ./keeping { before_last_leg, opened_with }
-import ./keyboard { fit_by_keys }
+import ./helpers/keys { fit_by_keys }
+import ./helpers/looking { meters_to_go, middle_of, passengers }
+import ./helpers/pointing { click_pixel, grab, tap_pixel }
+import ./helpers/sailing { at_finish, embarked, opened_with }
+import ./helpers/saves { before_last_leg }
 import ./picture/anatomy { perch_of }
 import ./rules/point { Point }
-import ./sailing {
-  click_pixel, embarked, grab, meters_to_go, middle_of, paddle, passengers, ratchet, tap_pixel,
-}
+import ./rules/setups { paddle, ratchet }
 
 with test_tabs
 

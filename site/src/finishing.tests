@@ -1,30 +1,11 @@
 // The results open by themselves, over whatever the player was about to press.
-import test_tabs { BrowserTab, becomes_true, css, open_tab, wait }
-import ./keeping { before_last_leg, opened_with, sail_on }
-import ./keyboard { fit_by_keys }
+import test_tabs { BrowserTab, css, wait }
+import ./helpers/looking { middle_of }
+import ./helpers/pointing { click_pixel, point_at_pixel, tap_pixel, touch_pixel }
+import ./helpers/sailing { Ending, at_finish }
 import ./rules/point { Point }
-import ./sailing {
-  belt, click_pixel, embarked, middle_of, paddle, point_at_pixel, ratchet, tap_pixel, touch_pixel,
-}
 
 with test_tabs
-
-pub type Ending = single_race | first_leg | last_leg
-
-// Plays the taught engine against the dawdler, and stops at the frame in which the results open.
-pub fn at_finish(ending: Ending) -> BrowserTab {
-  tab = match ending {
-    :single_race => open_tab("/")
-    :first_leg => embarked(7, "Dawdler")
-    :last_leg => opened_with(before_last_leg())
-  }
-
-  tab.set_frame_rate(4)
-  if ending == :first_leg { tab.click("To the raft") }
-  if ending == :last_leg { sail_on(tab) } else { fit_by_keys(tab, [ratchet, belt, paddle]) }
-  expect becomes_true(400s, () => tab.count(css("dialog")) == 1)
-  tab
-}
 
 test "a click on stone i, Tab and Enter, and a press that's let go late don't sail on unseen" {
   set_time_limit(240s)

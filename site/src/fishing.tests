@@ -1,12 +1,12 @@
 // Fishing a passenger back out of the eddy, played through the page.
 import test_tabs { BrowserTab, becomes_true, css, open_blank_tab, open_tab, wait }
-import ./hand { turning }
-import ./keyboard { fit_by_keys, toss_by_keys }
+import ./helpers/keys { fit_by_keys, toss_by_keys }
+import ./helpers/looking { idlers, position_of, totals, turning }
+import ./helpers/pointing { drop_at, grab }
+import ./helpers/sailing { embarked, set_sail }
 import ./rules/point { Point }
+import ./rules/setups { belt, paddle, ratchet }
 import ./rules/stones { Stone }
-import ./sailing {
-  belt, drop_at, embarked, grab, idlers, paddle, position_of, ratchet, set_sail, totals,
-}
 
 with test_tabs
 

@@ -1,6 +1,8 @@
 import test_tabs { css, open_tab, role, wait }
-import ./keyboard { fit_by_keys, toss_by_keys }
-import ./sailing { belt, grab, numbers_in, paddle, ratchet, set_sail }
+import ./helpers/keys { fit_by_keys, toss_by_keys }
+import ./helpers/pointing { grab }
+import ./helpers/sailing { set_sail }
+import ./rules/setups { belt, paddle, ratchet }
 
 with test_tabs
 

@@ -1,6 +1,7 @@
 import test_tabs { css, open_tab, wait }
-import ./keyboard { fit_by_keys }
-import ./sailing { angles, belt, meters_to_go, paddle, ratchet }
+import ./helpers/keys { fit_by_keys }
+import ./helpers/looking { angles, meters_to_go }
+import ./rules/setups { belt, paddle, ratchet }
 
 with test_tabs
 

@@ -1,22 +1,15 @@
 import test_tabs { BrowserTab, css, open_tab, wait }
-import ./keyboard { toss_by_keys }
+import ./helpers/keys { toss_by_keys }
+import ./helpers/looking { angle_of, drawn_at, idlers, numbers_in, position_of, turning }
+import ./helpers/pointing { build, drop_at, grab, point_to }
+import ./helpers/sailing { set_sail }
 import ./picture/anatomy { nook_of, perch_of }
 import ./picture/shapes { moved_to }
+import ./rules/setups { belt, paddle, ratchet }
 import ./rules/species { Species }
 import ./rules/stones { Pair, Stone }
-import ./sailing {
-  angle_of, angles, belt, build, drawn_at, drop_at, position_of, grab, idlers, numbers_in, paddle,
-  point_to, ratchet, set_sail,
-}
 
 with test_tabs
-
-pub fn turning(tab: BrowserTab) -> List<Stone> {
-  before = angles(tab)
-  wait(400ms)
-  after = angles(tab)
-  Stone.all.filter(stone => before[Int(stone)] != after[Int(stone)])
-}
 
 fn draft(tab: BrowserTab) -> F64 { numbers_in(tab, ".player .vessel", "transform")[4] }
 

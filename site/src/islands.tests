@@ -1,13 +1,13 @@
 import test_tabs { becomes_true, css, open_tab, wait }
-import ./keeping { before_last_leg, opened_with, sail_on }
-import ./keyboard { fit_by_keys, pull_by_keys }
+import ./helpers/keys { fit_by_keys, pull_by_keys }
+import ./helpers/looking { angle_of, drawn_at, meters_to_go, numbers_in, position_of, totals }
+import ./helpers/pointing { drop_at, grab }
+import ./helpers/sailing { embarked, opened_with, sail_on, set_sail }
+import ./helpers/saves { before_last_leg }
 import ./picture/anatomy { nook_of }
+import ./rules/setups { belt, paddle, ratchet }
 import ./rules/species { Species }
 import ./rules/stones { Pair }
-import ./sailing {
-  angle_of, belt, drawn_at, drop_at, embarked, grab, meters_to_go, numbers_in, paddle, position_of,
-  ratchet, set_sail, totals,
-}
 
 with test_tabs
 

@@ -1,49 +1,11 @@
-import test_tabs { BrowserTab, css, open_blank_tab, open_tab, wait }
-import ./keyboard { fit_by_keys }
-import ./logbook { after_first_leg, finish_leg }
-import ./rules/bookmark { Roster }
-import ./rules/scorecard { Scorecard, Winnings }
-import ./sailing { belt, embark, embarked, idlers, meters_to_go, paddle, ratchet, totals }
+import test_tabs { BrowserTab, css, open_tab, wait }
+import ./helpers/keys { fit_by_keys }
+import ./helpers/looking { idlers, meters_to_go, totals }
+import ./helpers/sailing { after_first_leg, embark, embarked, finish_leg, opened_with, sail_on }
+import ./helpers/saves { after_one_leg, before_last_leg }
+import ./rules/setups { belt, paddle, ratchet }
 
 with test_tabs
-
-// Voyage 7 at 39 to 6, written out so that a change to the format would be noticed.
-const after_one_leg: Text = `{"number":7,"skill":"old_salt","legs":[{"seconds":121.5,`
-  + `"player":{"is_first_home":true,"landings":[`
-  + `{"island":0,"species":"weed","points":8,"seconds":30},`
-  + `{"island":2,"species":"scallop","points":6,"seconds":99}]},`
-  + `"rival":{"is_first_home":false,"landings":[`
-  + `{"island":2,"species":"scallop","points":6,"seconds":99}]}}],`
-  + `"player":{"idle":["barnacles"],"parts":[{"barnacles":"bow"},{"barnacles":"a"},`
-  + `{"crab":{"west":"a","east":"b"}},{"scallop":"b"}]},`
-  + `"rival":{"idle":["crab","weed","scallop","scallop"],"parts":[{"barnacles":"k"}]}}`
-
-// The player has the first lesson's engine, and the dawdler has scallops but no stroke.
-pub fn before_last_leg() -> Text {
-  var saved = json.decode<Bookmark>(after_one_leg)
-  saved.legs.push(Scorecard {
-    seconds: 100.0,
-    player: Winnings { landings: [], is_first_home: false },
-    rival: Winnings { landings: [], is_first_home: true },
-  })
-
-  saved.skill = :dawdler
-  saved.player = Roster { parts: [ratchet, belt, paddle], idle: [] }
-  json.encode(saved)
-}
-
-pub fn opened_with(saved: Str) -> BrowserTab {
-  tab = open_blank_tab()
-  tab.store(:local, key, saved)
-  tab.visit("/")
-  tab.set_frame_rate(4)
-  tab
-}
-
-pub fn sail_on(tab: BrowserTab) {
-  tab.click("Resume the voyage")
-  tab.click("Sail on")
-}
 
 fn rafts(tab: BrowserTab) -> (List<Text>, List<Text>, List<Int>) {
   counts = ["player", "rival"].flat_map(

@@ -19,7 +19,7 @@ fn stone_name(stone: Stone) -> Text {
   }
 }
 
-fn whereabouts(part: Part) -> Text {
+pub fn whereabouts(part: Part) -> Text {
   match part {
     :barnacles(stone) | :scallop(stone) => "on {stone_name(stone)}"
     :weed(pair) | :crab(pair) => "between {stone_name(pair.west)} and {stone_name(pair.east)}"

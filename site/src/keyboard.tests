@@ -1,25 +1,8 @@
 import test_tabs { BrowserTab, becomes_true, css, open_tab }
+import ./helpers/keys { fit_by_keys }
 import ./rules/stones { Pair }
 
 with test_tabs
-
-// Keys need no layout, so tests that play by these helpers run in the quicker, simulated browser.
-pub fn fit_by_keys(tab: BrowserTab, parts: [Part]) {
-  for part in parts {
-    tab.press_in("Pick up {part.species().phrase}", "enter")
-    tab.press_in(css("[aria-label^='Put {whereabouts(part)} (']"), "enter")
-  }
-}
-
-pub fn pull_by_keys(tab: BrowserTab, part: Part) {
-  tab.press_in("Pull out the {part.species().name} {whereabouts(part)}", "enter")
-  tab.press_in("Leave idle", "enter")
-}
-
-pub fn toss_by_keys(tab: BrowserTab, species: Species) {
-  tab.press_in("Pick up {species.phrase}", "enter")
-  tab.press_in("Throw overboard", "enter")
-}
 
 test "Tab and Enter pick up the crab and offer a moving place for it first" {
   tab = open_tab("/")

@@ -1,38 +1,11 @@
-import test_tabs { BrowserTab, becomes_true, css, wait }
-import ./keeping { before_last_leg, opened_with }
-import ./keyboard { fit_by_keys, toss_by_keys }
-import ./rules/species { Species }
+import test_tabs { css, wait }
+import ./helpers/keys { toss_by_keys }
+import ./helpers/looking { idlers, meters_to_go, totals }
+import ./helpers/sailing { after_first_leg, embark, embarked, finish_leg, opened_with }
+import ./helpers/saves { before_last_leg }
 import ./rules/voyage { seesaw }
-import ./sailing { belt, embark, embarked, idlers, meters_to_go, paddle, ratchet, totals }
 
 with test_tabs
-
-pub fn finish_leg(tab: BrowserTab) {
-  for _ in 0..60 {
-    if tab.count(css("dialog")) == 0 { wait(5s) }
-  }
-
-  // The results take no press for a second.
-  wait(1s)
-}
-
-// The old salt ends leg 1 of voyage 7, while the player has a turtle idle and barnacles in the
-// hand.
-pub fn after_first_leg() -> BrowserTab {
-  tab = embarked(7, "Old salt")
-  tab.click("To the raft")
-  fit_by_keys(tab, [ratchet, belt, paddle])
-  wait(30s)
-  tab.press_in("Pick up weed", "enter")
-  tab.press_in("Put ashore on Twin Palms", "enter")
-  wait(51s)
-  for species in [Species.weed, :weed, :crab, :scallop, :scallop] { toss_by_keys(tab, species) }
-  for _ in 0..4 { toss_by_keys(tab, :barnacles) }
-  fit_by_keys(tab, [:barnacles(:c)])
-  tab.press_in("Pull out the barnacles on small stone 3", "enter")
-  finish_leg(tab)
-  tab
-}
 
 test "the rafts sail on as they finished, at once, and nothing can be rebuilt before that" {
   set_time_limit(120s)

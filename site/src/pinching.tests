@@ -1,12 +1,13 @@
 // Two fingers are for the browser's zoom, and never for a passenger.
 import test_tabs { becomes_true, css, wait }
-import ./hand { turning }
+import ./helpers/looking { drawn_at, passengers, position_of, turning }
+import ./helpers/sailing { set_sail }
 import ./picture/anatomy { perch_of }
 import ./picture/camera { Camera }
 import ./picture/frame { Frame }
 import ./rules/point { Point }
+import ./rules/setups { belt, paddle }
 import ./rules/stones { Stone }
-import ./sailing { belt, drawn_at, paddle, passengers, position_of, set_sail }
 
 with test_tabs
 

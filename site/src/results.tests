@@ -1,14 +1,14 @@
 import test_tabs { BrowserTab, becomes_true, css, open_tab, role, wait }
-import ./keyboard { fit_by_keys, pull_by_keys, toss_by_keys }
+import ./helpers/keys { fit_by_keys, pull_by_keys, toss_by_keys }
+import ./helpers/looking { idlers, meters_to_go, numbers_in, position_of }
+import ./helpers/pointing { build, drop_at, grab }
+import ./helpers/sailing { set_sail }
 import ./picture/anatomy { perch_of }
 import ./rules/parts { Part }
 import ./rules/race { dead_heat }
+import ./rules/setups { belt, paddle, ratchet }
 import ./rules/species { Species }
 import ./rules/stones { Pair }
-import ./sailing {
-  belt, build, drop_at, grab, idlers, meters_to_go, numbers_in, paddle, position_of, ratchet,
-  set_sail,
-}
 
 with test_tabs
 

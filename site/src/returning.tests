@@ -1,16 +1,16 @@
 // A passenger that's put down where it was picked up goes back to what it was doing.
 import test_tabs { BoundingBox, BrowserTab, css, open_tab, wait }
-import ./hand { turning }
-import ./keyboard { fit_by_keys }
+import ./helpers/keys { fit_by_keys }
+import ./helpers/looking { angle_of, drawn_at, passengers, turning }
+import ./helpers/pointing { drop_at, grab, point_to }
+import ./helpers/sailing { set_sail }
 import ./picture/anatomy { perch_of }
 import ./picture/camera { Camera }
 import ./picture/frame { Frame }
 import ./rules/paddles { shells_of }
 import ./rules/point { Point }
+import ./rules/setups { belt, paddle, ratchet }
 import ./rules/stones { Pair, Stone }
-import ./sailing {
-  angle_of, belt, drawn_at, drop_at, grab, paddle, passengers, point_to, ratchet, set_sail,
-}
 
 with test_tabs
 

@@ -1,12 +1,12 @@
 import test_tabs { BrowserTab, becomes_true, css, open_tab, wait }
-import ./keyboard { fit_by_keys, pull_by_keys, toss_by_keys }
+import ./helpers/keys { fit_by_keys, pull_by_keys, toss_by_keys }
+import ./helpers/looking { angles, drawn_at, meters_to_go, numbers_in, position_of, water_at }
+import ./helpers/pointing { build, grab }
+import ./helpers/sailing { set_sail }
 import ./picture/anatomy { perch_of }
 import ./rules/point { Point }
+import ./rules/setups { belt, paddle, ratchet }
 import ./rules/stones { Stone }
-import ./sailing {
-  angles, belt, build, drawn_at, grab, meters_to_go, numbers_in, paddle, position_of, ratchet,
-  set_sail, water_at,
-}
 
 with test_tabs
 

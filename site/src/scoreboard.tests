@@ -1,6 +1,6 @@
 import test_tabs { css, open_tab, wait }
-import ./keyboard { toss_by_keys }
-import ./sailing { embarked }
+import ./helpers/keys { toss_by_keys }
+import ./helpers/sailing { embarked }
 
 with test_tabs
 

@@ -1,6 +1,8 @@
 import test_tabs { css, open_tab, role, wait }
-import ./keyboard { fit_by_keys, toss_by_keys }
-import ./sailing { belt, embark, embarked, idlers, meters_to_go, paddle, ratchet, totals }
+import ./helpers/keys { fit_by_keys, toss_by_keys }
+import ./helpers/looking { idlers, meters_to_go, totals }
+import ./helpers/sailing { embark, embarked }
+import ./rules/setups { belt, paddle, ratchet }
 
 with test_tabs
 

@@ -1,6 +1,7 @@
 // A paddle's pushes are judged here by the markup that draws its shells and the water.
 import test_tabs { BrowserTab, becomes_true, css, open_tab, wait }
-import ./keyboard { fit_by_keys }
+import ./helpers/keys { fit_by_keys }
+import ./helpers/looking { numbers_in, numbers_of, position_of, water_at }
 import ./picture/deck { Deck }
 import ./picture/machinery { Working }
 import ./picture/water { outline_near }
@@ -9,8 +10,8 @@ import ./rules/point { Point }
 import ./rules/race { Race }
 import ./rules/raft { Raft, random_raft }
 import ./rules/sea { Sea }
+import ./rules/setups { ratchet }
 import ./rules/stones { Pair, Stone }
-import ./sailing { numbers_in, numbers_of, position_of, ratchet, water_at }
 import ./wake { Wake }
 
 const high_paddle: List<Part> = [

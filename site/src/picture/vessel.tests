@@ -1,10 +1,11 @@
 // Whatever is drawn moving has to move with the stone that's drawn beneath it.
 import test_tabs { BrowserTab, css, open_tab, wait }
-import ../keyboard { fit_by_keys, pull_by_keys }
+import ../helpers/keys { fit_by_keys, pull_by_keys }
+import ../helpers/looking { angle_of, angles, numbers_in, position_of }
 import ../rules/parts { Part }
 import ../rules/point { Point }
+import ../rules/setups { belt, ratchet }
 import ../rules/stones { Pair }
-import ../sailing { angle_of, angles, belt, numbers_in, position_of, ratchet }
 
 with test_tabs
 
