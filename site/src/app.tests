@@ -1,4 +1,5 @@
 import test_tabs { css, open_tab, wait }
+import ./helpers/sailing { open_game }
 
 with test_tabs
 
@@ -35,8 +36,7 @@ test "on a small phone, the title and the subtitle lie over neither raft" {
 
 test "in every window, the title and subtitle are between the header and the rafts as they bob" {
   set_time_limit(240s)
-  tab = open_tab("/")
-  tab.set_frame_rate(4)
+  tab = open_game()
 
   // The rival's pennant is at its highest once in each wave, which takes five seconds.
   var tops = List<F64>()

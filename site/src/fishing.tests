@@ -3,9 +3,9 @@ import test_tabs { BrowserTab, becomes_true, css, open_blank_tab, open_tab, wait
 import ./helpers/keys { fit_by_keys, toss_by_keys }
 import ./helpers/looking { idlers, position_of, totals, turning }
 import ./helpers/pointing { drop_at, grab }
-import ./helpers/sailing { embarked, set_sail }
+import ./helpers/sailing { embarked, open_game, set_sail, set_sail_by_keys }
 import ./rules/point { Point }
-import ./rules/setups { belt, paddle, ratchet }
+import ./rules/setups { belt, ratchet, taught_engine }
 import ./rules/stones { Stone }
 
 with test_tabs
@@ -22,8 +22,7 @@ fn drag_overboard(tab: BrowserTab, aboard: Point) {
 
 test "a click, a tap or the keyboard fishes the crab out, and the clock runs on" {
   set_time_limit(120s)
-  tab = open_tab("/")
-  tab.set_frame_rate(4)
+  tab = open_game()
   expect offered(tab) == []
   toss_by_keys(tab, :crab)
   wait(2s)
@@ -47,8 +46,7 @@ test "a click, a tap or the keyboard fishes the crab out, and the clock runs on"
 }
 
 test "the crab circles in the eddy while the clock runs, until it's fished out" {
-  tab = open_tab("/")
-  tab.set_frame_rate(4)
+  tab = open_game()
   toss_by_keys(tab, :crab)
   var quarters = Set<(Bool, Bool)>()
   for _ in 0..10 {
@@ -105,8 +103,7 @@ test "the scallop waits for five seconds of the race's clock, which the field gu
 
 test "only the latest throw is offered, and a double click brings back one crab" {
   set_time_limit(120s)
-  tab = open_tab("/")
-  tab.set_frame_rate(4)
+  tab = open_game()
   if each("idle", "at work") == "idle" {
     toss_by_keys(tab, :barnacles)
   } else {
@@ -124,8 +121,7 @@ test "only the latest throw is offered, and a double click brings back one crab"
 
 test "barnacles whose place is taken come back idle, even if the others are in the hand" {
   set_time_limit(120s)
-  tab = open_tab("/")
-  tab.set_frame_rate(4)
+  tab = open_game()
   fit_by_keys(tab, [:barnacles(:a)])
   drag_overboard(tab, Stone.a.center() + Point { y: 36.0 })
   fit_by_keys(tab, [:barnacles(:a)])
@@ -153,9 +149,7 @@ test "a crab whose place would jam comes back idle" {
 }
 
 test "a scallop in the hand goes back to work when barnacles are fished out" {
-  tab = open_tab("/")
-  tab.set_frame_rate(4)
-  fit_by_keys(tab, [ratchet, belt, paddle])
+  tab = set_sail_by_keys()
   wait(1s)
   toss_by_keys(tab, :barnacles)
   tab.press_in("Pull out the scallop on small stone 3", "enter")
@@ -189,9 +183,7 @@ test "in a voyage, F fishes, but not with Ctrl or Shift, under the field guide o
 
 test "barnacles that land on Tern Rock earn 2, and aren't offered" {
   set_time_limit(120s)
-  tab = open_tab("/")
-  tab.set_frame_rate(4)
-  fit_by_keys(tab, [ratchet, belt, paddle])
+  tab = set_sail_by_keys()
   expect becomes_true(60s, () => tab.count(css(".wishes.beside")) == 1)
   tab.press_in("Pick up barnacles", "enter")
   tab.press_in("Put ashore on Tern Rock", "enter")
@@ -203,7 +195,7 @@ test "in every window, the button covers nothing, and nothing moves as it comes 
   tab = open_blank_tab()
   if each("mouse", "touch") == "touch" { tab.add_touch_screen() }
   tab.visit("/")
-  fit_by_keys(tab, [ratchet, belt, paddle])
+  fit_by_keys(tab, taught_engine)
   wait(100ms)
 
   // The player's hull rises by the weight that it sheds, so its water stands in for it meanwhile.

@@ -1,14 +1,13 @@
-import test_tabs { css, open_tab, role, wait }
+import test_tabs { css, role, wait }
 import ./helpers/keys { fit_by_keys, toss_by_keys }
 import ./helpers/pointing { grab }
-import ./helpers/sailing { set_sail }
+import ./helpers/sailing { open_game, set_sail, set_sail_by_keys }
 import ./rules/setups { belt, paddle, ratchet }
 
 with test_tabs
 
 test "the rival builds nothing until the player has made a stroke" {
-  tab = open_tab("/")
-  tab.set_frame_rate(4)
+  tab = open_game()
   fit_by_keys(tab, [ratchet, belt])
   wait(20s)
   expect tab.count(css(".rival .part")) == 0
@@ -20,8 +19,7 @@ test "the rival builds nothing until the player has made a stroke" {
 test "the rival that was chosen makes its first move at its own pace" {
   (choice, pace) =
     each(("Dawdler (gentle)", 6s), ("Deckhand (steady)", 3.5s), ("Old salt (fierce)", 1.6s))
-  tab = open_tab("/")
-  tab.set_frame_rate(4)
+  tab = open_game()
   tab.click("Field guide")
   tab.click(choice)
   toss_by_keys(tab, :barnacles)
@@ -52,9 +50,7 @@ test "opening the field guide puts a held part back, and none can be taken from 
 }
 
 test "a tab that was hidden takes up the race where it left off" {
-  tab = open_tab("/")
-  tab.set_frame_rate(4)
-  fit_by_keys(tab, [ratchet, belt, paddle])
+  tab = set_sail_by_keys()
   wait(2500ms)
   expect tab.texts(css(".forecast strong")) == ["Long swell for 34 s"]
   tab.hide()

@@ -1,7 +1,6 @@
-import test_tabs { css, open_tab, wait }
-import ./helpers/keys { fit_by_keys }
+import test_tabs { css, wait }
 import ./helpers/looking { angles, meters_to_go }
-import ./rules/setups { belt, paddle, ratchet }
+import ./helpers/sailing { set_sail_by_keys }
 
 with test_tabs
 
@@ -9,9 +8,7 @@ const question = "Give up this race?"
 
 test "choosing a rival in mid-race asks first, and the race waits and is kept by default" {
   set_time_limit(120s)
-  tab = open_tab("/")
-  tab.set_frame_rate(4)
-  fit_by_keys(tab, [ratchet, belt, paddle])
+  tab = set_sail_by_keys()
   wait(60500ms)
   tab.click("Field guide")
   paused = (angles(tab), meters_to_go(tab))
@@ -34,9 +31,7 @@ test "choosing a rival in mid-race asks first, and the race waits and is kept by
 }
 
 test "agreeing starts a new race, which can be changed without a question until the first stroke" {
-  tab = open_tab("/")
-  tab.set_frame_rate(4)
-  fit_by_keys(tab, [ratchet, belt, paddle])
+  tab = set_sail_by_keys()
   wait(5s)
   tab.click("Field guide")
   tab.click("Old salt (fierce)")

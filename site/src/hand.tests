@@ -2,7 +2,7 @@ import test_tabs { BrowserTab, css, open_tab, wait }
 import ./helpers/keys { toss_by_keys }
 import ./helpers/looking { angle_of, drawn_at, idlers, numbers_in, position_of, turning }
 import ./helpers/pointing { build, drop_at, grab, point_to }
-import ./helpers/sailing { set_sail }
+import ./helpers/sailing { open_game, set_sail }
 import ./picture/anatomy { nook_of, perch_of }
 import ./picture/shapes { moved_to }
 import ./rules/setups { belt, paddle, ratchet }
@@ -189,8 +189,7 @@ fn grabs_as_offered(tab: BrowserTab) -> Int {
 
 test "the cursor offers a grab exactly where a press takes one, before a race and after it" {
   set_time_limit(240s)
-  tab = open_tab("/")
-  tab.set_frame_rate(4)
+  tab = open_game()
   build(tab, [paddle])
 
   // Three perches are taken, and the paddle is on one stone with a shell over the next.

@@ -1,11 +1,11 @@
-import test_tabs { becomes_true, css, open_tab, wait }
+import test_tabs { becomes_true, css, wait }
 import ./helpers/keys { fit_by_keys, pull_by_keys }
 import ./helpers/looking { angle_of, drawn_at, meters_to_go, numbers_in, position_of, totals }
 import ./helpers/pointing { drop_at, grab }
-import ./helpers/sailing { embarked, opened_with, sail_on, set_sail }
+import ./helpers/sailing { embarked, opened_with, sail_on, set_sail, set_sail_by_keys }
 import ./helpers/saves { before_last_leg }
 import ./picture/anatomy { nook_of }
-import ./rules/setups { belt, paddle, ratchet }
+import ./rules/setups { paddle, taught_engine }
 import ./rules/species { Species }
 import ./rules/stones { Pair }
 
@@ -77,9 +77,7 @@ test "an island that has gone by fades, and sends the scallop that it wished for
 
 test "with 932 and 1046 m to go, Tern Rock is named, clear of both rafts, and only in our reach" {
   set_time_limit(120s)
-  tab = open_tab("/")
-  tab.set_frame_rate(4)
-  fit_by_keys(tab, [ratchet, belt, paddle])
+  tab = set_sail_by_keys()
   expect becomes_true(90s, () => meters_to_go(tab) <= 941)
   pull_by_keys(tab, paddle)
   expect becomes_true(60s, () => meters_to_go(tab, "rival") <= 1046)
@@ -100,9 +98,7 @@ test "with 932 and 1046 m to go, Tern Rock is named, clear of both rafts, and on
 
 test "an island says which rafts have it in reach, as they come and go" {
   set_time_limit(120s)
-  tab = open_tab("/")
-  tab.set_frame_rate(4)
-  fit_by_keys(tab, [ratchet, belt, paddle])
+  tab = set_sail_by_keys()
   expect becomes_true(60s, () => tab.count(css(".reach")) == 1)
   var seen = Set<Text>()
   while meters_to_go(tab) > 880 {
@@ -125,7 +121,7 @@ test "in a voyage, the island and the chart show who took each wish, and a late 
   set_time_limit(120s)
   tab = embarked(7, "Dawdler")
   tab.click("To the raft")
-  fit_by_keys(tab, [ratchet, belt, paddle])
+  fit_by_keys(tab, taught_engine)
   wait(33s)
   pull_by_keys(tab, paddle)
   tab.press_in("Pick up weed", "enter")

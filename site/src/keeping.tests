@@ -1,9 +1,11 @@
 import test_tabs { BrowserTab, css, open_tab, wait }
 import ./helpers/keys { fit_by_keys }
 import ./helpers/looking { idlers, meters_to_go, totals }
-import ./helpers/sailing { after_first_leg, embark, embarked, finish_leg, opened_with, sail_on }
+import ./helpers/sailing {
+  after_first_leg, embark, embarked, finish_leg, open_game, opened_with, sail_on,
+}
 import ./helpers/saves { after_one_leg, before_last_leg }
-import ./rules/setups { belt, paddle, ratchet }
+import ./rules/setups { taught_engine }
 
 with test_tabs
 
@@ -50,7 +52,7 @@ test "a reload 40 s into leg 2, after a landing, goes back to 39 to 6 with every
 test "a reload in leg 1 offers that leg afresh" {
   tab = embarked(8, "Deckhand")
   tab.click("To the raft")
-  fit_by_keys(tab, [ratchet, belt, paddle])
+  fit_by_keys(tab, taught_engine)
   wait(10s)
   tab.reload()
   tab.click("Resume the voyage")
@@ -85,7 +87,7 @@ test "a save that's cut short, or has a loop, can't be resumed, and a single rac
   tab = opened_with(each(after_one_leg.first_bytes(200), "", looped[..]))
   expect tab.is_visible("Your voyage couldn't be resumed")
   tab.click("To the raft")
-  fit_by_keys(tab, [ratchet, belt, paddle])
+  fit_by_keys(tab, taught_engine)
   wait(5s)
   expect 1100 < meters_to_go(tab) < 1200 and tab.count(css(".voyage")) == 0
   tab.reload()
@@ -94,13 +96,12 @@ test "a save that's cut short, or has a loop, can't be resumed, and a single rac
 
 test "without storage, a voyage says so and still plays" {
   set_time_limit(120s)
-  tab = open_tab("/")
-  tab.set_frame_rate(4)
+  tab = open_game()
   tab.set_storage_full(true)
   tab.click("Go on a voyage of three legs")
   embark(tab, "7", "Old salt")
   tab.click("To the raft")
-  fit_by_keys(tab, [ratchet, belt, paddle])
+  fit_by_keys(tab, taught_engine)
   finish_leg(tab)
   expect tab.count(css(".unsaved")) == 1 and tab.stored_keys(:local) == []
   tab.click("Sail on")
@@ -127,8 +128,7 @@ test "another tab asks before it replaces the saved voyage, and the first then l
 test "two tabs that sail the same leg count it once, and the slower can't undo the other's" {
   set_time_limit(240s)
   quick = opened_with(after_one_leg)
-  slow = open_tab("/")
-  slow.set_frame_rate(4)
+  slow = open_game()
   sail_on(quick)
   wait(60s)
   sail_on(slow)

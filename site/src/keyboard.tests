@@ -1,5 +1,6 @@
 import test_tabs { BrowserTab, becomes_true, css, open_tab }
 import ./helpers/keys { fit_by_keys }
+import ./helpers/sailing { open_game }
 import ./rules/stones { Pair }
 
 with test_tabs
@@ -14,8 +15,7 @@ test "Tab and Enter pick up the crab and offer a moving place for it first" {
 
 test "the keyboard can build an engine, throw a passenger overboard and land another" {
   set_time_limit(120s)
-  tab = open_tab("/")
-  tab.set_frame_rate(4)
+  tab = open_game()
   choices = [
     "Pick up a crab",
     "Put between medium stone 13 and the stern rocker (moving)",

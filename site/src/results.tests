@@ -1,12 +1,12 @@
-import test_tabs { BrowserTab, becomes_true, css, open_tab, role, wait }
+import test_tabs { BrowserTab, becomes_true, css, role, wait }
 import ./helpers/keys { fit_by_keys, pull_by_keys, toss_by_keys }
 import ./helpers/looking { idlers, meters_to_go, numbers_in, position_of }
 import ./helpers/pointing { build, drop_at, grab }
-import ./helpers/sailing { set_sail }
+import ./helpers/sailing { set_sail, set_sail_by_keys }
 import ./picture/anatomy { perch_of }
 import ./rules/parts { Part }
 import ./rules/race { dead_heat }
-import ./rules/setups { belt, paddle, ratchet }
+import ./rules/setups { paddle, ratchet }
 import ./rules/species { Species }
 import ./rules/stones { Pair }
 
@@ -77,9 +77,7 @@ test "a player who is first home still only ties or loses, if the rival has land
   (lands_turtle, headline, tally) =
     each((false, "The dawdler wins", "25 0 0 0 0 25"), (true, "It's a tie", "32 0 0 0 7 25"))
   aft_crab = Part.crab(Pair(:m, :stern))
-  tab = open_tab("/")
-  tab.set_frame_rate(4)
-  fit_by_keys(tab, [ratchet, belt, paddle])
+  tab = set_sail_by_keys()
   wait(54s)
   fit_by_keys(tab, [aft_crab, :weed(Pair(:m, :l)), :scallop(:l), :weed(Pair(:c, :g)), :scallop(:g)])
   while meters_to_go(tab) > 220 {

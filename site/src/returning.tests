@@ -1,9 +1,9 @@
 // A passenger that's put down where it was picked up goes back to what it was doing.
-import test_tabs { BoundingBox, BrowserTab, css, open_tab, wait }
+import test_tabs { BoundingBox, BrowserTab, css, wait }
 import ./helpers/keys { fit_by_keys }
 import ./helpers/looking { angle_of, drawn_at, passengers, turning }
 import ./helpers/pointing { drop_at, grab, point_to }
-import ./helpers/sailing { set_sail }
+import ./helpers/sailing { open_game, set_sail }
 import ./picture/anatomy { perch_of }
 import ./picture/camera { Camera }
 import ./picture/frame { Frame }
@@ -70,8 +70,7 @@ fn boxes_of(tab: BrowserTab, selector: Str) -> List<BoundingBox> {
 test "whoever any spot picks up goes back from within 10 pixels of it, as the preview says" {
   set_time_limit(480s)
   (way, width) = each((Way.clicks, 1280), (:taps, 390), (:drag, 600))
-  tab = open_tab("/")
-  tab.set_frame_rate(4)
+  tab = open_game()
   tab.resize(width, 800)
   pixel = Camera.fitting(Frame { width, height: 800 }).pixel
 

@@ -2,10 +2,10 @@ import test_tabs { BrowserTab, becomes_true, css, open_tab, wait }
 import ./helpers/keys { fit_by_keys, pull_by_keys, toss_by_keys }
 import ./helpers/looking { angles, drawn_at, meters_to_go, numbers_in, position_of, water_at }
 import ./helpers/pointing { build, grab }
-import ./helpers/sailing { set_sail }
+import ./helpers/sailing { open_game, set_sail, set_sail_by_keys }
 import ./picture/anatomy { perch_of }
 import ./rules/point { Point }
-import ./rules/setups { belt, paddle, ratchet }
+import ./rules/setups { paddle, ratchet, taught_engine }
 import ./rules/stones { Stone }
 
 with test_tabs
@@ -47,24 +47,21 @@ fn windows_that_hide(tab: BrowserTab, selector: Str) -> List<(Int, Int)> {
 
 test "the raft, its weight, the eddy and an island's wishes are in the clear in every window" {
   set_time_limit(240s)
-  tab = open_tab("/")
-  tab.set_frame_rate(4)
+  tab = open_game()
 
   // No advice is longer than the first lesson.
   tab.press_in("Pick up a crab", "enter")
   over_raft = windows_that_hide(tab, ".player .vessel, .player .weight, .eddy")
   tab.press("escape")
 
-  fit_by_keys(tab, [ratchet, belt, paddle])
+  fit_by_keys(tab, taught_engine)
   expect becomes_true(60s, () => tab.count(css(".wishes.beside")) == 1)
   expect (over_raft, windows_that_hide(tab, ".wishes")) == ([], [])
 }
 
 test "the heaviest raft is clear of the footer in every window, and shows its weight" {
   set_time_limit(240s)
-  tab = open_tab("/")
-  tab.set_frame_rate(4)
-  fit_by_keys(tab, [ratchet, belt, paddle])
+  tab = set_sail_by_keys()
   wait(1s)
 
   // This raft stands still and keeps everyone, with a paddle hanging straight down from its keel.
@@ -121,8 +118,7 @@ fn expect_afloat(tab: BrowserTab, side: Str, weight: Int) {
 
 test "each raft is drawn as deep in the water as its own weight, which its marks show" {
   set_time_limit(120s)
-  tab = open_tab("/")
-  tab.set_frame_rate(4)
+  tab = open_game()
   fit_by_keys(tab, [ratchet])
   for (species, weight) in [(Species.scallop, 6), (:weed, 5), (:barnacles, 4)] {
     toss_by_keys(tab, species)
@@ -154,14 +150,13 @@ test "the belt and the paddle are drawn moving with their stones, and counterclo
 }
 
 test "the flecks in the water slide east only as fast as the raft goes west" {
-  tab = open_tab("/")
-  tab.set_frame_rate(4)
+  tab = open_game()
   at_rest = numbers_in(tab, ".flecks", "transform")[0]
   wait(3s)
   expect numbers_in(tab, ".flecks", "transform") == [at_rest]
 
   // A meter is 26 units, and the meters to go are rounded up.
-  fit_by_keys(tab, [ratchet, belt, paddle])
+  fit_by_keys(tab, taught_engine)
   wait(8s)
   meters = (numbers_in(tab, ".flecks", "transform")[0] - at_rest) / 26.0
   expect meters > 10.0 and (1200.0 - meters).ceil() == F64(meters_to_go(tab))
@@ -169,7 +164,6 @@ test "the flecks in the water slide east only as fast as the raft goes west" {
 
 test "random clicks and keys break nothing" {
   set_time_limit(240s)
-  tab = open_tab("/")
-  tab.set_frame_rate(4)
+  tab = open_game()
   tab.run_random_steps(40)
 }

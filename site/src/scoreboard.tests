@@ -1,13 +1,12 @@
-import test_tabs { css, open_tab, wait }
+import test_tabs { css, wait }
 import ./helpers/keys { toss_by_keys }
-import ./helpers/sailing { embarked }
+import ./helpers/sailing { embarked, open_game }
 
 with test_tabs
 
 test "the chart can be read in every window, and fits beside or under the scores" {
   set_time_limit(120s)
-  tab = if each(false, true) { embarked(9999, "Deckhand") } else { open_tab("/") }
-  tab.set_frame_rate(4)
+  tab = if each(false, true) { embarked(9999, "Deckhand") } else { open_game() }
   for width in [320, 481, 639, 640, 819, 820, 1400] {
     for height in [350, 640, 1200] {
       tab.resize(width, height)

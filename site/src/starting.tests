@@ -1,8 +1,8 @@
 import test_tabs { css, open_tab, role, wait }
 import ./helpers/keys { fit_by_keys, toss_by_keys }
 import ./helpers/looking { idlers, meters_to_go, totals }
-import ./helpers/sailing { embark, embarked }
-import ./rules/setups { belt, paddle, ratchet }
+import ./helpers/sailing { embark, embarked, open_game }
+import ./rules/setups { taught_engine }
 
 with test_tabs
 
@@ -43,7 +43,7 @@ test "the keyboard alone starts a voyage, whose number is drawn if none is typed
 test "a number that isn't from 1 to 9999 is refused with a reason, and drops nothing" {
   tab = embarked(7, "Dawdler")
   tab.click("To the raft")
-  fit_by_keys(tab, [ratchet, belt, paddle])
+  fit_by_keys(tab, taught_engine)
   wait(2s)
   tab.click("Field guide")
   embark(tab, each("0", "10000", "abc"), "Old salt")
@@ -55,8 +55,7 @@ test "a number that isn't from 1 to 9999 is refused with a reason, and drops not
 
 test "a voyage asks before it drops a race that's under way, but not from a race's results" {
   set_time_limit(120s)
-  tab = open_tab("/")
-  tab.set_frame_rate(4)
+  tab = open_game()
   toss_by_keys(tab, :crab)
   wait(1s)
   tab.click("Field guide")

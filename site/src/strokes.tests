@@ -1,7 +1,8 @@
 // A paddle's pushes are judged here by the markup that draws its shells and the water.
-import test_tabs { BrowserTab, becomes_true, css, open_tab, wait }
+import test_tabs { BrowserTab, becomes_true, css, wait }
 import ./helpers/keys { fit_by_keys }
 import ./helpers/looking { numbers_in, numbers_of, position_of, water_at }
+import ./helpers/sailing { open_game }
 import ./picture/deck { Deck }
 import ./picture/machinery { Working }
 import ./picture/water { outline_near }
@@ -158,8 +159,7 @@ fn watch_splashes(tab: BrowserTab, side: Str, frames: Int) -> Int {
 test "through swell and chop, a paddle splashes just when and where it dips, and is never dry"
     with test_tabs {
   set_time_limit(120s)
-  tab = open_tab("/")
-  tab.set_frame_rate(4)
+  tab = open_game()
   fit_by_keys(tab, high_paddle)
   always(
     () => tab.texts(css(".complaint")).all(label => label == "too slack"),
@@ -169,8 +169,7 @@ test "through swell and chop, a paddle splashes just when and where it dips, and
 
 test "the rival's paddle splashes too, and a backward one throws water west" with test_tabs {
   set_time_limit(120s)
-  tab = open_tab("/")
-  tab.set_frame_rate(4)
+  tab = open_game()
   fit_by_keys(tab, [ratchet, :barnacles(:a), :barnacles(:b), :scallop(:b)])
   expect becomes_true(5s, () => tab.count(css(".player .splash")) == 1)
   expect numbers_in(tab, ".player .splash", "transform")[2] < 0.0

@@ -1,23 +1,36 @@
 // Helpers that open the page, and take it to some point in a race or a voyage.
 import test_tabs { BrowserTab, becomes_true, css, open_blank_tab, open_tab, wait }
-import ../rules/setups { belt, paddle, ratchet }
+import ../rules/setups { taught_engine }
 import ../rules/species { Species }
 import ./keys { fit_by_keys, toss_by_keys }
 import ./pointing { build }
 import ./saves { before_last_leg }
 
 // Few frames make a long race quick to test.
-pub fn set_sail() -> BrowserTab {
+const frames_per_second = 4
+
+pub fn open_game() -> BrowserTab {
   tab = open_tab("/")
-  tab.set_frame_rate(4)
-  build(tab, [ratchet, belt, paddle])
+  tab.set_frame_rate(frames_per_second)
+  tab
+}
+
+// Starts a single race by dragging the taught engine together.
+pub fn set_sail() -> BrowserTab {
+  tab = open_game()
+  build(tab, taught_engine)
+  tab
+}
+
+pub fn set_sail_by_keys() -> BrowserTab {
+  tab = open_game()
+  fit_by_keys(tab, taught_engine)
   tab
 }
 
 // Starts a voyage from the opening screen, which leaves its first leg's briefing open.
 pub fn embarked(number: Int, rival: Str) -> BrowserTab {
-  tab = open_tab("/")
-  tab.set_frame_rate(4)
+  tab = open_game()
   tab.click("Go on a voyage of three legs")
   embark(tab, "{number}", rival)
   tab
@@ -33,7 +46,7 @@ pub fn opened_with(saved: Str) -> BrowserTab {
   tab = open_blank_tab()
   tab.store(:local, "voyage", saved)
   tab.visit("/")
-  tab.set_frame_rate(4)
+  tab.set_frame_rate(frames_per_second)
   tab
 }
 
@@ -42,12 +55,14 @@ pub fn sail_on(tab: BrowserTab) {
   tab.click("Sail on")
 }
 
-pub fn finish_leg(tab: BrowserTab) {
-  for _ in 0..60 {
-    if tab.count(css("dialog")) == 0 { wait(5s) }
-  }
+// Stops at the frame in which they open.
+fn wait_for_results(tab: BrowserTab) {
+  expect becomes_true(300s, () => tab.count(css("dialog")) == 1)
+}
 
-  // The results take no press for a second.
+// Waits for the results, and then for the second in which they take no press.
+pub fn finish_leg(tab: BrowserTab) {
+  wait_for_results(tab)
   wait(1s)
 }
 
@@ -56,7 +71,7 @@ pub fn finish_leg(tab: BrowserTab) {
 pub fn after_first_leg() -> BrowserTab {
   tab = embarked(7, "Old salt")
   tab.click("To the raft")
-  fit_by_keys(tab, [ratchet, belt, paddle])
+  fit_by_keys(tab, taught_engine)
   wait(30s)
   tab.press_in("Pick up weed", "enter")
   tab.press_in("Put ashore on Twin Palms", "enter")
@@ -71,17 +86,16 @@ pub fn after_first_leg() -> BrowserTab {
 
 pub type Ending = single_race | first_leg | last_leg
 
-// Plays the taught engine against the dawdler, and stops at the frame in which the results open.
+// Plays the taught engine against the dawdler, until the results open.
 pub fn at_finish(ending: Ending) -> BrowserTab {
   tab = match ending {
-    :single_race => open_tab("/")
+    :single_race => open_game()
     :first_leg => embarked(7, "Dawdler")
     :last_leg => opened_with(before_last_leg())
   }
 
-  tab.set_frame_rate(4)
   if ending == :first_leg { tab.click("To the raft") }
-  if ending == :last_leg { sail_on(tab) } else { fit_by_keys(tab, [ratchet, belt, paddle]) }
-  expect becomes_true(400s, () => tab.count(css("dialog")) == 1)
+  if ending == :last_leg { sail_on(tab) } else { fit_by_keys(tab, taught_engine) }
+  wait_for_results(tab)
   tab
 }

@@ -2,7 +2,7 @@
 import json
 import ../rules/bookmark { Bookmark, Roster }
 import ../rules/scorecard { Scorecard, Winnings }
-import ../rules/setups { belt, paddle, ratchet }
+import ../rules/setups { taught_engine }
 
 // Voyage 7 at 39 to 6, written out so that a change to the format would be noticed.
 pub const after_one_leg: Text = `{"number":7,"skill":"old_salt","legs":[{"seconds":121.5,`
@@ -15,7 +15,7 @@ pub const after_one_leg: Text = `{"number":7,"skill":"old_salt","legs":[{"second
   + `{"crab":{"west":"a","east":"b"}},{"scallop":"b"}]},`
   + `"rival":{"idle":["crab","weed","scallop","scallop"],"parts":[{"barnacles":"k"}]}}`
 
-// The player has the first lesson's engine, and the dawdler has scallops but no stroke.
+// The player has the taught engine, and the dawdler has scallops but no stroke.
 pub fn before_last_leg() -> Text {
   var saved = json.decode<Bookmark>(after_one_leg)
   saved.legs.push(Scorecard {
@@ -25,6 +25,6 @@ pub fn before_last_leg() -> Text {
   })
 
   saved.skill = :dawdler
-  saved.player = Roster { parts: [ratchet, belt, paddle], idle: [] }
+  saved.player = Roster { parts: taught_engine, idle: [] }
   json.encode(saved)
 }

@@ -6,3 +6,4 @@ import ./stones { Pair }
 pub const ratchet = Part.crab(Pair(:bow, :a))
 pub const belt = Part.weed(Pair(:a, :c))
 pub const paddle = Part.scallop(:c)
+pub const taught_engine: List<Part> = [ratchet, belt, paddle]
