@@ -2,7 +2,7 @@
 import test_tabs { BrowserTab, css, open_tab, wait }
 import ./helpers/keys { fit_by_keys }
 import ./helpers/looking { meters_to_go, middle_of, passengers }
-import ./helpers/pointing { click_pixel, grab, tap_pixel }
+import ./helpers/pointing { click_at, grab, tap_at }
 import ./helpers/sailing { at_finish, embarked, opened_with }
 import ./helpers/saves { before_last_leg }
 import ./picture/anatomy { perch_of }
@@ -16,7 +16,7 @@ test "a double click on Sail on leaves the engine whole, and a later press still
   tab = at_finish(:first_leg)
   wait(2s)
   on_shell = Point { x: 520.0, y: 566.0 }
-  for _ in 0..2 { click_pixel(tab, on_shell) }
+  for _ in 0..2 { click_at(tab, :pixel(on_shell)) }
   expect tab.count(css("dialog, .held")) == 0 and tab.count(css(".player .part")) == 3
   wait(1s)
   grab(tab, paddle.position())
@@ -35,7 +35,7 @@ test "a double click on a rival in a race's results starts a new race with an em
   // No part of these buttons is nearer to a passenger than this.
   box = tab.bounding_box("Dawdler (gentle)")
   for _ in 0..2 {
-    click_pixel(tab, Point { x: box.x + box.width / 2.0, y: box.y + 2.0 })
+    click_at(tab, :pixel(Point { x: box.x + box.width / 2.0, y: box.y + 2.0 }))
   }
 
   expect tab.count(css("dialog, .held")) == 0 and tab.texts(css(".player .weight")) == ["8"]
@@ -83,16 +83,16 @@ test "a double click or tap on any of those buttons does just what a single one 
       box = tab.bounding_box(button)
       at = Point { x: box.x + across * box.width, y: box.y + box.height / 2.0 }
       before = state_of(tab)
-      if is_touch { tap_pixel(tab, at) } else { click_pixel(tab, at) }
+      if is_touch { tap_at(tab, :pixel(at)) } else { click_at(tab, :pixel(at)) }
       once = state_of(tab)
       expect once != before
 
       // A hand wobbles, and a finger more than a mouse.
       wait(490ms)
       if is_touch {
-        tap_pixel(tab, at + Point { x: 15.0 })
+        tap_at(tab, :pixel(at + Point { x: 15.0 }))
       } else {
-        click_pixel(tab, at + Point { x: 4.0 })
+        click_at(tab, :pixel(at + Point { x: 4.0 }))
       }
 
       expect (route, state_of(tab)) == (route, once)
@@ -110,7 +110,7 @@ test "a passenger under a click that closed a dialog can be picked up after half
   tab.click("Go on a voyage of three legs")
   for (pause, held) in [(0ms, 0), (490ms, 0), (20ms, 1)] {
     wait(pause)
-    click_pixel(tab, crab)
+    click_at(tab, :pixel(crab))
     expect (tab.count(css("dialog")), tab.count(css(".held"))) == (0, held)
   }
 }

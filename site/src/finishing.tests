@@ -1,7 +1,7 @@
 // The results open by themselves, over whatever the player was about to press.
 import test_tabs { BrowserTab, css, wait }
 import ./helpers/looking { middle_of }
-import ./helpers/pointing { click_pixel, point_at_pixel, tap_pixel, touch_pixel }
+import ./helpers/pointing { click_at, point_to, tap_at, touch_at }
 import ./helpers/sailing { Ending, at_finish }
 import ./rules/point { Point }
 
@@ -11,14 +11,14 @@ test "a click on stone i, Tab and Enter, and a press that's let go late don't sa
   set_time_limit(240s)
   tab = at_finish(:first_leg)
   wait(300ms)
-  click_pixel(tab, middle_of(tab, css(".player [data-stone=i] .pumice")))
+  click_at(tab, :pixel(middle_of(tab, css(".player [data-stone=i] .pumice"))))
   expect tab.is_visible("Before leg 2 of 3")
   wait(200ms)
   tab.press("tab")
   tab.press("enter")
   expect tab.is_visible("Before leg 2 of 3")
   wait(300ms)
-  point_at_pixel(tab, middle_of(tab, css(".onward")))
+  point_to(tab, :pixel(middle_of(tab, css(".onward"))))
   tab.pointer_down()
   wait(700ms)
   tab.pointer_up()
@@ -36,7 +36,12 @@ test "a verdict outlasts a press on a rival at 0.3 s, and one at 1.2 s starts a 
   (verdict, dawdler) = (tab.texts(css("dialog")), middle_of(tab, css(".rivals .primary")))
   for (pause, left) in [(300ms, verdict), (900ms, List<Text>())] {
     wait(pause)
-    if ending == :single_race { tap_pixel(tab, dawdler) } else { click_pixel(tab, dawdler) }
+    if ending == :single_race {
+      tap_at(tab, :pixel(dawdler))
+    } else {
+      click_at(tab, :pixel(dawdler))
+    }
+
     expect tab.texts(css("dialog")) == left
   }
 
@@ -60,8 +65,8 @@ test "after any finish, nothing that's pressed in the first second acts, then or
     wait(pause)
     for box in tab.bounding_boxes(css(controls)) {
       at = Point { x: box.x + box.width / 2.0, y: box.y + box.height / 2.0 }
-      click_pixel(tab, at)
-      tap_pixel(tab, at)
+      click_at(tab, :pixel(at))
+      tap_at(tab, :pixel(at))
       for key in ["tab", "space", "tab", "enter", "7", "shift+tab", "down"] { tab.press(key) }
       expect is_untouched(tab, screen)
     }
@@ -69,7 +74,7 @@ test "after any finish, nothing that's pressed in the first second acts, then or
     expect tab.count(css("{controls}:not(:disabled, :disabled *)")) == 0
   }
 
-  touch_pixel(tab, middle_of(tab, css(held_on)))
+  touch_at(tab, :pixel(middle_of(tab, css(held_on))))
   tab.key_down("tab")
   tab.key_down("enter")
   wait(20ms)

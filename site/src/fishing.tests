@@ -17,7 +17,7 @@ fn offered(tab: BrowserTab) -> List<Text> { tab.texts(css(".fish")) }
 
 fn drag_overboard(tab: BrowserTab, aboard: Point) {
   grab(tab, aboard)
-  drop_at(tab, position_of(tab, ".eddy"))
+  drop_at(tab, :picture(position_of(tab, ".eddy")))
 }
 
 test "a click, a tap or the keyboard fishes the crab out, and the clock runs on" {

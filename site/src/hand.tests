@@ -1,7 +1,7 @@
 import test_tabs { BrowserTab, css, open_tab, wait }
 import ./helpers/keys { toss_by_keys }
 import ./helpers/looking { angle_of, drawn_at, idlers, numbers_in, position_of, turning }
-import ./helpers/pointing { build, drop_at, grab, point_to }
+import ./helpers/pointing { build, drop_at, grab, point_to, tap_at, touch_at }
 import ./helpers/sailing { open_game, set_sail }
 import ./picture/anatomy { nook_of, perch_of }
 import ./picture/shapes { moved_to }
@@ -20,7 +20,7 @@ test "dragging parts into place sets stones turning, and lifting one stops just 
   expect idlers(tab).is_empty()
   expect turning(tab) == [:bow, :a, :c, :e, :stern]
 
-  point_to(tab, drawn_at(tab, nook_of(Pair(:bow, :a))))
+  point_to(tab, :picture(drawn_at(tab, nook_of(Pair(:bow, :a)))))
   expect tab.count(css(".dependent")) == 3
   for stone in [Stone.a, Stone.c, Stone.e] {
     expect tab.count(css(".dependent[transform='{moved_to(stone.center())}']")) == 1
@@ -51,8 +51,7 @@ test "a tapped passenger stays in sight until a second tap puts it down" {
   tab = open_tab("/")
   for (aboard, held_count) in [(perch_of(:crab), 1), (ratchet.position(), 0)] {
     point = drawn_at(tab, aboard)
-    tab.finger_down(css("#scene"), point.x, point.y)
-    tab.finger_up()
+    tap_at(tab, :picture(point))
     expect tab.count(css(".held")) == held_count
   }
 
@@ -65,7 +64,7 @@ test "a part that's dropped on nothing goes back to the driftwood, and still wei
   build(tab, [paddle])
   grab(tab, paddle.position())
   expect draft(tab) == 60.0
-  drop_at(tab, Point { x: -500.0, y: -100.0 })
+  drop_at(tab, :picture(Point { x: -500.0, y: -100.0 }))
   expect idlers(tab).has("paddle") and tab.count(css(".player .part")) == 0
   expect draft(tab) == 60.0
 }
@@ -75,7 +74,7 @@ test "throwing the crab overboard lifts the raft by its weight" {
   tab = open_tab("/")
   grab(tab, perch_of(:crab))
   expect tab.count(css(".eddy.aimed")) == 0
-  point_to(tab, position_of(tab, ".eddy"))
+  point_to(tab, :picture(position_of(tab, ".eddy")))
   expect tab.count(css(".eddy.aimed")) == 1
   tab.pointer_up()
   expect idlers(tab) == ["belt", "paddle", "gear ×2"]
@@ -89,7 +88,7 @@ test "a laden raft in a square window can still throw a scallop overboard" {
   wait(160s)
   laden = draft(tab)
   grab(tab, perch_of(:scallop))
-  drop_at(tab, position_of(tab, ".eddy") - Point { x: 30.0 })
+  drop_at(tab, :picture(position_of(tab, ".eddy") - Point { x: 30.0 }))
   expect (tab.count(css(".player .part.scallop")), draft(tab)) == (1, laden - 4.0)
 }
 
@@ -98,7 +97,7 @@ test "a place that would jam says so, and is refused" {
   tab = open_tab("/")
   build(tab, [ratchet, :barnacles(:bow)])
   grab(tab, perch_of(:barnacles))
-  point_to(tab, drawn_at(tab, Stone.a.center()))
+  point_to(tab, :picture(drawn_at(tab, Stone.a.center())))
   expect tab.texts(css(".opening.jamming")) == ["would jam"]
   tab.pointer_up()
   expect idlers(tab) == ["belt", "paddle", "gear"]
@@ -109,9 +108,9 @@ test "a crab that would close a loop of still stones marks both rings, and isn't
   tab = open_tab("/")
   build(tab, [:barnacles(:a), :barnacles(:b)])
   grab(tab, perch_of(:crab))
-  point_to(tab, drawn_at(tab, ratchet.position()))
+  point_to(tab, :picture(drawn_at(tab, ratchet.position())))
   expect tab.count(css(".culprit")) == 0
-  point_to(tab, drawn_at(tab, Pair(:a, :b).middle()))
+  point_to(tab, :picture(drawn_at(tab, Pair(:a, :b).middle())))
   expect tab.texts(css(".opening.jamming")) == ["would jam"] and tab.count(css(".culprit")) == 2
   for stone in [Stone.a, Stone.b] {
     expect tab.count(css(".culprit.barnacles > [transform^='{moved_to(stone.center())}']")) == 1
@@ -130,7 +129,7 @@ test "a second finger is ignored, and an interrupted touch puts the part back" {
   tab = open_tab("/")
   build(tab, [paddle])
   (hub, crab) = (drawn_at(tab, paddle.position()), drawn_at(tab, perch_of(:crab)))
-  tab.finger_down(css("#scene"), hub.x, hub.y)
+  touch_at(tab, :picture(hub))
   tab.finger_move(css("#scene"), 0.0, -300.0)
   tab.finger_down(css("#scene"), crab.x, crab.y, finger: 2)
   tab.finger_up(finger: 2)
@@ -175,7 +174,7 @@ test "no tap of another finger, wherever it lands, disturbs a drag" {
 fn grabs_as_offered(tab: BrowserTab) -> Int {
   var grabs = 0
   for aboard in Stone.all.map(stone => stone.center()) + Species.all.map(perch_of) {
-    point_to(tab, drawn_at(tab, aboard))
+    point_to(tab, :picture(drawn_at(tab, aboard)))
     offered = tab.count(css(".can-grab"))
     tab.pointer_down()
     expect tab.count(css(".held")) == offered

@@ -1,7 +1,7 @@
 import test_tabs { becomes_true, css, wait }
 import ./helpers/keys { fit_by_keys, pull_by_keys }
 import ./helpers/looking { angle_of, drawn_at, meters_to_go, numbers_in, position_of, totals }
-import ./helpers/pointing { drop_at, grab }
+import ./helpers/pointing { drop_at, grab, touch_at }
 import ./helpers/sailing { embarked, opened_with, sail_on, set_sail, set_sail_by_keys }
 import ./helpers/saves { before_last_leg }
 import ./picture/anatomy { nook_of }
@@ -33,11 +33,11 @@ test "an island takes the working scallop that it wishes for, and sends a crab b
   expect tab.texts(css(".wish")) == ["+2", "+3", "+6"]
 
   grab(tab, nook_of(Pair(:bow, :a)))
-  drop_at(tab, position_of(tab, ".land"))
+  drop_at(tab, :picture(position_of(tab, ".land")))
   expect tab.count(css(".player .part.crab")) == 1 and tab.count(css(".player .settler")) == 0
 
   grab(tab, paddle.position())
-  drop_at(tab, position_of(tab, ".land"))
+  drop_at(tab, :picture(position_of(tab, ".land")))
   expect tab.count(css(".player .part.scallop")) == 0 and tab.count(css(".player .settler")) == 1
   expect tab.texts(css(".standing.player strong")) == ["You 6 pts"]
   expect tab.count(css(".rival .settler")) == 0
@@ -69,7 +69,7 @@ test "an island that has gone by fades, and sends the scallop that it wished for
 
   grab(tab, paddle.position())
   expect tab.count(css(".held .scallop")) > 0
-  drop_at(tab, position_of(tab, ".land"))
+  drop_at(tab, :picture(position_of(tab, ".land")))
   expect tab.count(css(".player .part.scallop")) == 1
   expect tab.texts(css(".standing.player strong")) == ["You 0 pts"]
   expect tab.texts(css(".advice")) == ["Too late! Tern Rock has gone by."]
@@ -158,7 +158,7 @@ test "a scallop that's beaten to its wish while it's in the hand goes back to wo
   expect becomes_true(10s, () => tab.count(css(".wishes.beside")) == 1)
   expect tab.texts(css(".wish")) == ["+5", "+9", "+5"]
   (is_touch, hub) = (each(false, true), drawn_at(tab, paddle.position()))
-  if is_touch { tab.finger_down(css("#scene"), hub.x, hub.y) } else { grab(tab, paddle.position()) }
+  if is_touch { touch_at(tab, :picture(hub)) } else { grab(tab, paddle.position()) }
   expect becomes_true(60s, () => tab.texts(css(".wish")) == ["+5", "rival", "+5"])
   wait(1s)
   expect tab.count(css(".player .part.scallop")) == 0
@@ -168,7 +168,7 @@ test "a scallop that's beaten to its wish while it's in the hand goes back to wo
     tab.finger_move(css("#scene"), island.x, island.y)
     tab.finger_up()
   } else {
-    drop_at(tab, island)
+    drop_at(tab, :picture(island))
   }
 
   expect tab.texts(css(".advice")) == ["Too late! The rival got there first with a scallop."]

@@ -20,7 +20,7 @@ test "a race that ends in mid-drag is tallied, and the next one starts afresh" {
   // Tern Rock comes within reach after 160 of the 1200 meters, which is 63 of the chart's 474.
   expect numbers_in(tab, ".marker.player", "transform")[0].is_near(448.8, 1.0)
   grab(tab, paddle.position())
-  drop_at(tab, position_of(tab, ".land"))
+  drop_at(tab, :picture(position_of(tab, ".land")))
 
   grab(tab, perch_of(:barnacles))
   wait(300s)

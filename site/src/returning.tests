@@ -2,7 +2,7 @@
 import test_tabs { BoundingBox, BrowserTab, css, wait }
 import ./helpers/keys { fit_by_keys }
 import ./helpers/looking { angle_of, drawn_at, passengers, turning }
-import ./helpers/pointing { drop_at, grab, point_to }
+import ./helpers/pointing { click_at, drop_at, grab, point_to, tap_at, touch_at }
 import ./helpers/sailing { open_game, set_sail }
 import ./picture/anatomy { perch_of }
 import ./picture/camera { Camera }
@@ -17,12 +17,6 @@ with test_tabs
 // The belt's western run, just under stone a.
 const belt_by_a = Point { x: -240.0, y: -140.0 }
 
-fn click_at(tab: BrowserTab, point: Point) {
-  point_to(tab, point)
-  tab.pointer_down()
-  tab.pointer_up()
-}
-
 test "two clicks in one spot on the belt or a shell, at once or 3 s apart, leave the engine alone" {
   set_time_limit(120s)
   tab = set_sail()
@@ -31,10 +25,10 @@ test "two clicks in one spot on the belt or a shell, at once or 3 s apart, leave
     for part in 0..3 {
       (one, other) = shells_of(:c, angle_of(tab, :c).to_radians())
       spot = drawn_at(tab, [belt_by_a, one, other][part])
-      click_at(tab, spot)
+      click_at(tab, :picture(spot))
       expect tab.count(css(if part == 0 { ".held .leaf" } else { ".held .scallop" })) > 0
       wait(if part == 0 { pause } else { 0s })
-      click_at(tab, spot)
+      click_at(tab, :picture(spot))
       expect passengers(tab) == before
     }
   }
@@ -47,21 +41,16 @@ test "a part that's put down farther off goes to the place that's there" {
   set_time_limit(120s)
   tab = set_sail()
   wait(1s)
-  click_at(tab, drawn_at(tab, belt_by_a))
-  click_at(tab, drawn_at(tab, Pair(:a, :d).middle()))
+  click_at(tab, :picture(drawn_at(tab, belt_by_a)))
+  click_at(tab, :picture(drawn_at(tab, Pair(:a, :d).middle())))
   expect tab.is_visible("Pull out the weed between medium stone 1 and medium stone 4")
   expect turning(tab) == [:bow, :a, :d, :stern]
   grab(tab, paddle.position())
-  drop_at(tab, drawn_at(tab, Stone.e.center()))
+  drop_at(tab, :picture(drawn_at(tab, Stone.e.center())))
   expect tab.is_visible("Pull out the scallop on medium stone 5")
 }
 
 type Way = clicks | taps | drag
-
-fn tap_at(tab: BrowserTab, point: Point) {
-  tab.finger_down(css("#scene"), point.x, point.y)
-  tab.finger_up()
-}
 
 fn boxes_of(tab: BrowserTab, selector: Str) -> List<BoundingBox> {
   if tab.count(css(selector)) == 0 { [] } else { tab.bounding_boxes(css(selector)) }
@@ -84,9 +73,9 @@ test "whoever any spot picks up goes back from within 10 pixels of it, as the pr
   for at, aboard in hull + perch {
     spot = drawn_at(tab, aboard)
     if way == :taps {
-      tap_at(tab, spot)
+      tap_at(tab, :picture(spot))
     } else {
-      point_to(tab, spot)
+      point_to(tab, :picture(spot))
       tab.pointer_down()
     }
 
@@ -97,14 +86,10 @@ test "whoever any spot picks up goes back from within 10 pixels of it, as the pr
     }
 
     lifted += 1
-    if way == :drag { point_to(tab, spot + Point { x: 200.0 }) }
+    if way == :drag { point_to(tab, :picture(spot + Point { x: 200.0 })) }
     wait(500ms)
     nearby = spot + Point.polar(9.9 * pixel, F64(at))
-    if way == :taps {
-      tab.finger_down(css("#scene"), nearby.x, nearby.y)
-    } else {
-      point_to(tab, nearby)
-    }
+    if way == :taps { touch_at(tab, :picture(nearby)) } else { point_to(tab, :picture(nearby)) }
 
     previewed = boxes_of(tab, ".preview")
     was_idle = tab.count(css(".player .part")) == 4
@@ -128,7 +113,8 @@ test "from 11 pixels away, the weed goes to the nearest gap" {
   tab = set_sail()
   tab.resize(width, 800)
   spot = drawn_at(tab, belt_by_a)
-  click_at(tab, spot)
-  click_at(tab, spot - Point { x: 11.0 * Camera.fitting(Frame { width, height: 800 }).pixel })
+  pixel = Camera.fitting(Frame { width, height: 800 }).pixel
+  click_at(tab, :picture(spot))
+  click_at(tab, :picture(spot - Point { x: 11.0 * pixel }))
   expect tab.is_visible("Pull out the weed between the bow rocker and large stone 2")
 }

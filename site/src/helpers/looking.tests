@@ -39,7 +39,7 @@ pub fn water_at(outline: [F64], x: F64) -> F64 {
   west.y + (east.y - west.y) * (x - west.x) / (east.x - west.x)
 }
 
-// This, like the helpers that name a pixel, goes by the window and not the picture.
+// This is in the window's pixels. All other points here are in the picture's units.
 pub fn middle_of(tab: BrowserTab, target: Str) -> Point {
   box = tab.bounding_box(target)
   Point { x: box.x + box.width / 2.0, y: box.y + box.height / 2.0 }
