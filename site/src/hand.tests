@@ -1,6 +1,6 @@
 import test_tabs { BrowserTab, css, open_tab, wait }
 import ./helpers/keys { toss_by_keys }
-import ./helpers/looking { angle_of, drawn_at, idlers, numbers_in, position_of, turning }
+import ./helpers/looking { angle_of, deck_of, drawn_at, idlers, position_of, turning }
 import ./helpers/pointing { build, drop_at, grab, point_to, tap_at, touch_at }
 import ./helpers/sailing { open_game, set_sail }
 import ./picture/anatomy { nook_of, perch_of }
@@ -11,7 +11,7 @@ import ./rules/stones { Pair, Stone }
 
 with test_tabs
 
-fn draft(tab: BrowserTab) -> F64 { numbers_in(tab, ".player .vessel", "transform")[4] }
+fn draft(tab: BrowserTab) -> F64 { deck_of(tab).draft }
 
 test "dragging parts into place sets stones turning, and lifting one stops just what it drove" {
   set_time_limit(120s)

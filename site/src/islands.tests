@@ -1,6 +1,8 @@
 import test_tabs { becomes_true, css, wait }
 import ./helpers/keys { fit_by_keys, pull_by_keys }
-import ./helpers/looking { angle_of, drawn_at, meters_to_go, numbers_in, position_of, totals }
+import ./helpers/looking {
+  angle_of, deck_of, drawn_at, meters_to_go, numbers_in, position_of, totals,
+}
 import ./helpers/pointing { drop_at, grab, touch_at }
 import ./helpers/sailing { embarked, opened_with, sail_on, set_sail, set_sail_by_keys }
 import ./helpers/saves { before_last_leg }
@@ -21,9 +23,7 @@ test "the same creature drifts down on both rafts, and sinks both by its weight"
 
   wait(4s)
   expect tab.texts(css(".weight")) == ["{8 + weight}", "{8 + weight}"]
-  for side in ["player", "rival"] {
-    expect numbers_in(tab, ".{side} .vessel", "transform")[4] == F64(60 + 2 * weight)
-  }
+  for side in ["player", "rival"] { expect deck_of(tab, side).draft == F64(60 + 2 * weight) }
 }
 
 test "an island takes the working scallop that it wishes for, and sends a crab back to work" {

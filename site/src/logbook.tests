@@ -1,6 +1,6 @@
 import test_tabs { css, wait }
 import ./helpers/keys { toss_by_keys }
-import ./helpers/looking { idlers, meters_to_go, totals }
+import ./helpers/looking { idlers, meters_to_go, text_of, totals }
 import ./helpers/sailing { after_first_leg, embark, embarked, finish_leg, opened_with }
 import ./helpers/saves { before_last_leg }
 import ./rules/voyage { seesaw }
@@ -53,9 +53,7 @@ test "between legs, a new race or voyage asks before it drops this one" {
 test "the results give each leg's time and points, and the totals" {
   rows = ["1|2:01|You|39|6", "2|1:35|Dawdler|9|47", "3|1:59|Dead heat|45|40"]
   for at, total in ["39|6", "48|53", "93|93"] {
-    markup = Scorecards.html(seesaw[..at + 1], :dawdler).into_text()
-    texts = markup.split('>').list().map(piece => Text(piece.cut('<').0))
-    expect texts.filter(text => not text.is_empty()).join("|")
+    expect text_of(Scorecards.html(seesaw[..at + 1], :dawdler).into_text())
       == "Leg|Time|First home|You|Dawdler|{rows[..at + 1].join("|")}|Total|{total}"
   }
 }

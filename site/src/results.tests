@@ -1,6 +1,6 @@
 import test_tabs { BrowserTab, becomes_true, css, role, wait }
 import ./helpers/keys { fit_by_keys, pull_by_keys, toss_by_keys }
-import ./helpers/looking { idlers, meters_to_go, numbers_in, position_of }
+import ./helpers/looking { idlers, meters_to_go, numbers_in, position_of, text_of }
 import ./helpers/pointing { build, drop_at, grab }
 import ./helpers/sailing { set_sail, set_sail_by_keys }
 import ./picture/anatomy { perch_of }
@@ -106,10 +106,8 @@ test "a player who is first home still only ties or loses, if the rival has land
 // No player could mirror the rival through the page, so this reads the results' markup.
 test "a dead heat is shown as a tie, with the prize on both tallies" {
   race = dead_heat(true)
-  markup = Outcome.html(race, :dawdler).into_text()
-  texts = markup.split('>').list().map(piece => Text(piece.cut('<').0))
   tally = "25|Tern Rock|0|Two Palms|0|Cinder Cone|0|Last Chance Cay|0|First home|25"
-  expect texts.filter(text => not text.is_empty()).join("|").replace("&#39;", "'")
+  expect text_of(Outcome.html(race, :dawdler).into_text())
     == "It's a tie|The race took {clock_time(race.seconds)}.|A dead heat! Both rafts were first home.|You|{tally}|Dawdler|{tally}"
 }
 

@@ -1,6 +1,8 @@
 import test_tabs { BrowserTab, becomes_true, css, open_tab, wait }
 import ./helpers/keys { fit_by_keys, pull_by_keys, toss_by_keys }
-import ./helpers/looking { angles, drawn_at, meters_to_go, numbers_in, position_of, water_at }
+import ./helpers/looking {
+  angles, deck_of, drawn_at, meters_to_go, numbers_in, position_of, water_at,
+}
 import ./helpers/pointing { build, grab }
 import ./helpers/sailing { open_game, set_sail, set_sail_by_keys }
 import ./picture/anatomy { perch_of }
@@ -101,18 +103,17 @@ fn expect_afloat(tab: BrowserTab, side: Str, weight: Int) {
   expect numbers_in(tab, ".{side} .sunk", "height") == [F64(2 * weight)]
 
   // The marks ride with the hull, which is let down until the level line is in the water.
-  hull = numbers_in(tab, ".{side} .vessel", "transform")
-  expect numbers_in(tab, ".{side} g:has(> .draft)", "transform") == hull
-  [_, heave, tilt, _, depth] = hull else panic("the raft's transform has another form")
-  expect depth == draft
+  expect numbers_in(tab, ".{side} g:has(> .draft)", "transform")
+    == numbers_in(tab, ".{side} .vessel", "transform")
+  deck = deck_of(tab, side)
+  expect deck.draft == draft
   outline = numbers_in(tab, ".{side} .foam", "d")
   under_hull = List.filled_by(56, i => water_at(outline, -275.0 + 10.0 * F64(i)))
-  expect heave.is_near(under_hull.sum() / 56.0, 0.5)
+  expect deck.heave.is_near(under_hull.sum() / 56.0, 0.5)
 
   // However low the hull is, a float stays on top, unless a paddle holds it back.
   if tab.count(css(".{side} .part.scallop")) > 0 { return }
-  at = position_of(tab, ".{side} .float.stern")
-  float = (at + Point { y: depth }).rotated(tilt.to_radians()) + Point { y: heave }
+  float = deck.locate(position_of(tab, ".{side} .float.stern"))
   expect float.y.is_near(water_at(outline, float.x), 2.0)
 }
 

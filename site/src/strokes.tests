@@ -1,7 +1,7 @@
 // A paddle's pushes are judged here by the markup that draws its shells and the water.
 import test_tabs { BrowserTab, becomes_true, css, wait }
 import ./helpers/keys { fit_by_keys }
-import ./helpers/looking { numbers_in, numbers_of, position_of, water_at }
+import ./helpers/looking { DrawnDeck, deck_of, numbers_in, numbers_of, position_of, water_at }
 import ./helpers/sailing { open_game }
 import ./picture/deck { Deck }
 import ./picture/machinery { Working }
@@ -36,14 +36,13 @@ fn drawn_shells(raft: Raft, sea: Sea, hub: Stone) -> List<List<Point>> {
   markup = Working.html(:scallop(hub), raft).into_text()
   transforms = values_of(markup, "transform").map(it => numbers_of(it))
   [x, y, degrees] = transforms[0] else panic("the paddle's transform has another form")
-  [_, heave, tilt, _, draft] =
-    numbers_of(Deck(raft, sea).transform()) else panic("the raft's transform has another form")
+  deck = DrawnDeck(Deck(raft, sea).transform())
   fan = corners_of(values_of(markup, `class="scallop" d`)[1])
   transforms[1..].map(placing => {
     [_, offset, scale] = placing else panic("the shell's transform has another form")
     fan.map(corner => {
       on_wheel = (corner * scale + Point { y: offset }).rotated(degrees.to_radians())
-      (on_wheel + Point { x, y: y + draft }).rotated(tilt.to_radians()) + Point { y: heave }
+      deck.locate(on_wheel + Point { x, y })
     })
   })
 }
@@ -127,12 +126,11 @@ test "in any engine, each push and each new bloom is at a shell that's drawn in 
 fn deeper_shell(tab: BrowserTab, side: Str) -> (Point, F64) {
   [x, y, degrees] = numbers_in(tab, ".{side} .part.scallop > g", "transform")
     else panic("the paddle's transform has another form")
-  [_, heave, tilt, _, draft] = numbers_in(tab, ".{side} .vessel", "transform")
-    else panic("the raft's transform has another form")
+  deck = deck_of(tab, side)
   outline = numbers_in(tab, ".{side} .foam", "d")
   shells = [56.0, -56.0].map(offset => {
     aboard = Point { y: offset }.rotated(degrees.to_radians()) + Point { x, y }
-    shell = (aboard + Point { y: draft }).rotated(tilt.to_radians()) + Point { y: heave }
+    shell = deck.locate(aboard)
     (aboard, shell.y - water_at(outline, shell.x))
   })
 

@@ -24,12 +24,26 @@ pub fn position_of(tab: BrowserTab, selector: Str) -> Point {
   Point { x: at[0], y: at[1] }
 }
 
-// Where a point of the player's raft is drawn just now.
-pub fn drawn_at(tab: BrowserTab, aboard: Point) -> Point {
-  [_, heave, tilt, _, draft] = numbers_in(tab, ".player .vessel", "transform")
-    else panic("the raft's transform has another form")
-  (aboard + Point { y: draft }).rotated(tilt.to_radians()) + Point { y: heave }
+// How a raft lies in the picture, by its transform alone. This checks `Deck`, so keep the two
+// apart.
+pub data DrawnDeck { heave: F64, degrees: F64, draft: F64 }
+
+pub fn DrawnDeck.new(transform: Str) -> DrawnDeck {
+  [_, heave, degrees, _, draft] =
+    numbers_of(transform) else panic("the raft's transform has another form")
+  DrawnDeck { heave, degrees, draft }
 }
+
+pub fn DrawnDeck.locate(self, aboard: Point) -> Point {
+  (aboard + Point { y: @draft }).rotated(@degrees.to_radians()) + Point { y: @heave }
+}
+
+pub fn deck_of(tab: BrowserTab, side: Str = "player") -> DrawnDeck {
+  DrawnDeck(tab.attribute(css(".{side} .vessel"), "transform") else panic("it has no transform"))
+}
+
+// Where a point of the player's raft is drawn just now.
+pub fn drawn_at(tab: BrowserTab, aboard: Point) -> Point { deck_of(tab).locate(aboard) }
 
 // The y of the drawn water at x, between the two nearest corners of its outline.
 pub fn water_at(outline: [F64], x: F64) -> F64 {
@@ -43,6 +57,12 @@ pub fn water_at(outline: [F64], x: F64) -> F64 {
 pub fn middle_of(tab: BrowserTab, target: Str) -> Point {
   box = tab.bounding_box(target)
   Point { x: box.x + box.width / 2.0, y: box.y + box.height / 2.0 }
+}
+
+// The pieces of text in some markup, with a bar between them.
+pub fn text_of(markup: Str) -> Text {
+  pieces = markup.split('>').list().map(piece => Text(piece.cut('<').0))
+  pieces.filter(text => not text.is_empty()).join("|").replace("&#39;", "'")
 }
 
 pub fn totals(tab: BrowserTab) -> List<Text> { tab.texts(css(".standing strong")) }
