@@ -1,4 +1,4 @@
-import ./rival { Rival }
+import ./setups { duel }
 import ./stones { Pair }
 import ./voyage { end_of_first_leg }
 
@@ -15,20 +15,10 @@ fn expect_same_rafts(one: Race, other: Race) {
 }
 
 // Two minds sail a voyage, which is reloaded between its legs. Returns their totals.
-fn duel(number: VoyageNumber, player_mind: Int, rival_mind: Int) -> List<Int> {
+fn totals_of_duels(number: VoyageNumber, seeds: [Int]) -> List<Int> {
   var voyage = Voyage { number }, race = Race.first_leg(leg_of(number, 0))
-  for side in Side.all { expect race.play(side, :toss(:barnacles)) }
   loop {
-    var minds = [Rival(player_mind), Rival(rival_mind)]
-    while not race.is_over() {
-      for side in Side.all {
-        moves = minds[Int(side)].think(race.vantage(side), :deckhand, 0.05, voyage.legs_to_come())
-        for move in moves { expect race.play(side, move) }
-      }
-
-      race.advance(0.05)
-    }
-
+    duel(edit race, seeds, :deckhand, voyage.legs_to_come())
     totals = Side.all.map(side => voyage.total(side, race))
     bookmark = Bookmark(voyage, race, :deckhand)
     if voyage.is_over(race) {
@@ -46,7 +36,8 @@ fn duel(number: VoyageNumber, player_mind: Int, rival_mind: Int) -> List<Int> {
 test "whole voyages survive their reloads, and swapping the rafts and moves swaps the totals" {
   set_time_limit(120s)
   (number, other_mind) = (each(1..=8), each(0, 1))
-  expect duel(number, 0, other_mind) == duel(number, other_mind, 0).reversed()
+  expect totals_of_duels(number, [0, other_mind])
+    == totals_of_duels(number, [other_mind, 0]).reversed()
 }
 
 test "a voyage that has only begun resumes with the castaways, and with nobody else" {

@@ -1,14 +1,6 @@
 import ./parts { Part }
-import ./rival { Rival }
+import ./setups { duel, under_way }
 import ./stones { Pair }
-
-const high_gear: List<Part> = [:crab(Pair(:bow, :a)), :weed(Pair(:a, :c)), :scallop(:c)]
-
-fn under_way() -> Race {
-  var race = Race(1)
-  for part in high_gear { expect race.play(:player, :fit(part)) }
-  race
-}
 
 // The player keeps light by throwing everyone but the barnacles overboard.
 fn sail_to(edit race: Race, distance: F64) {
@@ -21,7 +13,7 @@ fn sail_to(edit race: Race, distance: F64) {
 }
 
 test "the clock and the supply wait for the first stroke" {
-  var idle = Race(1), busy = under_way()
+  var idle = Race(1), busy = under_way(Race(1))
   for _ in 0..400 {
     idle.advance(0.05)
     busy.advance(0.05)
@@ -52,7 +44,7 @@ test "a backward stroke starts the race too" {
 }
 
 test "an island takes only what it wishes for, once, and only from a raft that's beside it" {
-  var race = under_way()
+  var race = under_way(Race(1))
   sail_to(edit race, 158.0)
   expect not race.play(:player, :land(:barnacles))
   sail_to(edit race, 161.0)
@@ -65,7 +57,7 @@ test "an island takes only what it wishes for, once, and only from a raft that's
 }
 
 test "an island that has gone by takes nobody, though it would have a moment before" {
-  var race = under_way()
+  var race = under_way(Race(1))
   sail_to(edit race, 279.0)
   var in_time = copy race
   expect in_time.play(:player, :land(:barnacles))
@@ -74,7 +66,7 @@ test "an island that has gone by takes nobody, though it would have a moment bef
 }
 
 test "a working part has to come out before it can go ashore" {
-  var race = under_way()
+  var race = under_way(Race(1))
   sail_to(edit race, 200.0)
   expect not race.play(:player, :land(:scallop))
   expect race.play(:player, :pull(:scallop(:c))) and race.play(:player, :land(:scallop))
@@ -82,7 +74,7 @@ test "a working part has to come out before it can go ashore" {
 }
 
 test "the first raft home gets the prize, and then nothing changes" {
-  var race = under_way()
+  var race = under_way(Race(1))
   sail_to(edit race, 1199.0)
   expect race.winner() is none
   sail_to(edit race, 1200.0)
@@ -97,8 +89,7 @@ test "the first raft home gets the prize, and then nothing changes" {
 // Both rafts have the same engine. One keeps light and lands nobody, and the other is slowed by
 // the cargo that it lands, in this order.
 fn finish(hare: Side, tortoise: Side, take cargo: List<Species>) -> Race {
-  var race = under_way()
-  for part in high_gear { expect race.play(:rival, :fit(part)) }
+  var race = under_way(Race(1), sides: Side.all)
   while not race.is_over() {
     if cargo.first() is some(next) and race.play(tortoise, :land(next)) { _ = cargo.remove(0) }
     for species in Species.all {
@@ -131,8 +122,7 @@ test "the first raft home wins by a point, ties or loses by a point, as the scor
 
 // Both rafts make the same moves at the same moments.
 pub fn dead_heat(keeps_light: Bool) -> Race {
-  var race = under_way()
-  for part in high_gear { expect race.play(:rival, :fit(part)) }
+  var race = under_way(Race(1), sides: Side.all)
   while not race.is_over() {
     if keeps_light and race.player.raft.crew.idle.first() is some(species) {
       for side in Side.all { expect race.play(side, :toss(species)) }
@@ -157,8 +147,7 @@ test "a dead heat is a tie at 25 each, whether the rafts keep their idlers or to
 }
 
 test "the same moves give the two sides the same raft" (turns: List<(Move, u8)>) {
-  var race = under_way()
-  for part in copy race.player.raft.crew.engine.parts { expect race.play(:rival, :fit(part)) }
+  var race = under_way(Race(1), sides: Side.all)
   for (move, steps) in turns[..min(turns.size, 10)] {
     expect race.play(:player, move) == race.play(:rival, move)
     for _ in 0..steps { race.advance(0.05) }
@@ -166,26 +155,15 @@ test "the same moves give the two sides the same raft" (turns: List<(Move, u8)>)
   }
 }
 
-// Two minds race each other, from rafts that have started the clock alike. Returns their scores.
-fn duel(supply: Int, player_mind: Int, rival_mind: Int) -> (Int, Int) {
-  var race = Race(supply), minds = [Rival(player_mind), Rival(rival_mind)]
-  for side in Side.all { expect race.play(side, :toss(:barnacles)) }
-  while not race.is_over() {
-    for side in Side.all {
-      for move in minds[Int(side)].think(race.vantage(side), :old_salt, 0.05) {
-        expect race.play(side, move)
-      }
-    }
-
-    race.advance(0.05)
-  }
-
-  (race.score(:player), race.score(:rival))
+fn scores_of_duel(supply: Int, seeds: [Int]) -> List<Int> {
+  var race = Race(supply)
+  duel(edit race, seeds, :old_salt, 0)
+  Side.all.map(side => race.score(side))
 }
 
 test "swapping the rafts and their moves swaps their scores" {
   set_time_limit(120s)
   (supply, other_mind) = (each(0..12), each(0, 1))
-  (ours, theirs) = duel(supply, 0, other_mind)
-  expect duel(supply, other_mind, 0) == (theirs, ours)
+  expect scores_of_duel(supply, [0, other_mind])
+    == scores_of_duel(supply, [other_mind, 0]).reversed()
 }

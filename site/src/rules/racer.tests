@@ -1,5 +1,6 @@
 import ./race { Race, Side }
-import ./voyage { Voyage, end_of_first_leg, high_gear }
+import ./setups { under_way }
+import ./voyage { Voyage, end_of_first_leg }
 
 // Sixteenths of a second add up exactly.
 fn sail(edit race: Race, sixteenths: Int) {
@@ -9,8 +10,7 @@ fn sail(edit race: Race, sixteenths: Int) {
 test "on either raft, a passenger can be fished out once, for five seconds and no longer" {
   (side, (sixteenths, is_in_time)) =
     (each(Side.player, Side.rival), each((0, true), (80, true), (81, false)))
-  var race = Race(1)
-  for part in high_gear { expect race.play(:player, :fit(part)) }
+  var race = under_way(Race(1))
   sail(edit race, 16)
   expect not race.play(side, :fish_out) and race.play(side, :toss(:barnacles))
   sail(edit race, sixteenths)
@@ -27,8 +27,7 @@ test "a throw starts the clock, even if it's taken back before the next frame" {
 }
 
 test "a landing can't be taken back, and doesn't lose whoever is in the eddy" {
-  var race = Race(1)
-  for part in high_gear { expect race.play(:player, :fit(part)) }
+  var race = under_way(Race(1))
   while race.player.raft.distance < 170.0 { sail(edit race, 1) }
   has_thrown = each(false, true)
   aboard = race.player.raft.crew.count(:barnacles)

@@ -1,5 +1,6 @@
 import random
 import ./parts { Part, places_for }
+import ./setups { ratchet, taught_engine }
 import ./species { Species }
 import ./stones { Pair, contacts, gaps }
 import ./supply { castaways }
@@ -7,8 +8,7 @@ import ./supply { castaways }
 const swell = Sea { swell: 1.0 }
 const chop = Sea { chop: 1.0 }
 
-const ratchet = Part.crab(Pair(:bow, :a))
-const high_gear: List<Part> = [ratchet, :weed(Pair(:a, :c)), :scallop(:c)]
+const high_gear = taught_engine
 const low_gear: List<Part> = [:barnacles(:bow), :barnacles(:a), :crab(Pair(:a, :b)), :scallop(:b)]
 
 fn raft_with(parts: [Part]) -> Raft {

@@ -1,5 +1,6 @@
 import ./legs { VoyageNumber, leg_of }
-import ./race { Race, Side }
+import ./race { Race }
+import ./setups { paddle, taught_engine, under_way }
 import ./stones { Pair }
 import ./voyage { Voyage }
 
@@ -13,25 +14,42 @@ fn is_one_drag(moves: [Move]) -> Bool {
   }
 }
 
+// Sails to the finish, and checks each of the rival's drags. Every 120 steps, the player makes the
+// first that it can of the moves that `moves_for` gives.
+fn sail_against(
+  edit race: Race,
+  take rival: Rival,
+  skill: Skill,
+  legs_to_come: Int,
+  step_seconds: F64,
+  moves_for: fn(Crew) -> List<Move>,
+) {
+  var steps = 0, last_drag = 0.0
+  loop {
+    race.advance(step_seconds)
+    if race.is_over() { return }
+    expect race.seconds < 400.0
+    moves = rival.think(race.vantage(:rival), skill, step_seconds, legs_to_come)
+    if not moves.is_empty() {
+      expect is_one_drag(moves) and race.seconds - last_drag > skill.pace - 1e-9
+      last_drag = race.seconds
+    }
+
+    for move in moves { expect race.play(:rival, move) }
+    steps += 1
+    if steps % 120 != 0 { continue }
+    for move in moves_for(race.player.raft.crew) {
+      if race.play(:player, move) { break }
+    }
+  }
+}
+
 // The player makes one stroke to start the clock, and then leaves the rival to sail alone.
 fn solo(seed: Int, skill: Skill) -> Race {
-  var race = Race(seed), rival = Rival(seed), last_drag = 0.0
-  for part in [Part.crab(Pair(:bow, :a)), Part.weed(Pair(:a, :c)), Part.scallop(:c)] {
-    expect race.play(:player, :fit(part))
-  }
-
+  var race = under_way(Race(seed))
   race.advance(0.05)
-  expect race.play(:player, :pull(:scallop(:c)))
-  while not race.is_over() and race.seconds < 600.0 {
-    race.advance(0.05)
-    if race.is_over() { break }
-    moves = rival.think(race.vantage(:rival), skill, 0.05)
-    if moves.is_empty() { continue }
-    expect is_one_drag(moves) and race.seconds - last_drag > skill.pace - 1e-9
-    last_drag = race.seconds
-    for move in moves { expect race.play(:rival, move) }
-  }
-
+  expect race.play(:player, :pull(paddle))
+  sail_against(edit race, Rival(seed), skill, 0, 0.05, _ => [])
   race
 }
 
@@ -58,8 +76,8 @@ test "each rival averages within a tenth of its usual time, and a fiercer one is
   expect times[0] > times[1] > times[2]
 }
 
-const scripted_engine: List<Part> = [
-  :crab(Pair(:bow, :a)), :weed(Pair(:a, :c)), :scallop(:c), :crab(Pair(:m, :stern)),
+const scripted_engine: List<Part> = taught_engine + [
+  :crab(Pair(:m, :stern)),
   :weed(Pair(:m, :l)), :scallop(:l), :weed(Pair(:c, :g)), :scallop(:g), :weed(Pair(:j, :m)),
   :scallop(:j),
 ]
@@ -79,28 +97,9 @@ fn sail_voyage(
   mind: Int,
   moves_for: fn(Crew) -> List<Move>,
 ) -> (Int, Int) {
-  var voyage = Voyage { number }, race = Race.first_leg(leg_of(number, 0))
-  for part in scripted_engine[..3] { expect race.play(:player, :fit(part)) }
+  var voyage = Voyage { number }, race = under_way(Race.first_leg(leg_of(number, 0)))
   loop {
-    var rival = Rival(mind), steps = 0, last_drag = 0.0
-    loop {
-      race.advance(0.025)
-      if race.is_over() { break }
-      expect race.seconds < 400.0
-      moves = rival.think(race.vantage(:rival), skill, 0.025, voyage.legs_to_come())
-      if not moves.is_empty() {
-        expect is_one_drag(moves) and race.seconds - last_drag > skill.pace - 1e-9
-        last_drag = race.seconds
-      }
-
-      for move in moves { expect race.play(:rival, move) }
-      steps += 1
-      if steps % 120 != 0 { continue }
-      for move in moves_for(race.player.raft.crew) {
-        if race.play(:player, move) { break }
-      }
-    }
-
+    sail_against(edit race, Rival(mind), skill, voyage.legs_to_come(), 0.025, moves_for)
     if not voyage.sail_on(edit race) { break }
   }
 

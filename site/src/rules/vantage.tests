@@ -1,19 +1,12 @@
 import ./course { single_course }
 import ./legs { Leg }
-import ./parts { Part }
 import ./race { Race, Side }
-import ./stones { Pair }
+import ./setups { under_way }
 
 // Both rafts are in reach of Tern Rock, which offers 6 for a scallop, and have two to spare.
 fn off_tern_rock(is_contested: Bool) -> Race {
   leg = Leg { course: Course { ..single_course, is_contested: true }, drifters: [:scallop] }
-  var race = if is_contested { Race.first_leg(leg) } else { Race(1) }
-  for side in Side.all {
-    for part in [Part.crab(Pair(:bow, :a)), :weed(Pair(:a, :c)), :scallop(:c)] {
-      expect race.play(side, :fit(part))
-    }
-  }
-
+  var race = under_way(if is_contested { Race.first_leg(leg) } else { Race(1) }, sides: Side.all)
   while race.player.raft.distance < 240.0 { race.advance(0.05) }
   for side in Side.all { expect race.play(side, :pull(:scallop(:c))) }
   expect race.player.raft.crew.idle_count(:scallop) >= 2

@@ -1,21 +1,9 @@
-import ./parts { Part }
 import ./race { dead_heat }
 import ./racer { Landing }
 import ./scorecard { Winnings }
+import ./setups { taught_engine, under_way }
 import ./species { Species }
-import ./stones { Pair }
 import ./supply { castaways }
-
-pub const high_gear: List<Part> = [:crab(Pair(:bow, :a)), :weed(Pair(:a, :c)), :scallop(:c)]
-
-fn under_way(number: VoyageNumber) -> Race {
-  var race = Race.first_leg(leg_of(number, 0))
-  for side in Side.all {
-    for part in high_gear { expect race.play(side, :fit(part)) }
-  }
-
-  race
-}
 
 fn keep_only(edit race: Race, side: Side, kept: [Species]) {
   for species in Species.all {
@@ -28,7 +16,7 @@ fn keep_only(edit race: Race, side: Side, kept: [Species]) {
 // In voyage 7, the rival keeps light and is first home. The player lands weed for 8 points, and
 // keeps a turtle and barnacles.
 pub fn end_of_first_leg() -> Race {
-  var race = under_way(7)
+  var race = under_way(Race.first_leg(leg_of(7, 0)), sides: Side.all)
   while not race.is_over() {
     if race.score(:player) > 0 or race.play(:player, :land(:weed)) {
       keep_only(edit race, :player, [:turtle, :barnacles])
@@ -56,7 +44,7 @@ test "the rafts sail on level and at rest, as they finished, and nobody boards f
   for side in Side.all {
     raft = race.racer(side).raft
     expect (raft.speed, race.course.length - raft.distance) == (0.0, 800.0)
-    expect raft.crew.engine.parts == high_gear
+    expect raft.crew.engine.parts == taught_engine
   }
 
   expect race.player.raft.crew.idle.sorted_by(one => one.weight) == [:barnacles, :turtle]
@@ -68,7 +56,8 @@ test "the rafts sail on level and at rest, as they finished, and nobody boards f
 
 test "each leg's sea keeps to its forecast, and its ten board in order, 8 seconds apart" {
   number = each(7, 8, 9)
-  var voyage = Voyage { number }, race = under_way(number)
+  var voyage = Voyage { number }
+  var race = under_way(Race.first_leg(leg_of(number, 0)), sides: Side.all)
   for index in 0..3 {
     (leg, aboard) = (leg_of(number, index), race.arrived_count())
     while not race.is_over() {
@@ -92,7 +81,7 @@ test "each leg's sea keeps to its forecast, and its ten board in order, 8 second
 }
 
 test "whoever was still due when a leg ended never comes" {
-  var race = under_way(7)
+  var race = under_way(Race.first_leg(leg_of(7, 0)), sides: Side.all)
   while race.seconds < 20.0 { race.advance(0.05) }
   race = Race.later_leg(leg_of(7, 1), race.player.raft.crew, race.rival.raft.crew)
   race.cast_off()
