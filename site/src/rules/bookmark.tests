@@ -55,28 +55,47 @@ test "a resumed leg stands still, and can't be rebuilt, until the rafts sail on"
   expect not race.play(:player, :toss(:turtle)) and race == waiting
 }
 
+type Flaw =
+  | loop_in_engine
+  | crab_in_no_real_place
+  | two_scallops_in_one_place
+  | more_crabs_than_boarded
+  | more_turtles_than_boarded
+  | nobody_first_home
+  | negative_time
+  | more_points_than_offered
+  | no_such_island
+  | landing_after_finish
+  | wish_granted_twice
+  | wish_granted_after_other_raft
+  | landed_turtle_still_aboard
+  | turtle_landed_before_boarding
+  | first_leg_repeated
+
 test "each impossible change to a saved voyage is refused" {
   var saved = Bookmark(Voyage { number: 7 }, end_of_first_leg(), :dawdler)
   expect saved.resume() succeeds
   weed = copy saved.legs[0].player.landings[0]
   turtle = Landing { island: 0, species: :turtle, points: 12, seconds: 40.0 }
-  match each(0..15) {
-    0 => saved.player.parts.extend([:barnacles(:bow), :barnacles(:a)])
-    1 => saved.rival.parts.push(:crab(Pair(:bow, :stern)))
-    2 => saved.rival.parts.push(:scallop(:c))
-    3 => saved.rival.parts.extend([:crab(Pair(:k, :l)), :crab(Pair(:k, :m))])
-    4 => saved.player.idle.push(:turtle)
-    5 => saved.legs[0].rival.is_first_home = false
-    6 => saved.legs[0].seconds = -1.0
-    7 => saved.legs[0].player.landings[0].points += 1
-    8 => saved.legs[0].player.landings[0].island = 3
-    9 => saved.legs[0].player.landings[0].seconds = 9999.0
-    10 => saved.legs[0].player.landings.push(weed)
-    11 => saved.legs[0].rival.landings.push(Landing { ..weed, seconds: weed.seconds + 0.1 })
+  match each(Flaw.all) {
+    :loop_in_engine => saved.player.parts.extend([:barnacles(:bow), :barnacles(:a)])
+    :crab_in_no_real_place => saved.rival.parts.push(:crab(Pair(:bow, :stern)))
+    :two_scallops_in_one_place => saved.rival.parts.push(:scallop(:c))
+    :more_crabs_than_boarded => saved.rival.parts.extend([:crab(Pair(:k, :l)), :crab(Pair(:k, :m))])
+    :more_turtles_than_boarded => saved.player.idle.push(:turtle)
+    :nobody_first_home => saved.legs[0].rival.is_first_home = false
+    :negative_time => saved.legs[0].seconds = -1.0
+    :more_points_than_offered => saved.legs[0].player.landings[0].points += 1
+    :no_such_island => saved.legs[0].player.landings[0].island = 3
+    :landing_after_finish => saved.legs[0].player.landings[0].seconds = 9999.0
+    :wish_granted_twice => saved.legs[0].player.landings.push(weed)
+    :wish_granted_after_other_raft =>
+      saved.legs[0].rival.landings.push(Landing { ..weed, seconds: weed.seconds + 0.1 })
     // The only turtle boards at 32 s, and the player still has it.
-    12 => saved.legs[0].player.landings.push(turtle)
-    13 => saved.legs[0].rival.landings.push(Landing { ..turtle, seconds: 31.0 })
-    else => saved.legs.push(copy saved.legs[0])
+    :landed_turtle_still_aboard => saved.legs[0].player.landings.push(turtle)
+    :turtle_landed_before_boarding =>
+      saved.legs[0].rival.landings.push(Landing { ..turtle, seconds: 31.0 })
+    :first_leg_repeated => saved.legs.push(copy saved.legs[0])
   }
 
   expect saved.resume() fails Impossible {}
