@@ -1,7 +1,8 @@
-import test_tabs { css, open_tab, role, wait }
+import test_tabs { becomes_true, css, open_tab, role, wait }
+import ./helpers/keys { fit_by_keys, pull_by_keys }
 import ./helpers/looking { angles }
 import ./helpers/pointing { build }
-import ./helpers/sailing { set_sail }
+import ./helpers/sailing { set_sail, set_sail_by_keys }
 import ./rules/setups { belt, paddle, ratchet }
 
 with test_tabs
@@ -19,6 +20,27 @@ test "following the three lessons starts the race" {
   wait(2500ms)
   expect tab.count(css(".lesson")) == 0
   expect tab.texts(css(".forecast")) == ["Long swell for 34 s Paddle on small stones"]
+}
+
+test "the lessons give way to the player's own idea, and come back when that's undone" {
+  tab = open_tab("/")
+  first_lesson = tab.texts(css(".advice"))
+  expect first_lesson[0].contains("Drag the crab") and tab.count(css(".lesson")) == 1
+  fit_by_keys(tab, [:barnacles(:a)])
+  expect tab.count(css(".lesson")) == 0
+  expect tab.texts(css(".advice")) == ["Nothing is paddling. You need a scallop on a gold stone."]
+  pull_by_keys(tab, :barnacles(:a))
+  expect tab.texts(css(".advice")) == first_lesson and tab.count(css(".lesson")) == 1
+}
+
+test "the advice praises a working engine, and then points out the island that comes into reach" {
+  set_time_limit(120s)
+  tab = set_sail_by_keys()
+  wait(2s)
+  expect tab.texts(css(".advice")) == ["She's pulling well. Keep an eye on the weather."]
+  expect becomes_true(60s, () => tab.count(css(".wishes.beside")) == 1)
+  expect tab.texts(css(".advice"))
+    == ["Tern Rock is in reach! Drag a creature that it wishes for ashore."]
 }
 
 test "when the chop comes, the paddle that suited the swell is marked as too stiff" {

@@ -1,7 +1,7 @@
 import test_tabs { css, role, wait }
 import ./helpers/keys { fit_by_keys, toss_by_keys }
 import ./helpers/pointing { grab }
-import ./helpers/sailing { open_game, set_sail, set_sail_by_keys }
+import ./helpers/sailing { embarked, finish_leg, open_game, set_sail, set_sail_by_keys }
 import ./rules/setups { belt, paddle, ratchet }
 
 with test_tabs
@@ -58,4 +58,18 @@ test "a tab that was hidden takes up the race where it left off" {
   tab.show()
   wait(1s)
   expect tab.texts(css(".forecast strong")) == ["Long swell for 33 s"]
+}
+
+test "the old salt lands no scallop in leg 1, since it keeps its engine for the legs to come" {
+  set_time_limit(120s)
+
+  // In voyage 7, it's Sand Dollar and Plover Spit that wish for one.
+  (number, scallop_wishes) = each((7, 2), (30, 2))
+  tab = embarked(number, "Old salt")
+  tab.click("To the raft")
+  toss_by_keys(tab, :crab)
+  finish_leg(tab)
+  expect tab.count(css(".wished [data-taker=rival]")) > 0
+  expect tab.count(css(".wished:has(.scallop)")) == scallop_wishes
+  expect tab.count(css(".wished:has(.scallop) [data-taker]")) == 0
 }

@@ -46,6 +46,15 @@ test "one click picks a passenger up, and another puts it down" {
   expect tab.count(css(".player .part.crab")) == 1 and tab.count(css(".opening")) == 0
 }
 
+test "a right click picks nobody up, where a left one does" {
+  tab = open_tab("/")
+  crab = css(".player .idlers.crab > g > .crab")
+  tab.right_click(crab)
+  expect tab.count(css(".held")) == 0 and idlers(tab) == ["ratchet", "belt", "paddle", "gear ×2"]
+  tab.click(crab)
+  expect tab.count(css(".held .crab")) > 0
+}
+
 test "a tapped passenger stays in sight until a second tap puts it down" {
   set_time_limit(120s)
   tab = open_tab("/")

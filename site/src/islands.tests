@@ -1,4 +1,4 @@
-import test_tabs { becomes_true, css, wait }
+import test_tabs { BrowserTab, becomes_true, css, wait }
 import ./helpers/keys { fit_by_keys, pull_by_keys }
 import ./helpers/looking {
   angle_of, deck_of, drawn_at, meters_to_go, numbers_in, position_of, totals,
@@ -6,12 +6,18 @@ import ./helpers/looking {
 import ./helpers/pointing { drop_at, grab, touch_at }
 import ./helpers/sailing { embarked, opened_with, sail_on, set_sail, set_sail_by_keys }
 import ./helpers/saves { before_last_leg }
-import ./picture/anatomy { nook_of }
+import ./picture/anatomy { nook_of, perch_of }
+import ./rules/point { Point }
 import ./rules/setups { paddle, taught_engine }
 import ./rules/species { Species }
 import ./rules/stones { Pair }
 
 with test_tabs
+
+fn drag_ashore(tab: BrowserTab, aboard: Point) {
+  grab(tab, aboard)
+  drop_at(tab, :picture(position_of(tab, ".land")))
+}
 
 test "the same creature drifts down on both rafts, and sinks both by its weight" {
   set_time_limit(120s)
@@ -32,12 +38,10 @@ test "an island takes the working scallop that it wishes for, and sends a crab b
   expect becomes_true(60s, () => tab.count(css(".wishes.beside")) == 1)
   expect tab.texts(css(".wish")) == ["+2", "+3", "+6"]
 
-  grab(tab, nook_of(Pair(:bow, :a)))
-  drop_at(tab, :picture(position_of(tab, ".land")))
+  drag_ashore(tab, nook_of(Pair(:bow, :a)))
   expect tab.count(css(".player .part.crab")) == 1 and tab.count(css(".player .settler")) == 0
 
-  grab(tab, paddle.position())
-  drop_at(tab, :picture(position_of(tab, ".land")))
+  drag_ashore(tab, paddle.position())
   expect tab.count(css(".player .part.scallop")) == 0 and tab.count(css(".player .settler")) == 1
   expect tab.texts(css(".standing.player strong")) == ["You 6 pts"]
   expect tab.count(css(".rival .settler")) == 0
@@ -73,6 +77,25 @@ test "an island that has gone by fades, and sends the scallop that it wished for
   expect tab.count(css(".player .part.scallop")) == 1
   expect tab.texts(css(".standing.player strong")) == ["You 0 pts"]
   expect tab.texts(css(".advice")) == ["Too late! Tern Rock has gone by."]
+}
+
+test "a drop that's too early, unwished for or already granted is refused with the reason" {
+  set_time_limit(120s)
+  tab = set_sail()
+  expect becomes_true(60s, () => meters_to_go(tab) <= 1050)
+  expect tab.texts(css(".land .reach")) == ["Out of reach"]
+  drag_ashore(tab, paddle.position())
+  expect tab.texts(css(".advice")) == ["Tern Rock isn't in reach yet."]
+  expect tab.count(css(".player .part")) == 3
+
+  expect becomes_true(60s, () => tab.count(css(".wishes.beside")) == 1)
+  drag_ashore(tab, nook_of(Pair(:bow, :a)))
+  expect tab.texts(css(".advice")) == ["Tern Rock has no wish for a crab."]
+  expect tab.count(css(".player .part")) == 3
+
+  for _ in 0..2 { drag_ashore(tab, perch_of(:barnacles)) }
+  expect tab.texts(css(".advice")) == ["You've already landed barnacles on Tern Rock."]
+  expect totals(tab)[0] == "You 2 pts"
 }
 
 test "with 932 and 1046 m to go, Tern Rock is named, clear of both rafts, and only in our reach" {

@@ -1,6 +1,7 @@
 import test_tabs { BrowserTab, becomes_true, css, open_tab }
 import ./helpers/keys { fit_by_keys }
-import ./helpers/sailing { open_game }
+import ./helpers/looking { totals }
+import ./helpers/sailing { open_game, set_sail_by_keys }
 import ./rules/stones { Pair }
 
 with test_tabs
@@ -34,6 +35,34 @@ test "the keyboard can build an engine, throw a passenger overboard and land ano
   tab.press_in("Put ashore on Tern Rock", "enter")
   expect tab.texts(css(".standing.player strong")) == ["You 3 pts"]
   expect tab.texts(css(".complaint")) == ["stopped"]
+}
+
+test "a held Enter that picked up the crab doesn't put it down, and the next press does" {
+  tab = open_tab("/")
+  tab.focus("Pick up a crab")
+  tab.key_down("enter")
+  tab.press("tab")
+  expect tab.is_focused("Put between the bow rocker and medium stone 1 (moving)")
+  for _ in 0..3 { tab.key_repeat("enter") }
+  tab.key_up("enter")
+  expect tab.count(css(".held .crab")) > 0 and tab.count(css(".player .part")) == 0
+  tab.press("enter")
+  expect tab.is_visible("Pull out the crab between the bow rocker and medium stone 1")
+  expect tab.count(css(".held")) == 0
+}
+
+test "Enter after the island has gone out of reach leaves the barnacles in the hand, unremarked" {
+  set_time_limit(120s)
+  tab = set_sail_by_keys()
+  expect becomes_true(60s, () => tab.count(css(".wishes.beside")) == 1)
+  tab.press_in("Pick up barnacles", "enter")
+  tab.press("tab")
+  expect tab.is_focused("Put ashore on Tern Rock")
+  expect becomes_true(120s, () => tab.count(css(".wishes.beside")) == 0)
+  tab.press("enter")
+  expect tab.count(css(".held .barnacle")) > 0 and totals(tab)[0] == "You 0 pts"
+  expect tab.texts(css(".advice"))
+    == ["Barnacles ring a stone as a gear. Two gears that touch turn opposite ways."]
 }
 
 test "the focus tells a paddle from the ring on the same stone" {
