@@ -12,6 +12,7 @@ import ./rules/race { Race }
 import ./rules/racer { Move }
 import ./scene { Scene }
 import ./scoreboard { Scoreboard }
+import ./sheets
 import ./starting { VoyageDialog }
 import ./viewport
 
@@ -20,7 +21,7 @@ claim never uses Race.play except [game.play, game.step]
 claim never uses Race.advance except [game.step]
 
 // A full raft has too many stops for Tab to reach the footer's button in time.
-live commands: List<shortcuts.Command<Move>> = if game.sheet is none
+live commands: List<shortcuts.Command<Move>> = if not sheets.is_open
     and game.race.castoff(:player) is not none {
   [shortcuts.Command { id: Move.fish_out, label: "Fish out", keys: "f" }]
 } else {
@@ -44,7 +45,7 @@ view Page() {
     <Scene/>
     <div class="headroom" style.height="{viewport.camera.headroom()}px">
       if not @is_under_way and game.voyage is none {
-        <button class="offer" on.click={game.open_sheet(:new_voyage)}>
+        <button class="offer" on.click={sheets.open(:new_voyage)}>
           "Go on a voyage of three legs"
         </button>
       }
@@ -59,13 +60,16 @@ view Page() {
       <Scoreboard/>
     </div>
     <Coach/>
-    match game.sheet {
-      some(:guide) => <Guide on.close={game.close_sheet()}/>
-      some(:results) => <Results on.close={game.close_sheet()}/>
-      some(:new_voyage) => <VoyageDialog on.close={game.close_sheet()}/>
-      some(:logbook) => <Logbook key={game.voyages_begun} on.close={game.close_sheet()}/>
+    match sheets.current {
+      some(:guide) => <Guide on.close={sheets.close()}/>
+      some(:new_voyage) => <VoyageDialog on.close={sheets.close()}/>
+      some(:results(_)) => if game.voyage is none {
+        <Results on.close={sheets.close()}/>
+      } else {
+        <Logbook key={game.voyages_begun} on.close={sheets.close()}/>
+      }
       some(:resume_offer) => <ResumeOffer/>
-      some(:lost_voyage) => <LostVoyage on.close={game.close_sheet()}/>
+      some(:lost_voyage) => <LostVoyage on.close={sheets.close()}/>
       none => {}
     }
     <dialog.ConfirmDialog/>

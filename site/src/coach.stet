@@ -8,6 +8,7 @@ import ./picture/shapes { moved_to, xy }
 import ./rules/point { Point }
 import ./rules/sea { Weather }
 import ./rules/species { Species }
+import ./sheets
 
 pub view Coach() {
   <footer>
@@ -17,9 +18,9 @@ pub view Coach() {
       <FishOut species={throw.species}/>
     }
     if game.race.is_halted() {
-      <button on.click={game.open_results()}>"Results"</button>
+      <button on.click={sheets.open_results()}>"Results"</button>
     } else {
-      <button on.click={game.open_sheet(:guide)}>"Field guide"</button>
+      <button on.click={sheets.open(:guide)}>"Field guide"</button>
     }
   </footer>
 }

@@ -7,18 +7,11 @@ import ./rules/race { Race, Side }
 import ./rules/racer { Move }
 import ./rules/rival { Rival, Skill }
 import ./rules/voyage { Voyage }
+import ./sheets
 import ./wake { Wake }
 
 // Longer steps than this would be too coarse for the chop.
 const longest_step = 0.025
-
-// A sheet covers the picture, and nothing moves or can be moved while it does.
-pub type Sheet = guide | results | new_voyage | logbook | resume_offer | lost_voyage
-
-pub var sheet: Sheet? = none
-
-// Results that have opened by themselves take no press until there's been time to see them.
-pub var are_results_unready = false
 
 pub var skill = Skill.dawdler
 pub var race = Race(new_seed())
@@ -37,24 +30,6 @@ pub fn play(move: Move) -> Bool {
   @race.play(:player, move)
 }
 
-pub fn open_sheet(which: Sheet) { @sheet = which }
-
-pub fn open_results() {
-  @sheet = if @voyage is none { :results } else { :logbook }
-}
-
-pub fn close_sheet() {
-  @sheet = none
-  @are_results_unready = false
-}
-
-task ready_results {
-  run while @are_results_unready
-
-  await sleep(1s)
-  @are_results_unready = false
-}
-
 pub action challenge(against: Skill) {
   skip if running
 
@@ -63,6 +38,7 @@ pub action challenge(against: Skill) {
   @voyage = none
   @race = Race(new_seed())
   begin()
+  sheets.close()
   keeping.forget_own()
 }
 
@@ -77,7 +53,7 @@ pub action embark(against: Skill, typed: VoyageNumber?) {
   @voyages_begun += 1
   @race = Race.first_leg(leg_of(number, 0))
   begin()
-  @sheet = :logbook
+  sheets.open_results()
   keeping.clear()
   keep_voyage()
 }
@@ -108,13 +84,15 @@ fn gives_up(going: Text, coming: Outing, against: Skill) -> Bool {
 }
 
 pub fn sail_on() {
-  if edit @voyage is some(voyage) and voyage.sail_on(edit @race) { begin() }
+  if edit @voyage is some(voyage) and voyage.sail_on(edit @race) {
+    begin()
+    sheets.close()
+  }
 }
 
 fn begin() {
   @rival = Rival(new_seed())
   @wake = Wake()
-  @sheet = none
 }
 
 fn keep_voyage() {
@@ -134,7 +112,7 @@ task offer_saved_voyage {
   }
 
   keeping.clear()
-  @sheet = :lost_voyage
+  sheets.open(:lost_voyage)
 }
 
 // The voyage waits under the offer, so that turning it down takes the usual question.
@@ -143,12 +121,12 @@ fn resume(bookmark: Bookmark) -> Bool {
   @skill = bookmark.skill
   @voyage = resumed
   @race = leg
-  @sheet = :resume_offer
+  sheets.open(:resume_offer)
   true
 }
 
 task run {
-  run while @sheet is none and not @race.is_halted()
+  run while not sheets.is_open and not @race.is_halted()
 
   var last_frame = await Window.next_frame()
   loop {
@@ -171,8 +149,7 @@ fn step(seconds: F64) {
   for side in Side.all { @wake.follow(side, @race.racer(side).raft, @race.sea) }
   if @race.is_over() {
     keep_voyage()
-    open_results()
-    @are_results_unready = true
+    sheets.announce_results()
   }
 
   if @race.phase is not :racing { return }

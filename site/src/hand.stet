@@ -8,6 +8,7 @@ import ./picture/deck { Deck }
 import ./rules/parts { Part }
 import ./rules/point { Point }
 import ./rules/species { Species }
+import ./sheets
 import ./viewport
 
 const tap_slack = 14.0
@@ -172,7 +173,7 @@ pub fn cancel(event: PointerEvent) {
 }
 
 task let_go_under_sheet {
-  run while game.sheet is not none
+  run while sheets.is_open
 
   put_back()
   @refusal = none

@@ -9,6 +9,7 @@ import ./rules/legs { leg_count, leg_of }
 import ./rules/race { Side }
 import ./rules/rival { Skill }
 import ./rules/scorecard { Scorecard }
+import ./sheets
 import ./starting { NewRace, NewVoyage }
 
 pub view Logbook(on.close) {
@@ -16,7 +17,7 @@ pub view Logbook(on.close) {
   finished = voyage.finished_legs(game.race)
 
   <dialog.AlertDialog class="logbook" aria-label="Voyage {voyage.number}" on.close={on.close()}>
-    <fieldset class="stack" disabled={game.are_results_unready}>
+    <fieldset class="stack" disabled={sheets.are_results_unready}>
       <hgroup>
         <p>"Voyage {voyage.number}, against the {game.skill.label.lower_ascii()}"</p>
         <h2 tabindex="-1" autofocus>

@@ -1,8 +1,8 @@
 // No press acts on something that appeared under it too late to be seen. A press is judged once, as
 // it begins, and one that's blind is stopped at the window, before any handler or field hears it.
 import browser
-import ./game
 import ./rules/point { Point }
+import ./sheets
 
 // The keys that reach a button or a field, and work it.
 const control_keys: List<Text> = ["Tab", "Enter", " "]
@@ -43,7 +43,7 @@ fn judge_pointer(event: browser.PointerEvent) {
   is_second_half = @recent_click is some(click)
     and click.pixel.distance_to(@pressed_at) <= slack
     and control_under(event) != click.control
-  @is_pointer_blind = is_second_half or game.are_results_unready
+  @is_pointer_blind = is_second_half or sheets.are_results_unready
   if @is_pointer_blind { event.stop_propagation() } else { @recent_click = none }
 }
 
@@ -72,13 +72,13 @@ fn judge_key(event: KeyboardEvent) {
   if not event.repeat { @recent_click = none }
   if not control_keys.has(event.key) { return }
   if not event.repeat { _ = @blind_keys.swap_remove(event.key) }
-  if game.are_results_unready { _ = @blind_keys.add(event.key) }
+  if sheets.are_results_unready { _ = @blind_keys.add(event.key) }
   if @blind_keys.has(event.key) { stop(event) }
 }
 
 // A finger that's already down would tap whatever has opened under it.
 task blind_press_at_finish {
-  run while game.are_results_unready
+  run while sheets.are_results_unready
 
   @is_pointer_blind = true
 }

@@ -3,6 +3,7 @@ import widgets/dialog
 import ./game
 import ./rules/race { Race, Side }
 import ./rules/rival { Skill }
+import ./sheets
 import ./starting { NewRace, NewVoyage }
 
 pub fn verdict(winner: Side?, rival: Skill) -> Text {
@@ -20,7 +21,7 @@ pub fn clock_time(seconds: F64) -> Text {
 
 pub view Results(on.close) {
   <dialog.AlertDialog aria-label="Results" on.close={on.close()}>
-    <fieldset class="stack" disabled={game.are_results_unready}>
+    <fieldset class="stack" disabled={sheets.are_results_unready}>
       <Outcome race={game.race} rival={game.skill}/>
       <NewRace/>
       <NewVoyage/>

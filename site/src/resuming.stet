@@ -2,11 +2,12 @@
 import widgets/dialog
 import ./game
 import ./rules/legs { leg_count }
+import ./sheets
 
 pub view ResumeOffer() {
   voyage = game.voyage else return
 
-  <dialog.AlertDialog aria-label="An unfinished voyage" on.close={game.open_results()}>
+  <dialog.AlertDialog aria-label="An unfinished voyage" on.close={sheets.open_results()}>
     <div class="stack">
       <h2>"Voyage {voyage.number} is unfinished"</h2>
       <p>
@@ -14,7 +15,7 @@ pub view ResumeOffer() {
         "before leg {voyage.earlier.size + 1} of {leg_count}."
       </p>
       <div class="row">
-        <button class="primary" on.click={game.open_results()}>"Resume the voyage"</button>
+        <button class="primary" on.click={sheets.open_results()}>"Resume the voyage"</button>
         <button on.click={game.challenge(game.skill)}>"Play a single race"</button>
       </div>
     </div>
