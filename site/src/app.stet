@@ -1,10 +1,12 @@
 import widgets/dialog
 import widgets/shortcuts
+import ./clock
 import ./coach { Coach }
 import ./game
 import ./guide { Guide }
 import ./hand
 import ./logbook { Logbook }
+import ./outings
 import ./presses
 import ./results { Results }
 import ./resuming { LostVoyage, ResumeOffer }
@@ -16,9 +18,9 @@ import ./sheets
 import ./starting { VoyageDialog }
 import ./viewport
 
-// No handler can move the rival's parts or the clock. Only the game's own step does that.
-claim never uses Race.play except [game.play, game.step]
-claim never uses Race.advance except [game.step]
+// No handler can move the rival's parts or the clock. Only the clock's own step does that.
+claim never uses Race.play except [game.play, clock.step]
+claim never uses Race.advance except [clock.step]
 
 // A full raft has too many stops for Tab to reach the footer's button in time.
 live commands: List<shortcuts.Command<Move>> = if not sheets.is_open
@@ -66,7 +68,7 @@ view Page() {
       some(:results(_)) => if game.voyage is none {
         <Results on.close={sheets.close()}/>
       } else {
-        <Logbook key={game.voyages_begun} on.close={sheets.close()}/>
+        <Logbook key={outings.voyages_begun} on.close={sheets.close()}/>
       }
       some(:resume_offer) => <ResumeOffer/>
       some(:lost_voyage) => <LostVoyage on.close={sheets.close()}/>

@@ -1,10 +1,10 @@
-// The one voyage that the browser keeps, which all of its tabs share.
+// Saving and resuming the one voyage that the browser keeps, which all of its tabs share.
 import json
+import ./game
 import ./rules/bookmark { Bookmark }
+import ./sheets
 
 const key = "voyage"
-
-pub type Kept = nothing | unreadable | found(Bookmark)
 
 // What this tab resumed or last saved. It replaces nothing else, so a tab that's behind another
 // can't undo that one's legs.
@@ -12,15 +12,31 @@ var own_text: Text? = none
 
 pub var has_failed = false
 
-pub fn take_up() -> Kept {
+// The voyage waits under the offer, so that turning it down takes the usual question.
+task offer_saved_voyage {
   @own_text = Storage.get(:local, key)
-  text = @own_text else return :nothing
-  if json.try_decode<Bookmark>(text) is some(bookmark) { :found(bookmark) } else { :unreadable }
+  text = @own_text else return
+  if json.try_decode<Bookmark>(text) is some(bookmark) and game.resume(bookmark) {
+    sheets.open(:resume_offer)
+  } else {
+    clear()
+    sheets.open(:lost_voyage)
+  }
 }
 
 pub fn is_another_tabs() -> Bool { Storage.get(:local, key) is some(text) and @own_text != text }
 
-pub fn save(bookmark: Bookmark) {
+// This is for the start of a voyage, or the end of a leg.
+pub fn keep_voyage() {
+  voyage = game.voyage else return
+  if voyage.is_over(game.race) {
+    forget_own()
+  } else {
+    save(Bookmark(voyage, game.race, game.skill))
+  }
+}
+
+fn save(bookmark: Bookmark) {
   text = json.encode(bookmark)
   @has_failed = not Storage.set_if_unchanged(:local, key, @own_text, text)
   if not @has_failed { @own_text = text }

@@ -2,6 +2,7 @@
 import widgets/dialog
 import ./game
 import ./keeping
+import ./outings
 import ./picture/creatures { Creature }
 import ./results { clock_time, verdict }
 import ./rules/course { Course }
@@ -39,7 +40,7 @@ pub view Logbook(on.close) {
         if finished.is_empty() {
           <button class="primary onward" on.click={on.close()}>"To the raft"</button>
         } else {
-          <button class="primary onward" on.click={game.sail_on()}>"Sail on"</button>
+          <button class="primary onward" on.click={outings.sail_on()}>"Sail on"</button>
         }
       }
       <details open={voyage.is_over(game.race)}>

@@ -1,6 +1,7 @@
 // What the page says when it opens and finds a saved voyage.
 import widgets/dialog
 import ./game
+import ./outings
 import ./rules/legs { leg_count }
 import ./sheets
 
@@ -16,7 +17,7 @@ pub view ResumeOffer() {
       </p>
       <div class="row">
         <button class="primary" on.click={sheets.open_results()}>"Resume the voyage"</button>
-        <button on.click={game.challenge(game.skill)}>"Play a single race"</button>
+        <button on.click={outings.challenge(game.skill)}>"Play a single race"</button>
       </div>
     </div>
   </dialog.AlertDialog>

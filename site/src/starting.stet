@@ -1,6 +1,7 @@
 // The choice of what to play next, and against whom.
 import widgets/dialog
 import ./game
+import ./outings
 import ./rules/legs { VoyageNumber }
 import ./rules/rival { Skill }
 
@@ -14,7 +15,7 @@ pub view NewRace() {
   <h3>"Start a new race against"</h3>
   <div class="rivals">
     for skill in Skill.all {
-      <button class.primary={skill == game.skill} on.click={game.challenge(skill)}>
+      <button class.primary={skill == game.skill} on.click={outings.challenge(skill)}>
         {skill.label} " " <i>"({difficulty(skill)})"</i>
       </button>
     }
@@ -31,7 +32,7 @@ pub view NewVoyage() {
   fn submit() {
     number = parse_number(@typed)
     @is_refused = number is none and not @typed.is_blank()
-    if not @is_refused { game.embark(@against, number) }
+    if not @is_refused { outings.embark(@against, number) }
   }
 
   <h3>"Start a voyage of three legs"</h3>

@@ -55,7 +55,7 @@ pub fn Rival.think(
   seen: Vantage,
   skill: Skill,
   seconds: F64,
-  legs_to_come: Int = 0,
+  legs_to_come: Int,
 ) -> List<Move> {
   crew = seen.own.raft.crew
   if not can_staff(@plan, crew) { @plan = crew.engine }
