@@ -37,10 +37,7 @@ view Page() {
 
   <main
     class="light"
-    on.mount={
-      presses.stop_blind_presses()
-      hand.let_go_on_pinch()
-    }
+    on.mount={presses.listen_at_window()}
     on.keydown.escape={hand.put_back()}
     on.keydown={if @listener.press(event, @commands) is some(:fish_out) { hand.fish_out() }}
   >

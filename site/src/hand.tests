@@ -133,7 +133,7 @@ test "a crab that would close a loop of still stones marks both rings, and isn't
   expect angle_of(tab, :a) * angle_of(tab, :b) < 0.0
 }
 
-test "a second finger is ignored, and an interrupted touch puts the part back" {
+test "a second finger that only taps is ignored, and an interrupted touch puts the part back" {
   set_time_limit(120s)
   tab = open_tab("/")
   build(tab, [paddle])

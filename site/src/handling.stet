@@ -6,6 +6,7 @@ import ./picture/camera { eddy_radii }
 import ./picture/creatures { Creature }
 import ./picture/machinery { Working }
 import ./picture/shapes { moved_to, xy }
+import ./pointer
 import ./rules/parts { Part }
 import ./rules/point { Point }
 import ./rules/racer { Throw, eddy_seconds }
@@ -18,7 +19,7 @@ pub view Handling() {
     <g transform={hand.deck.transform()}><Openings/></g>
     if hand.held is not none or game.race.castoff(:player) is not none { <Eddy/> }
     if hand.held is some(held) { <InHand species={held.species}/> }
-    if hand.hovered?.origin is some(part) and hand.pointer is some(point) {
+    if hand.hovered?.origin is some(part) and pointer.point is some(point) {
       <Consequences part={part} at={point}/>
     }
   </g>
@@ -26,7 +27,7 @@ pub view Handling() {
 
 // After a tap or a key there's no pointer to follow, so the passenger waits above its perch.
 view InHand(species: Species) {
-  live at = hand.pointer else hand.deck.locate(perch_of(species) - Point { y: 72.0 })
+  live at = pointer.point else hand.deck.locate(perch_of(species) - Point { y: 72.0 })
 
   <g
     class="held"

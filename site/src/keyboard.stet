@@ -5,6 +5,7 @@ import ./hand
 import ./handling { Consequences }
 import ./picture/anatomy { perch_of }
 import ./picture/shapes { moved_to }
+import ./pointer
 import ./rules/parts { Part }
 import ./rules/point { Point }
 import ./rules/species { Species }
@@ -50,14 +51,14 @@ view Passengers() {
 
   <g transform={hand.deck.transform()}>
     for species in Species.all.filter(one => @crew.idle.has(one)) {
-      <Spot
+      <UnseenButton
         at={perch_of(species)}
         label="Pick up {species.phrase}"
         on.choose={lift(Held { species })}
       />
     }
     for part in @crew.engine.parts key part {
-      <Spot
+      <UnseenButton
         at={part.position()}
         label="Pull out the {part.species().name} {whereabouts(part)}"
         on.choose={lift(Held { species: part.species(), origin: part })}
@@ -98,7 +99,7 @@ view Destinations(species: Species) {
 }
 
 view Destination(at: Point, label: Str, target: Target, ...circle) {
-  <Spot
+  <UnseenButton
     at={at}
     label={label}
     on.choose={
@@ -109,7 +110,8 @@ view Destination(at: Point, label: Str, target: Target, ...circle) {
   />
 }
 
-view Spot(at: Point, label: Str, on.choose, ...circle) {
+// A mouse points at nothing once one of these has the focus.
+view UnseenButton(at: Point, label: Str, on.choose, ...circle) {
   <circle
     r="27"
     transform={moved_to(at)}
@@ -119,7 +121,7 @@ view Spot(at: Point, label: Str, on.choose, ...circle) {
     on.click={on.choose()}
     on.keydown.enter={if not event.repeat { on.choose() }}
     on.keydown.space={if not event.repeat { on.choose() }}
-    on.focus={hand.forget_pointer()}
+    on.focus={pointer.forget()}
     ...
   />
 }

@@ -1,63 +1,77 @@
-// No press acts on something that appeared under it too late to be seen. A press is judged once, as
-// it begins, and one that's blind is stopped at the window, before any handler or field hears it.
+// The window's own listeners, which hear every press and pinch, wherever it is.
+//
+// No press acts on something that appeared under it too late to be seen. One that would is blind,
+// and is stopped here, before any handler or field hears it.
 import browser
+import ./hand
+import ./pointer
 import ./rules/point { Point }
 import ./sheets
 
 // The keys that reach a button or a field, and work it.
 const control_keys: List<Text> = ["Tab", "Enter", " "]
 
-// How many pixels apart the two halves of a double click or tap can be.
-const click_slack = 10.0
-const tap_slack = 24.0
+// How far apart the two halves of a double click or tap can be.
+const double_click_pixels = 10.0
+const double_tap_pixels = 24.0
+
+// A pointer's press lasts from its pointerdown to its click. `begin_press` judges it, `blind_press`
+// overrules that if the race ends meanwhile, and `end_press` forgets it. A press that makes no
+// click stays until the next one begins.
+data Press { pixel: Point = Point {}, is_blind: Bool = false }
 
 // A click that may have opened, closed or reshaped a dialog.
 data Click { pixel: Point, control: Element }
 
-var pressed_at = Point {}
+var press = Press {}
 var recent_click: Click? = none
-var is_pointer_blind = false
 var blind_keys = Set<Text>()
 
-pub fn stop_blind_presses() {
-  window.on_pointerdown(event => judge_pointer(event), capture: true)
-  window.on_mousedown(event => if @is_pointer_blind { stop(event) }, capture: true)
+pub fn listen_at_window() {
+  window.on_pointerdown(event => begin_press(event), capture: true)
+  window.on_mousedown(event => if @press.is_blind { stop(event) }, capture: true)
   window.on_click(event => end_press(event), capture: true)
   window.on_keydown(event => judge_key(event), capture: true)
+
+  // The browser doesn't cancel a drag that's under way when a second finger makes a pinch of it.
+  window.on_pointerdown(event => pointer.add_finger(event), capture: true)
+  window.on_pointerup(event => pointer.remove_finger(event))
+  window.on_pointercancel(event => pointer.remove_finger(event))
+  window.on_pointermove(_ => if pointer.has_second_finger() { hand.put_back() })
 }
 
-fn stop(event: Event) {
-  event.prevent_default()
-  event.stop_propagation()
+fn begin_press(event: browser.PointerEvent) {
+  pixel = Point { x: event.client_x, y: event.client_y }
+  @press = Press { pixel, is_blind: is_second_half(event, pixel) or sheets.are_results_unready }
+  if @press.is_blind { event.stop_propagation() } else { @recent_click = none }
 }
 
-// A click outside a dialog is the dialog's own, and may close it.
-fn control_under(event: Event) -> Element? {
-  target = try event.target?.as<Element>()
-  if target.matches("dialog") { target } else { target.closest("button, summary") }
-}
+// A finger that's already down would tap whatever has opened under it.
+task blind_press {
+  run while sheets.are_results_unready
 
-fn judge_pointer(event: browser.PointerEvent) {
-  @pressed_at = Point { x: event.client_x, y: event.client_y }
-  slack = if event.pointer_type == "mouse" { click_slack } else { tap_slack }
-  is_second_half = @recent_click is some(click)
-    and click.pixel.distance_to(@pressed_at) <= slack
-    and control_under(event) != click.control
-  @is_pointer_blind = is_second_half or sheets.are_results_unready
-  if @is_pointer_blind { event.stop_propagation() } else { @recent_click = none }
+  @press.is_blind = true
 }
 
 // The browser shifts a tap's click toward its button, so this goes by where the press began.
 fn end_press(click: MouseEvent) {
   is_from_key = click.detail == 0
   if is_from_key { return }
-  if @is_pointer_blind {
+  if @press.is_blind {
     stop(click)
   } else if control_under(click) is some(control) {
-    remember(Click { pixel: @pressed_at, control })
+    remember(Click { pixel: @press.pixel, control })
   }
 
-  @is_pointer_blind = false
+  @press.is_blind = false
+}
+
+// Whether this is the second half of a double click or tap, on something that the first uncovered.
+fn is_second_half(event: browser.PointerEvent, pixel: Point) -> Bool {
+  slack = if event.pointer_type == "mouse" { double_click_pixels } else { double_tap_pixels }
+  @recent_click is some(click)
+    and click.pixel.distance_to(pixel) <= slack
+    and control_under(event) != click.control
 }
 
 action remember(click: Click) {
@@ -76,9 +90,13 @@ fn judge_key(event: KeyboardEvent) {
   if @blind_keys.has(event.key) { stop(event) }
 }
 
-// A finger that's already down would tap whatever has opened under it.
-task blind_press_at_finish {
-  run while sheets.are_results_unready
+fn stop(event: Event) {
+  event.prevent_default()
+  event.stop_propagation()
+}
 
-  @is_pointer_blind = true
+// A click outside a dialog is the dialog's own, and may close it.
+fn control_under(event: Event) -> Element? {
+  target = try event.target?.as<Element>()
+  if target.matches("dialog") { target } else { target.closest("button, summary") }
 }

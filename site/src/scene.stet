@@ -14,6 +14,7 @@ import ./picture/paints { Paints }
 import ./picture/shapes { moved_to }
 import ./picture/vessel { Vessel }
 import ./picture/water { Flecks, Water }
+import ./pointer
 import ./rules/race { Side }
 import ./rules/species { Species }
 import ./viewport
@@ -34,11 +35,11 @@ pub view Scene() {
     aria-label="Two pumice rafts on the sea"
     class.can-grab={hand.hovered is not none}
     class.holding={hand.held is not none}
-    on.pointerdown={hand.press_down(event)}
-    on.pointermove={hand.follow(event)}
-    on.pointerup={hand.lift(event)}
-    on.pointerleave={hand.leave(event)}
-    on.pointercancel={hand.cancel(event)}
+    on.pointerdown={if pointer.press(event) is some(at) { hand.reach_for(at) }}
+    on.pointermove={pointer.follow(event)}
+    on.pointerup={if pointer.lift(event) is some(at) { hand.let_go_at(at) }}
+    on.pointerleave={_ = pointer.lose(event)}
+    on.pointercancel={if pointer.lose(event) { hand.put_back() }}
   >
     <Paints/>
     <g aria-hidden="true">
