@@ -22,6 +22,10 @@ import ./viewport
 claim never uses Race.play except [game.play, clock.step]
 claim never uses Race.advance except [clock.step]
 
+// The pixels that app.css needs between the header and the rafts for the offer of a voyage, the
+// title and the subtitle. With less, the subtitle is hidden.
+const title_room = 118
+
 // A full raft has too many stops for Tab to reach the footer's button in time.
 live commands: List<shortcuts.Command<Move>> = if not sheets.is_open
     and game.race.castoff(:player) is not none {
@@ -33,7 +37,7 @@ live commands: List<shortcuts.Command<Move>> = if not sheets.is_open
 view Page() {
   var listener = shortcuts.Listener()
   live is_under_way = game.race.phase is not :adrift
-  live is_cramped = viewport.camera.headroom() < F64(viewport.frame.header_height() + 118)
+  live is_cramped = viewport.camera.headroom() < F64(viewport.frame.header_height() + title_room)
 
   <main
     class="light"

@@ -1,4 +1,5 @@
-/* Frame.footer_height counts on these sizes, so none of them follows the browser's font size. */
+/* FooterLayout in picture/frame.stet has the room that each layout here takes. It counts on these
+   sizes, so none of them follows the browser's font size. */
 
 /* The button that fishes out keeps its cell while it's away, so it moves and covers nothing. */
 footer {
@@ -48,12 +49,13 @@ button { grid-area: sheet; height: 38.4px; min-height: 0; }
   .advice { min-height: 3.6em; align-content: center; }
 }
 
+/* Frame.is_short has the same rule. */
 @media (height < 640px), (max-width: 700px) and (aspect-ratio > 3/5) {
   footer { grid-template: "forecast advice fish sheet" / auto 1fr 80px auto; bottom: 2.4px; padding-block: 1.6px; font-size: 12.8px; }
   .advice, small { font-size: inherit; }
   button { height: 30.4px; }
 
-  /* Three columns would squeeze the advice upward. Camera.fitting leaves room for two rows. */
+  /* Three columns would squeeze the advice upward. Frame.footer_height leaves room for two rows. */
   @media (max-width: 560px) {
     footer { grid-template: "advice advice advice" "forecast fish sheet" / 1fr 108px auto; gap: 0 4.8px; inset-inline: 2.4px; padding-inline: 4.8px; font-size: 12px; }
     .forecast { line-height: 1; }

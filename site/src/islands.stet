@@ -53,11 +53,21 @@ view Harbor(at: Int, island: Island) {
   <Reach is_ours={@is_beside} is_theirs={@is_beside_rival}/>
 }
 
+// This is the font size of `.reach text` in islands.css, in the picture's units.
+const reach_font_size = 21.0
+
+// In a small window the words are enlarged, so that their font is never under this many pixels.
+const least_font_pixels = 11.0
+
+// These are in the picture's units. The padding is at each end of the words.
+const letter_width = 9
+const reach_padding = 11
+
 // The words are set to a known length, so that their backing fits them in any font.
 view Reach(is_ours: Bool, is_theirs: Bool) {
   live words = reach_words(is_ours, is_theirs)
-  live length = 9 * @words.size
-  live scale = max(1.0, 11.0 * viewport.camera.pixel / 21.0)
+  live length = letter_width * @words.size
+  live scale = max(1.0, least_font_pixels * viewport.camera.pixel / reach_font_size)
 
   <g
     class="reach"
@@ -65,7 +75,13 @@ view Reach(is_ours: Bool, is_theirs: Bool) {
     class.theirs={is_theirs}
     transform="translate(0 26) scale({@scale})"
   >
-    <rect x={-@length / 2 - 11} y="-19" width={@length + 22} height="26" rx="13"/>
+    <rect
+      x={-@length / 2 - reach_padding}
+      y="-19"
+      width={@length + 2 * reach_padding}
+      height="26"
+      rx="13"
+    />
     <text textLength={@length} lengthAdjust="spacingAndGlyphs">{@words}</text>
   </g>
 }

@@ -1,4 +1,5 @@
-/* Frame.header_height counts on these sizes, so none of them follows the browser's font size. */
+/* header_room in picture/frame.stet has the room that each layout here takes. It counts on these
+   sizes, so none of them follows the browser's font size. */
 header {
   display: grid;
   grid-template: "player voyage chart rival" / 1fr auto auto 1fr;
