@@ -94,9 +94,9 @@ pub fn why_idle(part: Part, engine: Engine) -> Text {
   "The {part.species().name} came back idle, because the old place {obstacle} now."
 }
 
-pub fn advice(race: Race, in_hand: Species?) -> Text {
+pub fn advice(race: Race, is_in_voyage: Bool, in_hand: Species?) -> Text {
   (raft, seen) = (race.player.raft, race.vantage(:player))
-  if race.is_halted() and race.course.is_contested {
+  if race.is_halted() and is_in_voyage {
     return "The leg is over, and nothing can be rebuilt. Open the results to go on."
   }
 

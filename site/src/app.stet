@@ -28,7 +28,7 @@ const title_room = 118
 
 // A full raft has too many stops for Tab to reach the footer's button in time.
 live commands: List<shortcuts.Command<Move>> = if not sheets.is_open
-    and game.race.castoff(:player) is not none {
+    and game.race.in_eddy(:player) is not none {
   [shortcuts.Command { id: Move.fish_out, label: "Fish out", keys: "f" }]
 } else {
   []

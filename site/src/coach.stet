@@ -4,7 +4,7 @@ import ./game
 import ./hand
 import ./keyboard { refocus }
 import ./picture/anatomy { perch_of }
-import ./picture/shapes { moved_to, xy }
+import ./picture/shapes { moved_to }
 import ./rules/point { Point }
 import ./rules/sea { Weather }
 import ./rules/species { Species }
@@ -13,8 +13,10 @@ import ./sheets
 pub view Coach() {
   <footer>
     <Forecast/>
-    <p class="advice" role="status">{hand.refusal else advice(game.race, hand.held?.species)}</p>
-    if game.race.castoff(:player) is some(throw) {
+    <p class="advice" role="status">
+      {hand.refusal else advice(game.race, game.voyage is not none, hand.held?.species)}
+    </p>
+    if game.race.in_eddy(:player) is some(throw) {
       <FishOut species={throw.species}/>
     }
     if game.race.is_halted() {

@@ -17,7 +17,7 @@ import ./viewport
 pub view Handling() {
   <g class="handling">
     <g transform={hand.deck.transform()}><Openings/></g>
-    if hand.held is not none or game.race.castoff(:player) is not none { <Eddy/> }
+    if hand.held is not none or game.race.in_eddy(:player) is not none { <Eddy/> }
     if hand.held is some(held) { <InHand species={held.species}/> }
     if hand.hovered?.origin is some(part) and pointer.point is some(point) {
       <Consequences part={part} at={point}/>
@@ -93,7 +93,7 @@ view Eddy() {
   >
     <ellipse rx={eddy_radii.x} ry={eddy_radii.y}/>
     <path d="M0 -12q10 -1 8 -6t-16 -1t-6 12t26 3t14 -16t-24 -10"/>
-    if game.race.castoff(:player) is some(throw) { <Castoff throw={throw}/> }
+    if game.race.in_eddy(:player) is some(throw) { <Castoff throw={throw}/> }
     if hand.held is not none { <text y="21">"overboard"</text> }
   </g>
 }

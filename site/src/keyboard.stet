@@ -1,5 +1,5 @@
 // Unseen buttons over the raft, so that Tab and Enter can do all that a pointer can.
-import ./aim { Held, Opening, Target }
+import ./aim { Held, Target }
 import ./game
 import ./hand
 import ./handling { Consequences }

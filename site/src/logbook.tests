@@ -18,6 +18,8 @@ test "the rafts sail on as they finished, at once, and nothing can be rebuilt be
   tab.press("escape")
   wait(20s)
   expect tab.count(css("#controls circle, .held")) == 0
+  expect tab.texts(css(".advice"))
+    == ["The leg is over, and nothing can be rebuilt. Open the results to go on."]
   tab.click("Results")
   tab.click("Sail on")
   expect tab.texts(css(".standing small")) == ["0 m/s · 800 m to go", "0 m/s · 800 m to go"]

@@ -38,6 +38,9 @@ function connect(chromium) {
 export async function withPage({ fontSize = 16, isPhone = false }, play) {
   const server = createServer(serve).listen(0, "127.0.0.1").unref()
   const profile = mkdtempSync(join(tmpdir(), "raft-"))
+
+  // Chromium won't start its sandbox as root, which is how tests run in a container, so it gets
+  // --no-sandbox. It loads nothing but the built page, from the loopback address.
   const chromium = spawn(
     process.env.CHROME_PATH ?? "chromium",
     [

@@ -76,7 +76,7 @@ pub fn Race.later_leg(leg: Leg, take player: Crew, take rival: Crew) -> Race {
   }
 }
 
-pub fn Race.cast_off(edit self) {
+pub fn Race.start_leg(edit self) {
   require @phase == :moored
 
   @phase = :racing
@@ -100,12 +100,12 @@ pub fn Race.next_arrival(self) -> (Species, F64)? {
 }
 
 // Whoever is circling in a raft's eddy.
-pub fn Race.castoff(self, side: Side) -> Throw? {
+pub fn Race.in_eddy(self, side: Side) -> Throw? {
   claim (result is not none)
     == (@phase is :adrift | :racing and rulebook.is_legal(:fish_out, side, self))
   claim result is none or identical(result, @racer(side).last_throw)
 
-  if @is_halted() { none } else { @racer(side).castoff(@seconds) }
+  if @is_halted() { none } else { @racer(side).in_eddy(@seconds) }
 }
 
 pub type Taker = player | rival | both
@@ -162,8 +162,8 @@ pub fn Race.play(edit self, side: Side, move: Move) -> Bool {
 
   // Only a landing changes a score, and only a throw gives a raft someone to fish out.
   claim move is :land(_) or every either: Side { @score(either) == (old self).score(either) }
-  claim if move is not :toss(_) and @castoff(side) is not none {
-    move is not :fish_out and identical(@castoff(side), old @castoff(side))
+  claim if move is not :toss(_) and @in_eddy(side) is not none {
+    move is not :fish_out and identical(@in_eddy(side), old @in_eddy(side))
   }
 
   // It leaves the clock, the sea, the supply and the other raft alone.

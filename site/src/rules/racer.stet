@@ -47,7 +47,7 @@ pub fn Racer.has_granted(self, island: Int, species: Species) -> Bool {
 }
 
 // The throw that could still be taken back when the clock reads `now`.
-pub fn Racer.castoff(self, now: F64) -> Throw? {
+pub fn Racer.in_eddy(self, now: F64) -> Throw? {
   throw = try @last_throw
   if now - throw.seconds <= eddy_seconds { throw } else { none }
 }
@@ -82,7 +82,7 @@ pub fn Racer.play(edit self, move: Move, offer: Landing?, now: F64)
       @last_throw = Throw { species, seconds: now }
     }
     :fish_out => {
-      throw = @castoff(now) else fail EmptyEddy {}
+      throw = @in_eddy(now) else fail EmptyEddy {}
       @raft.crew.rescue(throw.species)
       @last_throw = none
     }

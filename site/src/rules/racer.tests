@@ -44,9 +44,9 @@ test "whoever is in the eddy when a leg ends is gone, then and on the next leg" 
   while max(race.player.raft.distance, race.rival.raft.distance) < 798.0 { sail(edit race, 1) }
   expect race.play(:player, :toss(:turtle))
   sail(edit race, 32)
-  expect race.is_over() and race.castoff(:player) is none and not race.play(:player, :fish_out)
+  expect race.is_over() and race.in_eddy(:player) is none and not race.play(:player, :fish_out)
   expect voyage.sail_on(edit race)
-  expect race.castoff(:player) is none and not race.play(:player, :fish_out)
+  expect race.in_eddy(:player) is none and not race.play(:player, :fish_out)
 }
 
 type Pause = Int where 0 <= it <= 100
@@ -69,6 +69,6 @@ test "throws and rescues match a plain model, which counts down" (turns: List<(S
     time_left -= pause
     crew = race.player.raft.crew
     expect (crew.idle + lost).sorted_by(one => Int(one)) == crew.boarded.sorted_by(one => Int(one))
-    expect race.castoff(:player)?.species == if time_left >= 0 { lost.last() } else { none }
+    expect race.in_eddy(:player)?.species == if time_left >= 0 { lost.last() } else { none }
   }
 }

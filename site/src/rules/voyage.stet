@@ -69,6 +69,6 @@ pub fn Voyage.sail_on(edit self, edit race: Race) -> Bool {
       Race.later_leg(leg_of(@number, @earlier.size), race.player.raft.crew, race.rival.raft.crew)
   }
 
-  race.cast_off()
+  race.start_leg()
   true
 }

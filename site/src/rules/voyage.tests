@@ -84,7 +84,7 @@ test "whoever was still due when a leg ended never comes" {
   var race = under_way(Race.first_leg(leg_of(7, 0)), sides: Side.all)
   while race.seconds < 20.0 { race.advance(0.05) }
   race = Race.later_leg(leg_of(7, 1), race.player.raft.crew, race.rival.raft.crew)
-  race.cast_off()
+  race.start_leg()
   while race.seconds < 120.0 { race.advance(0.05) }
   expect race.player.raft.crew.boarded
     == castaways + leg_of(7, 0).drifters[..2] + leg_of(7, 1).drifters
