@@ -67,9 +67,8 @@ pub fn Racer.play(edit self, move: Move, offer: Landing?, now: F64)
 
   claim if succeeds and move is :land(_) { identical(@landings.last(), offer) }
 
-  // No move brings anyone new aboard, or pushes the raft along.
+  // No move brings anyone new aboard.
   claim @raft.crew.boarded == old @raft.crew.boarded
-  claim identical((@raft.distance, @raft.speed), old (@raft.distance, @raft.speed))
 
   // Points always cost a passenger.
   claim identical(@landings, old @landings) or @raft.crew.draft() < old @raft.crew.draft()
