@@ -33,7 +33,8 @@ test "all 9999 voyages have the islands, weather and supply that the rules ask f
     legs = legs_of(number)
     for leg in legs {
       expect_fair_course(leg.course)
-      expect leg.drifters.size == 10
+      expect leg.course.forecast.spells.size == 4
+      expect leg.drifters.size == 10 and leg.drifters.sum(one => one.weight) <= 18
       expect [Species.crab, :weed, :scallop].all(species => leg.drifters.has(species))
     }
 
